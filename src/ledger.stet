@@ -1,0 +1,211 @@
+// All that a store knows, and the rules by which it changes. Nothing here touches a file.
+import ./cut {
+  Joint, Joints, Place, Point, Points, Version, is_at_or_before, point_of, splits_none,
+}
+import ./history { Entry, History }
+import ./logs { Change, Commit, JointMark }
+import ./receipts { Receipts }
+
+// Says whose catch a history or a weight is.
+pub data Account { register: Text, vessel: Text, species: Text }
+
+// Kilograms by account. An account that has none isn't listed.
+pub type Balances = Map<Account, i128>
+
+pub type Histories = Map<Account, History>
+
+pub type Ledger {
+  pub readonly registers: Map<Text, Receipts> = Map(),
+  pub readonly joints: Joints = Map(),
+  pub readonly histories: Histories = Map(),
+}
+
+// The ways that a commit can contradict those that came before it.
+pub type Conflict =
+  | other_contents(Place)
+  | other_registers(id: Text, registers: List<Text>)
+  | second_part(id: Text, first: Place)
+
+pub fn Conflict.message(self) -> Text {
+  match self {
+    :other_contents(place) =>
+      "{place.register} version {place.version} has already arrived with other contents"
+    :other_registers(id, registers) =>
+      "joint transaction {id} is already between {registers.join(", ")}"
+    :second_part(id, first) =>
+      "joint transaction {id} is already {first.register} version {first.version}"
+  }
+}
+
+pub fn Ledger.new() -> Ledger { Ledger {} }
+
+// The sum of an account's changes in the versions up to `point`.
+pub spec fn kg_of(histories: Histories, account: Account, point: Int) -> Int {
+  if histories.get(account) is some(entries) { history.kg_at(entries, point) } else { 0 }
+}
+
+// What a commit's changes add to an account.
+pub spec fn kg_added(changes: [Change], account: Account) -> Int {
+  changes.sum(change => if change.vessel == account.vessel and change.species == account.species {
+    change.kg
+  } else {
+    0
+  })
+}
+
+pub spec fn Ledger.unbroken_to(self, register: Str) -> Int {
+  if @registers.get(register) is some(receipts) { receipts.unbroken_to() } else { 0 }
+}
+
+// The points read only what has arrived, skip no version, and split no joint transaction.
+pub spec fn Ledger.is_consistent(self, points: Points) -> Bool {
+  splits_none(points, @joints)
+    and every register, point in points { point <= @unbroken_to(register) }
+}
+
+// How far each register's log has arrived without a gap.
+pub fn Ledger.received(self) -> Points {
+  claim every register: Text { point_of(result, register) == @unbroken_to(register) }
+
+  var points = Points()
+  for register, receipts in @registers { points[register] = receipts.unbroken_to() }
+  points
+}
+
+pub fn Ledger.reading_points(self) -> Points {
+  claim @is_consistent(result)
+  claim every other: Points {
+    if @is_consistent(other) { is_at_or_before(other, result) }
+  }
+
+  cut.latest_points(@received(), @joints)
+}
+
+pub fn Ledger.balances(self, points: Points) -> Balances {
+  claim every account: Account {
+    (result.get(account) else 0) == kg_of(@histories, account, point_of(points, account.register))
+  }
+
+  claim every _, kg in result { kg != 0 }
+
+  var balances = Balances()
+  for account, entries in @histories {
+    kg = history.read_at(entries, point_of(points, account.register))
+    if kg != 0 { balances[account] = kg }
+  }
+
+  balances
+}
+
+// Returns false for a repeat of a commit that has already arrived, which changes nothing.
+pub fn Ledger.add(edit self, commit: Commit) -> Bool {
+  spec at = Place { register: commit.register, version: commit.version }
+
+  // A version counts exactly once, the first time that it's accepted.
+  claim if succeeds {
+    result == ((old self).fingerprint(at) is none) and @fingerprint(at) is not none
+  }
+
+  claim every other: Place {
+    other == at or @fingerprint(other) == (old self).fingerprint(other)
+  }
+
+  claim if fails or not result { identical(self, old self) }
+  claim if succeeds and result {
+    has_added(old @histories, @histories, commit, commit.changes)
+  }
+
+  claim if succeeds and result and commit.joint is some(mark) { has_part(@joints, mark, at) }
+
+  // So a reading point never moves back.
+  claim every points: Points {
+    if (old self).is_consistent(points) { @is_consistent(points) }
+  }
+
+  place = Place { register: commit.register, version: commit.version }
+  fingerprint = commit.fingerprint()
+  if @fingerprint(place) is some(known) {
+    if known != fingerprint { fail Conflict.other_contents(place) }
+    return false
+  }
+
+  if commit.joint is some(mark) { add_part(edit @joints, mark, place) }
+  @registers.get_or_insert(commit.register, Receipts.new()).add(commit.version, fingerprint)
+  add_changes(edit @histories, commit)
+  true
+}
+
+pub spec fn has_added(was: Histories, now: Histories, commit: Commit, changes: [Change]) -> Bool {
+  every account: Account {
+    every point: Point {
+      kg_of(now, account, point)
+        == kg_of(was, account, point)
+          + if account.register == commit.register and commit.version <= point {
+            kg_added(changes, account)
+          } else {
+            0
+          }
+    }
+  }
+}
+
+// The transaction has this part, and has or awaits one from each register that the mark names.
+pub spec fn has_part(joints: Joints, mark: JointMark, place: Place) -> Bool {
+  joints.get(mark.id) is some(joint)
+    and joint.arrived.has(place)
+    and every register in mark.registers {
+      joint.awaited.has(register) or any part in joint.arrived { part.register == register }
+    }
+}
+
+pub fn Ledger.fingerprint(self, place: Place) -> u64? {
+  receipts = try @registers.get(place.register)
+  receipts.fingerprint(place.version)
+}
+
+fn add_part(edit joints: Joints, mark: JointMark, place: Place) {
+  proved require mark.registers.has(place.register)
+
+  claim if fails { identical(joints, old joints) } else { has_part(joints, mark, place) }
+  claim every points: Points {
+    if splits_none(points, old joints) and not cut.includes(points, place) {
+      splits_none(points, joints)
+    }
+  }
+
+  if joints.get(mark.id) is some(known) { check_agrees(known, mark, place) }
+
+  edit joint =
+    joints.get_or_insert_by(mark.id, () => Joint { arrived: [], awaited: copy mark.registers })
+  joint.awaited.retain(register => register != place.register)
+  joint.arrived.push(place)
+}
+
+fn check_agrees(joint: Joint, mark: JointMark, place: Place) {
+  claim if succeeds {
+    every register in mark.registers {
+      joint.awaited.has(register) or any part in joint.arrived { part.register == register }
+    }
+  }
+
+  claim if succeeds {
+    every part in joint.arrived { part.register != place.register }
+  }
+
+  registers = (joint.arrived.map(part => part.register) + joint.awaited).sorted()
+  if registers != mark.registers.sorted() { fail Conflict.other_registers(mark.id, registers) }
+  if joint.arrived.first_where(part => part.register == place.register) is some(first) {
+    fail Conflict.second_part(mark.id, first)
+  }
+}
+
+fn add_changes(edit histories: Histories, commit: Commit) {
+  claim has_added(old histories, histories, commit, commit.changes)
+
+  for done, change in commit.changes {
+    invariant has_added(old histories, histories, commit, commit.changes[..done])
+
+    account = Account { register: commit.register, vessel: change.vessel, species: change.species }
+    histories.get_or_insert(account, []).push(Entry { version: commit.version, kg: change.kg })
+  }
+}

@@ -1,0 +1,50 @@
+import ./samples { ledger_of, local, part }
+
+// The tuna in a register at the current reading points.
+fn Ledger.tuna(self, register: Str) -> i128 {
+  account = Account { register, vessel: "{register} star", species: "tuna" }
+  @balances(@reading_points()).get(account) else 0
+}
+
+test "a moved catch shows in both registers or in neither" {
+  var ledger = ledger_of([local("a", 1, 500), part("a", 2, -200, "t1", "b"), local("a", 3, 40)])
+  expect ledger.tuna("a") == 500 and ledger.tuna("b") == 0
+
+  expect ledger.add(part("b", 1, 200, "t1", "a"))
+  expect ledger.tuna("a") == 340 and ledger.tuna("b") == 200
+}
+
+test "commits beyond a gap wait for it to be filled" {
+  var ledger = ledger_of([local("a", 3, 4), local("a", 1, 1), local("a", Int.max_value(), 8)])
+  expect ledger.tuna("a") == 1
+
+  expect ledger.add(local("a", 2, 2))
+  expect ledger.tuna("a") == 7
+}
+
+test "a repeat counts once" {
+  commits = [part("a", 1, 5, "t1", "b"), local("a", 3, 1)]
+  var ledger = ledger_of(commits)
+  expect not ledger.add(commits[each(0, 1)])
+  expect ledger == ledger_of(commits)
+}
+
+test "a commit that contradicts an earlier one is refused, and changes nothing" {
+  commits = [part("a", 1, 5, "t1", "b"), local("a", 3, 1)]
+  var ledger = ledger_of(commits)
+  expect ledger.add(local("a", each(1, 3), 5)) fails :other_contents(_)
+  expect ledger.add(part("a", 2, 5, "t1", "b")) fails :second_part("t1", _)
+  expect ledger.add(part("b", 1, 5, "t1", "c")) fails :other_registers("t1", _)
+  expect ledger.add(part("c", 1, 5, "t1", "a")) fails :other_registers("t1", _)
+  expect ledger == ledger_of(commits)
+}
+
+test "a total may need more than 64 bits" {
+  ledger = ledger_of([local("a", 1, Int.max_value()), local("a", 2, Int.max_value())])
+  expect ledger.tuna("a") == i128(Int.max_value()) * 2
+}
+
+test "an account that comes to nothing isn't listed" {
+  ledger = ledger_of([local("a", 1, 5), local("a", 2, -5), local("b", 2, 9)])
+  expect ledger.balances(ledger.reading_points()).is_empty()
+}

@@ -1,0 +1,48 @@
+// Which versions of one register have arrived, in whatever order they came.
+import ./cut { Point, Version }
+
+// `unbroken` has the fingerprints of versions 1, 2, 3 and so on up to the first gap, and `early`
+// those of the versions beyond it.
+pub type Receipts { unbroken: List<u64> = [], early: Map<Version, u64> = Map() }
+  claim every version, _ in @early { version > @unbroken.size + 1 }
+
+pub fn Receipts.new() -> Receipts { Receipts {} }
+
+// Returns none if the version hasn't arrived.
+pub fn Receipts.fingerprint(self, version: Version) -> u64? { look_up(@unbroken, @early, version) }
+
+fn look_up(unbroken: [u64], early: Map<Version, u64>, version: Version) -> u64? {
+  if version <= unbroken.size { unbroken[version - 1] } else { early.get(version) }
+}
+
+// The last version before the first gap.
+pub fn Receipts.unbroken_to(self) -> Point {
+  claim every version in 1..=result { @fingerprint(version) is not none }
+  claim @fingerprint(result + 1) is none
+
+  @unbroken.size
+}
+
+pub fn Receipts.add(edit self, version: Version, fingerprint: u64) {
+  require @fingerprint(version) is none
+
+  claim @fingerprint(version) == fingerprint
+  claim every other: Version {
+    other == version or @fingerprint(other) == (old self).fingerprint(other)
+  }
+
+  claim @unbroken_to() >= (old self).unbroken_to()
+
+  @early[version] = fingerprint
+  spec unbroken = @unbroken
+  spec early = @early
+  while @early.swap_remove(@unbroken.size + 1) is some(next) {
+    invariant @unbroken.size >= unbroken.size
+    invariant every each, _ in @early { each > @unbroken.size }
+    invariant every each: Version {
+      look_up(@unbroken, @early, each) == look_up(unbroken, early, each)
+    }
+
+    @unbroken.push(next)
+  }
+}

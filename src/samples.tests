@@ -1,0 +1,20 @@
+// Commits and ledgers for the other tests.
+import ./cut { Version }
+import ./ledger { Ledger }
+import ./logs { Change, Commit, JointMark, Name }
+
+// A commit that changes the tuna of one vessel, which is named after the register.
+pub fn local(register: Name, version: Version, kg: Int) -> Commit {
+  Commit { register, version, changes: [Change { vessel: "{register} star", species: "tuna", kg }] }
+}
+
+// The same, as one part of the joint transaction `id`.
+pub fn part(register: Name, version: Version, kg: Int, id: Name, partner: Name) -> Commit {
+  Commit { ..local(register, version, kg), joint: JointMark { id, registers: [register, partner] } }
+}
+
+pub fn ledger_of(commits: [Commit]) -> Ledger {
+  var ledger = Ledger.new()
+  for commit in commits { _ = ledger.add(commit) }
+  ledger
+}
