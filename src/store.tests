@@ -1,0 +1,70 @@
+import system { FakeDisk }
+import ./samples { ledger_of, local, part }
+
+with Fs, Disk, FileInfo, FileControl = FakeDisk.new()
+
+fn add(commit: Commit) {
+  change("s", (edit ledger) => if ledger.add(commit) { :imported([commit]) } else { none })
+}
+
+fn sample_commits() -> List<Commit> { [local("a", 1, 5), part("a", 3, -2, "t1", "b")] }
+
+fn make_sample_store() {
+  create("s")
+  for commit in sample_commits() { add(commit) }
+}
+
+test "a ledger is read back as it was saved, even after a power cut" {
+  make_sample_store()
+  Disk.restart(each(0..10))
+  expect load("s") == ledger_of(sample_commits())
+}
+
+test "creating a store again keeps what it has" {
+  make_sample_store()
+  create("s")
+  expect load("s") == ledger_of(sample_commits())
+}
+
+test "a repeat or a refused change writes no segment" {
+  make_sample_store()
+  add(local("a", 1, 5))
+  expect add(local("a", 1, 6)) fails :other_contents(_)
+  expect io.list_names("s") == ["00000001.segment", "00000002.segment", "manifest"]
+}
+
+test "a missing store isn't taken for an empty one" {
+  expect load("s") fails :no_store
+  expect add(local("a", 1, 5)) fails :no_store
+
+  make_sample_store()
+  io.remove("s/manifest")
+  expect load("s") fails :no_store
+  expect create("s") fails :not_empty
+}
+
+test "a changed byte or a cut anywhere in a file is noticed" {
+  make_sample_store()
+  for name in io.list_names("s") {
+    saved = io.read("s/{name}")
+    for at in 0..saved.size {
+      var changed = copy saved
+      changed[at] ^= 1
+      for damaged in [changed, copy saved[..at]] {
+        Fs.files["s/{name}"] = damaged
+        expect load("s") fails :damaged(file) and file == name
+      }
+    }
+
+    Fs.files["s/{name}"] = saved
+  }
+}
+
+test "a lost or swapped segment is noticed" {
+  make_sample_store()
+  io.rename("s/00000002.segment", "s/00000001.segment")
+  expect load("s") fails :damaged("00000001.segment")
+
+  io.remove("s/00000001.segment")
+  expect load("s") fails :damaged("00000001.segment")
+}
