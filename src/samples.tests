@@ -1,4 +1,5 @@
 // Commits and ledgers for the other tests.
+import json
 import ./cut { Version }
 import ./ledger { Ledger }
 import ./logs { Change, Commit, JointMark, Name }
@@ -17,4 +18,8 @@ pub fn ledger_of(commits: [Commit]) -> Ledger {
   var ledger = Ledger.new()
   for commit in commits { _ = ledger.add(commit) }
   ledger
+}
+
+pub fn log_of(commits: [Commit]) -> Text {
+  commits.map(commit => json.encode(commit) + "\n").join("")
 }

@@ -10,7 +10,7 @@ import xxh
 import ./ledger { Ledger }
 import ./logs { Commit }
 
-pub type Record = imported(List<Commit>)
+pub type Record = ingested(List<Commit>)
 
 Record is Bytes { is_saved = true }
 
@@ -89,7 +89,7 @@ fn replay(folder: Path, manifest: Manifest) -> Ledger {
 
 fn apply(edit ledger: Ledger, take record: Record) {
   match take record {
-    :imported(commits) => for commit in commits { _ = ledger.add(commit) }
+    :ingested(commits) => for commit in commits { _ = ledger.add(commit) }
   }
 }
 

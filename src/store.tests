@@ -4,7 +4,7 @@ import ./samples { ledger_of, local, part }
 with Fs, Disk, FileInfo, FileControl = FakeDisk.new()
 
 fn add(commit: Commit) {
-  change("s", (edit ledger) => if ledger.add(commit) { :imported([commit]) } else { none })
+  change("s", (edit ledger) => if ledger.add(commit) { :ingested([commit]) } else { none })
 }
 
 fn sample_commits() -> List<Commit> { [local("a", 1, 5), part("a", 3, -2, "t1", "b")] }
