@@ -18,7 +18,19 @@ pub type Ledger {
   pub readonly registers: Map<Text, Receipts> = Map(),
   pub readonly joints: Joints = Map(),
   pub readonly histories: Histories = Map(),
+  pub readonly snapshots: Map<Text, Points> = Map(),  // in the order that they were published
 }
+  claim every _, points in @snapshots { has_arrived(points, @registers) }
+
+  // Whatever happens, a published snapshot keeps its points and its weights, and stays consistent.
+  claim every method {
+    every name, points in (old self).snapshots {
+      @snapshots.get(name) is some(now)
+        and identical(now, points)
+        and reads_the_same(points, old @histories, @histories)
+        and (splits_none(points, @joints) or not splits_none(points, old @joints))
+    }
+  }
 
 // The ways that a commit can contradict those that came before it.
 pub type Conflict =
@@ -53,30 +65,46 @@ pub spec fn kg_added(changes: [Change], account: Account) -> Int {
   })
 }
 
-pub spec fn Ledger.unbroken_to(self, register: Str) -> Int {
-  if @registers.get(register) is some(receipts) { receipts.unbroken_to() } else { 0 }
+pub spec fn reads_the_same(points: Points, was: Histories, now: Histories) -> Bool {
+  every account: Account {
+    kg_of(now, account, point_of(points, account.register))
+      == kg_of(was, account, point_of(points, account.register))
+  }
+}
+
+pub fn unbroken_to(registers: Map<Text, Receipts>, register: Str) -> Point {
+  if registers.get(register) is some(receipts) { receipts.unbroken_to() } else { 0 }
+}
+
+// Every version that the points read has arrived.
+pub fn has_arrived(points: Points, registers: Map<Text, Receipts>) -> Bool {
+  every register, point in points { point <= unbroken_to(registers, register) }
 }
 
 // The points read only what has arrived, skip no version, and split no joint transaction.
 pub spec fn Ledger.is_consistent(self, points: Points) -> Bool {
-  splits_none(points, @joints)
-    and every register, point in points { point <= @unbroken_to(register) }
+  has_arrived(points, @registers) and splits_none(points, @joints)
 }
 
 // How far each register's log has arrived without a gap.
 pub fn Ledger.received(self) -> Points {
-  claim every register: Text { point_of(result, register) == @unbroken_to(register) }
+  claim every register: Text {
+    point_of(result, register) == unbroken_to(@registers, register)
+  }
 
   var points = Points()
   for register, receipts in @registers { points[register] = receipts.unbroken_to() }
   points
 }
 
-pub fn Ledger.reading_points(self) -> Points {
-  claim @is_consistent(result)
-  claim every other: Points {
-    if @is_consistent(other) { is_at_or_before(other, result) }
+pub spec fn Ledger.is_latest(self, points: Points) -> Bool {
+  @is_consistent(points) and every other: Points {
+    if @is_consistent(other) { is_at_or_before(other, points) }
   }
+}
+
+pub fn Ledger.reading_points(self) -> Points {
+  claim @is_latest(result)
 
   cut.latest_points(@received(), @joints)
 }
@@ -95,6 +123,37 @@ pub fn Ledger.balances(self, points: Points) -> Balances {
   }
 
   balances
+}
+
+pub data NameTaken {}
+
+// Pins the current reading points under a name. Returns false if that name already has them, so
+// that it's safe to publish again after a crash.
+pub fn Ledger.publish(edit self, name: Str) -> Bool {
+  claim if not (old @snapshots).has(name) { succeeds and result }
+  claim if succeeds { @snapshots.get(name) is some(points) and @is_latest(points) }
+  claim if fails or not result { identical(self, old self) }
+
+  points = @reading_points()
+  if @snapshots.get(name) is some(pinned) {
+    if not is_same(pinned, points) { fail NameTaken {} }
+    return false
+  }
+
+  @pin(name, points)
+  true
+}
+
+fn is_same(a: Points, b: Points) -> Bool {
+  a.all((register, point) => point == point_of(b, register))
+    and b.all((register, point) => point == point_of(a, register))
+}
+
+// Restores a snapshot that `publish` made in an earlier run.
+pub fn Ledger.pin(edit self, name: Str, points: Points) {
+  require not @snapshots.has(name), has_arrived(points, @registers)
+
+  @snapshots[name] = points
 }
 
 // Returns false for a repeat of a commit that has already arrived, which changes nothing.

@@ -4,7 +4,8 @@
 import cli
 import io
 import system
-import ./logs { Commit }
+import ./cut { Points }
+import ./logs { Commit, Name }
 import ./store { StoreError }
 import ./totals { Column }
 
@@ -17,11 +18,14 @@ data Options {
 type Command =
   | init                   // make an empty store
   | ingest(logs: Logs)     // add the commits in these logs, or - for standard input
-  | totals(TotalsOptions)  // print the totals at the latest consistent point, as CSV
+  | publish(name: Name)    // pin the latest consistent point as a snapshot
+  | snapshots              // list the published snapshots and their reading points
+  | totals(TotalsOptions)  // print the totals, as CSV
 
 type Logs = List<cli.FileOrDash> where it.size > 0
 
 data TotalsOptions {
+  snapshot: Name?,        // read this snapshot, in place of the latest consistent point
   columns: List<Column>,  // add up by these columns, in place of all three
 }
 
@@ -76,9 +80,35 @@ fn ingest(folder: Path, files: [cli.FileOrDash]) -> Text {
   "added {added}, skipped {skipped}\n"
 }
 
+fn publish(folder: Path, name: Str) -> Text {
+  var points = Points()
+  store.change(folder, (edit ledger) => {
+    is_new = ledger.publish(name) catch _ {
+      fail Refusal { message: "{name} is already published, at earlier reading points" }
+    }
+
+    points = ledger.snapshots[name]
+    if is_new { :published(name, points) } else { none }
+  })
+
+  describe_snapshot(name, points)
+}
+
+fn describe_snapshot(name: Str, points: Points) -> Text {
+  if points.is_empty() { return "{name}: no registers\n" }
+  places = points.keys().sorted().map(register => "{register} at {points[register]}")
+  "{name}: {places.join(", ")}\n"
+}
+
 fn show_totals(folder: Path, options: TotalsOptions) -> Text {
   ledger = store.load(folder)
-  balances = ledger.balances(ledger.reading_points())
+  points = if options.snapshot is some(name) {
+    ledger.snapshots.get(name) else fail Refusal { message: "no snapshot is named {name}" }
+  } else {
+    ledger.reading_points()
+  }
+
+  balances = ledger.balances(points)
   totals.to_csv(balances, if options.columns.is_empty() { Column.all } else { options.columns })
 }
 
@@ -90,6 +120,8 @@ fn run(folder: Path, command: Command) -> Text {
       ""
     }
     :ingest(files) => ingest(folder, files)
+    :publish(name) => publish(folder, name)
+    :snapshots => store.load(folder).snapshots.map(describe_snapshot).join("")
     :totals(options) => show_totals(folder, options)
   }
 }

@@ -1,6 +1,7 @@
 // These tests run the real main on a simulated machine.
 import server/scenarios {
-  CommandResult, check_all_or_nothing, check_concurrent, run_command, start_command, write_file,
+  CommandResult, check_all_or_nothing, check_concurrent, power_loss, run_command, start_command,
+  write_file,
 }
 import ./samples { local, log_of, part }
 
@@ -69,6 +70,43 @@ test "one bad line keeps out every log of the command" with scenarios {
   })
 }
 
+test "a published snapshot keeps its totals when new logs arrive" with scenarios {
+  with_store(() => {
+    expect catches("publish May") == "May: a at 1\n"
+    _ = catches("ingest b.log")
+    expect catches("publish 'June 2027'") == "June 2027: a at 3, b at 2\n"
+
+    power_loss()
+    expect catches("snapshots") == "May: a at 1\nJune 2027: a at 3, b at 2\n"
+    expect catches("totals --snapshot May") == before_b
+    expect catches("totals --snapshot 'June 2027'") == after_b
+    expect run_command("s totals --snapshot July") == failure(1, "no snapshot is named July")
+  })
+}
+
+test "a name can be published again only while the reading points are the same" with scenarios {
+  with_store(() => {
+    _ = catches("publish May")
+    write_file("early.log", log_of([local("d", 2, 1)]))
+    _ = catches("ingest early.log")
+    expect catches("publish May") == "May: a at 1\n"
+
+    _ = catches("ingest b.log")
+    expect run_command("s publish May")
+      == failure(1, "May is already published, at earlier reading points")
+    expect catches("totals --snapshot May") == before_b
+  })
+}
+
+test "an empty store can be published" with scenarios {
+  with_store(() => {
+    expect run_command("other init") == CommandResult {}
+    expect run_command("other publish start").stdout == "start: no registers\n"
+    expect run_command("other ingest a.log").exit_code == 0
+    expect run_command("other totals --snapshot start").stdout == "register,vessel,species,kg\n"
+  })
+}
+
 test "a missing or damaged store is reported" with scenarios {
   with_store(() => {
     expect run_command("other {each("totals", "ingest a.log")}")
@@ -83,7 +121,8 @@ test "a missing or damaged store is reported" with scenarios {
 
 test "a wrong command line exits with 2" with scenarios {
   with_store(() => {
-    expect run_command(each("", "s", "s ingest", "s totals --by island")).exit_code == 2
+    expect run_command(each("", "s", "s ingest", "s publish ''", "s totals --by island")).exit_code
+      == 2
     expect run_command("--help").stdout.contains("usage")
   })
 }
@@ -104,10 +143,18 @@ test "whatever fails, all the logs are added or none" with scenarios {
   with_store(() => check_all_or_nothing("s ingest b.log c.log", reads: ["s totals"]))
 }
 
+test "whatever fails, a snapshot is published whole or not at all" with scenarios {
+  with_store(() => check_all_or_nothing("s publish May", reads: [
+    "s snapshots",
+    "s totals --snapshot May",
+  ]))
+}
+
 table Concurrent | arguments: Str {
   init           | "s init"
   ingest_b       | "s ingest b.log"
   ingest_c       | "s ingest c.log"
+  publish        | "s publish May"
   totals         | "s totals"
 }
 
@@ -115,5 +162,7 @@ test "two commands at once act as if one ran after the other" (
   first: Concurrent,
   second: Concurrent,
 ) with scenarios {
-  with_store(() => check_concurrent(first.arguments, second.arguments, reads: ["s totals"]))
+  with_store(() => check_concurrent(first.arguments, second.arguments, reads: [
+    "s totals", "s snapshots",
+  ]))
 }

@@ -7,10 +7,11 @@ import bytes { Bytes }
 import file_trees
 import io
 import xxh
+import ./cut { Points }
 import ./ledger { Ledger }
 import ./logs { Commit }
 
-pub type Record = ingested(List<Commit>)
+pub type Record = ingested(List<Commit>) | published(name: Text, points: Points)
 
 Record is Bytes { is_saved = true }
 
@@ -90,6 +91,7 @@ fn replay(folder: Path, manifest: Manifest) -> Ledger {
 fn apply(edit ledger: Ledger, take record: Record) {
   match take record {
     :ingested(commits) => for commit in commits { _ = ledger.add(commit) }
+    :published(name, points) => ledger.pin(name, points)
   }
 }
 
