@@ -1,4 +1,5 @@
 // All that a store knows, and the rules by which it changes. Nothing here touches a file.
+import bytes { Bytes }
 import ./cut {
   Joint, Joints, Place, Point, Points, Version, is_at_or_before, point_of, splits_none,
 }
@@ -31,6 +32,8 @@ pub type Ledger {
         and (splits_none(points, @joints) or not splits_none(points, old @joints))
     }
   }
+
+pub Ledger is Bytes { is_saved = true }
 
 // The ways that a commit can contradict those that came before it.
 pub type Conflict =
@@ -267,4 +270,80 @@ fn add_changes(edit histories: Histories, commit: Commit) {
     account = Account { register: commit.register, vessel: change.vessel, species: change.species }
     histories.get_or_insert(account, []).push(Entry { version: commit.version, kg: change.kg })
   }
+}
+
+// Merges the versions that neither a snapshot nor the current reading points can tell apart.
+// Fingerprints and joint transactions stay, so that an old log is still known if it's sent again.
+pub fn Ledger.clean_up(edit self) {
+  claim identical(self, Ledger { ..old self, histories: @histories })
+
+  // Reading points never move back, so this covers the totals now and all those to come.
+  claim every points: Points {
+    if is_at_or_before((old self).reading_points(), points) {
+      reads_the_same(points, old @histories, @histories)
+    }
+  }
+
+  @histories = compact(@histories, @snapshots.values(), @reading_points())
+}
+
+fn compact(histories: Histories, pinned: [Points], current: Points) -> Histories {
+  claim every account: Account {
+    every point: Point {
+      if may_be_read(point, account.register, pinned, current) {
+        kg_of(result, account, point) == kg_of(histories, account, point)
+      }
+    }
+  }
+
+  var compacted = Histories(), kept_by_register = Map<Text, List<Point>>()
+  for account, entries in histories {
+    invariant every register, kept in kept_by_register {
+      keeps_all_readers(kept, register, pinned, current)
+    }
+
+    invariant every each, _ in compacted { histories.has(each) and not _rest.has(each) }
+    invariant every each: Account {
+      every point: Point {
+        if not _rest.has(each) and may_be_read(point, each.register, pinned, current) {
+          kg_of(compacted, each, point) == kg_of(histories, each, point)
+        }
+      }
+    }
+
+    kept = kept_by_register.get_or_insert_by(
+      account.register,
+      () => kept_points(account.register, pinned, current),
+    )
+    merged = history.compact(entries, kept)
+    if not merged.is_empty() { compacted[account] = merged }
+  }
+
+  compacted
+}
+
+spec fn may_be_read(point: Point, register: Str, pinned: [Points], current: Points) -> Bool {
+  point >= point_of(current, register)
+    or any points in pinned { point == point_of(points, register) }
+}
+
+spec fn keeps_all_readers(kept: [Point], register: Str, pinned: [Points], current: Points) -> Bool {
+  kept.is_sorted() and every point: Point {
+    if may_be_read(point, register, pinned, current) { history.is_readable(point, kept) }
+  }
+}
+
+// The points at which snapshots read a register, up to its current one, in order.
+fn kept_points(register: Str, pinned: [Points], current: Points) -> List<Point> {
+  claim keeps_all_readers(result, register, pinned, current)
+
+  last = point_of(current, register)
+  earlier = pinned.map(points => point_of(points, register)).filter(point => point < last)
+  (earlier + [last]).sorted()
+}
+
+pub fn Ledger.entry_count(self) -> Int {
+  var count = 0
+  for _, entries in @histories { count += entries.size }
+  count
 }

@@ -48,3 +48,35 @@ test "an account that comes to nothing isn't listed" {
   ledger = ledger_of([local("a", 1, 5), local("a", 2, -5), local("b", 2, 9)])
   expect ledger.balances(ledger.reading_points()).is_empty()
 }
+
+test "cleanup keeps what snapshots and later readers need" {
+  var ledger = ledger_of([local("a", 1, 1), local("a", 2, 2)])
+  expect ledger.publish("May")
+  for commit in [
+    local("a", 3, 4),
+    local("a", 4, 8),
+    part("a", 5, 16, "t1", "b"),
+    part("a", 6, 32, "t2", "b"),
+  ] {
+    expect ledger.add(commit)
+  }
+
+  ledger.clean_up()
+  expect ledger.entry_count() == 4
+  expect ledger.balances(ledger.snapshots["May"]).values() == [3]
+  expect ledger.tuna("a") == 15
+
+  expect ledger.add(part("b", 1, -16, "t1", "a"))
+  expect ledger.tuna("a") == 31
+}
+
+test "old commits are still known after cleanup" {
+  var ledger =
+    ledger_of([part("a", 1, 5, "t1", "b"), part("b", 1, -5, "t1", "a"), local("a", 2, -5)])
+  ledger.clean_up()
+  expect ledger.histories.size == 1
+
+  expect not ledger.add(local("a", 2, -5))
+  expect ledger.add(local("a", 2, 5)) fails :other_contents(_)
+  expect ledger.add(part("a", 3, 5, "t1", "b")) fails :second_part("t1", _)
+}

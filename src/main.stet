@@ -21,6 +21,7 @@ type Command =
   | publish(name: Name)    // pin the latest consistent point as a snapshot
   | snapshots              // list the published snapshots and their reading points
   | totals(TotalsOptions)  // print the totals, as CSV
+  | cleanup                // discard the old versions that no snapshot needs
 
 type Logs = List<cli.FileOrDash> where it.size > 0
 
@@ -123,6 +124,10 @@ fn run(folder: Path, command: Command) -> Text {
     :publish(name) => publish(folder, name)
     :snapshots => store.load(folder).snapshots.map(describe_snapshot).join("")
     :totals(options) => show_totals(folder, options)
+    :cleanup => {
+      (before, after) = store.clean_up(folder)
+      "kept {after} of {before.with_noun("stored version", "stored versions")}\n"
+    }
   }
 }
 

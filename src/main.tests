@@ -84,6 +84,17 @@ test "a published snapshot keeps its totals when new logs arrive" with scenarios
   })
 }
 
+test "cleanup changes no totals" with scenarios {
+  with_store(() => {
+    _ = catches("publish May")
+    _ = catches("ingest b.log")
+    expect catches("cleanup") == "kept 3 of 5 stored versions\n"
+    expect catches("ingest a.log b.log") == "added 0 commits, skipped 5 repeats\n"
+    expect catches("totals --snapshot May") == before_b
+    expect catches("totals") == after_b
+  })
+}
+
 test "a name can be published again only while the reading points are the same" with scenarios {
   with_store(() => {
     _ = catches("publish May")
@@ -150,12 +161,21 @@ test "whatever fails, a snapshot is published whole or not at all" with scenario
   ]))
 }
 
+test "whatever fails in cleanup, no totals change" with scenarios {
+  with_store(() => {
+    _ = catches("publish May")
+    _ = catches("ingest b.log")
+    check_all_or_nothing("s cleanup", reads: ["s totals", "s totals --snapshot May"])
+  })
+}
+
 table Concurrent | arguments: Str {
   init           | "s init"
   ingest_b       | "s ingest b.log"
   ingest_c       | "s ingest c.log"
   publish        | "s publish May"
   totals         | "s totals"
+  cleanup        | "s cleanup"
 }
 
 test "two commands at once act as if one ran after the other" (

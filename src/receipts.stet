@@ -1,10 +1,13 @@
 // Which versions of one register have arrived, in whatever order they came.
+import bytes { Bytes }
 import ./cut { Point, Version }
 
 // `unbroken` has the fingerprints of versions 1, 2, 3 and so on up to the first gap, and `early`
 // those of the versions beyond it.
 pub type Receipts { unbroken: List<u64> = [], early: Map<Version, u64> = Map() }
   claim every version, _ in @early { version > @unbroken.size + 1 }
+
+pub Receipts is Bytes
 
 pub fn Receipts.new() -> Receipts { Receipts {} }
 

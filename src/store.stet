@@ -2,8 +2,10 @@
 //
 // Each change is one record in a new segment file, which is never changed afterward. The manifest
 // lists the segments that count, in order, each with its checksum. It's replaced in one rename once
-// the new segment is durable, so a crash leaves the old ledger or the new one.
+// the new segment is durable, so a crash leaves the old ledger or the new one. Cleanup writes the
+// whole ledger as one segment, the base, which takes the place of all those before it.
 import bytes { Bytes }
+import file_changes
 import file_trees
 import io
 import xxh
@@ -16,17 +18,18 @@ pub type Record = ingested(List<Commit>) | published(name: Text, points: Points)
 Record is Bytes { is_saved = true }
 
 data Segment { number: Size, checksum: u64 }
-data Manifest { segments: List<Segment> }
+data Manifest { base: Segment?, changes: List<Segment> }
 
 Manifest is Bytes { is_saved = true }
 
-pub type StoreError = no_store | not_empty | damaged(file: Text)
+pub type StoreError = no_store | not_empty | damaged(file: Text) | unknown_format(file: Text)
 
 pub fn StoreError.message(self) -> Text {
   match self {
     :no_store => "there's no store here, or its manifest is gone"
     :not_empty => "a new store needs an empty folder"
     :damaged(file) => "the store is damaged: {file} is missing or has been changed"
+    :unknown_format(file) => "{file} was written by a release that this one can't read"
   }
 }
 
@@ -34,13 +37,17 @@ const manifest_name = "manifest"
 
 fn Segment.name(self) -> Text { "{@number.zero_pad(8)}.segment" }
 
+fn is_segment_name(name: Str) -> Bool {
+  name.strip_suffix(".segment") is some(digits) and digits.size >= 8 and digits.to_u64() is not none
+}
+
 // Makes an empty store. One that's already there is left as it is.
 pub fn create(folder: Path) {
   io.make_folders(folder)
   _lock = io.lock("{folder}/")
   is_empty = io.list_names(folder).all(name => file_trees.is_unfinished(name))
   manifest = if is_empty {
-    Manifest { segments: [] }
+    Manifest { base: none, changes: [] }
   } else {
     load_manifest(folder) catch StoreError(:no_store) { fail StoreError.not_empty }
   }
@@ -65,11 +72,43 @@ pub fn change<E>(folder: Path, make_change: fn(edit Ledger) -> Record? fails E) 
   var manifest = load_manifest(folder)
   var ledger = replay(folder, manifest)
   if make_change(edit ledger) is some(record) {
-    manifest.segments.push(save_segment(folder, manifest, record))
+    manifest.changes.push(save_segment(folder, manifest, bytes.encode(record)))
   }
 
   // This is saved even if nothing is new, since an earlier run may have failed to make it durable.
   save_manifest(folder, manifest)
+}
+
+// Returns how many versions of catches there were before, and how many are left.
+pub fn clean_up(folder: Path) -> (Int, Int) {
+  // No file is removed before a manifest that does without it is durable.
+  claim before remove_leftovers(_, kept) {
+    last save_manifest(_, kept) returned _ and kept.changes.is_empty()
+  }
+
+  _lock = lock(folder, shared: false)
+  var manifest = load_manifest(folder)
+  var ledger = replay(folder, manifest)
+  count_before = ledger.entry_count()
+  if not manifest.changes.is_empty() {
+    ledger.clean_up()
+    manifest = Manifest { base: save_segment(folder, manifest, bytes.encode(ledger)), changes: [] }
+  }
+
+  save_manifest(folder, manifest)
+  remove_leftovers(folder, manifest)
+  (count_before, ledger.entry_count())
+}
+
+// Removes the segments that the base has replaced, and whatever crashes have left.
+fn remove_leftovers(folder: Path, manifest: Manifest) {
+  base_name = manifest.base?.name()
+  for name in io.list_names(folder) {
+    // If a power cut brings one back, the next cleanup removes it.
+    if is_segment_name(name) and name != base_name { io.remove("{folder}/{name}", durable: false) }
+  }
+
+  _ = file_changes.remove_temps(folder)
 }
 
 fn lock(folder: Path, shared: Bool) -> io.Lock {
@@ -79,41 +118,39 @@ fn lock(folder: Path, shared: Bool) -> io.Lock {
 }
 
 fn replay(folder: Path, manifest: Manifest) -> Ledger {
-  var ledger = Ledger.new()
-  for segment in manifest.segments {
-    record = load_segment(folder, segment)
-    apply(edit ledger, record) catch _ { fail StoreError.damaged(segment.name()) }
+  var ledger = if manifest.base is some(base) {
+    load_segment<Ledger>(folder, base)
+  } else {
+    Ledger.new()
+  }
+
+  for segment in manifest.changes {
+    match load_segment<Record>(folder, segment) {
+      :ingested(commits) => for commit in commits {
+        _ = ledger.add(commit) catch _ { panic("a commit is only saved once it has been accepted") }
+      }
+      :published(name, points) => ledger.pin(name, points)
+    }
   }
 
   ledger
 }
 
-fn apply(edit ledger: Ledger, take record: Record) {
-  match take record {
-    :ingested(commits) => for commit in commits { _ = ledger.add(commit) }
-    :published(name, points) => ledger.pin(name, points)
-  }
-}
-
-fn load_segment(folder: Path, segment: Segment) -> Record {
+fn load_segment<T: Bytes<bytes.Anywhere> + Owned>(folder: Path, segment: Segment) -> T {
   name = segment.name()
   saved = io.read("{folder}/{name}") catch io.Error { reason: :missing, .. } {
     fail StoreError.damaged(name)
   }
 
   if xxh.xxh64(saved) != segment.checksum { fail StoreError.damaged(name) }
-  bytes.try_decode<Record>(saved) else fail StoreError.damaged(name)
+  bytes.try_decode<T>(saved) else fail StoreError.unknown_format(name)
 }
 
 // The segment gets a number after those in the manifest, so it can only replace a crash's leftover.
-fn save_segment(folder: Path, manifest: Manifest, record: Record) -> Segment {
-  encoded = bytes.encode(record)
-  segment = Segment {
-    number: (manifest.segments.last()?.number else 0) + 1,
-    checksum: xxh.xxh64(encoded),
-  }
-
-  io.save("{folder}/{segment.name()}", encoded)
+fn save_segment(folder: Path, manifest: Manifest, contents: [u8]) -> Segment {
+  last_number = manifest.changes.last()?.number else manifest.base?.number else 0
+  segment = Segment { number: last_number + 1, checksum: xxh.xxh64(contents) }
+  io.save("{folder}/{segment.name()}", contents)
   segment
 }
 
@@ -125,7 +162,7 @@ fn load_manifest(folder: Path) -> Manifest {
 
   checksum = saved.le64(0) else fail StoreError.damaged(manifest_name)
   if xxh.xxh64(saved[8..]) != checksum { fail StoreError.damaged(manifest_name) }
-  bytes.try_decode<Manifest>(saved[8..]) else fail StoreError.damaged(manifest_name)
+  bytes.try_decode<Manifest>(saved[8..]) else fail StoreError.unknown_format(manifest_name)
 }
 
 fn save_manifest(folder: Path, manifest: Manifest) {

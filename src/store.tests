@@ -43,8 +43,30 @@ test "a missing store isn't taken for an empty one" {
   expect create("s") fails :not_empty
 }
 
+test "cleanup leaves one segment, and files that aren't the store's" {
+  make_sample_store()
+  Fs.files["s/00000009.segment"] = []
+  Fs.files["s/notes.segment"] = []
+  for _ in 0..2 {
+    expect clean_up("s") == (2, 2)
+    expect io.list_names("s") == ["00000003.segment", "manifest", "notes.segment"]
+  }
+
+  add(local("a", 2, 1))
+  expect load("s") == ledger_of(sample_commits() + [local("a", 2, 1)])
+}
+
+test "cleanup removes nothing from a damaged store" {
+  make_sample_store()
+  Fs.files["s/00000002.segment"] = []
+  expect clean_up("s") fails :damaged(_)
+  expect io.list_names("s").size == 3
+}
+
 test "a changed byte or a cut anywhere in a file is noticed" {
   make_sample_store()
+  _ = clean_up("s")
+  add(local("b", 1, 1))
   for name in io.list_names("s") {
     saved = io.read("s/{name}")
     for at in 0..saved.size {
