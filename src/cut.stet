@@ -12,6 +12,8 @@ pub type Points = Map<Text, Point>
 // One commit of one register.
 pub data Place { register: Text, version: Version }
 
+pub Place is Ordered
+
 // The parts of a joint transaction that have arrived, and the registers that still owe one.
 pub data Joint { arrived: List<Place>, awaited: List<Text> }
 
@@ -91,6 +93,11 @@ fn half_received(received: Points, joints: Joints) -> List<Place> {
   }
 
   parts
+}
+
+// As in "north at 3, south at 0", in order of name.
+pub fn describe(points: Points) -> Text {
+  points.keys().sorted().map(register => "{register} at {points[register]}").join(", ")
 }
 
 // Says that `version` of some register commits together with `partner`.

@@ -6,6 +6,7 @@ import io
 import system
 import ./cut { Points }
 import ./logs { Commit, Name }
+import ./report
 import ./store { StoreError }
 import ./totals { Column }
 
@@ -18,6 +19,7 @@ data Options {
 type Command =
   | init                   // make an empty store
   | ingest(logs: Logs)     // add the commits in these logs, or - for standard input
+  | report                 // print the reading points, and the missing logs that hold them back
   | publish(name: Name)    // pin the latest consistent point as a snapshot
   | snapshots              // list the published snapshots and their reading points
   | totals(TotalsOptions)  // print the totals, as CSV
@@ -96,9 +98,7 @@ fn publish(folder: Path, name: Str) -> Text {
 }
 
 fn describe_snapshot(name: Str, points: Points) -> Text {
-  if points.is_empty() { return "{name}: no registers\n" }
-  places = points.keys().sorted().map(register => "{register} at {points[register]}")
-  "{name}: {places.join(", ")}\n"
+  "{name}: {if points.is_empty() { "no registers" } else { cut.describe(points) }}\n"
 }
 
 fn show_totals(folder: Path, options: TotalsOptions) -> Text {
@@ -121,6 +121,7 @@ fn run(folder: Path, command: Command) -> Text {
       ""
     }
     :ingest(files) => ingest(folder, files)
+    :report => report.of(store.load(folder)).text()
     :publish(name) => publish(folder, name)
     :snapshots => store.load(folder).snapshots.map(describe_snapshot).join("")
     :totals(options) => show_totals(folder, options)

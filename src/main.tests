@@ -46,6 +46,14 @@ test "a moved catch is left out until both logs have arrived" with scenarios {
   })
 }
 
+test "the report names a missing log until it arrives" with scenarios {
+  with_store(() => {
+    expect catches("report").contains("Missing from b:")
+    _ = catches("ingest b.log")
+    expect catches("report").ends_with("Nothing is held back.\n")
+  })
+}
+
 test "a log may come on standard input, with blank lines and CR LF" with scenarios {
   with_store(() => {
     log = "\r\n" + log_of([local("c", 1, 9), local("c", 1, 9)]).replace("\n", "\r\n").trim_end()

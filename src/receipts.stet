@@ -49,3 +49,24 @@ pub fn Receipts.add(edit self, version: Version, fingerprint: u64) {
     @unbroken.push(next)
   }
 }
+
+// The highest version that has arrived.
+pub fn Receipts.latest(self) -> Point {
+  claim result == 0 or @fingerprint(result) is not none
+  claim every version: Version { version <= result or @fingerprint(version) is none }
+
+  @early.keys().max() else @unbroken.size
+}
+
+// A run of versions that haven't arrived, though a later one has.
+pub data Gap { first: Version, last: Version }
+
+pub fn Receipts.gaps(self) -> List<Gap> {
+  var gaps = List<Gap>(), previous: Int = @unbroken.size
+  for version in @early.keys().sorted() {
+    if version - previous > 1 { gaps.push(Gap { first: previous + 1, last: version - 1 }) }
+    previous = version
+  }
+
+  gaps
+}

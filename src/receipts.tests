@@ -11,3 +11,16 @@ test "the unbroken run ends before the first version that's missing" (versions: 
   expect receipts.unbroken_to() == first_missing - 1
   for version in versions { expect receipts.fingerprint(version) == u64(version * 7) }
 }
+
+test "the gaps are the runs of missing versions below the latest" {
+  var receipts = Receipts.new()
+  expect receipts.gaps().is_empty() and receipts.latest() == 0
+
+  for version in [Int.max_value(), 4, 1, 3, 8] { receipts.add(version, 0) }
+  expect receipts.latest() == Int.max_value()
+  expect receipts.gaps() == [
+    Gap { first: 2, last: 2 },
+    Gap { first: 5, last: 7 },
+    Gap { first: 9, last: Int.max_value() - 1 },
+  ]
+}

@@ -1,0 +1,79 @@
+import ./logs { Commit }
+import ./samples { ledger_of, local, part }
+
+fn report_on(commits: [Commit]) -> Text { of(ledger_of(commits)).text() }
+
+test "complete logs hold nothing back" {
+  expect report_on([part("b", 1, 5, "t1", "a"), part("a", 1, -5, "t1", "b"), local("a", 2, 1)])
+    == """
+      register  reading point  latest received
+      a                     2                2
+      b                     1                1
+
+      Nothing is held back.
+
+      """
+}
+
+test "a register that's only held back by another isn't blamed" {
+  commits = [
+    local("a", 1, 1),
+    part("a", 2, 1, "t1", "c"),
+    part("a", 3, 1, "t2", "b"),
+    part("b", 1, 1, "t2", "a"),
+    local("d", 1, 1),
+  ]
+  expect report_on(commits) == """
+    register  reading point  latest received
+    a                     1                3
+    b                     0                1
+    c                     0                0
+    d                     1                1
+
+    Missing from c:
+      the whole log, with its part of:
+        t1 (a version 2)
+      This holds a at 1, b at 0.
+
+    """
+}
+
+test "each missing log is shown with what it alone would hold back" {
+  commits = [
+    local("a", 1, 1),
+    part("a", 7, 1, "t3", "b"),
+    part("a", 3, 1, "t1", "b"),
+    part("b", 1, 1, "t2", "a"),
+  ]
+  expect report_on(commits) == """
+    register  reading point  latest received
+    a                     1                7
+    b                     0                1
+
+    Missing from a:
+      version 2
+      versions 4 to 6
+      in those versions or after version 7, its part of:
+        t2 (b version 1)
+      This holds a at 1, b at 0.
+
+    Missing from b:
+      the log after version 1, with its part of:
+        t1 (a version 3)
+        t3 (a version 7)
+      This holds a at 2.
+
+    """
+}
+
+test "a part that has arrived beyond a gap is held back by the gap" {
+  commits = [part("a", 1, 1, "t1", "b"), part("b", Int.max_value(), 1, "t1", "a")]
+  expect of(ledger_of(commits)).missing == [
+    MissingLog {
+      register: "b",
+      gaps: [Gap { first: 1, last: Int.max_value() - 1 }],
+      parts: [],
+      holds: Map.of_pairs([("a", 0), ("b", 0)]),
+    },
+  ]
+}
