@@ -1,8 +1,11 @@
 // These tests run the real main on a simulated machine.
+import csv
 import server/scenarios {
   CommandResult, check_all_or_nothing, check_concurrent, power_loss, run_command, start_command,
   write_file,
 }
+import ./logs { Commit }
+import ./model { Events, Island, Model }
 import ./samples { local, log_of, part }
 
 // Runs a command on the store s, which has to succeed, and returns what it prints.
@@ -193,4 +196,55 @@ test "two commands at once act as if one ran after the other" (
   with_store(() => check_concurrent(first.arguments, second.arguments, reads: [
     "s totals", "s snapshots",
   ]))
+}
+
+type Step =
+  | send_one(u8)          // any one commit, which may be early or a repeat
+  | send_log(Island, u8)  // the start of a register's log
+  | publish
+  | cleanup
+  | lose_power
+
+type Steps = List<Step> where it.size <= 12
+
+fn total_rows(options: Str) -> List<List<Text>> {
+  copy csv.rows(catches("totals {options}"), ',')[1..]
+}
+
+test "any run of commands agrees with the model" (events: Events, steps: Steps) with scenarios {
+  commits = model.commits_of(events)
+  scenarios.run(main, autostart: false, () => {
+    _ = catches("init")
+    var delivered = Model {}, published = List<List<List<Text>>>()
+    send_the_rest = Island.all.map(island => Step.send_log(island, 255))
+    for step in steps + send_the_rest {
+      var sent = List<Commit>()
+      match step {
+        :send_one(index) => if not commits.is_empty() {
+          sent.push(commits[Int(index) % commits.size])
+        }
+        :send_log(island, end) =>
+          sent = commits.filter(each => each.register == island.name and each.version <= end)
+        :publish => {
+          _ = catches("publish p{published.size}")
+          published.push(delivered.totals(delivered.latest()))
+        }
+        :cleanup => _ = catches("cleanup")
+        :lose_power => power_loss()
+      }
+
+      if not sent.is_empty() {
+        expect run_command("s ingest -", input: log_of(sent)).exit_code == 0
+      }
+
+      for commit in sent { delivered.deliver(commit) }
+      expect total_rows("") == delivered.totals(delivered.latest())
+
+      // Moving a catch never makes or loses any, so a split transaction would show here.
+      expect not catches("totals --by species").contains("moved")
+    }
+
+    expect catches("report").ends_with("Nothing is held back.\n")
+    for number, rows in published { expect total_rows("--snapshot p{number}") == rows }
+  })
 }

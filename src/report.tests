@@ -1,4 +1,5 @@
 import ./logs { Commit }
+import ./model { Events, Model }
 import ./samples { ledger_of, local, part }
 
 fn report_on(commits: [Commit]) -> Text { of(ledger_of(commits)).text() }
@@ -76,4 +77,49 @@ test "a part that has arrived beyond a gap is held back by the gap" {
       holds: Map.of_pairs([("a", 0), ("b", 0)]),
     },
   ]
+}
+
+test "the report agrees with the model, whichever commits are lost" (
+  events: Events,
+  lost: List<u8>,
+) {
+  var delivered = Model { commits: model.commits_of(events) }
+  for index in lost.first_items(4) {
+    if not delivered.commits.is_empty() {
+      _ = delivered.commits.swap_remove(Int(index) % delivered.commits.size)
+    }
+  }
+
+  report = of(ledger_of(delivered.commits))
+  names = ["a", "b", "c"]
+  for position, register in names {
+    expect point_of(report.reading, register) == delivered.latest()[position]
+    expect point_of(report.latest, register) == delivered.highest(register)
+
+    var holds = Points()
+    for other, point in delivered.latest(blamed: [register]) {
+      if point < delivered.highest(names[other]) { holds[names[other]] = point }
+    }
+
+    log = report.missing.first_where(each => each.register == register) else {
+      expect holds.is_empty()
+      continue
+    }
+
+    expect not holds.is_empty() and log.holds == holds
+    for version in 1..=delivered.highest(register) + 1 {
+      expect log.gaps.any(gap => gap.first <= version <= gap.last)
+        == (version < delivered.highest(register) and not delivered.has(register, version))
+    }
+
+    var owed = Set<Text>()
+    for commit in delivered.commits {
+      mark = commit.joint else continue
+      if mark.registers.has(register) and delivered.part(mark.id, register) is none {
+        _ = owed.add(mark.id)
+      }
+    }
+
+    expect log.parts.map(each => each.id).sorted() == owed.keys().sorted()
+  }
 }
