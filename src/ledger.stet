@@ -1,19 +1,10 @@
 // All that a store knows, and the rules by which it changes. Nothing here touches a file.
 import bytes { Bytes }
-import ./cut {
-  Joint, Joints, Place, Point, Points, Version, is_at_or_before, point_of, splits_none,
-}
-import ./history { Entry, History }
-import ./logs { Change, Commit, JointMark }
+import ./accounts { Account, Balances, Histories, has_added, kg_of, reads_the_same }
+import ./cut { Joint, Joints, Place, Point, Points, is_at_or_before, point_of, splits_none }
+import ./history
+import ./logs { Commit, JointMark }
 import ./receipts { Receipts }
-
-// Says whose catch a history or a weight is.
-pub data Account { register: Text, vessel: Text, species: Text }
-
-// Kilograms by account. An account that has none isn't listed.
-pub type Balances = Map<Account, i128>
-
-pub type Histories = Map<Account, History>
 
 pub type Ledger {
   pub readonly registers: Map<Text, Receipts> = Map(),
@@ -53,27 +44,6 @@ pub fn Conflict.message(self) -> Text {
 }
 
 pub fn Ledger.new() -> Ledger { Ledger {} }
-
-// The sum of an account's changes in the versions up to `point`.
-pub spec fn kg_of(histories: Histories, account: Account, point: Int) -> Int {
-  if histories.get(account) is some(entries) { history.kg_at(entries, point) } else { 0 }
-}
-
-// What a commit's changes add to an account.
-pub spec fn kg_added(changes: [Change], account: Account) -> Int {
-  changes.sum(change => if change.vessel == account.vessel and change.species == account.species {
-    change.kg
-  } else {
-    0
-  })
-}
-
-pub spec fn reads_the_same(points: Points, was: Histories, now: Histories) -> Bool {
-  every account: Account {
-    kg_of(now, account, point_of(points, account.register))
-      == kg_of(was, account, point_of(points, account.register))
-  }
-}
 
 pub fn unbroken_to(registers: Map<Text, Receipts>, register: Str) -> Point {
   if registers.get(register) is some(receipts) { receipts.unbroken_to() } else { 0 }
@@ -193,22 +163,8 @@ pub fn Ledger.add(edit self, commit: Commit) -> Bool {
 
   if commit.joint is some(mark) { add_part(edit @joints, mark, place) }
   @registers.get_or_insert(commit.register, Receipts.new()).add(commit.version, fingerprint)
-  add_changes(edit @histories, commit)
+  accounts.add_changes(edit @histories, commit)
   true
-}
-
-pub spec fn has_added(was: Histories, now: Histories, commit: Commit, changes: [Change]) -> Bool {
-  every account: Account {
-    every point: Point {
-      kg_of(now, account, point)
-        == kg_of(was, account, point)
-          + if account.register == commit.register and commit.version <= point {
-            kg_added(changes, account)
-          } else {
-            0
-          }
-    }
-  }
 }
 
 // The transaction has this part, and has or awaits one from each register that the mark names.
@@ -261,17 +217,6 @@ fn check_agrees(joint: Joint, mark: JointMark, place: Place) {
   }
 }
 
-fn add_changes(edit histories: Histories, commit: Commit) {
-  claim has_added(old histories, histories, commit, commit.changes)
-
-  for done, change in commit.changes {
-    invariant has_added(old histories, histories, commit, commit.changes[..done])
-
-    account = Account { register: commit.register, vessel: change.vessel, species: change.species }
-    histories.get_or_insert(account, []).push(Entry { version: commit.version, kg: change.kg })
-  }
-}
-
 // Merges the versions that neither a snapshot nor the current reading points can tell apart.
 // Fingerprints and joint transactions stay, so that an old log is still known if it's sent again.
 pub fn Ledger.clean_up(edit self) {
@@ -284,62 +229,7 @@ pub fn Ledger.clean_up(edit self) {
     }
   }
 
-  @histories = compact(@histories, @snapshots.values(), @reading_points())
-}
-
-fn compact(histories: Histories, pinned: [Points], current: Points) -> Histories {
-  claim every account: Account {
-    every point: Point {
-      if may_be_read(point, account.register, pinned, current) {
-        kg_of(result, account, point) == kg_of(histories, account, point)
-      }
-    }
-  }
-
-  var compacted = Histories(), kept_by_register = Map<Text, List<Point>>()
-  for account, entries in histories {
-    invariant every register, kept in kept_by_register {
-      keeps_all_readers(kept, register, pinned, current)
-    }
-
-    invariant every each, _ in compacted { histories.has(each) and not _rest.has(each) }
-    invariant every each: Account {
-      every point: Point {
-        if not _rest.has(each) and may_be_read(point, each.register, pinned, current) {
-          kg_of(compacted, each, point) == kg_of(histories, each, point)
-        }
-      }
-    }
-
-    kept = kept_by_register.get_or_insert_by(
-      account.register,
-      () => kept_points(account.register, pinned, current),
-    )
-    merged = history.compact(entries, kept)
-    if not merged.is_empty() { compacted[account] = merged }
-  }
-
-  compacted
-}
-
-spec fn may_be_read(point: Point, register: Str, pinned: [Points], current: Points) -> Bool {
-  point >= point_of(current, register)
-    or any points in pinned { point == point_of(points, register) }
-}
-
-spec fn keeps_all_readers(kept: [Point], register: Str, pinned: [Points], current: Points) -> Bool {
-  kept.is_sorted() and every point: Point {
-    if may_be_read(point, register, pinned, current) { history.is_readable(point, kept) }
-  }
-}
-
-// The points at which snapshots read a register, up to its current one, in order.
-fn kept_points(register: Str, pinned: [Points], current: Points) -> List<Point> {
-  claim keeps_all_readers(result, register, pinned, current)
-
-  last = point_of(current, register)
-  earlier = pinned.map(points => point_of(points, register)).filter(point => point < last)
-  (earlier + [last]).sorted()
+  @histories = accounts.compact(@histories, @snapshots.values(), @reading_points())
 }
 
 pub fn Ledger.entry_count(self) -> Int {

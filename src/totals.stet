@@ -1,6 +1,6 @@
 // Adds balances up, and writes them as CSV.
 import csv
-import ./ledger { Account, Balances }
+import ./accounts { Account, Balances }
 
 pub type Column = register | vessel | species
 
