@@ -113,7 +113,7 @@ pub fn Ledger.publish(edit self, name: Str) -> Bool {
     return false
   }
 
-  @pin(name, points)
+  @snapshots[name] = points
   true
 }
 

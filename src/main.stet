@@ -127,7 +127,7 @@ fn run(folder: Path, command: Command) -> Text {
     :totals(options) => show_totals(folder, options)
     :cleanup => {
       (before, after) = store.clean_up(folder)
-      "kept {after} of {before.with_noun("stored version", "stored versions")}\n"
+      "kept {after.with_commas()} of {before.with_noun("stored version", "stored versions")}\n"
     }
   }
 }

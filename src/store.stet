@@ -129,6 +129,7 @@ fn replay(folder: Path, manifest: Manifest) -> Ledger {
       :ingested(commits) => for commit in commits {
         _ = ledger.add(commit) catch _ { panic("a commit is only saved once it has been accepted") }
       }
+      // allow(slow-guard): it only loops over the registers, once for each snapshot
       :published(name, points) => ledger.pin(name, points)
     }
   }
