@@ -172,6 +172,15 @@ test "whatever fails, a snapshot is published whole or not at all" with scenario
   ]))
 }
 
+test "a snapshot that anyone has been shown survives a power cut" with scenarios {
+  with_store(() => {
+    simulate(() => _ = run_command("s publish May"))
+    shown = catches("snapshots")
+    power_loss()
+    if not shown.is_empty() { expect catches("snapshots") == shown }
+  })
+}
+
 test "whatever fails in cleanup, no totals change" with scenarios {
   with_store(() => {
     _ = catches("publish May")
@@ -217,7 +226,7 @@ test "any run of commands agrees with the model" (events: Events, steps: Steps) 
     _ = catches("init")
     var delivered = Model {}, published = List<List<List<Text>>>()
     send_the_rest = Island.all.map(island => Step.send_log(island, 255))
-    for step in steps + send_the_rest {
+    for step in steps + send_the_rest + [:cleanup] {
       var sent = List<Commit>()
       match step {
         :send_one(index) => if not commits.is_empty() {
