@@ -17,3 +17,22 @@
 5. A command that's killed has happened completely or not at all, and one that succeeded lasts.
 6. The report names every missing log that holds something back, and no other.
 7. A damaged store is reported, and never gives wrong totals.
+
+## Other rules that a user would notice
+- A register is known once a commit comes from it or names it. The report can't name one that
+  nothing has mentioned, or a missing end of a log that nothing waits for.
+- A joint transaction's id is used once in the whole store. A part that names other registers than
+  the first part did is refused, and so is a second part from the same register.
+- A commit is a repeat if it has the same changes and the same joint mark, in any order. Repeats and
+  contradictions are still recognized after cleanup.
+- The registers are trusted about weights. A total may be negative, and the parts of a joint
+  transaction needn't add up to zero.
+- Names are compared byte for byte. One can't be empty, begin or end with a space, or have control
+  characters. An unknown field in a log is refused, and a blank line is skipped.
+- Totals are sorted by their columns, and a total of zero has no row. A name that a spreadsheet
+  would run as a formula is printed with a ' before it.
+- In the report, "This holds north at 3" is how far north could be read if every other register's
+  logs were complete. A reading point is the lowest such limit.
+- Publishing a name again succeeds while the reading points are the same, and is refused after that.
+- `init` leaves an existing store as it is, and no other command makes one.
+- Cleanup keeps every version beyond a reading point, and removes only the store's own files.

@@ -1,0 +1,2 @@
+{"register":"east","version":1,"changes":[{"vessel":"Tiare","species":"wahoo","kg":80}]}
+{"register":"east","version":2,"changes":[{"vessel":"Tiare","species":"tuna","kg":50}],"joint":{"id":"move-2","registers":["north","east"]}}
