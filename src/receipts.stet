@@ -40,7 +40,6 @@ pub fn Receipts.add(edit self, version: Version, fingerprint: u64) {
   spec unbroken = @unbroken
   spec early = @early
   while @early.swap_remove(@unbroken.size + 1) is some(next) {
-    invariant @unbroken.size >= unbroken.size
     invariant every each, _ in @early { each > @unbroken.size }
     invariant every each: Version {
       look_up(@unbroken, @early, each) == look_up(unbroken, early, each)
