@@ -133,9 +133,11 @@ pub fn Ledger.pin(edit self, name: Str, points: Points) {
 pub fn Ledger.add(edit self, commit: Commit) -> Bool {
   spec at = Place { register: commit.register, version: commit.version }
 
+  claim fails == (old self).is_contradicted_by(commit)
+
   // A version counts exactly once, the first time that it's accepted.
   claim if succeeds {
-    result == ((old self).fingerprint(at) is none) and @fingerprint(at) is not none
+    result == ((old self).fingerprint(at) is none) and @fingerprint(at) == commit.fingerprint()
   }
 
   claim every other: Place {
@@ -147,7 +149,13 @@ pub fn Ledger.add(edit self, commit: Commit) -> Bool {
     has_added(old @histories, @histories, commit, commit.changes)
   }
 
-  claim if succeeds and result and commit.joint is some(mark) { has_part(@joints, mark, at) }
+  claim if succeeds and result and commit.joint is some(mark) {
+    has_added_part(old @joints, @joints, mark, at)
+  } else {
+    identical(@joints, old @joints)
+  }
+
+  claim identical(@snapshots, old @snapshots)
 
   // So a reading point never moves back.
   claim every points: Points {
@@ -167,13 +175,42 @@ pub fn Ledger.add(edit self, commit: Commit) -> Bool {
   true
 }
 
-// The transaction has this part, and has or awaits one from each register that the mark names.
-pub spec fn has_part(joints: Joints, mark: JointMark, place: Place) -> Bool {
-  joints.get(mark.id) is some(joint)
-    and joint.arrived.has(place)
-    and every register in mark.registers {
-      joint.awaited.has(register) or any part in joint.arrived { part.register == register }
-    }
+// The only reasons to refuse a commit.
+pub spec fn Ledger.is_contradicted_by(self, commit: Commit) -> Bool {
+  if @fingerprint(Place { register: commit.register, version: commit.version }) is some(known) {
+    known != commit.fingerprint()
+  } else {
+    commit.joint is some(mark)
+      and @joints.get(mark.id) is some(joint)
+      and not has_room_for(joint, mark, commit.register)
+  }
+}
+
+// The transaction is between the registers that the mark names, and has no part from this one yet.
+pub spec fn has_room_for(joint: Joint, mark: JointMark, register: Str) -> Bool {
+  is_between(joint, mark.registers) and not has_part_from(joint, register)
+}
+
+pub spec fn is_between(joint: Joint, registers: [Text]) -> Bool {
+  every register: Text {
+    registers.has(register) == (joint.awaited.has(register) or has_part_from(joint, register))
+  }
+}
+
+pub spec fn has_part_from(joint: Joint, register: Str) -> Bool {
+  any part in joint.arrived { part.register == register }
+}
+
+// The transaction has its earlier parts and this one, and awaits the rest. No other has changed.
+pub spec fn has_added_part(was: Joints, now: Joints, mark: JointMark, place: Place) -> Bool {
+  now.get(mark.id) is some(joint)
+    and joint.arrived == (was.get(mark.id)?.arrived else []) + [place]
+    and is_between(joint, mark.registers)
+    and (every register in joint.awaited {
+      register != place.register
+        and (was.get(mark.id) is not some(earlier) or earlier.awaited.has(register))
+    })
+    and every id: Text { id == mark.id or identical(now.get(id), was.get(id)) }
 }
 
 pub fn Ledger.fingerprint(self, place: Place) -> u64? {
@@ -184,7 +221,14 @@ pub fn Ledger.fingerprint(self, place: Place) -> u64? {
 fn add_part(edit joints: Joints, mark: JointMark, place: Place) {
   proved require mark.registers.has(place.register)
 
-  claim if fails { identical(joints, old joints) } else { has_part(joints, mark, place) }
+  claim fails
+    == ((old joints).get(mark.id) is some(joint) and not has_room_for(joint, mark, place.register))
+  claim if fails {
+    identical(joints, old joints)
+  } else {
+    has_added_part(old joints, joints, mark, place)
+  }
+
   claim every points: Points {
     if splits_none(points, old joints) and not cut.includes(points, place) {
       splits_none(points, joints)
@@ -200,18 +244,13 @@ fn add_part(edit joints: Joints, mark: JointMark, place: Place) {
 }
 
 fn check_agrees(joint: Joint, mark: JointMark, place: Place) {
-  claim if succeeds {
-    every register in mark.registers {
-      joint.awaited.has(register) or any part in joint.arrived { part.register == register }
-    }
+  claim succeeds == has_room_for(joint, mark, place.register)
+
+  registers = joint.arrived.map(part => part.register) + joint.awaited
+  if Set.of(registers) != Set.of<Text>(mark.registers) {
+    fail Conflict.other_registers(mark.id, registers.sorted())
   }
 
-  claim if succeeds {
-    every part in joint.arrived { part.register != place.register }
-  }
-
-  registers = (joint.arrived.map(part => part.register) + joint.awaited).sorted()
-  if registers != mark.registers.sorted() { fail Conflict.other_registers(mark.id, registers) }
   if joint.arrived.first_where(part => part.register == place.register) is some(first) {
     fail Conflict.second_part(mark.id, first)
   }

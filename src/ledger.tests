@@ -1,3 +1,4 @@
+import ./logs { Name }
 import ./samples { ledger_of, local, part }
 
 // The tuna in a register at the current reading points.
@@ -37,6 +38,21 @@ test "a commit that contradicts an earlier one is refused, and changes nothing" 
   expect ledger.add(part("b", 1, 5, "t1", "c")) fails :other_registers("t1", _)
   expect ledger.add(part("c", 1, 5, "t1", "a")) fails :other_registers("t1", _)
   expect ledger == ledger_of(commits)
+}
+
+fn part_of_t1(register: Name, registers: List<Name>) -> Commit {
+  Commit { ..local(register, 1, 5), joint: JointMark { id: "t1", registers } }
+}
+
+test "a part has to name just the registers that the first did, in any order" {
+  var ledger = ledger_of([part_of_t1("b", ["c", "b", "a"])])
+  expect ledger.add(part_of_t1("a", ["a", "b"])) fails :other_registers("t1", ["a", "b", "c"])
+  expect ledger.add(part_of_t1("a", ["a", "b", "c", "d"])) fails :other_registers("t1", _)
+
+  expect ledger.add(part_of_t1("a", ["a", "b", "c"]))
+  expect ledger.tuna("a") == 0
+  expect ledger.add(part_of_t1("c", ["b", "a", "c"]))
+  expect ledger.tuna("a") == 5
 }
 
 test "a total may need more than 64 bits" {

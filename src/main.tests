@@ -72,6 +72,18 @@ test "one bad line keeps out every log of the command" with scenarios {
       "bad.log, line 2: a version 1 has already arrived with other contents. Nothing was added.",
     )
 
+    write_file("bad.log", log_of([part("c", 1, 200, "t1", "a")]))
+    expect run_command("s ingest bad.log") == failure(
+      1,
+      "bad.log, line 1: joint transaction t1 is already between a, b. Nothing was added.",
+    )
+
+    write_file("bad.log", log_of([part("b", 3, 200, "t1", "a")]))
+    expect run_command("s ingest b.log bad.log") == failure(
+      1,
+      "bad.log, line 1: joint transaction t1 is already b version 2. Nothing was added.",
+    )
+
     write_file("bad.log", `{"register":"b","version":0,"changes":[]}`)
     expect run_command("s ingest b.log bad.log")
       == failure(1, `bad.log, line 1: "version": must be at least 1. Nothing was added.`)
