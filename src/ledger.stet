@@ -15,14 +15,19 @@ pub type Ledger {
   claim every _, points in @snapshots { has_arrived(points, @registers) }
 
   // Whatever happens, a published snapshot keeps its points and its weights, and stays consistent.
-  claim every method {
-    every name, points in (old self).snapshots {
-      @snapshots.get(name) is some(now)
-        and identical(now, points)
-        and reads_the_same(points, old @histories, @histories)
-        and (splits_none(points, @joints) or not splits_none(points, old @joints))
-    }
+  claim every method { keeps_snapshots(old self, self) }
+
+pub spec fn keeps_snapshots(was: Ledger, now: Ledger) -> Bool {
+  every name, points in was.snapshots {
+    now.has_snapshot(name, points)
+      and reads_the_same(points, was.histories, now.histories)
+      and (splits_none(points, now.joints) or not splits_none(points, was.joints))
   }
+}
+
+pub spec fn Ledger.has_snapshot(self, name: Str, points: Points) -> Bool {
+  @snapshots.get(name) is some(pinned) and identical(pinned, points)
+}
 
 pub Ledger is Bytes { is_saved = true }
 
@@ -103,9 +108,15 @@ pub data NameTaken {}
 // Pins the current reading points under a name. Returns false if that name already has them, so
 // that it's safe to publish again after a crash.
 pub fn Ledger.publish(edit self, name: Str) -> Bool {
-  claim if not (old @snapshots).has(name) { succeeds and result }
+  claim if (old @snapshots).get(name) is some(pinned) {
+    succeeds == (old self).is_latest(pinned) and identical(self, old self) and (fails or not result)
+  } else {
+    succeeds and result
+  }
+
   claim if succeeds { @snapshots.get(name) is some(points) and @is_latest(points) }
-  claim if fails or not result { identical(self, old self) }
+  claim if succeeds and result { has_pinned(old self, self, name, @snapshots[name]) }
+  claim identical(self, Ledger { ..old self, snapshots: @snapshots })
 
   points = @reading_points()
   if @snapshots.get(name) is some(pinned) {
@@ -126,7 +137,17 @@ fn is_same(a: Points, b: Points) -> Bool {
 pub fn Ledger.pin(edit self, name: Str, points: Points) {
   require not @snapshots.has(name), has_arrived(points, @registers)
 
+  claim has_pinned(old self, self, name, points)
+  claim identical(self, Ledger { ..old self, snapshots: @snapshots })
+
   @snapshots[name] = points
+}
+
+// The snapshot comes after the earlier ones, which haven't changed.
+pub spec fn has_pinned(was: Ledger, now: Ledger, name: Str, points: Points) -> Bool {
+  now.has_snapshot(name, points)
+    and now.snapshots.keys() == was.snapshots.keys() + [name]
+    and every other, pinned in was.snapshots { now.has_snapshot(other, pinned) }
 }
 
 // Returns false for a repeat of a commit that has already arrived, which changes nothing.
