@@ -152,31 +152,15 @@ pub spec fn has_pinned(was: Ledger, now: Ledger, name: Str, points: Points) -> B
 
 // Returns false for a repeat of a commit that has already arrived, which changes nothing.
 pub fn Ledger.add(edit self, commit: Commit) -> Bool {
-  spec at = Place { register: commit.register, version: commit.version }
-
   claim fails == (old self).is_contradicted_by(commit)
 
   // A version counts exactly once, the first time that it's accepted.
-  claim if succeeds {
-    result == ((old self).fingerprint(at) is none) and @fingerprint(at) == commit.fingerprint()
-  }
-
-  claim every other: Place {
-    other == at or @fingerprint(other) == (old self).fingerprint(other)
-  }
-
-  claim if fails or not result { identical(self, old self) }
+  claim if succeeds { result == ((old self).fingerprint(place_of(commit)) is none) }
   claim if succeeds and result {
-    has_added(old @histories, @histories, commit, commit.changes)
-  }
-
-  claim if succeeds and result and commit.joint is some(mark) {
-    has_added_part(old @joints, @joints, mark, at)
+    has_accepted(old self, self, commit)
   } else {
-    identical(@joints, old @joints)
+    identical(self, old self)
   }
-
-  claim identical(@snapshots, old @snapshots)
 
   // So a reading point never moves back.
   claim every points: Points {
@@ -196,9 +180,30 @@ pub fn Ledger.add(edit self, commit: Commit) -> Bool {
   true
 }
 
+pub spec fn place_of(commit: Commit) -> Place {
+  Place { register: commit.register, version: commit.version }
+}
+
+// The ledger has gained the commit's receipt, weights and joint part, and nothing else.
+pub spec fn has_accepted(was: Ledger, now: Ledger, commit: Commit) -> Bool {
+  place = place_of(commit)
+  was.fingerprint(place) is none
+    and now.fingerprint(place) == commit.fingerprint()
+    and (every other: Place {
+      other == place or now.fingerprint(other) == was.fingerprint(other)
+    })
+    and has_added(was.histories, now.histories, commit, commit.changes)
+    and identical(now.snapshots, was.snapshots)
+    and if commit.joint is some(mark) {
+      has_added_part(was.joints, now.joints, mark, place)
+    } else {
+      identical(now.joints, was.joints)
+    }
+}
+
 // The only reasons to refuse a commit.
 pub spec fn Ledger.is_contradicted_by(self, commit: Commit) -> Bool {
-  if @fingerprint(Place { register: commit.register, version: commit.version }) is some(known) {
+  if @fingerprint(place_of(commit)) is some(known) {
     known != commit.fingerprint()
   } else {
     commit.joint is some(mark)
@@ -224,7 +229,8 @@ pub spec fn has_part_from(joint: Joint, register: Str) -> Bool {
 
 // The transaction has its earlier parts and this one, and awaits the rest. No other has changed.
 pub spec fn has_added_part(was: Joints, now: Joints, mark: JointMark, place: Place) -> Bool {
-  now.get(mark.id) is some(joint)
+  (was.get(mark.id) is not some(known) or has_room_for(known, mark, place.register))
+    and now.get(mark.id) is some(joint)
     and joint.arrived == (was.get(mark.id)?.arrived else []) + [place]
     and is_between(joint, mark.registers)
     and (every register in joint.awaited {

@@ -1,0 +1,85 @@
+// The lemmas that relate a ledger's own records to the commits that they came from.
+part of rules
+
+proof fn agrees_on_gaps(ledger: Ledger, commits: [Commit], points: Points) {
+  require has_receipts(ledger, commits)
+
+  claim has_arrived(points, ledger.registers) == skips_none(commits, points)
+
+  prove every register, point in points {
+    if skips_none(commits, points) { point <= unbroken_to(ledger.registers, register) }
+  } by {
+    end = unbroken_to(ledger.registers, register)
+    if end < point {
+      gap = Place { register, version: end + 1 }
+      prove includes(points, gap) and ledger.fingerprint(gap) is none
+    }
+  }
+}
+
+proof fn agrees_on_part(joints: Joints, commits: [Commit], points: Points, id: Str, register: Str) {
+  require has_every_part(joints, commits), has_no_other_part(joints, commits), joints.has(id)
+
+  claim reads_part(commits, points, id, register)
+    == any part in joints[id].arrived { part.register == register and includes(points, part) }
+}
+
+proof fn whole_splits_none(joints: Joints, commits: [Commit], points: Points) {
+  require has_every_part(joints, commits),
+    has_no_other_part(joints, commits),
+    has_one_part_each(joints)
+  require reads_whole(commits, points)
+
+  claim splits_none(points, joints)
+
+  prove every id, joint in joints {
+    every part in joint.arrived {
+      if includes(points, part) { cut.is_all_in(joint, points) }
+    }
+  } by {
+    prove any commit in commits { place_of(commit) == part and is_part_of(commit, id) }
+    prove every register: Text {
+      if joint.awaited.has(register) or has_part_from(joint, register) {
+        any each in joint.arrived { each.register == register and includes(points, each) }
+      }
+    } by {
+      prove reads_part(commits, points, id, register)
+      agrees_on_part(joints, commits, points, id, register)
+    }
+
+    if joint.awaited.first() is some(register) { prove joint.awaited.has(register) }
+  }
+}
+
+proof fn unsplit_is_whole(joints: Joints, commits: [Commit], points: Points) {
+  require has_every_part(joints, commits), has_no_other_part(joints, commits)
+  require splits_none(points, joints)
+
+  claim reads_whole(commits, points)
+
+  prove every commit in commits {
+    if includes(points, place_of(commit)) and commit.joint is some(mark) {
+      every register in mark.registers { reads_part(commits, points, mark.id, register) }
+    }
+  } by {
+    if commit.joint is some(joined) {
+      prove cut.is_all_in(joints[joined.id], points)
+      prove every register in joined.registers {
+        reads_part(commits, points, joined.id, register)
+      } by {
+        prove has_part_from(joints[joined.id], register)
+        agrees_on_part(joints, commits, points, joined.id, register)
+      }
+    }
+  }
+}
+
+proof fn agrees_on_consistency(ledger: Ledger, commits: [Commit]) {
+  require records(ledger, commits)
+
+  claim every other: Points { ledger.is_consistent(other) == is_consistent(commits, other) } by {
+    agrees_on_gaps(ledger, commits, other)
+    if splits_none(other, ledger.joints) { unsplit_is_whole(ledger.joints, commits, other) }
+    if reads_whole(commits, other) { whole_splits_none(ledger.joints, commits, other) }
+  }
+}

@@ -1,0 +1,156 @@
+// The spec's rules, in terms of nothing but the commits that a store has accepted, and the proofs
+// that a ledger keeps them. Nothing here runs.
+part proofs/rules
+
+import ./cut { Joints, Place, Points, includes, is_at_or_before, point_of, splits_none }
+import ./ledger {
+  Ledger, has_accepted, has_arrived, has_part_from, is_between, place_of, unbroken_to,
+}
+import ./logs { Commit }
+
+pub spec fn is_part_of(commit: Commit, id: Str) -> Bool {
+  commit.joint is some(mark) and mark.id == id
+}
+
+// Every version that the points read is among the commits.
+pub spec fn skips_none(commits: [Commit], points: Points) -> Bool {
+  every place: Place {
+    if includes(points, place) {
+      any commit in commits { place_of(commit) == place }
+    }
+  }
+}
+
+// The points read the part that this register has in the transaction.
+pub spec fn reads_part(commits: [Commit], points: Points, id: Str, register: Str) -> Bool {
+  any part in commits {
+    part.register == register and is_part_of(part, id) and includes(points, place_of(part))
+  }
+}
+
+// Rule 1: a joint transaction that's read in one register is read in all that it names.
+pub spec fn reads_whole(commits: [Commit], points: Points) -> Bool {
+  every commit in commits {
+    if includes(points, place_of(commit)) and commit.joint is some(mark) {
+      every register in mark.registers { reads_part(commits, points, mark.id, register) }
+    }
+  }
+}
+
+pub spec fn is_consistent(commits: [Commit], points: Points) -> Bool {
+  skips_none(commits, points) and reads_whole(commits, points)
+}
+
+// Rule 2: no consistent points read further in any register.
+pub spec fn is_latest(commits: [Commit], points: Points) -> Bool {
+  is_consistent(commits, points) and every other: Points {
+    if is_consistent(commits, other) { is_at_or_before(other, points) }
+  }
+}
+
+// Two commits that no store could hold together.
+pub spec fn clashes(earlier: Commit, commit: Commit) -> Bool {
+  if place_of(earlier) == place_of(commit) {
+    earlier.fingerprint() != commit.fingerprint()
+  } else {
+    earlier.joint is some(first)
+      and commit.joint is some(mark)
+      and first.id == mark.id
+      and (earlier.register == commit.register
+        or not has_same_names(first.registers, mark.registers))
+  }
+}
+
+pub spec fn has_same_names(a: [Text], b: [Text]) -> Bool {
+  every name: Text { a.has(name) == b.has(name) }
+}
+
+// The ledger has a receipt for each of these commits, and for no other.
+pub spec fn has_receipts(ledger: Ledger, commits: [Commit]) -> Bool {
+  (every commit in commits { ledger.fingerprint(place_of(commit)) == commit.fingerprint() })
+    and every place: Place {
+      if ledger.fingerprint(place) is not none {
+        any commit in commits { place_of(commit) == place }
+      }
+    }
+}
+
+// Each joint commit is a part of the transaction that it names, which is between its registers.
+pub spec fn has_every_part(joints: Joints, commits: [Commit]) -> Bool {
+  every commit in commits {
+    if commit.joint is some(mark) {
+      joints.get(mark.id) is some(joint)
+        and joint.arrived.has(place_of(commit))
+        and is_between(joint, mark.registers)
+    }
+  }
+}
+
+// No transaction has any other part.
+pub spec fn has_no_other_part(joints: Joints, commits: [Commit]) -> Bool {
+  every id, joint in joints {
+    every part in joint.arrived {
+      any commit in commits { place_of(commit) == part and is_part_of(commit, id) }
+    }
+  }
+}
+
+// A transaction is only known by a part, and each register's one part has arrived or is awaited.
+pub spec fn has_one_part_each(joints: Joints) -> Bool {
+  every _, joint in joints {
+    not joint.arrived.is_empty() and every part in joint.arrived {
+      not joint.awaited.has(part.register)
+        and every other in joint.arrived { other.register != part.register or other == part }
+    }
+  }
+}
+
+// The ledger's receipts and transactions are those of just these commits.
+pub spec fn records(ledger: Ledger, commits: [Commit]) -> Bool {
+  has_receipts(ledger, commits)
+    and has_every_part(ledger.joints, commits)
+    and has_no_other_part(ledger.joints, commits)
+    and has_one_part_each(ledger.joints)
+}
+
+pub proof fn starts_empty() { claim records(Ledger.new(), []) }
+
+pub proof fn add_is_recorded(was: Ledger, now: Ledger, commits: [Commit], commit: Commit) {
+  require records(was, commits), has_accepted(was, now, commit)
+
+  claim records(now, commits + [commit])
+}
+
+// Rule 4: a commit is only refused if it clashes with an earlier one, however late it comes.
+pub proof fn refuses_only_a_clash(ledger: Ledger, commits: [Commit], commit: Commit) {
+  require records(ledger, commits)
+  require commit.fingerprint() returns _,
+    every earlier in commits { earlier.fingerprint() returns _ }
+
+  claim if ledger.is_contradicted_by(commit) {
+    any earlier in commits { clashes(earlier, commit) }
+  }
+
+  if ledger.fingerprint(place_of(commit)) is none
+      and commit.joint is some(mark)
+      and ledger.joints.get(mark.id) is some(joint) {
+    prove every earlier in commits {
+      if earlier.joint is some(first) and first.id == mark.id and not clashes(earlier, commit) {
+        is_between(joint, mark.registers) and earlier.register != commit.register
+      }
+    }
+
+    prove any earlier in commits {
+      place_of(earlier) == joint.arrived[0] and is_part_of(earlier, mark.id)
+    }
+  }
+}
+
+// Rules 1 and 2.
+pub proof fn reads_the_latest(ledger: Ledger, commits: [Commit]) {
+  require records(ledger, commits)
+
+  claim is_latest(commits, ledger.reading_points())
+
+  agrees_on_consistency(ledger, commits)
+}
