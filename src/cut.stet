@@ -20,7 +20,13 @@ pub data Joint { arrived: List<Place>, awaited: List<Text> }
 // Joint transactions by id.
 pub type Joints = Map<Text, Joint>
 
-pub fn point_of(points: Points, register: Str) -> Point { points.get(register) else 0 }
+pub fn point_of(points: Points, register: Str) -> Point {
+  claim every version: Version {
+    (version <= result) == includes(points, Place { register, version })
+  }
+
+  points.get(register) else 0
+}
 
 pub spec fn includes(points: Points, place: Place) -> Bool {
   points.get(place.register) is some(point) and place.version <= point

@@ -75,10 +75,14 @@ pub fn Ledger.received(self) -> Points {
   points
 }
 
-pub spec fn Ledger.is_latest(self, points: Points) -> Bool {
-  @is_consistent(points) and every other: Points {
+pub spec fn Ledger.is_current_or_later(self, points: Points) -> Bool {
+  every other: Points {
     if @is_consistent(other) { is_at_or_before(other, points) }
   }
+}
+
+pub spec fn Ledger.is_latest(self, points: Points) -> Bool {
+  @is_consistent(points) and @is_current_or_later(points)
 }
 
 pub fn Ledger.reading_points(self) -> Points {
@@ -116,7 +120,6 @@ pub fn Ledger.publish(edit self, name: Str) -> Bool {
 
   claim if succeeds { @snapshots.get(name) is some(points) and @is_latest(points) }
   claim if succeeds and result { has_pinned(old self, self, name, @snapshots[name]) }
-  claim identical(self, Ledger { ..old self, snapshots: @snapshots })
 
   points = @reading_points()
   if @snapshots.get(name) is some(pinned) {
@@ -138,14 +141,14 @@ pub fn Ledger.pin(edit self, name: Str, points: Points) {
   require not @snapshots.has(name), has_arrived(points, @registers)
 
   claim has_pinned(old self, self, name, points)
-  claim identical(self, Ledger { ..old self, snapshots: @snapshots })
 
   @snapshots[name] = points
 }
 
-// The snapshot comes after the earlier ones, which haven't changed.
+// The snapshot comes after the earlier ones, and nothing else is different.
 pub spec fn has_pinned(was: Ledger, now: Ledger, name: Str, points: Points) -> Bool {
-  now.has_snapshot(name, points)
+  identical(now, Ledger { ..was, snapshots: now.snapshots })
+    and now.has_snapshot(name, points)
     and now.snapshots.keys() == was.snapshots.keys() + [name]
     and every other, pinned in was.snapshots { now.has_snapshot(other, pinned) }
 }
@@ -160,11 +163,6 @@ pub fn Ledger.add(edit self, commit: Commit) -> Bool {
     has_accepted(old self, self, commit)
   } else {
     identical(self, old self)
-  }
-
-  // So a reading point never moves back.
-  claim every points: Points {
-    if (old self).is_consistent(points) { @is_consistent(points) }
   }
 
   place = Place { register: commit.register, version: commit.version }
@@ -194,6 +192,10 @@ pub spec fn has_accepted(was: Ledger, now: Ledger, commit: Commit) -> Bool {
     })
     and has_added(was.histories, now.histories, commit, commit.changes)
     and identical(now.snapshots, was.snapshots)
+    // So a reading point never moves back.
+    and (every points: Points {
+      if was.is_consistent(points) { now.is_consistent(points) }
+    })
     and if commit.joint is some(mark) {
       has_added_part(was.joints, now.joints, mark, place)
     } else {
@@ -286,16 +288,18 @@ fn check_agrees(joint: Joint, mark: JointMark, place: Place) {
 // Merges the versions that neither a snapshot nor the current reading points can tell apart.
 // Fingerprints and joint transactions stay, so that an old log is still known if it's sent again.
 pub fn Ledger.clean_up(edit self) {
-  claim identical(self, Ledger { ..old self, histories: @histories })
-
-  // Reading points never move back, so this covers the totals now and all those to come.
-  claim every points: Points {
-    if is_at_or_before((old self).reading_points(), points) {
-      reads_the_same(points, old @histories, @histories)
-    }
-  }
+  claim has_cleaned_up(old self, self)
 
   @histories = accounts.compact(@histories, @snapshots.values(), @reading_points())
+}
+
+pub spec fn has_cleaned_up(was: Ledger, now: Ledger) -> Bool {
+  identical(now, Ledger { ..was, histories: now.histories })
+    and keeps_snapshots(was, now)
+    // Reading points never move back, so this covers the totals now and all those to come.
+    and every points: Points {
+      if was.is_current_or_later(points) { reads_the_same(points, was.histories, now.histories) }
+    }
 }
 
 pub fn Ledger.entry_count(self) -> Int {

@@ -1,10 +1,15 @@
 // The spec's rules, in terms of nothing but the commits that a store has accepted, and the proofs
 // that a ledger keeps them. Nothing here runs.
+//
+// A new ledger stands for no commits, and goes on standing for those that it has accepted,
+// whichever of its methods are called. The lemmas at the end say what follows from that.
 part proofs/rules
 
+import ./accounts { Account, Histories, has_added, kg_added, kg_of }
 import ./cut { Joints, Place, Points, includes, is_at_or_before, point_of, splits_none }
 import ./ledger {
-  Ledger, has_accepted, has_arrived, has_part_from, is_between, place_of, unbroken_to,
+  Ledger, has_accepted, has_cleaned_up, has_pinned, has_arrived, has_part_from, is_between,
+  place_of, unbroken_to,
 }
 import ./logs { Commit }
 
@@ -46,6 +51,17 @@ pub spec fn is_latest(commits: [Commit], points: Points) -> Bool {
   is_consistent(commits, points) and every other: Points {
     if is_consistent(commits, other) { is_at_or_before(other, points) }
   }
+}
+
+// Rule 4: an account's catch is the sum of its changes in the commits that are read.
+pub spec fn kg_caught(commits: [Commit], points: Points, account: Account) -> Int {
+  commits.sum(
+    commit => if commit.register == account.register and includes(points, place_of(commit)) {
+      kg_added(commit.changes, account)
+    } else {
+      0
+    }
+  )
 }
 
 // Two commits that no store could hold together.
@@ -113,12 +129,54 @@ pub spec fn records(ledger: Ledger, commits: [Commit]) -> Bool {
     and has_one_part_each(ledger.joints)
 }
 
-pub proof fn starts_empty() { claim records(Ledger.new(), []) }
+pub spec fn weighs(histories: Histories, commits: [Commit], points: Points) -> Bool {
+  every account: Account {
+    kg_of(histories, account, point_of(points, account.register))
+      == kg_caught(commits, points, account)
+  }
+}
 
-pub proof fn add_is_recorded(was: Ledger, now: Ledger, commits: [Commit], commit: Commit) {
-  require records(was, commits), has_accepted(was, now, commit)
+// The ledger knows of just these commits, and has their weights wherever it can still be read.
+pub spec fn stands_for(ledger: Ledger, commits: [Commit]) -> Bool {
+  records(ledger, commits)
+    and commits.all_distinct(commit => place_of(commit))
+    and (every _, points in ledger.snapshots {
+      ledger.is_consistent(points) and weighs(ledger.histories, commits, points)
+    })
+    and every points: Points {
+      if ledger.is_current_or_later(points) { weighs(ledger.histories, commits, points) }
+    }
+}
 
-  claim records(now, commits + [commit])
+pub proof fn starts_empty() { claim stands_for(Ledger.new(), []) }
+
+pub proof fn holds_after_add(was: Ledger, now: Ledger, commits: [Commit], commit: Commit) {
+  require stands_for(was, commits), has_accepted(was, now, commit)
+
+  claim stands_for(now, commits + [commit])
+
+  add_is_recorded(was, now, commits, commit)
+  add_is_weighed(was.histories, now.histories, commits, commit)
+}
+
+pub proof fn holds_after_pin(
+  was: Ledger,
+  now: Ledger,
+  commits: [Commit],
+  name: Str,
+  points: Points,
+) {
+  require stands_for(was, commits), has_pinned(was, now, name, points), is_latest(commits, points)
+
+  claim stands_for(now, commits)
+
+  agrees_on_consistency(was, commits)
+}
+
+pub proof fn holds_after_cleanup(was: Ledger, now: Ledger, commits: [Commit]) {
+  require stands_for(was, commits), has_cleaned_up(was, now)
+
+  claim stands_for(now, commits)
 }
 
 // Rule 4: a commit is only refused if it clashes with an earlier one, however late it comes.
@@ -153,4 +211,30 @@ pub proof fn reads_the_latest(ledger: Ledger, commits: [Commit]) {
   claim is_latest(commits, ledger.reading_points())
 
   agrees_on_consistency(ledger, commits)
+}
+
+// Rule 1, for a snapshot of any age.
+pub proof fn snapshots_are_consistent(ledger: Ledger, commits: [Commit]) {
+  require stands_for(ledger, commits)
+
+  claim every _, points in ledger.snapshots { is_consistent(commits, points) }
+
+  agrees_on_consistency(ledger, commits)
+}
+
+// Rule 4.
+pub proof fn counts_each_catch_once(
+  ledger: Ledger,
+  commits: [Commit],
+  points: Points,
+  account: Account,
+) {
+  require stands_for(ledger, commits)
+  require ledger.is_latest(points) or any name: Text { ledger.has_snapshot(name, points) }
+
+  claim if ledger.balances(points) returns balances {
+    (balances.get(account) else 0) == kg_caught(commits, points, account)
+  }
+
+  claim commits.all_distinct(commit => place_of(commit))
 }

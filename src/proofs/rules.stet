@@ -83,3 +83,17 @@ proof fn agrees_on_consistency(ledger: Ledger, commits: [Commit]) {
     if reads_whole(commits, other) { whole_splits_none(ledger.joints, commits, other) }
   }
 }
+
+proof fn add_is_recorded(was: Ledger, now: Ledger, commits: [Commit], commit: Commit) {
+  require records(was, commits), has_accepted(was, now, commit)
+
+  claim records(now, commits + [commit])
+}
+
+proof fn add_is_weighed(was: Histories, now: Histories, commits: [Commit], commit: Commit) {
+  require has_added(was, now, commit, commit.changes)
+
+  claim every points: Points {
+    if weighs(was, commits, points) { weighs(now, commits + [commit], points) }
+  }
+}
