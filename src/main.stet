@@ -102,15 +102,11 @@ fn describe_snapshot(name: Str, points: Points) -> Text {
 }
 
 fn show_totals(folder: Path, options: TotalsOptions) -> Text {
+  columns: [Column] = if options.columns.is_empty() { Column.all } else { options.columns }
   ledger = store.load(folder)
-  points = if options.snapshot is some(name) {
-    ledger.snapshots.get(name) else fail Refusal { message: "no snapshot is named {name}" }
-  } else {
-    ledger.reading_points()
+  totals.of(ledger, options.snapshot, columns) catch unknown {
+    fail Refusal { message: "no snapshot is named {unknown.name}" }
   }
-
-  balances = ledger.balances(points)
-  totals.to_csv(balances, if options.columns.is_empty() { Column.all } else { options.columns })
 }
 
 // Returns what to print.

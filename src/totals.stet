@@ -1,6 +1,9 @@
-// Adds balances up, and writes them as CSV.
+// Adds a ledger's balances up, and writes them as CSV.
+part proofs/totals
+
 import csv
 import ./accounts { Account, Balances }
+import ./ledger { Ledger, keeps_snapshots }
 
 pub type Column = register | vessel | species
 
@@ -12,20 +15,106 @@ fn Column.of(self, account: Account) -> Text {
   }
 }
 
+// The total of the accounts that have these names in the chosen columns.
+pub data Row { names: List<Text>, kg: i128 }
+
+spec fn kg_under(entries: [MapEntry<Account, i128>], columns: [Column], names: [Text]) -> Int {
+  entries.sum(entry => if is_under(entry.key, columns, names) { entry.value } else { 0 })
+}
+
+spec fn is_under(account: Account, columns: [Column], names: [Text]) -> Bool {
+  names == columns.map(column => column.of(account))
+}
+
 // Has a row for each combination of the columns' values whose total isn't zero. The rows are
-// sorted, so the text doesn't depend on the order in which logs arrived.
-pub fn to_csv(balances: Balances, columns: [Column]) -> Text {
+// sorted, so they don't depend on the order in which logs arrived.
+pub fn add_up(balances: Balances, columns: [Column]) -> List<Row> {
+  claim every row in result {
+    row.kg != 0 and row.kg == kg_under(balances.entry_list(), columns, row.names)
+  }
+
+  claim every names: List<Text> {
+    kg_under(balances.entry_list(), columns, names) == 0 or any row in result { row.names == names }
+  }
+
+  claim result.strictly_sorted((a, b) => a.names < b.names)
+
   var totals = Map<List<Text>, i128>()
   for account, kg in balances {
+    invariant every names: List<Text> {
+      (totals.get(names) else 0)
+        == kg_under(balances.entry_list()[..balances.size - _rest.size()], columns, names)
+    }
+
     totals.get_or_insert(columns.map(column => column.of(account)), 0) += kg
   }
 
+  totals.retain((_, kg) => kg != 0)
+  proof rows_can_be_sorted(totals.keys())
+  groups = totals.keys().sorted()
+  prove every j in 0..groups.size {
+    every i in 0..j { groups[i] != groups[j] }
+  }
+
+  prove every j in 0..groups.size {
+    every i in 0..j { not (groups[j] < groups[i]) }
+  }
+
+  prove every j in 0..groups.size {
+    every i in 0..j { groups[i] < groups[j] }
+  }
+
+  groups.map(names => Row { names, kg: totals[names] })
+}
+
+fn to_csv(balances: Balances, columns: [Column]) -> Text {
+  write(add_up(balances, columns), columns)
+}
+
+fn write(rows: [Row], columns: [Column]) -> Text {
   // Names come from other people's logs, so one mustn't run as a formula in a spreadsheet.
   var out = csv.Writer.for_people(',', line_ending: :lf)
   out.write_row(columns.map(column => "{column.name}") + ["kg"])
-  for names in totals.keys().sorted() {
-    if totals[names] != 0 { out.write_row(names + ["{totals[names]}"]) }
-  }
+  for row in rows { out.write_row(row.names + ["{row.kg}"]) }
 
   out.take_text()
+}
+
+pub data NoSnapshot { name: Text }
+
+// Reads a snapshot, or else the current reading points.
+pub fn of(ledger: Ledger, snapshot: Text?, columns: [Column]) -> Text {
+  claim if snapshot is not some(name) {
+    succeeds and result == to_csv(ledger.balances(ledger.reading_points()), columns)
+  } else if ledger.snapshots.get(name) is some(pinned) {
+    succeeds and result == to_csv(ledger.balances(pinned), columns)
+  } else {
+    fails
+  }
+
+  points = if snapshot is some(name) {
+    ledger.snapshots.get(name) else fail NoSnapshot { name }
+  } else {
+    ledger.reading_points()
+  }
+
+  to_csv(ledger.balances(points), columns)
+}
+
+// Rule 3: a snapshot's totals are the same text in any later ledger.
+pub proof fn snapshot_totals_never_change(was: Ledger, now: Ledger, name: Text, columns: [Column]) {
+  require keeps_snapshots(was, now), was.snapshots.has(name)
+
+  claim if of(was, name, columns) returns first and of(now, name, columns) returns later {
+    later == first
+  }
+
+  points = was.snapshots[name]
+  if was.balances(points) returns a
+      and now.balances(points) returns b
+      and add_up(a, columns) returns _
+      and add_up(b, columns) returns _ {
+    prove every account: Account { a.get(account) == b.get(account) }
+    order_is_ignored(a, b, columns)
+  }
 }
