@@ -5,7 +5,7 @@
 // whichever of its methods are called. The lemmas at the end say what follows from that.
 part proofs/rules
 
-import ./accounts { Account, Histories, has_added, kg_added, kg_of }
+import ./accounts { Account, Histories, has_added, kg_added, kg_of, reads_the_same }
 import ./cut { Joints, Place, Points, includes, is_at_or_before, point_of, splits_none }
 import ./ledger {
   Ledger, has_accepted, has_cleaned_up, has_pinned, has_arrived, has_part_from, is_between,
@@ -138,6 +138,8 @@ pub spec fn weighs(histories: Histories, commits: [Commit], points: Points) -> B
 
 // The ledger knows of just these commits, and has their weights wherever it can still be read.
 pub spec fn stands_for(ledger: Ledger, commits: [Commit]) -> Bool {
+  opaque
+
   records(ledger, commits)
     and commits.all_distinct(commit => place_of(commit))
     and (every _, points in ledger.snapshots {
@@ -157,6 +159,37 @@ pub proof fn holds_after_add(was: Ledger, now: Ledger, commits: [Commit], commit
 
   add_is_recorded(was, now, commits, commit)
   add_is_weighed(was.histories, now.histories, commits, commit)
+}
+
+// A list of commits, which unlike the code's lists may have any length.
+pub spec data Accepted { commits: List<Commit> }
+
+// The ledger has accepted just these commits since, in this order.
+pub spec fn has_ingested(was: Ledger, now: Ledger, commits: [Commit]) -> Bool {
+  identical(now.snapshots, was.snapshots) and every earlier: Accepted {
+    if stands_for(was, earlier.commits) { stands_for(now, earlier.commits + commits) }
+  }
+}
+
+pub proof fn ingests_one_more(
+  first: Ledger,
+  was: Ledger,
+  now: Ledger,
+  commits: [Commit],
+  commit: Commit,
+) {
+  require has_ingested(first, was, commits), has_accepted(was, now, commit)
+
+  claim has_ingested(first, now, commits + [commit])
+
+  prove every earlier: Accepted {
+    if stands_for(first, earlier.commits) {
+      stands_for(now, earlier.commits + (commits + [commit]))
+    }
+  } by {
+    holds_after_add(was, now, earlier.commits + commits, commit)
+    prove earlier.commits + (commits + [commit]) == earlier.commits + commits + [commit]
+  }
 }
 
 pub proof fn holds_after_pin(
@@ -237,4 +270,33 @@ pub proof fn counts_each_catch_once(
   }
 
   claim commits.all_distinct(commit => place_of(commit))
+}
+
+// Rule 3, however the later ledger was rebuilt: what came after a snapshot lies beyond its points.
+pub proof fn later_commits_change_no_snapshot(
+  was: Ledger,
+  now: Ledger,
+  commits: [Commit],
+  later: [Commit],
+  name: Str,
+  points: Points,
+) {
+  require stands_for(was, commits), was.has_snapshot(name, points)
+  require stands_for(now, commits + later), now.has_snapshot(name, points)
+
+  claim reads_the_same(points, was.histories, now.histories)
+
+  snapshots_are_consistent(was, commits)
+  prove every at in 0..later.size { not includes(points, place_of(later[at])) } by {
+    prove (commits + later)[commits.size + at] == later[at]
+    prove every i in 0..commits.size { place_of(commits[i]) != place_of(later[at]) } by {
+      prove (commits + later)[i] == commits[i]
+    }
+  }
+
+  prove every account: Account {
+    kg_caught(commits + later, points, account) == kg_caught(commits, points, account)
+  } by {
+    prove kg_caught(later, points, account) == 0
+  }
 }

@@ -4,14 +4,17 @@
 // lists the segments that count, in order, each with its checksum. It's replaced in one rename once
 // the new segment is durable, so a crash leaves the old ledger or the new one. Cleanup writes the
 // whole ledger as one segment, the base, which takes the place of all those before it.
+part replay, proofs/store
+
 import bytes { Bytes }
 import file_changes
 import file_trees
 import io
 import xxh
 import ./cut { Points }
-import ./ledger { Ledger }
+import ./ledger { Ledger, has_pinned, keeps_snapshots }
 import ./logs { Commit }
+import ./rules { Accepted, has_ingested, is_latest, stands_for }
 
 pub type Record = ingested(List<Commit>) | published(name: Text, points: Points)
 
@@ -56,6 +59,9 @@ pub fn create(folder: Path) {
 }
 
 pub fn load(folder: Path) -> Ledger {
+  claim before replay(_, manifest) { last load_manifest returned manifest }
+  claim if succeeds { last replay returned ledger and identical(result, ledger) }
+
   _lock = lock(folder, shared: true)
   ledger = replay(folder, load_manifest(folder))
 
@@ -117,25 +123,43 @@ fn lock(folder: Path, shared: Bool) -> io.Lock {
   }
 }
 
+// Applies the record in each of the manifest's segments to its base, once and in order.
 fn replay(folder: Path, manifest: Manifest) -> Ledger {
+  claim before load_segment<Ledger>(_, segment) { manifest.base == segment }
+  claim before load_record(_, segment) { manifest.changes.get(load_record.calls.size) == segment }
+  claim if succeeds { load_record.calls.size == manifest.changes.size }
+  claim if succeeds and manifest.base is none { has_replayed(Ledger.new(), result, records_read()) }
+  claim if succeeds and manifest.base is not none {
+    any load_segment<Ledger>(_, _) returned saved { has_replayed(saved, result, records_read()) }
+  }
+
   var ledger = if manifest.base is some(base) {
     load_segment<Ledger>(folder, base)
   } else {
     Ledger.new()
   }
 
-  for segment in manifest.changes {
-    match load_segment<Record>(folder, segment) {
-      :ingested(commits) => for commit in commits {
-        _ = ledger.add(commit) catch _ { panic("a commit is only saved once it has been accepted") }
-      }
-      // allow(slow-guard): it only loops over the registers, once for each snapshot
-      :published(name, points) => ledger.pin(name, points)
-    }
+  spec start = ledger
+  for done, segment in manifest.changes {
+    invariant load_record.calls.size == done
+    invariant has_replayed(start, ledger, records_read())
+
+    spec was = ledger
+    spec records = records_read()
+    record = load_record(folder, segment)
+    apply(edit ledger, record)
+    proof replays_one_more(start, was, ledger, records, record)
+    prove identical(records_read(), records + [record])
   }
 
   ledger
 }
+
+spec fn records_read() -> [Record] {
+  load_record.calls.map(call => call.result else :ingested([]))
+}
+
+fn load_record(folder: Path, segment: Segment) -> Record { load_segment<Record>(folder, segment) }
 
 fn load_segment<T: Bytes<bytes.Anywhere> + Owned>(folder: Path, segment: Segment) -> T {
   name = segment.name()

@@ -1,4 +1,5 @@
 import system { FakeDisk }
+import ./model { Events }
 import ./samples { ledger_of, local, part }
 
 with Fs, Disk, FileInfo, FileControl = FakeDisk.new()
@@ -89,4 +90,20 @@ test "a lost or swapped segment is noticed" {
 
   io.remove("s/00000001.segment")
   expect load("s") fails :damaged("00000001.segment")
+}
+
+test "any ledger reads back from a base, with its snapshots in order" (
+  events: Events,
+  order: List<u8>,
+) {
+  var unsent = model.commits_of(events), ledger = Ledger.new()
+  for number, index in order {
+    if unsent.is_empty() { break }
+    expect ledger.add(unsent.swap_remove(Int(index) % unsent.size))
+    if index % 3 == 0 { expect ledger.publish("p{index} {number}") }
+  }
+
+  ledger.clean_up()
+  restored = bytes.try_decode<Ledger>(bytes.encode(ledger))
+  expect restored == ledger and restored?.snapshots.keys() == ledger.snapshots.keys()
 }

@@ -2,8 +2,9 @@
 part proofs/totals
 
 import csv
-import ./accounts { Account, Balances }
-import ./ledger { Ledger, keeps_snapshots }
+import ./accounts { Account, Balances, reads_the_same }
+import ./cut { Points }
+import ./ledger { Ledger }
 
 pub type Column = register | vessel | species
 
@@ -101,15 +102,21 @@ pub fn of(ledger: Ledger, snapshot: Text?, columns: [Column]) -> Text {
   to_csv(ledger.balances(points), columns)
 }
 
-// Rule 3: a snapshot's totals are the same text in any later ledger.
-pub proof fn snapshot_totals_never_change(was: Ledger, now: Ledger, name: Text, columns: [Column]) {
-  require keeps_snapshots(was, now), was.snapshots.has(name)
+// Rule 3: while a snapshot keeps its points and its weights, its totals are the same text.
+pub proof fn snapshot_totals_never_change(
+  was: Ledger,
+  now: Ledger,
+  name: Text,
+  points: Points,
+  columns: [Column],
+) {
+  require was.has_snapshot(name, points), now.has_snapshot(name, points)
+  require reads_the_same(points, was.histories, now.histories)
 
   claim if of(was, name, columns) returns first and of(now, name, columns) returns later {
     later == first
   }
 
-  points = was.snapshots[name]
   if was.balances(points) returns a
       and now.balances(points) returns b
       and add_up(a, columns) returns _

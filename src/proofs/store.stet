@@ -1,0 +1,33 @@
+part of store
+
+proof fn replays_one_more(
+  first: Ledger,
+  was: Ledger,
+  now: Ledger,
+  records: [Record],
+  record: Record,
+) {
+  require has_replayed(first, was, records), keeps_snapshots(was, now), describes(record, was, now)
+
+  claim has_replayed(first, now, records + [record])
+
+  all = records + [record]
+  prove identical(all[..all.size - 1], records)
+  prove keeps_snapshots(first, now)
+  prove every earlier: Accepted {
+    if stands_for(first, earlier.commits) and pins_the_latest(earlier.commits, all) {
+      stands_for(now, earlier.commits + commits_in(all))
+    }
+  } by {
+    so_far = Accepted { commits: earlier.commits + commits_in(records) }
+    prove stands_for(was, so_far.commits)
+    match record {
+      :ingested(commits) => {
+        prove earlier.commits + commits_in(all) == so_far.commits + commits
+      }
+      :published(name, points) => {
+        rules.holds_after_pin(was, now, so_far.commits, name, points)
+      }
+    }
+  }
+}

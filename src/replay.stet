@@ -1,0 +1,64 @@
+// What a saved record does to a ledger. Nothing here touches a file.
+part of store
+
+// The record says all that has changed.
+spec fn describes(record: Record, was: Ledger, now: Ledger) -> Bool {
+  match record {
+    :ingested(commits) => has_ingested(was, now, commits)
+    :published(name, points) => has_pinned(was, now, name, points)
+  }
+}
+
+fn apply(edit ledger: Ledger, record: Record) {
+  claim describes(record, old ledger, ledger)
+  claim keeps_snapshots(old ledger, ledger)
+
+  match record {
+    :ingested(commits) => for done, commit in commits {
+      invariant has_ingested(old ledger, ledger, commits[..done])
+      invariant keeps_snapshots(old ledger, ledger)
+
+      spec was = ledger
+      is_new = ledger.add(commit) catch _ { false }
+      if not is_new {
+        panic("a commit is only saved once, when it has been accepted")
+      }
+
+      proof rules.ingests_one_more(old ledger, was, ledger, commits[..done], commit)
+    }
+    // allow(slow-guard): it only loops over the registers, once for each snapshot
+    :published(name, points) => ledger.pin(name, points)
+  }
+}
+
+spec fn commits_in(records: [Record]) -> [Commit] {
+  last = records.last() else return []
+  commits_in(records[..records.size - 1]) + if last is :ingested(commits) { commits } else { [] }
+}
+
+// Each snapshot has the points that were the latest for the commits before it.
+spec fn pins_the_latest(earlier: [Commit], records: [Record]) -> Bool {
+  last = records.last() else return true
+  before = records[..records.size - 1]
+  pins_the_latest(earlier, before)
+    and (last is not :published(_, points) or is_latest(earlier + commits_in(before), points))
+}
+
+// The ledger has its earlier snapshots and those in the records, and stands for their commits too.
+spec fn has_replayed(was: Ledger, now: Ledger, records: [Record]) -> Bool {
+  keeps_snapshots(was, now)
+    and (every record in records {
+      record is not :published(name, points) or now.has_snapshot(name, points)
+    })
+    and every earlier: Accepted {
+      if stands_for(was, earlier.commits) and pins_the_latest(earlier.commits, records) {
+        stands_for(now, earlier.commits + commits_in(records))
+      }
+    }
+}
+
+// A base is only tested to read back, in store.tests.
+pub proof fn reads_back(record: Record, manifest: Manifest) {
+  claim bytes.try_decode<Record>(bytes.encode(record)) == record
+  claim bytes.try_decode<Manifest>(bytes.encode(manifest)) == manifest
+}
