@@ -5,8 +5,10 @@ import cli
 import io
 import system
 import ./cut { Points }
+import ./ledger { Ledger, place_of }
 import ./logs { Commit, Name }
 import ./report
+import ./rules { has_ingested }
 import ./store { StoreError }
 import ./totals { Column }
 
@@ -60,20 +62,46 @@ fn refuse_line(file: cli.FileOrDash, number: Int, reason: Str) -> Refusal {
   Refusal { message: "{file.text()}, line {number}: {reason}. Nothing was added." }
 }
 
+// Returns the commits that weren't repeats.
+fn add_lines(edit ledger: Ledger, take lines: List<Line>, files: [cli.FileOrDash]) -> List<Commit> {
+  claim if succeeds { has_ingested(old ledger, ledger, result) }
+  claim if succeeds and result.is_empty() { identical(ledger, old ledger) }
+
+  // No line is passed over.
+  claim if succeeds {
+    every line in old lines {
+      ledger.fingerprint(place_of(line.commit)) == line.commit.fingerprint()
+    }
+  }
+
+  var new_commits = List<Commit>()
+  for done, line in take lines {
+    invariant has_ingested(old ledger, ledger, new_commits)
+    invariant not new_commits.is_empty() or identical(ledger, old ledger)
+    invariant every each in (old lines)[..done] {
+      ledger.fingerprint(place_of(each.commit)) == each.commit.fingerprint()
+    }
+
+    spec was = ledger
+    is_new = ledger.add(line.commit) catch conflict {
+      fail refuse_line(files[line.log], line.number, conflict.message())
+    }
+
+    if is_new {
+      proof rules.ingests_one_more(old ledger, was, ledger, new_commits, line.commit)
+      new_commits.push(take line.commit)
+    }
+  }
+
+  new_commits
+}
+
 fn ingest(folder: Path, files: [cli.FileOrDash]) -> Text {
   // The logs are read before the store is locked, so that a slow sender holds nobody up.
   var lines = read_logs(files), new_count = 0
   line_count = lines.size
   store.change(folder, (edit ledger) => {
-    var new_commits = List<Commit>()
-    for line in take replace(edit lines, []) {
-      is_new = ledger.add(line.commit) catch conflict {
-        fail refuse_line(files[line.log], line.number, conflict.message())
-      }
-
-      if is_new { new_commits.push(take line.commit) }
-    }
-
+    new_commits = add_lines(edit ledger, replace(edit lines, []), files)
     new_count = new_commits.size
     if new_commits.is_empty() { none } else { :ingested(new_commits) }
   })

@@ -9,6 +9,12 @@ spec fn describes(record: Record, was: Ledger, now: Ledger) -> Bool {
   }
 }
 
+// A command may only save a record of what it did, and may only pin the latest points.
+spec fn is_fair(record: Record?, was: Ledger, now: Ledger) -> Bool {
+  change = record else return identical(now, was)
+  describes(change, was, now) and (change is not :published(_, points) or was.is_latest(points))
+}
+
 fn apply(edit ledger: Ledger, record: Record) {
   claim describes(record, old ledger, ledger)
   claim keeps_snapshots(old ledger, ledger)

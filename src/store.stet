@@ -74,15 +74,49 @@ pub fn load(folder: Path) -> Ledger {
 // Lets `make_change` edit the ledger, and saves the record that it returns, if any. Other runs wait
 // meanwhile. If it fails, nothing is saved.
 pub fn change<E>(folder: Path, make_change: fn(edit Ledger) -> Record? fails E) {
+  claim before replay(_, manifest) { last load_manifest returned manifest }
+
+  // Whatever a command does to the ledger is saved, and nothing else is.
+  claim before save_change(_, manifest, record, now) {
+    last load_manifest returned manifest and last replay returned was and is_fair(record, was, now)
+  }
+
+  claim if succeeds { save_change returned _ }
+  claim save_change.calls.size <= 1
+  claim never uses files except [files.read, lock, save_change, make_change]
+
   _lock = lock(folder, shared: false)
-  var manifest = load_manifest(folder)
+  manifest = load_manifest(folder)
   var ledger = replay(folder, manifest)
-  if make_change(edit ledger) is some(record) {
-    manifest.changes.push(save_segment(folder, manifest, bytes.encode(record)))
+  record = make_change(edit ledger)
+  save_change(folder, manifest, record, proof_only(ledger))
+}
+
+fn save_change(folder: Path, manifest: Manifest, record: Record?, _after: ProofOnly<Ledger>) {
+  claim before save_segment(_, listed, contents) {
+    listed == manifest and record is some(change) and bytes.spells(contents, change)
+  }
+
+  // The manifest loses nothing, and only lists the new segment once that's durable.
+  claim before save_manifest(_, saved) {
+    if record is none {
+      saved == manifest
+    } else {
+      last save_segment returned segment
+        and saved.base == manifest.base
+        and saved.changes == manifest.changes + [segment]
+    }
+  }
+
+  claim if succeeds { save_manifest returned _ }
+
+  var next = copy manifest
+  if record is some(change) {
+    next.changes.push(save_segment(folder, manifest, bytes.encode(change)))
   }
 
   // This is saved even if nothing is new, since an earlier run may have failed to make it durable.
-  save_manifest(folder, manifest)
+  save_manifest(folder, next)
 }
 
 // Returns how many versions of catches there were before, and how many are left.
