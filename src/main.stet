@@ -12,6 +12,9 @@ import ./rules { has_ingested }
 import ./store { StoreError }
 import ./totals { Column }
 
+// Only these write, so a new command has to go through one of them.
+claim never uses files except [files.read, store.create, store.change, store.clean_up, store.load]
+
 // Gathers the logs of catch registers, and reads them all at one consistent point.
 data Options {
   store: cli.File,  // the folder that has the store
@@ -130,6 +133,12 @@ fn describe_snapshot(name: Str, points: Points) -> Text {
 }
 
 fn show_totals(folder: Path, options: TotalsOptions) -> Text {
+  claim before totals.of(read, snapshot, _) {
+    snapshot == options.snapshot and last store.load returned loaded and identical(read, loaded)
+  }
+
+  claim if succeeds { last totals.of returned text and text == result }
+
   columns: [Column] = if options.columns.is_empty() { Column.all } else { options.columns }
   ledger = store.load(folder)
   totals.of(ledger, options.snapshot, columns) catch unknown {
@@ -139,6 +148,12 @@ fn show_totals(folder: Path, options: TotalsOptions) -> Text {
 
 // Returns what to print.
 fn run(folder: Path, command: Command) -> Text {
+  claim if command is :report | :snapshots | :totals(_) {
+    io.save never called and io.remove never called
+  }
+
+  claim if command is not :cleanup { io.remove never called }
+
   match command {
     :init => {
       store.create(folder)

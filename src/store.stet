@@ -12,7 +12,7 @@ import file_trees
 import io
 import xxh
 import ./cut { Points }
-import ./ledger { Ledger, has_pinned, keeps_snapshots }
+import ./ledger { Ledger, has_cleaned_up, has_pinned, keeps_snapshots }
 import ./logs { Commit }
 import ./rules { Accepted, has_ingested, is_latest, stands_for }
 
@@ -46,6 +46,12 @@ fn is_segment_name(name: Str) -> Bool {
 
 // Makes an empty store. One that's already there is left as it is.
 pub fn create(folder: Path) {
+  claim before save_manifest(_, saved) {
+    last load_manifest returned saved
+      or (last io.list_names(_) returned names
+        and names.all(name => file_trees.is_unfinished(name)))
+  }
+
   io.make_folders(folder)
   _lock = io.lock("{folder}/")
   is_empty = io.list_names(folder).all(name => file_trees.is_unfinished(name))
@@ -121,6 +127,18 @@ fn save_change(folder: Path, manifest: Manifest, record: Record?, _after: ProofO
 
 // Returns how many versions of catches there were before, and how many are left.
 pub fn clean_up(folder: Path) -> (Int, Int) {
+  claim before replay(_, manifest) { last load_manifest returned manifest }
+
+  // The new base is the whole ledger, cleaned up, and is durable before the manifest names it.
+  claim before save_base(_, manifest, now) {
+    last load_manifest returned manifest and last replay returned was and has_cleaned_up(was, now)
+  }
+
+  claim before save_manifest(_, saved) {
+    last load_manifest returned saved
+      or (last save_base returned base and saved.base == base and saved.changes.is_empty())
+  }
+
   // No file is removed before a manifest that does without it is durable.
   claim before remove_leftovers(_, kept) {
     last save_manifest(_, kept) returned _ and kept.changes.is_empty()
@@ -132,12 +150,22 @@ pub fn clean_up(folder: Path) -> (Int, Int) {
   count_before = ledger.entry_count()
   if not manifest.changes.is_empty() {
     ledger.clean_up()
-    manifest = Manifest { base: save_segment(folder, manifest, bytes.encode(ledger)), changes: [] }
+    manifest = Manifest { base: save_base(folder, manifest, ledger), changes: [] }
   }
 
   save_manifest(folder, manifest)
   remove_leftovers(folder, manifest)
   (count_before, ledger.entry_count())
+}
+
+fn save_base(folder: Path, manifest: Manifest, ledger: Ledger) -> Segment {
+  claim before save_segment(_, listed, contents) {
+    listed == manifest and contents == bytes.encode(ledger)
+  }
+
+  claim if succeeds { last save_segment returned saved and saved == result }
+
+  save_segment(folder, manifest, bytes.encode(ledger))
 }
 
 // Removes the segments that the base has replaced, and whatever crashes have left.
@@ -196,6 +224,13 @@ spec fn records_read() -> [Record] {
 fn load_record(folder: Path, segment: Segment) -> Record { load_segment<Record>(folder, segment) }
 
 fn load_segment<T: Bytes<bytes.Anywhere> + Owned>(folder: Path, segment: Segment) -> T {
+  // Rule 7: nothing is taken from a file that doesn't match its checksum.
+  claim if succeeds {
+    any io.read(_, _) returned contents { xxh.xxh64(contents) == segment.checksum }
+  }
+
+  claim io.read.calls.size <= 1
+
   name = segment.name()
   saved = io.read("{folder}/{name}") catch io.Error { reason: :missing, .. } {
     fail StoreError.damaged(name)
@@ -207,7 +242,18 @@ fn load_segment<T: Bytes<bytes.Anywhere> + Owned>(folder: Path, segment: Segment
 
 // The segment gets a number after those in the manifest, so it can only replace a crash's leftover.
 fn save_segment(folder: Path, manifest: Manifest, contents: [u8]) -> Segment {
-  last_number = manifest.changes.last()?.number else manifest.base?.number else 0
+  claim if succeeds {
+    result.checksum == xxh.xxh64(contents)
+      and any io.save(_, saved, durable) returned _ { saved == contents and durable }
+  }
+
+  claim if succeeds {
+    (manifest.base is not some(base) or base.number < result.number)
+      and every listed in manifest.changes { listed.number < result.number }
+  }
+
+  last_number =
+    max(manifest.changes.map(listed => listed.number).max() else 0, manifest.base?.number else 0)
   segment = Segment { number: last_number + 1, checksum: xxh.xxh64(contents) }
   io.save("{folder}/{segment.name()}", contents)
   segment
@@ -215,6 +261,14 @@ fn save_segment(folder: Path, manifest: Manifest, contents: [u8]) -> Segment {
 
 // The file begins with the checksum of the rest.
 fn load_manifest(folder: Path) -> Manifest {
+  claim if succeeds {
+    any io.read(_, _) returned contents {
+      contents.le64(0) is some(sum)
+        and xxh.xxh64(contents[8..]) == sum
+        and bytes.try_decode<Manifest>(contents[8..]) == result
+    }
+  }
+
   saved = io.read("{folder}/{manifest_name}") catch io.Error { reason: :missing, .. } {
     fail StoreError.no_store
   }
@@ -225,6 +279,12 @@ fn load_manifest(folder: Path) -> Manifest {
 }
 
 fn save_manifest(folder: Path, manifest: Manifest) {
+  claim if succeeds {
+    any io.save(_, contents, durable) returned _ {
+      durable and contents.size >= 8 and bytes.spells(contents[8..], manifest)
+    }
+  }
+
   encoded = bytes.encode(manifest)
   io.save("{folder}/{manifest_name}", concat([xxh.xxh64(encoded).le_bytes(), encoded]))
 }
