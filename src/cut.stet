@@ -44,6 +44,15 @@ pub spec fn splits_none(points: Points, joints: Joints) -> Bool {
   every _, joint in joints { is_all_in(joint, points) or is_all_out(joint, points) }
 }
 
+// The parts that have arrived are all read, or none is. Others may still be awaited.
+pub spec fn keeps_together(points: Points, joint: Joint) -> Bool {
+  is_all_out(joint, points) or every part in joint.arrived { includes(points, part) }
+}
+
+pub spec fn keeps_all_together(points: Points, joints: Joints) -> Bool {
+  every _, joint in joints { keeps_together(points, joint) }
+}
+
 pub spec fn is_at_or_before(early: Points, late: Points) -> Bool {
   every register, point in early { point <= point_of(late, register) }
 }
@@ -61,22 +70,7 @@ pub fn latest_points(received: Points, joints: Joints) -> Points {
     }
   }
 
-  ties = Ties.of(joints)
-  unwanted = half_received(received, joints)
-  points = ties.pull_back(received, unwanted)
-
-  // If one part of a whole transaction is dropped, its ties drop the others.
-  prove every _, joint in joints {
-    every part in joint.arrived {
-      every partner in joint.arrived {
-        if is_all_in(joint, received) and not includes(points, part) {
-          not includes(points, partner)
-        }
-      }
-    }
-  }
-
-  points
+  Ties.of(joints).leave_out(received, half_received(received, joints), proof_only(joints))
 }
 
 // The parts that have arrived of the transactions that aren't whole yet.
@@ -137,17 +131,21 @@ spec fn breaks_no_tie(points: Points, by_register: Map<Text, List<Tie>>) -> Bool
   }
 }
 
-pub fn Ties.of(joints: Joints) -> Ties {
-  claim every _, joint in joints { ties_all_parts(result.by_register, joint) }
-  claim every points: Points {
-    if splits_none(points, joints) { breaks_no_tie(points, result.by_register) }
+// There's a tie between every two parts of a transaction, and no other.
+pub spec fn Ties.is_index_of(self, joints: Joints) -> Bool {
+  (every _, joint in joints { ties_all_parts(@by_register, joint) }) and every points: Points {
+    if keeps_all_together(points, joints) { breaks_no_tie(points, @by_register) }
   }
+}
+
+pub fn Ties.of(joints: Joints) -> Ties {
+  claim result.is_index_of(joints)
 
   var by_register = Map<Text, List<Tie>>()
   for _, joint in joints {
     invariant every id, done in joints { _rest.has(id) or ties_all_parts(by_register, done) }
     invariant every points: Points {
-      if splits_none(points, joints) { breaks_no_tie(points, by_register) }
+      if keeps_all_together(points, joints) { breaks_no_tie(points, by_register) }
     }
 
     add_ties(edit by_register, joint)
@@ -166,8 +164,7 @@ fn add_ties(edit by_register: Map<Text, List<Tie>>, joint: Joint) {
   }
 
   claim every points: Points {
-    if breaks_no_tie(points, old by_register)
-        and (is_all_in(joint, points) or is_all_out(joint, points)) {
+    if breaks_no_tie(points, old by_register) and keeps_together(points, joint) {
       breaks_no_tie(points, by_register)
     }
   }
@@ -258,6 +255,38 @@ pub fn Ties.pull_back(self, start: Points, unwanted: [Place]) -> Points {
     if place.version > point { continue }
     points[place.register] = place.version - 1
     to_drop.append(@partners(place.register, place.version, point))
+  }
+
+  points
+}
+
+// As `pull_back`, in terms of the transactions that the ties came from.
+pub fn Ties.leave_out(self, start: Points, unwanted: [Place], joints: ProofOnly<Joints>) -> Points {
+  proved require @is_index_of(joints)
+
+  claim is_at_or_before(result, start)
+  claim every place in unwanted { not includes(result, place) }
+  claim every _, joint in joints {
+    if every part in joint.arrived { includes(start, part) } { keeps_together(result, joint) }
+  }
+
+  claim every other: Points {
+    if is_at_or_before(other, start)
+        and keeps_all_together(other, joints)
+        and every place in unwanted { not includes(other, place) } {
+      is_at_or_before(other, result)
+    }
+  }
+
+  points = @pull_back(start, unwanted)
+
+  // If one part of a transaction is dropped, its ties drop the others.
+  prove every _, joint in joints {
+    every part in joint.arrived {
+      every partner in joint.arrived {
+        if includes(start, part) and not includes(points, part) { not includes(points, partner) }
+      }
+    }
   }
 
   points

@@ -60,9 +60,37 @@ pub fn Receipts.latest(self) -> Point {
 // A run of versions that haven't arrived, though a later one has.
 pub data Gap { first: Version, last: Version }
 
+pub spec fn is_in_gap(version: Version, gaps: [Gap]) -> Bool {
+  any gap in gaps { gap.first <= version <= gap.last }
+}
+
 pub fn Receipts.gaps(self) -> List<Gap> {
+  claim every version: Version {
+    is_in_gap(version, result) == (version < @latest() and @fingerprint(version) is none)
+  }
+
+  claim every gap in result { gap.first <= gap.last }
+  claim if result.first() is some(gap) {
+    gap.first == @unbroken_to() + 1 and gap.first < @latest()
+  } else {
+    @latest() == @unbroken_to()
+  }
+
   var gaps = List<Gap>(), previous: Int = @unbroken.size
-  for version in @early.keys().sorted() {
+  versions = @early.keys().sorted()
+  for done, version in versions {
+    invariant previous == if done == 0 { @unbroken.size } else { versions[done - 1] }
+    invariant if gaps.first() is some(gap) {
+      gap.first == @unbroken.size + 1 and done > 0
+    } else {
+      done == 0
+    }
+
+    invariant every each: Version {
+      is_in_gap(each, gaps) == (@unbroken.size < each < previous and not @early.has(each))
+    }
+
+    prove every each, _ in @early { each <= previous or version <= each }
     if version - previous > 1 { gaps.push(Gap { first: previous + 1, last: version - 1 }) }
     previous = version
   }
