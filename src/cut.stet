@@ -218,6 +218,7 @@ fn Ties.partners(self, register: Str, first: Version, last: Version) -> List<Pla
 // Each tie is followed at most once, so a long chain of transactions takes no repeated passes.
 pub fn Ties.pull_back(self, start: Points, unwanted: [Place]) -> Points {
   claim is_at_or_before(result, start)
+  claim every register: Text { result.has(register) == start.has(register) }
   claim every place in unwanted { not includes(result, place) }
 
   // A commit that's dropped takes its partners with it.
@@ -238,6 +239,7 @@ pub fn Ties.pull_back(self, start: Points, unwanted: [Place]) -> Points {
   while to_drop.pop() is some(place) {
     decreases (points.values().sum(), to_drop.size)
     invariant is_at_or_before(points, start)
+    invariant every register: Text { points.has(register) == start.has(register) }
     invariant every each in unwanted { not includes(points, each) or to_drop.has(each) }
     invariant every register, ties in @by_register {
       every tie in ties {
@@ -264,19 +266,8 @@ pub fn Ties.pull_back(self, start: Points, unwanted: [Place]) -> Points {
 pub fn Ties.leave_out(self, start: Points, unwanted: [Place], joints: ProofOnly<Joints>) -> Points {
   proved require @is_index_of(joints)
 
-  claim is_at_or_before(result, start)
-  claim every place in unwanted { not includes(result, place) }
-  claim every _, joint in joints {
-    if every part in joint.arrived { includes(start, part) } { keeps_together(result, joint) }
-  }
-
-  claim every other: Points {
-    if is_at_or_before(other, start)
-        and keeps_all_together(other, joints)
-        and every place in unwanted { not includes(other, place) } {
-      is_at_or_before(other, result)
-    }
-  }
+  claim every register: Text { result.has(register) == start.has(register) }
+  claim is_best_without(result, start, unwanted, joints)
 
   points = @pull_back(start, unwanted)
 
@@ -290,6 +281,27 @@ pub fn Ties.leave_out(self, start: Points, unwanted: [Place], joints: ProofOnly<
   }
 
   points
+}
+
+// The points read as much of `start` as they can without an unwanted commit or a lone part.
+pub spec fn is_best_without(
+  points: Points,
+  start: Points,
+  unwanted: [Place],
+  joints: Joints,
+) -> Bool {
+  is_at_or_before(points, start)
+    and (every place in unwanted { not includes(points, place) })
+    and (every _, joint in joints {
+      if every part in joint.arrived { includes(start, part) } { keeps_together(points, joint) }
+    })
+    and every other: Points {
+      if is_at_or_before(other, start)
+          and keeps_all_together(other, joints)
+          and every place in unwanted { not includes(other, place) } {
+        is_at_or_before(other, points)
+      }
+    }
 }
 
 spec fn Ties.allows(self, points: Points, limits: Points, unwanted: [Place]) -> Bool {

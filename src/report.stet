@@ -1,8 +1,15 @@
 // Says where each register is read, and which missing logs are holding it back.
+part holdups, proofs/report
+
 import unicode
-import ./cut { Place, Point, Points, Ties, point_of }
-import ./ledger { Ledger }
-import ./receipts { Gap }
+import ./cut {
+  Joints, Place, Point, Points, Ties, Version, includes, is_all_out, is_at_or_before,
+  keeps_all_together, point_of,
+}
+import ./ledger { Ledger, unbroken_to }
+import ./logs { Commit }
+import ./receipts { Gap, is_in_gap }
+import ./rules
 
 // `latest` has the highest version that has arrived from each register that's been heard of.
 pub data Report { reading: Points, latest: Points, missing: List<MissingLog> }
@@ -19,34 +26,154 @@ pub data MissingLog {
 pub data AwaitedPart { id: Text, arrived: List<Place> }
 
 pub fn of(ledger: Ledger) -> Report {
-  var latest = Points()
-  for register, receipts in ledger.registers { latest[register] = receipts.latest() }
-
-  var awaited = Map<Text, List<AwaitedPart>>()
-  for id, joint in ledger.joints {
-    for register in joint.awaited {
-      awaited.get_or_insert(register, []).push(AwaitedPart { id, arrived: joint.arrived.sorted() })
-      _ = latest.get_or_insert(register, 0)
-    }
+  claim ledger.is_latest(result.reading)
+  claim every register: Text {
+    point_of(result.latest, register) == highest(ledger, register)
   }
 
+  // Rule 6.
+  claim every register: Text {
+    (any log in result.missing { log.register == register })
+      == (has_gap(ledger, register) or is_awaited(ledger.joints, register))
+  }
+
+  claim every log in result.missing { is_right(ledger, log) }
+
+  var awaited = awaited_parts(ledger.joints)
+  latest = latest_received(ledger, awaited.keys())
   ties = Ties.of(ledger.joints)
   var missing = List<MissingLog>()
-  for register in latest.keys().sorted() {
-    gaps = ledger.registers.get(register)?.gaps() else []
-    var parts = awaited.swap_remove(register) else []
-    if gaps.is_empty() and parts.is_empty() { continue }
-    parts.sort_with((a, b) => a.arrived < b.arrived)
+  spec owed = awaited
+  registers = latest.keys().sorted()
+  prove every j in 0..registers.size {
+    every i in 0..j { registers[i] != registers[j] }
+  }
 
-    // Suppose that every other register's logs were complete, and see what would still be left out.
-    var unwanted = parts.flat_map(part => copy part.arrived)
-    if gaps.first() is some(gap) { unwanted.push(Place { register, version: gap.first }) }
-    var holds = ties.pull_back(latest, unwanted)
-    holds.retain((name, point) => point < latest[name])
-    missing.push(MissingLog { register, gaps, parts, holds })
+  for done, register in registers {
+    invariant every at in done..registers.size {
+      identical(awaited.get(registers[at]), owed.get(registers[at]))
+    }
+
+    invariant every log in missing {
+      is_right(ledger, log)
+        and (has_gap(ledger, log.register) or is_awaited(ledger.joints, log.register))
+    }
+
+    invariant every name in registers[..done] {
+      if has_gap(ledger, name) or is_awaited(ledger.joints, name) {
+        any log in missing { log.register == name }
+      }
+    }
+
+    parts = awaited.swap_remove(register) else []
+    if MissingLog.of(ledger, ties, latest, register, parts) is some(log) { missing.push(log) }
   }
 
   Report { reading: ledger.reading_points(), latest, missing }
+}
+
+// The parts that each register owes.
+fn awaited_parts(joints: Joints) -> Map<Text, List<AwaitedPart>> {
+  claim every register: Text {
+    has_right_parts(joints, register, result.get(register) else [])
+  }
+
+  claim every register: Text { result.has(register) or not is_awaited(joints, register) }
+
+  var awaited = Map<Text, List<AwaitedPart>>()
+  for id, joint in joints {
+    invariant every register, parts in awaited {
+      every part in parts { is_owed(joints, register, part) }
+    }
+
+    invariant every each, done in joints {
+      _rest.has(each) or every register in done.awaited { lists(awaited, register, each) }
+    }
+
+    spec before = awaited
+    for at, register in joint.awaited {
+      invariant every name, parts in awaited {
+        every part in parts { is_owed(joints, name, part) }
+      }
+
+      invariant every name in joint.awaited[..at] { lists(awaited, name, id) }
+      invariant every name: Text {
+        every each: Text {
+          if lists(before, name, each) { lists(awaited, name, each) }
+        }
+      }
+
+      awaited.get_or_insert(register, []).push(AwaitedPart { id, arrived: joint.arrived.sorted() })
+    }
+  }
+
+  awaited
+}
+
+spec fn lists(awaited: Map<Text, List<AwaitedPart>>, register: Str, id: Str) -> Bool {
+  awaited.get(register) is some(parts) and any part in parts { part.id == id }
+}
+
+// Lists the `awaited` registers too, even if nothing has come from them.
+fn latest_received(ledger: Ledger, awaited: [Text]) -> Points {
+  claim every register: Text { point_of(result, register) == highest(ledger, register) }
+  claim every register in awaited { result.has(register) }
+
+  var latest = Points()
+  for register in awaited { latest[register] = 0 }
+  for register, receipts in ledger.registers { latest[register] = receipts.latest() }
+  latest
+}
+
+// Returns none if the register isn't known to owe anything.
+fn MissingLog.of(
+  ledger: Ledger,
+  ties: Ties,
+  latest: Points,
+  register: Text,
+  take parts: List<AwaitedPart>,
+) -> MissingLog? {
+  proved require ties.is_index_of(ledger.joints), has_right_parts(ledger.joints, register, parts)
+  proved require every name: Text { point_of(latest, name) == highest(ledger, name) }
+
+  claim (result is not none) == (has_gap(ledger, register) or is_awaited(ledger.joints, register))
+  claim if result is some(log) { log.register == register and is_right(ledger, log) }
+
+  gaps = ledger.registers.get(register)?.gaps() else []
+  prove parts.is_empty()
+    or (is_owed(ledger.joints, register, parts[0]) and is_awaited(ledger.joints, register))
+  if gaps.is_empty() and parts.is_empty() { return none }
+  parts.sort_with((a, b) => a.arrived < b.arrived)
+  prove has_right_parts(ledger.joints, register, parts)
+  prove has_right_gaps(ledger, register, gaps)
+
+  // Suppose that every other register's logs were complete, and see what would still be left out.
+  unwanted = blocked_commits(register, gaps, parts)
+  proof blocks_just_these(ledger, register, gaps, parts, unwanted)
+  limit = ties.leave_out(latest, unwanted, proof_only(ledger.joints))
+  proof finds_the_limit(ledger, register, latest, unwanted, limit)
+  holds = lowered(latest, limit)
+  proof shows_the_limit(ledger, register, latest, limit, holds)
+  MissingLog { register, gaps, parts, holds }
+}
+
+// The register's first missing version, and the commits that await a part from it.
+fn blocked_commits(register: Text, gaps: [Gap], parts: [AwaitedPart]) -> List<Place> {
+  claim are_blocked(result, register, gaps, parts)
+
+  var places = List<Place>()
+  for part in parts { places.extend(part.arrived) }
+  if gaps.first() is some(gap) { places.push(Place { register, version: gap.first }) }
+  places
+}
+
+// The registers that `limit` reads less of than `latest` does.
+fn lowered(latest: Points, limit: Points) -> Points {
+  claim are_lowered(result, latest, limit)
+
+  var points = copy limit
+  points.retain((name, point) => point < point_of(latest, name))
+  points
 }
 
 pub fn Report.text(self) -> Text {

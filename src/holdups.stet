@@ -1,0 +1,99 @@
+// What it means for a missing log to hold something back, which is rule 6. Nothing here runs.
+part of report
+
+// The highest version that has arrived from a register.
+pub spec fn highest(ledger: Ledger, register: Str) -> Int {
+  if ledger.registers.get(register) is some(receipts) { receipts.latest() } else { 0 }
+}
+
+pub spec fn has_gap(ledger: Ledger, register: Str) -> Bool {
+  unbroken_to(ledger.registers, register) < highest(ledger, register)
+}
+
+pub spec fn is_awaited(joints: Joints, register: Str) -> Bool {
+  any _, joint in joints { joint.awaited.has(register) }
+}
+
+// The points could be read if every other register's logs were complete.
+pub spec fn is_allowed_by(ledger: Ledger, register: Str, points: Points) -> Bool {
+  (every name, point in points { point <= highest(ledger, name) })
+    and point_of(points, register) <= unbroken_to(ledger.registers, register)
+    and keeps_all_together(points, ledger.joints)
+    and every _, joint in ledger.joints {
+      if joint.awaited.has(register) { is_all_out(joint, points) }
+    }
+}
+
+// A register's limit is the furthest that could be read while its own logs stay as they are.
+pub spec fn is_limit_of(ledger: Ledger, register: Str, points: Points) -> Bool {
+  is_allowed_by(ledger, register, points) and every other: Points {
+    if is_allowed_by(ledger, register, other) { is_at_or_before(other, points) }
+  }
+}
+
+// `holds` has just the registers that the limit keeps below their highest version.
+pub spec fn shows_limit(ledger: Ledger, holds: Points, limit: Points) -> Bool {
+  every name: Text {
+    holds.get(name)
+      == if point_of(limit, name) < highest(ledger, name) {
+        some(point_of(limit, name))
+      } else {
+        none
+      }
+  }
+}
+
+pub spec fn has_right_holds(ledger: Ledger, register: Str, holds: Points) -> Bool {
+  opaque
+
+  any limit: Points {
+    is_limit_of(ledger, register, limit) and shows_limit(ledger, holds, limit)
+  }
+}
+
+pub spec fn has_right_gaps(ledger: Ledger, register: Text, gaps: [Gap]) -> Bool {
+  every version: Version {
+    is_in_gap(version, gaps)
+      == (version < highest(ledger, register)
+        and ledger.fingerprint(Place { register, version }) is none)
+  }
+}
+
+pub spec fn is_owed(joints: Joints, register: Str, part: AwaitedPart) -> Bool {
+  joints.get(part.id) is some(joint)
+    and joint.awaited.has(register)
+    and (every place in joint.arrived { part.arrived.has(place) })
+    and every place in part.arrived { joint.arrived.has(place) }
+}
+
+pub spec fn has_right_parts(joints: Joints, register: Str, parts: [AwaitedPart]) -> Bool {
+  (every part in parts { is_owed(joints, register, part) }) and every id, joint in joints {
+    if joint.awaited.has(register) {
+      any part in parts { part.id == id }
+    }
+  }
+}
+
+// All that the report says of one register is true and complete, and it holds something back.
+pub spec fn is_right(ledger: Ledger, log: MissingLog) -> Bool {
+  opaque
+
+  has_right_gaps(ledger, log.register, log.gaps)
+    and has_right_parts(ledger.joints, log.register, log.parts)
+    and (not has_its_parts(ledger)
+      or (has_right_holds(ledger, log.register, log.holds) and not log.holds.is_empty()))
+}
+
+// Each transaction has a part, and the ledger has a receipt for each.
+pub spec fn has_its_parts(ledger: Ledger) -> Bool {
+  every _, joint in ledger.joints {
+    not joint.arrived.is_empty()
+      and every part in joint.arrived { ledger.fingerprint(part) is not none }
+  }
+}
+
+pub proof fn accepted_parts_have_receipts(ledger: Ledger, commits: [Commit]) {
+  require rules.stands_for(ledger, commits)
+
+  claim has_its_parts(ledger)
+}
