@@ -84,6 +84,17 @@ pub spec fn is_right(ledger: Ledger, log: MissingLog) -> Bool {
       or (has_right_holds(ledger, log.register, log.holds) and not log.holds.is_empty()))
 }
 
+// Nothing is held back unexplained, and no log is blamed for more than is really held back: each
+// reading point is the lowest of the holds on its register, or else its highest version.
+pub spec fn explains(ledger: Ledger, report: Report, register: Text) -> Bool {
+  reading = point_of(report.reading, register)
+  (every log in report.missing {
+    log.holds.get(register) is not some(point) or reading <= point
+  })
+    and (reading == highest(ledger, register)
+      or any log in report.missing { log.holds.get(register) == reading })
+}
+
 // Each transaction has a part, and the ledger has a receipt for each.
 pub spec fn has_its_parts(ledger: Ledger) -> Bool {
   every _, joint in ledger.joints {

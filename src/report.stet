@@ -38,6 +38,11 @@ pub fn of(ledger: Ledger) -> Report {
   }
 
   claim every log in result.missing { is_right(ledger, log) }
+  claim every register: Text {
+    if has_its_parts(ledger) { explains(ledger, result, register) }
+  } by {
+    explains_reading_point(ledger, result, register)
+  }
 
   var awaited = awaited_parts(ledger.joints)
   latest = latest_received(ledger, awaited.keys())

@@ -136,3 +136,139 @@ proof fn shows_the_limit(
     }
   }
 }
+
+proof fn hold_is_real(ledger: Ledger, blamed: Str, holds: Points, reading: Points, register: Text) {
+  require has_right_holds(ledger, blamed, holds), ledger.is_consistent(reading)
+
+  claim if holds.get(register) is some(point) { point_of(reading, register) <= point }
+
+  prove is_allowed_by(ledger, blamed, reading)
+}
+
+// Each of the logs allows the points, and no register is read less than one of them says.
+spec fn meets_holds(ledger: Ledger, logs: [MissingLog], points: Points) -> Bool {
+  is_up_to_highest(ledger, points)
+    and keeps_all_together(points, ledger.joints)
+    and (every log in logs { is_allowed_by(ledger, log.register, points) })
+    and every name: Text {
+      point_of(points, name) == highest(ledger, name)
+        or any log in logs { log.holds.get(name) == point_of(points, name) }
+    }
+}
+
+proof fn allowed_is_consistent(ledger: Ledger, logs: [MissingLog], points: Points) {
+  require meets_holds(ledger, logs, points)
+  require every name: Text {
+    if has_gap(ledger, name) or is_awaited(ledger.joints, name) {
+      any log in logs { log.register == name }
+    }
+  }
+
+  claim ledger.is_consistent(points)
+
+  prove every name, point in points { point <= unbroken_to(ledger.registers, name) }
+  prove every _, joint in ledger.joints {
+    joint.awaited.is_empty() or is_all_out(joint, points)
+  } by {
+    if joint.awaited.first() is some(name) {
+      prove is_awaited(ledger.joints, name) and is_allowed_by(ledger, name, points)
+    }
+  }
+}
+
+// Only proofs call this. A spec function couldn't edit the Map in place.
+fn lowest(a: Points, b: Points) -> Points {
+  claim every name: Text {
+    point_of(result, name) == min(point_of(a, name), point_of(b, name))
+  }
+
+  var points = copy a
+  for name, edit point in points { point = min(point, point_of(b, name)) }
+  points
+}
+
+proof fn meets_one_more(
+  ledger: Ledger,
+  logs: [MissingLog],
+  log: MissingLog,
+  points: Points,
+  limit: Points,
+) {
+  require meets_holds(ledger, logs, points),
+    is_allowed_by(ledger, log.register, limit),
+    shows_limit(ledger, log.holds, limit)
+
+  claim meets_holds(ledger, logs + [log], lowest(points, limit))
+
+  both = lowest(points, limit)
+  prove every place: Place {
+    includes(both, place) == (includes(points, place) and includes(limit, place))
+  }
+
+  prove is_up_to_highest(ledger, both)
+  prove keeps_all_together(both, ledger.joints)
+  prove every each in logs { is_allowed_by(ledger, each.register, both) }
+  prove is_allowed_by(ledger, log.register, both)
+}
+
+proof fn all_holds_can_be_met(ledger: Ledger, logs: [MissingLog], latest: Points) {
+  require has_its_parts(ledger), every log in logs { is_right(ledger, log) }
+  require every name: Text { point_of(latest, name) == highest(ledger, name) }
+
+  claim any points: Points { meets_holds(ledger, logs, points) }
+
+  if logs.last() is some(log) {
+    earlier = logs[..logs.size - 1]
+    all_holds_can_be_met(ledger, earlier, latest)
+    prove has_right_holds(ledger, log.register, log.holds)
+    prove identical(logs, earlier + [log])
+    prove every points: Points {
+      every limit: Points {
+        if meets_holds(ledger, earlier, points)
+            and is_limit_of(ledger, log.register, limit)
+            and shows_limit(ledger, log.holds, limit) {
+          any both: Points { meets_holds(ledger, logs, both) }
+        }
+      }
+    } by {
+      meets_one_more(ledger, earlier, log, points, limit)
+    }
+  } else {
+    prove every _, joint in ledger.joints {
+      every part in joint.arrived { includes(latest, part) }
+    }
+
+    prove meets_holds(ledger, logs, latest)
+  }
+}
+
+proof fn explains_reading_point(ledger: Ledger, report: Report, register: Text) {
+  require has_its_parts(ledger), ledger.is_latest(report.reading)
+  require every log in report.missing { is_right(ledger, log) }
+  require every name: Text { point_of(report.latest, name) == highest(ledger, name) }
+  require every name: Text {
+    if has_gap(ledger, name) or is_awaited(ledger.joints, name) {
+      any log in report.missing { log.register == name }
+    }
+  }
+
+  claim explains(ledger, report, register)
+
+  prove every log in report.missing {
+    if log.holds.get(register) is some(point) { point_of(report.reading, register) <= point }
+  } by {
+    prove has_right_holds(ledger, log.register, log.holds)
+    hold_is_real(ledger, log.register, log.holds, report.reading, register)
+  }
+
+  all_holds_can_be_met(ledger, report.missing, report.latest)
+  prove every points: Points {
+    if meets_holds(ledger, report.missing, points) {
+      point_of(points, register) <= point_of(report.reading, register)
+    }
+  } by {
+    allowed_is_consistent(ledger, report.missing, points)
+  }
+
+  prove point_of(report.reading, register) <= highest(ledger, register)
+}
