@@ -35,19 +35,75 @@ expect_first_snapshot() {
   cmp first.csv out
 }
 
-# Starts a command twice, kills it after a while, and then lets it finish.
-kill_and_finish() {
-  for delay in 0.4 0.9; do
-    "$PROGRAM" store "$@" > /dev/null &
-    sleep "$delay"
-    kill -9 $! 2> /dev/null || true
-    wait $! 2> /dev/null || true
-    expect_first_snapshot
-  done
+fail() {
+  echo "$*"
+  exit 1
+}
 
-  "$PROGRAM" store "$@" > /dev/null
+# The moments at which to kill a command. Each stays true once the command has done its work, so
+# none can be missed.
+has_committed() { [ ! store/manifest -ef manifest.link ]; }
+is_loading() { ! flock --nonblock --shared store true || has_committed; }
+is_writing() {
+  set -- store/* store/.*
+  [ $# -ne "$file_count" ] || has_committed
+}
+
+count_files() {
+  set -- store/* store/.*
+  file_count=$#
+}
+
+# Runs a command on a copy of the store in before/, and kills it at the moment $1. It prints to a
+# full pipe, so it can't exit first unless it fails.
+kill_when() {
+  moment=$1
+  shift
+  rm -rf store
+  cp -R before store
+  ln -f store/manifest manifest.link
+  count_files
+
+  "$PROGRAM" store "$@" > full.pipe &
+  command=$!
+  timeout 120 tail --pid=$command --sleep-interval=0.1 -f /dev/null &
+  watcher=$!
+  until $moment || ! kill -0 $watcher 2> /dev/null; do :; done
+  kill -9 $command 2> /dev/null || true
+  code=0
+  wait $command 2> /dev/null || code=$?
+  wait $watcher || fail "$* never got as far as $moment"
+  [ $code -eq 137 ] || fail "$* exited with $code before the kill at $moment"
+
+  cp store/manifest "$moment.manifest"
   expect_first_snapshot
 }
+
+# Kills a command at each of those moments, and then lets it finish. A manifest has the checksums of
+# all that's in a store, so equal manifests mean equal stores.
+kill_and_finish() {
+  rm -rf before
+  cp -R store before
+  kill_when has_committed "$@"
+
+  # On a busy machine this kill may come late, but one has to find the work undone.
+  for try in 1 2 3 4 5; do
+    kill_when is_loading "$@"
+    if cmp -s store/manifest before/manifest; then break; fi
+    [ $try -lt 5 ] || fail "no kill of $* came before its commit"
+  done
+
+  kill_when is_writing "$@"
+  "$PROGRAM" store "$@" > /dev/null
+  expect_first_snapshot
+
+  cmp has_committed.manifest store/manifest
+  cmp -s is_writing.manifest before/manifest || cmp is_writing.manifest store/manifest
+}
+
+mkfifo full.pipe
+exec 3<> full.pipe
+dd if=/dev/zero of=full.pipe bs=1 oflag=nonblock 2> /dev/null || true
 
 write_logs 333340 100000
 "$PROGRAM" store init
@@ -63,6 +119,7 @@ expect_tuna 300003
 [ "$(grep '^Missing' report)" = "Missing from r01:" ]
 grep -qF 't100000 (r00 version 15002)' report
 
+kill_and_finish publish second
 kill_and_finish cleanup
 "$PROGRAM" store ingest lost.log early.log > out
 echo 'added 1 commit, skipped 300,000 repeats' | diff - out
@@ -73,4 +130,5 @@ kill_and_finish cleanup
 [ "$(cat store/* | wc -c)" -lt "$size_before" ]
 [ "$(ls -A store | wc -l)" -eq 2 ]
 expect_tuna 1000020
+expect_tuna 300003 --snapshot second
 "$PROGRAM" store report | grep -qF 'Nothing is held back.'
