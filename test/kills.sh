@@ -1,0 +1,81 @@
+#!/bin/sh
+# Kills the built program, $PROGRAM, at each system call by which it changes a store.
+set -eu
+
+if ! strace -o /dev/null true 2> /dev/null; then
+  echo "strace is missing, or isn't allowed to trace" > "$SKIP_FILE"
+  exit 0
+fi
+
+calls="mkdirat pwrite64 fsync renameat unlinkat"
+
+fail() {
+  echo "$*"
+  exit 1
+}
+
+# Prints a commit for a register, a version and a weight, and any joint transaction with its id.
+commit() {
+  joint=${4:+,\"joint\":{\"id\":\"$4\",\"registers\":[\"north\",\"south\"]\}}
+  printf '{"register":"%s","version":%s,"changes":[{"vessel":"Aroha","species":"tuna","kg":%s}]%s}\n' \
+    "$1" "$2" "$3" "$joint"
+}
+
+# All that can be read from the store, or why it can't be.
+state() {
+  for query in report snapshots totals "totals --snapshot May" "totals --snapshot June"; do
+    "$PROGRAM" site/store $query 2>&1 || echo "exit code $?"
+  done
+}
+
+restore() {
+  rm -rf site
+  cp -R before site
+}
+
+# Each kill has to leave the old state or the new one, and a second run has to finish the work.
+kill_everywhere() {
+  rm -rf before
+  cp -R site before
+  state > before.state
+  strace -f -o calls.trace "$PROGRAM" site/store "$@" > /dev/null
+  state > after.state
+  grep -q ' renameat(' calls.trace || fail "$* no longer saves by the calls that this script knows"
+
+  for call in $calls; do
+    for nth in $(seq "$(grep -c " $call(" calls.trace)"); do
+      restore
+      code=0
+      strace -f -o /dev/null -e "inject=$call:signal=KILL:when=$nth" \
+        "$PROGRAM" site/store "$@" > /dev/null 2>&1 || code=$?
+      [ $code -eq 137 ] || fail "$* exited with $code before $call number $nth"
+
+      state > killed.state
+      cmp -s killed.state before.state || cmp -s killed.state after.state ||
+        fail "$* was left half done at $call number $nth: $(cat killed.state)"
+
+      "$PROGRAM" site/store "$@" > /dev/null
+      state | diff after.state -
+    done
+  done
+}
+
+{ commit north 1 500; commit north 2 -200 t1; commit north 3 40; } > north.log
+{ commit south 1 200 t1; commit south 2 -10 t2; } > south.log
+
+mkdir site
+kill_everywhere init
+kill_everywhere ingest north.log
+kill_everywhere publish May
+kill_everywhere cleanup
+
+# The same again, on top of the base that cleanup made.
+kill_everywhere ingest south.log
+kill_everywhere publish June
+kill_everywhere cleanup
+
+"$PROGRAM" site/store totals --by register --snapshot May > out
+printf 'register,kg\nnorth,500\n' | diff - out
+"$PROGRAM" site/store totals --by register --snapshot June > out
+printf 'register,kg\nnorth,340\nsouth,200\n' | diff - out
+[ "$(ls -A site/store | wc -l)" -eq 2 ]
