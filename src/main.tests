@@ -1,10 +1,11 @@
 // These tests run the real main on a simulated machine.
 import csv
 import server/scenarios {
-  CommandResult, check_all_or_nothing, check_concurrent, power_loss, run_command, start_command,
-  write_file,
+  CommandResult, check_all_or_nothing, check_concurrent, power_loss, read_file_bytes, run_command,
+  start_command, write_file,
 }
-import ./logs { Commit }
+import xxh
+import ./logs { Change, Commit }
 import ./model { Events, Island, Model }
 import ./samples { local, log_of, part }
 
@@ -150,6 +151,76 @@ test "a missing or damaged store is reported" with scenarios {
     write_file("s/00000001.segment", "")
     expect run_command("s totals")
       == failure(3, "s: the store is damaged: 00000001.segment is missing or has been changed")
+  })
+}
+
+const store_commands: List<Text> = [
+  "ingest b.log",
+  "report",
+  "publish June",
+  "snapshots",
+  "totals",
+  "totals --snapshot May",
+  "cleanup",
+]
+
+// The files of a store that has a base, a snapshot and a later log.
+const store_files: List<Text> = [
+  "00000002.segment", "00000003.segment", "00000004.segment", "manifest",
+]
+
+test "every command reports any damaged file, and leaves the store to be mended" with scenarios {
+  with_store(() => {
+    for command in ["cleanup", "publish May", "ingest c.log"] { _ = catches(command) }
+    for name in store_files {
+      saved = read_file_bytes("s/{name}") else panic("the store has {name}")
+      write_file("s/{name}", concat([saved, "\0"]))
+      for command in store_commands {
+        expect run_command("s {command}")
+          == failure(3, "s: the store is damaged: {name} is missing or has been changed")
+      }
+
+      write_file("s/{name}", saved)
+      expect catches("snapshots") == "May: a at 1\n"
+      expect catches("totals") == before_b + "c,c star,tuna,9\n"
+    }
+  })
+}
+
+test "a manifest that can't be understood is left alone" with scenarios {
+  with_store(() => {
+    manifest = concat([xxh.xxh64("\u{7f}").le_bytes(), "\u{7f}"])
+    write_file("s/manifest", manifest)
+    for command in store_commands + ["init"] {
+      expect run_command("s {command}")
+        == failure(3, "s: manifest was written by a release that this one can't read")
+    }
+
+    expect read_file_bytes("s/manifest") == manifest
+  })
+}
+
+// The first release made this from example/ and an early commit of east's. Never make it again.
+const first_store = embed "golden/"
+
+test "a store from the first release has the same snapshots, and knows its commits" with scenarios {
+  scenarios.run(main, autostart: false, () => {
+    for (name, contents) in first_store { write_file("s/{name}", contents) }
+    if each(false, true) { _ = catches("cleanup") }
+
+    expect catches("snapshots")
+      == "May: east at 1, north at 1\nJune: east at 2, north at 3, south at 1\n"
+    expect catches("totals --snapshot May")
+      == "register,vessel,species,kg\neast,Tiare,wahoo,80\nnorth,Aroha,tuna,500\n"
+    expect catches("totals --snapshot June --by vessel")
+      == "vessel,kg\nAroha,250\nMoana,200\nTiare,130\n"
+    expect catches("report").ends_with("Missing from east:\n  version 3\n  This holds east at 2.\n")
+
+    write_file(
+      "old.log",
+      `{"register":"north","version":1,"changes":[{"vessel":"Aroha","species":"tuna","kg":500}]}`,
+    )
+    expect catches("ingest old.log") == "added 0 commits, skipped 1 repeat\n"
   })
 }
 

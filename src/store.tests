@@ -92,6 +92,14 @@ test "a lost or swapped segment is noticed" {
   expect load("s") fails :damaged("00000001.segment")
 }
 
+test "a segment that can't be understood isn't skipped" {
+  make_sample_store()
+  var manifest = load_manifest("s")
+  manifest.changes.push(save_segment("s", manifest, [0x7f]))
+  save_manifest("s", manifest)
+  expect load("s") fails :unknown_format("00000003.segment")
+}
+
 test "any ledger reads back from a base, with its snapshots in order" (
   events: Events,
   order: List<u8>,

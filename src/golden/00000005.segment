@@ -1,0 +1,1 @@
+Á/Ÿ¡¨\Ù¦æècìEsouth‚Ø]£ÒFmove-1bEnorthEsouth¡ÊONs	åÈDtunaEMoana

@@ -1,0 +1,1 @@
+ба;DJunefEnorthDeastEsouth

@@ -1,0 +1,1 @@
+υκξU”'>‚©cμ‚vk‡««>Τϋ³Y\Άvk‡«07?€kΟ­Iωμ°F²
