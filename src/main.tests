@@ -4,6 +4,7 @@ import server/scenarios {
   CommandResult, check_all_or_nothing, check_concurrent, power_loss, read_file_bytes, run_command,
   start_command, write_file,
 }
+import tasks
 import xxh
 import ./logs { Change, Commit }
 import ./model { Events, Island, Model }
@@ -272,6 +273,19 @@ test "whatever fails in cleanup, no totals change" with scenarios {
   })
 }
 
+test "whatever fails after a cleanup, a command is done whole or not at all" with scenarios {
+  set_time_limit(120s)
+  with_store(() => {
+    for command in ["publish May", "cleanup", "ingest c.log"] { _ = catches(command) }
+    check_all_or_nothing(each("s ingest b.log", "s publish June", "s cleanup", "s init"), reads: [
+      "s report",
+      "s snapshots",
+      "s totals",
+      "s totals --snapshot May",
+    ])
+  })
+}
+
 table Concurrent | arguments: Str {
   init           | "s init"
   ingest_b       | "s ingest b.log"
@@ -288,6 +302,19 @@ test "two commands at once act as if one ran after the other" (
   with_store(() => check_concurrent(first.arguments, second.arguments, reads: [
     "s totals", "s snapshots",
   ]))
+}
+
+test "several commands at once lose nothing, and publish no half of a move" with scenarios {
+  with_store(() => {
+    commands: List<Text> = [
+      "ingest b.log", "cleanup", "publish May", "ingest c.log b.log", "cleanup",
+    ]
+    simulate(only: [], () => _ = tasks.map(commands, command => catches(command)))
+
+    with_c = "c,c star,tuna,9\n"
+    expect catches("totals") == after_b + with_c
+    expect [before_b, after_b, after_b + with_c].has(catches("totals --snapshot May"))
+  })
 }
 
 type Step =
@@ -331,6 +358,9 @@ test "any run of commands agrees with the model" (events: Events, steps: Steps) 
 
       for commit in sent { delivered.deliver(commit) }
       expect total_rows("") == delivered.totals(delivered.latest())
+      if published.last() is some(rows) {
+        expect total_rows("--snapshot p{published.size - 1}") == rows
+      }
 
       // Moving a catch never makes or loses any, so a split transaction would show here.
       expect not catches("totals --by species").contains("moved")
@@ -338,5 +368,58 @@ test "any run of commands agrees with the model" (events: Events, steps: Steps) 
 
     expect catches("report").ends_with("Nothing is held back.\n")
     for number, rows in published { expect total_rows("--snapshot p{number}") == rows }
+  })
+}
+
+table Label | text: Str {
+  plain     | "Aroha"
+  lower     | "aroha"
+  longer    | "Aroha II"
+  quoted    | `Rua, "Two"`
+  accented  | "Mōana"
+}
+
+data Landing { vessel: Label, species: Label, kg: Int }
+
+type Landings = List<Landing> where it.size <= 6
+type Grouping = List<Column> where 1 <= it.size <= 3
+
+test "the printed totals are the sums of the logs' weights, by any columns" (
+  north: Landings,
+  south: Landings,
+  columns: Grouping,
+) with scenarios {
+  var commits = List<Commit>(), sums = Map<List<Text>, i128>()
+  for (register, landings) in [("north", north), ("south", south)] {
+    changes = landings.map(each => Change {
+      vessel: each.vessel.text,
+      species: each.species.text,
+      kg: each.kg,
+    })
+
+    for index, some_changes in changes.chunks(4).list() {
+      commits.push(Commit { register, version: index + 1, changes: copy some_changes })
+    }
+
+    for change in changes {
+      names: List<Text> = columns.map(column => match column {
+        :register => "{register}"
+        :vessel => "{change.vessel}"
+        :species => "{change.species}"
+      })
+
+      sums.get_or_insert(names, 0) += change.kg
+    }
+  }
+
+  expected = sums.filter_map((names, kg) => if kg == 0 { none } else { names + ["{kg}"] }).sorted()
+  by = columns.map(column => "--by {column.name}").join(" ")
+  scenarios.run(main, autostart: false, () => {
+    _ = catches("init")
+    expect run_command("s ingest -", input: log_of(commits.reversed())).exit_code == 0
+    expect total_rows(by) == expected
+
+    for command in ["publish May", "cleanup"] { _ = catches(command) }
+    expect total_rows("--snapshot May {by}") == expected
   })
 }

@@ -1,4 +1,4 @@
-import ./logs { Commit }
+import ./logs { Commit, JointMark }
 import ./model { Events, Model }
 import ./samples { ledger_of, local, part }
 
@@ -63,6 +63,33 @@ test "each missing log is shown with what it alone would hold back" {
         t1 (a version 3)
         t3 (a version 7)
       This holds a at 2.
+
+    """
+}
+
+test "a transaction in four registers is listed under each that owes a part" {
+  mark = JointMark { id: "t1", registers: ["d", "c", "b", "a"] }
+  commits = [
+    Commit { ..local("d", 1, 1), joint: mark },
+    Commit { ..local("b", 1, 1), joint: mark },
+    local("a", 1, 1),
+  ]
+  expect report_on(commits) == """
+    register  reading point  latest received
+    a                     1                1
+    b                     0                1
+    c                     0                0
+    d                     0                1
+
+    Missing from a:
+      the log after version 1, with its part of:
+        t1 (b version 1, d version 1)
+      This holds b at 0, d at 0.
+
+    Missing from c:
+      the whole log, with its part of:
+        t1 (b version 1, d version 1)
+      This holds b at 0, d at 0.
 
     """
 }
