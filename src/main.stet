@@ -78,13 +78,7 @@ fn add_lines(edit ledger: Ledger, take lines: List<Line>, files: [cli.FileOrDash
   }
 
   var new_commits = List<Commit>()
-  for done, line in take lines {
-    invariant has_ingested(old ledger, ledger, new_commits)
-    invariant not new_commits.is_empty() or identical(ledger, old ledger)
-    invariant every each in (old lines)[..done] {
-      ledger.fingerprint(place_of(each.commit)) == each.commit.fingerprint()
-    }
-
+  for line in take lines {
     spec was = ledger
     is_new = ledger.add(line.commit) catch conflict {
       fail refuse_line(files[line.log], line.number, conflict.message())

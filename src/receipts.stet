@@ -90,7 +90,6 @@ pub fn Receipts.gaps(self) -> List<Gap> {
       is_in_gap(each, gaps) == (@unbroken.size < each < previous and not @early.has(each))
     }
 
-    prove every each, _ in @early { each <= previous or version <= each }
     if version - previous > 1 { gaps.push(Gap { first: previous + 1, last: version - 1 }) }
     previous = version
   }

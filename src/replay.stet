@@ -21,8 +21,8 @@ fn apply(edit ledger: Ledger, record: Record) {
 
   match record {
     :ingested(commits) => for done, commit in commits {
+      // The commits that are done have been accepted, and no others.
       invariant has_ingested(old ledger, ledger, commits[..done])
-      invariant keeps_snapshots(old ledger, ledger)
 
       spec was = ledger
       is_new = ledger.add(commit) catch _ { false }

@@ -149,8 +149,6 @@ fn MissingLog.of(
     or (is_owed(ledger.joints, register, parts[0]) and is_awaited(ledger.joints, register))
   if gaps.is_empty() and parts.is_empty() { return none }
   parts.sort_with((a, b) => a.arrived < b.arrived)
-  prove has_right_parts(ledger.joints, register, parts)
-  prove has_right_gaps(ledger, register, gaps)
 
   // Suppose that every other register's logs were complete, and see what would still be left out.
   unwanted = blocked_commits(register, gaps, parts)

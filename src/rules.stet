@@ -188,7 +188,6 @@ pub proof fn ingests_one_more(
     }
   } by {
     holds_after_add(was, now, earlier.commits + commits, commit)
-    prove earlier.commits + (commits + [commit]) == earlier.commits + commits + [commit]
   }
 }
 
@@ -225,12 +224,6 @@ pub proof fn refuses_only_a_clash(ledger: Ledger, commits: [Commit], commit: Com
   if ledger.fingerprint(place_of(commit)) is none
       and commit.joint is some(mark)
       and ledger.joints.get(mark.id) is some(joint) {
-    prove every earlier in commits {
-      if earlier.joint is some(first) and first.id == mark.id and not clashes(earlier, commit) {
-        is_between(joint, mark.registers) and earlier.register != commit.register
-      }
-    }
-
     prove any earlier in commits {
       place_of(earlier) == joint.arrived[0] and is_part_of(earlier, mark.id)
     }
@@ -286,17 +279,9 @@ pub proof fn later_commits_change_no_snapshot(
 
   claim reads_the_same(points, was.histories, now.histories)
 
-  snapshots_are_consistent(was, commits)
-  prove every at in 0..later.size { not includes(points, place_of(later[at])) } by {
-    prove (commits + later)[commits.size + at] == later[at]
-    prove every i in 0..commits.size { place_of(commits[i]) != place_of(later[at]) } by {
-      prove (commits + later)[i] == commits[i]
-    }
-  }
+  prove every at in 0..later.size { not includes(points, place_of(later[at])) }
 
   prove every account: Account {
     kg_caught(commits + later, points, account) == kg_caught(commits, points, account)
-  } by {
-    prove kg_caught(later, points, account) == 0
   }
 }

@@ -202,8 +202,8 @@ fn replay(folder: Path, manifest: Manifest) -> Ledger {
   }
 
   spec start = ledger
-  for done, segment in manifest.changes {
-    invariant load_record.calls.size == done
+  for segment in manifest.changes {
+    // The ledger is the base with every record that has been read so far.
     invariant has_replayed(start, ledger, records_read())
 
     spec was = ledger

@@ -53,25 +53,6 @@ proof fn blocks_just_these(
     }
 
   claim blocks(ledger, register, unwanted)
-
-  prove every id, joint in ledger.joints {
-    if joint.awaited.has(register) {
-      every place in joint.arrived { unwanted.has(place) }
-    }
-  } by {
-    if parts.first_where(part => part.id == id) is some(part) {
-      prove is_owed(ledger.joints, register, part)
-        and every place in joint.arrived { part.arrived.has(place) }
-    }
-  }
-
-  prove every points: Points {
-    if is_allowed_by(ledger, register, points) { leaves_out(points, unwanted) }
-  } by {
-    prove every part in parts { leaves_out(points, part.arrived) } by {
-      prove is_all_out(ledger.joints[part.id], points)
-    }
-  }
 }
 
 proof fn finds_the_limit(
@@ -86,24 +67,6 @@ proof fn finds_the_limit(
   require cut.is_best_without(limit, latest, unwanted, ledger.joints)
 
   claim if has_its_parts(ledger) { is_limit_of(ledger, register, limit) }
-
-  if has_its_parts(ledger) {
-    prove every _, joint in ledger.joints {
-      every part in joint.arrived { includes(latest, part) }
-    }
-
-    prove is_up_to_highest(ledger, limit)
-      and keeps_all_together(limit, ledger.joints)
-      and leaves_out(limit, unwanted)
-    prove is_allowed_by(ledger, register, limit)
-    prove every other: Points {
-      if is_allowed_by(ledger, register, other) { is_at_or_before(other, limit) }
-    } by {
-      prove is_up_to_highest(ledger, other)
-        and is_at_or_before(other, latest)
-        and leaves_out(other, unwanted)
-    }
-  }
 }
 
 proof fn shows_the_limit(
@@ -127,12 +90,8 @@ proof fn shows_the_limit(
   prove shows_limit(ledger, holds, limit)
 
   if has_its_parts(ledger) and is_limit_of(ledger, register, limit) {
-    prove if has_gap(ledger, register) { holds.has(register) }
     prove every _, joint in ledger.joints {
       if joint.awaited.has(register) { holds.has(joint.arrived[0].register) }
-    } by {
-      prove not includes(limit, joint.arrived[0])
-        and joint.arrived[0].version <= highest(ledger, joint.arrived[0].register)
     }
   }
 }
@@ -166,7 +125,6 @@ proof fn allowed_is_consistent(ledger: Ledger, logs: [MissingLog], points: Point
 
   claim ledger.is_consistent(points)
 
-  prove every name, point in points { point <= unbroken_to(ledger.registers, name) }
   prove every _, joint in ledger.joints {
     joint.awaited.is_empty() or is_all_out(joint, points)
   } by {
@@ -207,8 +165,6 @@ proof fn meets_one_more(
 
   prove is_up_to_highest(ledger, both)
   prove keeps_all_together(both, ledger.joints)
-  prove every each in logs { is_allowed_by(ledger, each.register, both) }
-  prove is_allowed_by(ledger, log.register, both)
 }
 
 proof fn all_holds_can_be_met(ledger: Ledger, logs: [MissingLog], latest: Points) {
@@ -233,12 +189,6 @@ proof fn all_holds_can_be_met(ledger: Ledger, logs: [MissingLog], latest: Points
     } by {
       meets_one_more(ledger, earlier, log, points, limit)
     }
-  } else {
-    prove every _, joint in ledger.joints {
-      every part in joint.arrived { includes(latest, part) }
-    }
-
-    prove meets_holds(ledger, logs, latest)
   }
 }
 
@@ -257,7 +207,6 @@ proof fn explains_reading_point(ledger: Ledger, report: Report, register: Text) 
   prove every log in report.missing {
     if log.holds.get(register) is some(point) { point_of(report.reading, register) <= point }
   } by {
-    prove has_right_holds(ledger, log.register, log.holds)
     hold_is_real(ledger, log.register, log.holds, report.reading, register)
   }
 

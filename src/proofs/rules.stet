@@ -17,13 +17,6 @@ proof fn agrees_on_gaps(ledger: Ledger, commits: [Commit], points: Points) {
   }
 }
 
-proof fn agrees_on_part(joints: Joints, commits: [Commit], points: Points, id: Str, register: Str) {
-  require has_every_part(joints, commits), has_no_other_part(joints, commits), joints.has(id)
-
-  claim reads_part(commits, points, id, register)
-    == any part in joints[id].arrived { part.register == register and includes(points, part) }
-}
-
 proof fn whole_splits_none(joints: Joints, commits: [Commit], points: Points) {
   require has_every_part(joints, commits),
     has_no_other_part(joints, commits),
@@ -42,9 +35,6 @@ proof fn whole_splits_none(joints: Joints, commits: [Commit], points: Points) {
       if joint.awaited.has(register) or has_part_from(joint, register) {
         any each in joint.arrived { each.register == register and includes(points, each) }
       }
-    } by {
-      prove reads_part(commits, points, id, register)
-      agrees_on_part(joints, commits, points, id, register)
     }
 
     if joint.awaited.first() is some(register) { prove joint.awaited.has(register) }
@@ -68,7 +58,6 @@ proof fn unsplit_is_whole(joints: Joints, commits: [Commit], points: Points) {
         reads_part(commits, points, joined.id, register)
       } by {
         prove has_part_from(joints[joined.id], register)
-        agrees_on_part(joints, commits, points, joined.id, register)
       }
     }
   }

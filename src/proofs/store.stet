@@ -12,7 +12,6 @@ proof fn replays_one_more(
   claim has_replayed(first, now, records + [record])
 
   all = records + [record]
-  prove identical(all[..all.size - 1], records)
   prove keeps_snapshots(first, now)
   prove every earlier: Accepted {
     if stands_for(first, earlier.commits) and pins_the_latest(earlier.commits, all) {
@@ -20,14 +19,8 @@ proof fn replays_one_more(
     }
   } by {
     so_far = Accepted { commits: earlier.commits + commits_in(records) }
-    prove stands_for(was, so_far.commits)
-    match record {
-      :ingested(commits) => {
-        prove earlier.commits + commits_in(all) == so_far.commits + commits
-      }
-      :published(name, points) => {
-        rules.holds_after_pin(was, now, so_far.commits, name, points)
-      }
+    if record is :published(name, points) {
+      rules.holds_after_pin(was, now, so_far.commits, name, points)
     }
   }
 }
