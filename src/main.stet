@@ -12,7 +12,7 @@ import ./rules { has_ingested }
 import ./store { StoreError }
 import ./totals { Column }
 
-// Only these write, so a new command has to go through one of them.
+// A new command can only change files through one of these, whose claims then cover it.
 claim never uses files except [files.read, store.create, store.change, store.clean_up, store.load]
 
 // Gathers the logs of catch registers, and reads them all at one consistent point.

@@ -8,7 +8,7 @@ part proofs/rules
 import ./accounts { Account, Histories, has_added, kg_added, kg_of, reads_the_same }
 import ./cut { Joints, Place, Points, includes, is_at_or_before, point_of, splits_none }
 import ./ledger {
-  Ledger, has_accepted, has_cleaned_up, has_pinned, has_arrived, has_part_from, is_between,
+  Ledger, has_accepted, has_arrived, has_cleaned_up, has_part_from, has_pinned, is_between,
   place_of, unbroken_to,
 }
 import ./logs { Commit }
@@ -235,6 +235,9 @@ pub proof fn reads_the_latest(ledger: Ledger, commits: [Commit]) {
   require records(ledger, commits)
 
   claim is_latest(commits, ledger.reading_points())
+
+  // So the points that a command may pin are the ones that a replay takes for granted.
+  claim every points: Points { ledger.is_latest(points) == is_latest(commits, points) }
 
   agrees_on_consistency(ledger, commits)
 }

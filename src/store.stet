@@ -67,6 +67,7 @@ pub fn create(folder: Path) {
 pub fn load(folder: Path) -> Ledger {
   claim before replay(_, manifest) { last load_manifest returned manifest }
   claim if succeeds { last replay returned ledger and identical(result, ledger) }
+  claim never uses files except [files.read, lock, io.sync]
 
   _lock = lock(folder, shared: true)
   ledger = replay(folder, load_manifest(folder))
