@@ -66,6 +66,15 @@ test "a log may come on standard input, with blank lines and CR LF" with scenari
   })
 }
 
+test "a commit may have thousands of changes on its line" with scenarios {
+  with_store(() => {
+    changes = List.filled_by(5000, n => Change { vessel: "canoe {n}", species: "opah", kg: 2 })
+    write_file("fleet.log", log_of([Commit { register: "c", version: 1, changes }]))
+    _ = catches("ingest fleet.log")
+    expect catches("totals --by species") == "species,kg\nopah,10000\ntuna,500\n"
+  })
+}
+
 test "one bad line keeps out every log of the command" with scenarios {
   with_store(() => {
     write_file("bad.log", "\n" + log_of([local("a", 1, 501)]))
@@ -302,6 +311,16 @@ test "two commands at once act as if one ran after the other" (
   with_store(() => check_concurrent(first.arguments, second.arguments, reads: [
     "s totals", "s snapshots",
   ]))
+}
+
+test "a reader never finds its files cleaned away" with scenarios {
+  with_store(() => {
+    _ = catches("ingest b.log")
+    simulate(only: [:slow], () => {
+      outputs = tasks.map(["totals", "cleanup", "totals"], command => catches(command))
+      expect outputs[0] == after_b and outputs[2] == after_b
+    })
+  })
 }
 
 test "several commands at once lose nothing, and publish no half of a move" with scenarios {

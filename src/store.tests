@@ -47,6 +47,7 @@ test "a missing store isn't taken for an empty one" {
 test "cleanup leaves one segment, and files that aren't the store's" {
   make_sample_store()
   Fs.files["s/00000009.segment"] = []
+  Fs.files["s/.00000008.segment.bb46af1227a30b0c.saving~"] = []  // A kill left this half saved.
   Fs.files["s/notes.segment"] = []
   for _ in 0..2 {
     expect clean_up("s") == (2, 2)

@@ -56,6 +56,8 @@ kill_everywhere() {
 
       "$PROGRAM" site/store "$@" > /dev/null
       state | diff after.state -
+      [ "$1" != cleanup ] || [ "$(ls -A site/store | wc -l)" -eq 2 ] ||
+        fail "cleanup left files behind: $(ls -A site/store)"
     done
   done
 }
@@ -78,4 +80,3 @@ kill_everywhere cleanup
 printf 'register,kg\nnorth,500\n' | diff - out
 "$PROGRAM" site/store totals --by register --snapshot June > out
 printf 'register,kg\nnorth,340\nsouth,200\n' | diff - out
-[ "$(ls -A site/store | wc -l)" -eq 2 ]
