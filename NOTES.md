@@ -8,6 +8,9 @@
   A joint transaction whose other part never comes holds its register back until that part is sent.
 - **What counts as "built on" a transaction?** Logs don't say what a commit read, so every later
   commit in the same register counts, and so do the other parts of those commits.
+- **Is an older copy of the manifest damage?** For now it isn't noticed while the segments that it
+  lists are still there. The store reads as it did then, and later commands overwrite or remove the
+  newer segments, as they would a crash's leftovers. So restore a store's folder whole.
 
 ## Rules that must always hold
 1. A snapshot includes a joint transaction in all its registers or in none.

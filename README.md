@@ -70,26 +70,58 @@ A log has one commit on each line, in JSON:
 ## The store
 Each change is a new segment file, and a manifest that's replaced in one rename lists the segments
 with their checksums. Every command reads the whole store into memory. With a million commits that
-takes about a second and up to 500 MB, and a report takes five seconds if nearly all are held back
-by 50 registers at once. After `cleanup` it takes a tenth of a second and 80 MB.
+takes a second or two and up to 550 MB, and a report takes five seconds if nearly all are held back
+by 50 registers at once. After `cleanup` it takes a tenth or two of a second and 80 MB.
 
 ## What's proved and what's tested
-Proved for every input, of the ledger in memory:
-- The reading points skip no version, and include each recorded joint transaction in all its
-  registers or in none. No other such points read further in any register, and the search ends.
-- A new snapshot gets those points. New commits, cleanup and other snapshots never change its
-  points or any vessel's weight there, and never make it split a transaction.
-- An accepted commit's changes count exactly once, from its version on. A repeat or a refused
-  commit changes nothing, and no commit moves a reading point back.
-- Cleanup changes no weight at the current reading points or at any later ones.
+The proofs cover every input, as long as memory lasts. They begin at a parsed commit, and each item
+says where it stops.
 
-Only tested:
-- Reading logs, which commits are refused, matching up the parts of a transaction, adding weights up
-  by column, and the report. Totals and reports are compared with a model that tries every choice
-  of reading points.
-- The files. Each command that writes is tried with a simulated kill, power cut and disk failure
-  at its file operations, and beside other commands. A script kills the real program as it works
-  on a million commits.
+**Proved of the ledger in memory,** in terms of the commits that it has accepted (src/rules.stet):
+- The reading points skip no version. If they read a joint commit, they read a part of that
+  transaction in every register that it names. No other such points read further in any register,
+  and the search ends. No commit moves a reading point back.
+- A new snapshot gets those points, and publishing changes nothing else. A name is refused just
+  when it's already pinned at other points.
+- At the reading points and at every snapshot, each vessel's weight is the sum of its changes in
+  the commits that are read there, each counted once. That holds after any new commits, snapshots
+  and cleanups. That cleanup frees anything is only tested.
+- A commit is refused only if it clashes with an earlier one: the same version has another
+  fingerprint, or the same transaction has other registers or already has this register's part. A
+  repeat or a refused commit changes nothing. What goes into a fingerprint is only tested.
+- The totals have one row for each group whose weights don't add up to zero, with that sum, in
+  order. A snapshot's totals are the same text after new commits, snapshots and cleanups. Picking a
+  column's value and writing the rows as CSV are only tested.
+- The report names just the registers that have a gap or owe a part, with just those versions and
+  parts (src/holdups.stet). Each of them holds something back, and its "holds" are the furthest that
+  could be read if the others' logs were complete. Each reading point is the lowest of the holds on
+  its register, or else its latest version. Laying the report out as text is only tested.
 
-Checked at run time: each file's checksum, whenever it's read. A repeat is told from a different
-commit by a 64-bit fingerprint. Both catch accidents, and neither stops a forger.
+**Proved of one command's use of the store** (src/store.stet and src/replay.stet):
+- `ingest` and `publish` save a record of just what they did to the ledger that they loaded, and
+  `cleanup` saves the cleaned ledger. A segment is saved before the manifest that lists it, under a
+  number that's not in use, and no file is removed before the new manifest is saved. The commands
+  that only read save and remove nothing.
+- Loading applies each listed record to the base, once and in order. Every snapshot in them comes
+  back with the points that were saved. If the base and the records are the ones that were saved,
+  all of the above holds of the loaded ledger, and so a snapshot's totals are the same text.
+- A record and a manifest decode to what was encoded. For a base that's only tested.
+
+No proof says that the next command finds the files that this one saved, or covers a crash or a lock.
+
+**Only tested:**
+- Reading the command line and the logs, passing them on, and printing the answers. Totals and
+  reports are compared with a model that tries every choice of reading points, and printed totals
+  with plain sums of the logs.
+- That a command happens whole or not at all, and lasts. Each one that writes is tried with a
+  simulated kill, power cut and disk failure at its file operations, and beside other commands.
+- Real kills. test/kills.sh kills each command that writes at every system call that makes a folder,
+  writes, syncs, renames or removes, and is skipped without strace. test/large.sh kills `ingest`,
+  `publish` and `cleanup` as they start to load, start to write and commit, with a million commits.
+- Which files cleanup removes, the messages about a damaged store, and reading a store that the
+  first release made.
+
+**Checked at run time:** each file's checksum, whenever it's read, and it's proved that no file is
+used without that check. A repeat is told from a different commit by a 64-bit fingerprint. Both catch
+accidents, and neither stops a forger. Loading also stops, with a panic, if a saved commit isn't new
+or a saved snapshot reuses a name or reads what hasn't arrived.

@@ -210,7 +210,7 @@ test "a manifest that can't be understood is left alone" with scenarios {
   })
 }
 
-// The first release made this from example/ and an early commit of east's. Never make it again.
+// The first release made this from example/ and an early commit of east's.
 const first_store = embed "golden/"
 
 test "a store from the first release has the same snapshots, and knows its commits" with scenarios {
