@@ -100,8 +100,8 @@ says where it stops.
 **Proved of one command's use of the store** (src/store.stet and src/replay.stet):
 - `ingest` and `publish` save a record of just what they did to the ledger that they loaded, and
   `cleanup` saves the cleaned ledger. A segment is saved before the manifest that lists it, under a
-  number that's not in use, and no file is removed before the new manifest is saved. The commands
-  that only read save and remove nothing.
+  number that the old one doesn't list. Cleanup removes nothing before its manifest is saved, and
+  the commands that only read save and remove nothing.
 - Loading applies each listed record to the base, once and in order. Every snapshot in them comes
   back with the points that were saved. If the base and the records are the ones that were saved,
   all of the above holds of the loaded ledger, and so a snapshot's totals are the same text.
@@ -121,7 +121,7 @@ No proof says that the next command finds the files that this one saved, or cove
 - Which files cleanup removes, the messages about a damaged store, and reading a store that the
   first release made.
 
-**Checked at run time:** each file's checksum, whenever it's read, and it's proved that no file is
-used without that check. A repeat is told from a different commit by a 64-bit fingerprint. Both catch
-accidents, and neither stops a forger. Loading also stops, with a panic, if a saved commit isn't new
-or a saved snapshot reuses a name or reads what hasn't arrived.
+**Checked at run time:** the checksum of each of the store's files, whenever it's read. It's proved
+that loading one fails if that doesn't match. A repeat is told from a different commit by a 64-bit
+fingerprint. Both catch accidents, and neither stops a forger. Loading also stops, with a panic, if a
+saved commit isn't new, or a saved snapshot reuses a name or reads what hasn't arrived.

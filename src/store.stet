@@ -145,6 +145,8 @@ pub fn clean_up(folder: Path) -> (Int, Int) {
     last save_manifest(_, kept) returned _ and kept.changes.is_empty()
   }
 
+  claim never uses files except [files.read, lock, save_base, save_manifest, remove_leftovers]
+
   _lock = lock(folder, shared: false)
   var manifest = load_manifest(folder)
   var ledger = replay(folder, manifest)
