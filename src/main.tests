@@ -197,6 +197,23 @@ test "every command reports any damaged file, and leaves the store to be mended"
   })
 }
 
+test "a manifest from an older backup doesn't free a snapshot's name" with scenarios {
+  with_store(() => {
+    backup = read_file_bytes("s/manifest") else panic("a store has a manifest")
+    _ = catches("ingest b.log")
+    _ = catches("publish May")
+    current = read_file_bytes("s/manifest") else panic("a store has a manifest")
+
+    write_file("s/manifest", backup)
+    for command in ["totals", "publish May", "cleanup"] {
+      expect run_command("s {command}").exit_code == 3
+    }
+
+    write_file("s/manifest", current)
+    expect catches("totals --snapshot May") == after_b
+  })
+}
+
 test "a manifest that can't be understood is left alone" with scenarios {
   with_store(() => {
     manifest = concat([xxh.xxh64("\u{7f}").le_bytes(), "\u{7f}"])
