@@ -93,6 +93,41 @@ test "a lost or swapped segment is noticed" {
   expect load("s") fails :damaged("00000001.segment")
 }
 
+type Write = new_commit | repeat | publish | cleanup | init
+type Writes = List<Write> where it.size <= 6
+
+fn write(kind: Write, number: Size) {
+  match kind {
+    :new_commit => add(local("b", number + 1, 1))
+    :repeat => add(local("a", 1, 5))
+    :publish => change("s", (edit ledger) => {
+      name = "p{number}"
+      expect ledger.publish(name)
+      :published(name, ledger.snapshots[name])
+    })
+    :cleanup => _ = clean_up("s")
+    :init => create("s")
+  }
+}
+
+test "with any earlier manifest, nothing is read, written or removed" (writes: Writes) {
+  create("s")
+  var manifests: List<List<u8>> = [io.read("s/manifest")]
+  for number, kind in [Write.repeat] + writes {
+    write(kind, number)
+    _ = manifests.push_unique(io.read("s/manifest"))
+  }
+
+  _ = manifests.pop()
+  for earlier in manifests {
+    io.save("s/manifest", earlier)
+    files = copy Fs.files
+    expect load("s") fails StoreError(_)
+    for kind in Write.all { expect write(kind, 99) fails StoreError(_) }
+    expect Fs.files == files
+  }
+}
+
 test "a segment that can't be understood isn't skipped" {
   make_sample_store()
   var manifest = load_manifest("s")
