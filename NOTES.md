@@ -8,9 +8,6 @@
   A joint transaction whose other part never comes holds its register back until that part is sent.
 - **What counts as "built on" a transaction?** Logs don't say what a commit read, so every later
   commit in the same register counts, and so do the other parts of those commits.
-- **Is an older copy of the manifest damage?** For now it isn't noticed while the segments that it
-  lists are still there. The store reads as it did then, and later commands overwrite or remove the
-  newer segments, as they would a crash's leftovers. So restore a store's folder whole.
 
 ## Rules that must always hold
 1. A snapshot includes a joint transaction in all its registers or in none.
@@ -38,4 +35,8 @@
   logs were complete. A reading point is the lowest such limit.
 - Publishing a name again succeeds while the reading points are the same, and is refused after that.
 - `init` leaves an existing store as it is, and no other command makes one.
+- A manifest that's older than the files beside it counts as damage, so restore a backup into an
+  empty folder. A stray file with a later segment's name, such as 20270107.segment, is reported in
+  the same way. In a store from the first release, a manifest that's just one change behind is only
+  noticed once this release has written there.
 - Cleanup keeps every version beyond a reading point, and removes only the store's own files.

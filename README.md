@@ -69,9 +69,12 @@ A log has one commit on each line, in JSON:
 
 ## The store
 Each change is a new segment file, and a manifest that's replaced in one rename lists the segments
-with their checksums. Every command reads the whole store into memory. With a million commits that
-takes a second or two and up to 550 MB, and a report takes five seconds if nearly all are held back
-by 50 registers at once. After `cleanup` it takes a tenth or two of a second and 80 MB.
+with their checksums. The last segment file is empty, and shows that the manifest is the latest. An
+older manifest is reported as damage, so restore a backup whole, into an empty folder.
+
+Every command reads the whole store into memory. With a million commits that takes a second or two
+and up to 550 MB, and a report takes five seconds if nearly all are held back by 50 registers at
+once. After `cleanup` it takes a tenth or two of a second and 80 MB.
 
 ## What's proved and what's tested
 The proofs cover every input, as long as memory lasts. They begin at a parsed commit, and each item
@@ -118,8 +121,8 @@ No proof says that the next command finds the files that this one saved, or cove
 - Real kills. test/kills.sh kills each command that writes at every system call that makes a folder,
   writes, syncs, renames or removes, and is skipped without strace. test/large.sh kills `ingest`,
   `publish` and `cleanup` as they start to load, start to write and commit, with a million commits.
-- Which files cleanup removes, the messages about a damaged store, and reading a store that the
-  first release made.
+- Which files cleanup removes, that an older manifest is noticed, the messages about a damaged
+  store, and reading a store that the first release made.
 
 **Checked at run time:** the checksum of each of the store's files, whenever it's read. It's proved
 that loading one fails if that doesn't match. A repeat is told from a different commit by a 64-bit

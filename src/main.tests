@@ -206,7 +206,8 @@ test "a manifest from an older backup doesn't free a snapshot's name" with scena
 
     write_file("s/manifest", backup)
     for command in ["totals", "publish May", "cleanup"] {
-      expect run_command("s {command}").exit_code == 3
+      expect run_command("s {command}")
+        == failure(3, "s: the store is damaged: its manifest is older than 00000003.segment")
     }
 
     write_file("s/manifest", current)

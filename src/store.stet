@@ -4,6 +4,9 @@
 // lists the segments that count, in order, each with its checksum. It's replaced in one rename once
 // the new segment is durable, so a crash leaves the old ledger or the new one. Cleanup writes the
 // whole ledger as one segment, the base, which takes the place of all those before it.
+//
+// Once a manifest is durable, an empty file holds the place of the next segment. So there's never a
+// segment beyond the manifest's next one, and with an older manifest there always is.
 part replay, proofs/store
 
 import bytes { Bytes }
@@ -25,23 +28,38 @@ data Manifest { base: Segment?, changes: List<Segment> }
 
 Manifest is Bytes { is_saved = true }
 
-pub type StoreError = no_store | not_empty | damaged(file: Text) | unknown_format(file: Text)
+pub type StoreError =
+  | no_store
+  | not_empty
+  | damaged(file: Text)
+  | old_manifest(newer_file: Text)
+  | unknown_format(file: Text)
 
 pub fn StoreError.message(self) -> Text {
   match self {
     :no_store => "there's no store here, or its manifest is gone"
     :not_empty => "a new store needs an empty folder"
     :damaged(file) => "the store is damaged: {file} is missing or has been changed"
+    :old_manifest(file) => "the store is damaged: its manifest is older than {file}"
     :unknown_format(file) => "{file} was written by a release that this one can't read"
   }
 }
 
 const manifest_name = "manifest"
 
-fn Segment.name(self) -> Text { "{@number.zero_pad(8)}.segment" }
+fn segment_name(number: Int) -> Text { "{number.zero_pad(8)}.segment" }
 
-fn is_segment_name(name: Str) -> Bool {
-  name.strip_suffix(".segment") is some(digits) and digits.size >= 8 and digits.to_u64() is not none
+// Returns none for a name that no segment has.
+fn segment_number(name: Str) -> Int? {
+  number = try name.trim_suffix(".segment").to_int()
+  if number >= 1 and name == segment_name(number) { number } else { none }
+}
+
+fn Manifest.next_number(self) -> Size {
+  claim @base is not some(base) or base.number < result
+  claim every listed in @changes { listed.number < result }
+
+  max(@changes.map(listed => listed.number).max() else 0, @base?.number else 0) + 1
 }
 
 // Makes an empty store. One that's already there is left as it is.
@@ -70,12 +88,7 @@ pub fn load(folder: Path) -> Ledger {
   claim never uses files except [files.read, lock, io.sync]
 
   _lock = lock(folder, shared: true)
-  ledger = replay(folder, load_manifest(folder))
-
-  // A writer may have been killed between its rename and its sync. Nobody should be shown what a
-  // power cut could still take back.
-  io.sync(folder)
-  ledger
+  replay(folder, load_manifest(folder))
 }
 
 // Lets `make_change` edit the ledger, and saves the record that it returns, if any. Other runs wait
@@ -90,7 +103,7 @@ pub fn change<E>(folder: Path, make_change: fn(edit Ledger) -> Record? fails E) 
 
   claim if succeeds { save_change returned _ }
   claim save_change.calls.size <= 1
-  claim never uses files except [files.read, lock, save_change, make_change]
+  claim never uses files except [files.read, lock, io.sync, save_change, make_change]
 
   _lock = lock(folder, shared: false)
   manifest = load_manifest(folder)
@@ -122,7 +135,7 @@ fn save_change(folder: Path, manifest: Manifest, record: Record?, _after: ProofO
     next.changes.push(save_segment(folder, manifest, bytes.encode(change)))
   }
 
-  // This is saved even if nothing is new, since an earlier run may have failed to make it durable.
+  // This is saved even if nothing is new, since an earlier run may have failed to finish saving it.
   save_manifest(folder, next)
 }
 
@@ -145,7 +158,14 @@ pub fn clean_up(folder: Path) -> (Int, Int) {
     last save_manifest(_, kept) returned _ and kept.changes.is_empty()
   }
 
-  claim never uses files except [files.read, lock, save_base, save_manifest, remove_leftovers]
+  claim never uses files except [
+    files.read,
+    lock,
+    io.sync,
+    save_base,
+    save_manifest,
+    remove_leftovers,
+  ]
 
   _lock = lock(folder, shared: false)
   var manifest = load_manifest(folder)
@@ -173,10 +193,13 @@ fn save_base(folder: Path, manifest: Manifest, ledger: Ledger) -> Segment {
 
 // Removes the segments that the base has replaced, and whatever crashes have left.
 fn remove_leftovers(folder: Path, manifest: Manifest) {
-  base_name = manifest.base?.name()
   for name in io.list_names(folder) {
-    // If a power cut brings one back, the next cleanup removes it.
-    if is_segment_name(name) and name != base_name { io.remove("{folder}/{name}", durable: false) }
+    if segment_number(name) is some(number)
+        and manifest.base is some(base)
+        and number < base.number {
+      // If a power cut brings one back, the next cleanup removes it.
+      io.remove("{folder}/{name}", durable: false)
+    }
   }
 
   _ = file_changes.remove_temps(folder)
@@ -234,7 +257,7 @@ fn load_segment<T: Bytes<bytes.Anywhere> + Owned>(folder: Path, segment: Segment
 
   claim io.read.calls.size <= 1
 
-  name = segment.name()
+  name = segment_name(segment.number)
   saved = io.read("{folder}/{name}") catch io.Error { reason: :missing, .. } {
     fail StoreError.damaged(name)
   }
@@ -243,7 +266,7 @@ fn load_segment<T: Bytes<bytes.Anywhere> + Owned>(folder: Path, segment: Segment
   bytes.try_decode<T>(saved) else fail StoreError.unknown_format(name)
 }
 
-// The segment gets a number after those in the manifest, so it can only replace a crash's leftover.
+// The segment gets a number after those in the manifest, so it replaces nothing that counts.
 fn save_segment(folder: Path, manifest: Manifest, contents: [u8]) -> Segment {
   claim if succeeds {
     result.checksum == xxh.xxh64(contents)
@@ -255,10 +278,8 @@ fn save_segment(folder: Path, manifest: Manifest, contents: [u8]) -> Segment {
       and every listed in manifest.changes { listed.number < result.number }
   }
 
-  last_number =
-    max(manifest.changes.map(listed => listed.number).max() else 0, manifest.base?.number else 0)
-  segment = Segment { number: last_number + 1, checksum: xxh.xxh64(contents) }
-  io.save("{folder}/{segment.name()}", contents)
+  segment = Segment { number: manifest.next_number(), checksum: xxh.xxh64(contents) }
+  io.save("{folder}/{segment_name(segment.number)}", contents)
   segment
 }
 
@@ -278,7 +299,18 @@ fn load_manifest(folder: Path) -> Manifest {
 
   checksum = saved.le64(0) else fail StoreError.damaged(manifest_name)
   if xxh.xxh64(saved[8..]) != checksum { fail StoreError.damaged(manifest_name) }
-  bytes.try_decode<Manifest>(saved[8..]) else fail StoreError.unknown_format(manifest_name)
+  manifest =
+    bytes.try_decode<Manifest>(saved[8..]) else fail StoreError.unknown_format(manifest_name)
+
+  next = manifest.next_number()
+  for name in io.list_names(folder) {
+    if segment_number(name) is some(number) and number > next { fail StoreError.old_manifest(name) }
+  }
+
+  // A writer may have been killed between its rename and its sync. Nothing should be shown or built
+  // on that a power cut could still take back.
+  io.sync(folder)
+  manifest
 }
 
 fn save_manifest(folder: Path, manifest: Manifest) {
@@ -290,4 +322,5 @@ fn save_manifest(folder: Path, manifest: Manifest) {
 
   encoded = bytes.encode(manifest)
   io.save("{folder}/{manifest_name}", concat([xxh.xxh64(encoded).le_bytes(), encoded]))
+  io.save("{folder}/{segment_name(manifest.next_number())}", [])
 }

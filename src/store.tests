@@ -31,7 +31,9 @@ test "a repeat or a refused change writes no segment" {
   make_sample_store()
   add(local("a", 1, 5))
   expect add(local("a", 1, 6)) fails :other_contents(_)
-  expect io.list_names("s") == ["00000001.segment", "00000002.segment", "manifest"]
+  expect io.list_names("s")
+    == ["00000001.segment", "00000002.segment", "00000003.segment", "manifest"]
+  expect io.read("s/00000003.segment").is_empty()
 }
 
 test "a missing store isn't taken for an empty one" {
@@ -44,14 +46,18 @@ test "a missing store isn't taken for an empty one" {
   expect create("s") fails :not_empty
 }
 
-test "cleanup leaves one segment, and files that aren't the store's" {
+test "cleanup leaves its base, the empty next segment, and files that aren't the store's" {
   make_sample_store()
-  Fs.files["s/00000009.segment"] = []
+  Fs.files["s/000000001.segment"] = []
   Fs.files["s/.00000008.segment.bb46af1227a30b0c.saving~"] = []  // A kill left this half saved.
   Fs.files["s/notes.segment"] = []
   for _ in 0..2 {
     expect clean_up("s") == (2, 2)
-    expect io.list_names("s") == ["00000003.segment", "manifest", "notes.segment"]
+    expect io.list_names("s")
+      == ["000000001.segment", "00000003.segment", "00000004.segment", "manifest", "notes.segment"]
+    expect io.read("s/00000004.segment").is_empty()
+
+    Fs.files["s/00000004.segment"] = [1]  // A kill left this unlisted.
   }
 
   add(local("a", 2, 1))
@@ -62,7 +68,14 @@ test "cleanup removes nothing from a damaged store" {
   make_sample_store()
   Fs.files["s/00000002.segment"] = []
   expect clean_up("s") fails :damaged(_)
-  expect io.list_names("s").size == 3
+  expect io.list_names("s").size == 4
+}
+
+test "a file that only looks like a later segment is reported, and not removed" {
+  make_sample_store()
+  Fs.files["s/20270107.segment"] = [1]
+  expect clean_up("s") fails :old_manifest("20270107.segment")
+  expect Fs.files.has("s/20270107.segment")
 }
 
 test "a changed byte or a cut anywhere in a file is noticed" {
@@ -126,6 +139,18 @@ test "with any earlier manifest, nothing is read, written or removed" (writes: W
     for kind in Write.all { expect write(kind, 99) fails StoreError(_) }
     expect Fs.files == files
   }
+}
+
+test "a failed write and then a power cut never leave a manifest that seems old" {
+  make_sample_store()
+  Fs.failing_changes = [each(0..16)]
+  add(local("b", 1, 1)) catch io.Error(_) {}
+
+  Fs.failing_changes = []
+  Disk.power_loss_after = each(0..8)
+  write(each(:new_commit, :cleanup), 1) catch io.Error(_) {}
+  Disk.restart(each(0..10))
+  expect load("s").registers.has("a")
 }
 
 test "a segment that can't be understood isn't skipped" {

@@ -56,7 +56,7 @@ kill_everywhere() {
 
       "$PROGRAM" site/store "$@" > /dev/null
       state | diff after.state -
-      [ "$1" != cleanup ] || [ "$(ls -A site/store | wc -l)" -eq 2 ] ||
+      [ "$1" != cleanup ] || [ "$(ls -A site/store | wc -l)" -eq 3 ] ||
         fail "cleanup left files behind: $(ls -A site/store)"
     done
   done

@@ -128,7 +128,7 @@ expect_tuna 1000020
 size_before=$(cat store/* | wc -c)
 kill_and_finish cleanup
 [ "$(cat store/* | wc -c)" -lt "$size_before" ]
-[ "$(ls -A store | wc -l)" -eq 2 ]
+[ "$(ls -A store | wc -l)" -eq 3 ]
 expect_tuna 1000020
 expect_tuna 300003 --snapshot second
 "$PROGRAM" store report | grep -qF 'Nothing is held back.'
