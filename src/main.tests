@@ -1,8 +1,8 @@
 // These tests run the real main on a simulated machine.
 import csv
 import server/scenarios {
-  CommandResult, check_all_or_nothing, check_concurrent, power_loss, read_file_bytes, run_command,
-  start_command, write_file,
+  CommandResult, HostProcess, check_all_or_nothing, check_concurrent, power_loss, read_file_bytes,
+  run_command, set_disk_fault, start_command, wait, write_file,
 }
 import tasks
 import xxh
@@ -338,6 +338,24 @@ test "a reader never finds its files cleaned away" with scenarios {
       outputs = tasks.map(["totals", "cleanup", "totals"], command => catches(command))
       expect outputs[0] == after_b and outputs[2] == after_b
     })
+  })
+}
+
+test "readers that keep overlapping don't keep a log out" with scenarios {
+  with_store(() => {
+    set_disk_fault(:slow(1s))
+    var readers: List<HostProcess> = [start_command("s totals")]
+    wait(500ms)
+    writer = start_command("s ingest b.log")
+    for _ in 0..60 {
+      readers.push(start_command("s totals"))
+      wait(500ms)
+    }
+
+    expect writer.exit_code() == 0
+    for reader in readers {
+      expect reader.wait_for_exit(1m) == 0 and [before_b, after_b].has(reader.stdout())
+    }
   })
 }
 
