@@ -146,6 +146,13 @@ fn run(folder: Path, command: Command) -> Text {
     io.save never called and io.remove never called
   }
 
+  // However many readers there are, none holds a writer up while the store can be read.
+  claim before io.lock(_) {
+    command is not (:report | :snapshots | :totals(_))
+      or store.load_manifest failed _
+      or store.replay failed _
+  }
+
   claim if command is not :cleanup { io.remove never called }
 
   match command {
