@@ -41,7 +41,8 @@ out: the first is half received, and the second is built on it.
     north,Aroha,tuna,500
 
 ## Commands
-Each begins with the store's folder, as in `catches STORE report`. Several may run at once.
+Each begins with the store's folder, as in `catches STORE report`. Several may run at once. Those that
+write take turns, and those that only read don't keep them waiting.
 
 | Command | What it does |
 |-|-|

@@ -341,6 +341,13 @@ test "a reader never finds its files cleaned away" with scenarios {
   })
 }
 
+test "a reader that's paused anywhere during a write sees before it or after" with scenarios {
+  with_store(() => {
+    for command in ["publish May", "cleanup", "ingest c.log"] { _ = catches(command) }
+    check_concurrent("s totals", each("s ingest b.log", "s cleanup"), reads: ["s totals"])
+  })
+}
+
 test "readers that keep overlapping don't keep a log out" with scenarios {
   with_store(() => {
     set_disk_fault(:slow(1s))

@@ -82,17 +82,22 @@ pub fn create(folder: Path) {
   save_manifest(folder, manifest)
 }
 
+// Readers that overlap would keep a writer from ever getting the lock, so this does without it. The
+// checksums show that the segments are the manifest's, whatever a writer does meanwhile.
 pub fn load(folder: Path) -> Ledger {
   claim before replay(_, manifest) { last load_manifest returned manifest }
   claim if succeeds { last replay returned ledger and identical(result, ledger) }
   claim never uses files except [files.read, lock, io.sync]
 
-  _lock = lock(folder, shared: true)
-  replay(folder, load_manifest(folder))
+  replay(folder, load_manifest(folder)) catch StoreError(_) {
+    // What looked like damage may have been a writer's work, such as cleanup removing a segment.
+    _lock = lock(folder, shared: true)
+    replay(folder, load_manifest(folder))
+  }
 }
 
-// Lets `make_change` edit the ledger, and saves the record that it returns, if any. Other runs wait
-// meanwhile. If it fails, nothing is saved.
+// Lets `make_change` edit the ledger, and saves the record that it returns, if any. Other writers
+// wait meanwhile. If it fails, nothing is saved.
 pub fn change<E>(folder: Path, make_change: fn(edit Ledger) -> Record? fails E) {
   claim before replay(_, manifest) { last load_manifest returned manifest }
 
