@@ -104,6 +104,16 @@ test "one bad line keeps out every log of the command" with scenarios {
   })
 }
 
+test "an unknown field is named, on its own line" with scenarios {
+  with_store(() => {
+    log = log_of([local("c", 1, 9)]) + `{"register":"c","version":2,"changes":[],"date":1}`
+    expect run_command("s ingest -", input: log) == failure(
+      1,
+      `-, line 2: "date": the name at column 42 isn't allowed here. Nothing was added.`,
+    )
+  })
+}
+
 test "a published snapshot keeps its totals when new logs arrive" with scenarios {
   with_store(() => {
     expect catches("publish May") == "May: a at 1\n"
