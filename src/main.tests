@@ -114,6 +114,18 @@ test "an unknown field is named, on its own line" with scenarios {
   })
 }
 
+test "wherever a line is spoiled, the refusal names that line and no other" with scenarios {
+  good = log_of([part("c", 1, 9, "t2", "d")])
+  with_store(() => {
+    for at in 0..good.size - 1 {
+      spoiled = concat([good.bytes[..at], "?", good.bytes[at + 1..]])
+      outcome = run_command("s ingest -", input: concat([good, "\n", spoiled]))
+      expect outcome.stderr.starts_with("catches: -, line 3: ")
+      expect outcome.stderr.count("line ") == 1
+    }
+  })
+}
+
 test "a published snapshot keeps its totals when new logs arrive" with scenarios {
   with_store(() => {
     expect catches("publish May") == "May: a at 1\n"
