@@ -38,6 +38,9 @@ pub Commit is Json
 // A misspelled field is refused, since skipping a "joint" would split its transaction.
 pub fn parse_commit(line: [u8]) -> Commit { json.decode_strict<Commit>(line) }
 
+// Says why a line was refused. The decoder sees one line at a time, so it takes each for the first.
+pub fn explain(error: json.Error) -> Text { error.public_message().replace("line 1: ", "") }
+
 // Tells a repeat of a commit from a different one with the same version, even after cleanup has
 // discarded its changes. The order of the changes and of the registers doesn't count. Fingerprints
 // are saved, so a later release has to work them out in the same way.

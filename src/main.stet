@@ -53,7 +53,7 @@ fn read_logs(files: [cli.FileOrDash]) -> List<Line> {
     io.reader_or_stdin(file.path()).each_line(line => {
       number += 1
       if line.trim().is_empty() { return }
-      commit = logs.parse_commit(line) catch e { fail refuse_line(file, number, "{e}") }
+      commit = logs.parse_commit(line) catch e { fail refuse_line(file, number, logs.explain(e)) }
       lines.push(Line { commit, log, number })
     })
   }
