@@ -252,12 +252,22 @@ spec fn records_read() -> [Record] {
   load_record.calls.map(call => call.result else :ingested([]))
 }
 
-fn load_record(folder: Path, segment: Segment) -> Record { load_segment<Record>(folder, segment) }
+fn load_record(folder: Path, segment: Segment) -> Record {
+  claim if succeeds {
+    last load_segment<Record>(_, segment) returned saved and identical(result, saved)
+  }
+
+  load_segment<Record>(folder, segment)
+}
 
 fn load_segment<T: Bytes<bytes.Anywhere> + Owned>(folder: Path, segment: Segment) -> T {
   // Rule 7: nothing is taken from a file that doesn't match its checksum.
   claim if succeeds {
-    any io.read(_, _) returned contents { xxh.xxh64(contents) == segment.checksum }
+    any io.read(_, _) returned contents {
+      xxh.xxh64(contents) == segment.checksum
+        and bytes.try_decode<T>(contents) is some(decoded)
+        and identical(result, decoded)
+    }
   }
 
   claim io.read.calls.size <= 1
