@@ -6,6 +6,15 @@
 - **Can a register take back a commit that it has sent?** For now it can't. The first copy of a
   version stands, and a different copy is refused. A wrong weight is put right by a later commit.
   A joint transaction whose other part never comes holds its register back until that part is sent.
+  So one misspelled partner stops two registers for good: once north has named "suoth", its
+  corrected line is refused, and so is every log of south's that has the true part. The alternative
+  is a command that withdraws a commit which no reading point has reached.
+- **May different registers use the same transaction id?** For now they can't. If two pairs of
+  islands each have a "move-1", the log that comes second is always refused. The alternative is to
+  identify a transaction by its id and its registers together.
+- **Are names that look alike the same?** For now they aren't. "Mōana" with a combining macron, or
+  with a zero-width space, gets a row of its own, and as a register's name it would be another
+  register. The alternative is to normalize or refuse such names, which affects existing stores.
 - **What counts as "built on" a transaction?** Logs don't say what a commit read, so every later
   commit in the same register counts, and so do the other parts of those commits.
 
@@ -30,7 +39,7 @@
 - Names are compared byte for byte. One can't be empty, begin or end with a space, or have control
   characters. An unknown field in a log is refused, and a blank line is skipped.
 - Totals are sorted by their columns, and a total of zero has no row. A name that a spreadsheet
-  would run as a formula is printed with a ' before it.
+  would run as a formula is printed with a ' before it, and so is such a part after a comma.
 - In the report, "This holds north at 3" is how far north could be read if every other register's
   logs were complete. A reading point is the lowest such limit.
 - Publishing a name again succeeds while the reading points are the same, and is refused after that.

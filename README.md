@@ -75,7 +75,9 @@ older manifest is reported as damage, so restore a backup whole, into an empty f
 
 Every command reads the whole store into memory. With a million commits that takes a second or two
 and up to 550 MB, and a report takes five seconds if nearly all are held back by 50 registers at
-once. After `cleanup` it takes a tenth or two of a second and 80 MB.
+once, and longer with more of them. After `cleanup` it takes a tenth or two of a second and 80 MB.
+
+Keep the store on a local disk. On a network share, its lock may not keep out other machines.
 
 ## What's proved and what's tested
 The proofs cover every input, as long as memory lasts. They begin at a parsed commit, and each item
@@ -109,9 +111,11 @@ says where it stops.
 - Loading applies each listed record to the base, once and in order. Every snapshot in them comes
   back with the points that were saved. If the base and the records are the ones that were saved,
   all of the above holds of the loaded ledger, and so a snapshot's totals are the same text.
+- A command that only reads takes no lock, unless reading without it has failed.
 - A record and a manifest decode to what was encoded. For a base that's only tested.
 
-No proof says that the next command finds the files that this one saved, or covers a crash or a lock.
+No proof says which name a file is saved under, or that the next command finds it. None covers a
+crash, or two commands at once.
 
 **Only tested:**
 - Reading the command line and the logs, passing them on, and printing the answers. Totals and
