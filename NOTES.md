@@ -1,43 +1,44 @@
 # Notes
 
 ## Open questions about the spec
-- **Can a published snapshot be withdrawn?** The spec only says that it's pinned. For now it's kept
-  for good, and its name is never given to other reading points.
-- **Can a register take back a commit that it has sent?** For now it can't. The first copy of a
-  version stands, and a different copy is refused. A wrong weight is put right by a later commit.
-  A joint transaction whose other part never comes holds its register back until that part is sent.
-  So one misspelled partner stops two registers for good: once north has named "suoth", its
-  corrected line is refused, and so is every log of south's that has the true part. The alternative
-  is a command that withdraws a commit which no reading point has reached.
-- **May different registers use the same transaction id?** For now they can't. If two pairs of
-  islands each have a "move-1", the log that comes second is always refused. The alternative is to
-  identify a transaction by its id and its registers together.
-- **Are names that look alike the same?** For now they aren't. "Mōana" with a combining macron, or
-  with a zero-width space, gets a row of its own, and as a register's name it would be another
-  register. The alternative is to normalize or refuse such names, which affects existing stores.
-- **What counts as "built on" a transaction?** Logs don't say what a commit read, so every later
-  commit in the same register counts, and so do the other parts of those commits.
+None.
 
 ## Rules that must always hold
 1. A snapshot includes a joint transaction in all its registers or in none.
 2. Each register's reading point is the latest that consistency allows.
 3. A published snapshot returns identical totals after new logs, cleanup and kills.
 4. No catch is lost or counted twice, however late, often or out of order its log arrives.
+   Withdrawing a commit that has never been read is the only exception.
 5. A command that's killed has happened completely or not at all, and one that succeeded lasts.
 6. The report names every missing log that holds something back, and no other.
 7. A damaged store is reported, and never gives wrong totals.
+8. Withdrawing never moves a reading point, and never changes the current totals or a published
+   snapshot.
+9. Once a wrong commit is withdrawn, the report, the totals and what's accepted next are as if it had
+   never been sent.
 
 ## Other rules that a user would notice
-- A register is known once a commit comes from it or names it. The report can't name one that
-  nothing has mentioned, or a missing end of a log that nothing waits for.
-- A joint transaction's id is used once in the whole store. A part that names other registers than
-  the first part did is refused, and so is a second part from the same register.
+- A published snapshot is never withdrawn, and its name is never given to other reading points. It
+  keeps its line in `snapshots`, even if that lists a forgotten register at 0.
+- A commit that has been read, which is one at or below its register's reading point, is never taken
+  back. A later commit puts its weight right. Any other commit may be withdrawn, and until then a
+  different copy of its version is refused.
+- Withdrawing takes out one commit. The register's later commits stay, and so do the other parts of
+  its transaction. Any line for that version is then judged by the usual rules, and counts as added.
+- Every later commit in the same register counts as built on a transaction, and so do the other
+  parts of those commits.
+- A register is known while a commit in the store comes from it or names it. The report can't name
+  any other, or a missing end of a log that nothing waits for.
+- A joint transaction's id is used once in the whole store, so a second pair of islands picks another
+  and sends again. It's free again once all its parts are withdrawn. A part that names other
+  registers than those in the store do is refused, and so is a second part from the same register.
 - A commit is a repeat if it has the same changes and the same joint mark, in any order. Repeats and
   contradictions are still recognized after cleanup.
 - The registers are trusted about weights. A total may be negative, and the parts of a joint
   transaction needn't add up to zero.
-- Names are compared byte for byte. One can't be empty, begin or end with a space, or have control
-  characters. An unknown field in a log is refused, and a blank line is skipped.
+- Names are compared byte for byte, even if they look alike. One can't be empty, begin or end with a
+  space, or have control characters. An unknown field in a log is refused, and a blank line is
+  skipped.
 - Totals are sorted by their columns, and a total of zero has no row. A name that a spreadsheet
   would run as a formula is printed with a ' before it, and so is such a part after a comma.
 - In the report, "This holds north at 3" is how far north could be read if every other register's
