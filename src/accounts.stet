@@ -1,5 +1,5 @@
-// The histories of all the catches, and how commits and cleanup change them.
-import ./cut { Point, Points, point_of }
+// The histories of all the catches, and how commits, withdrawals and cleanup change them.
+import ./cut { Place, Point, Points, point_of }
 import ./history { Entry, History }
 import ./logs { Change, Commit }
 
@@ -56,6 +56,34 @@ pub fn add_changes(edit histories: Histories, commit: Commit) {
     account = Account { register: commit.register, vessel: change.vessel, species: change.species }
     histories.get_or_insert(account, []).push(Entry { version: commit.version, kg: change.kg })
   }
+}
+
+// What the version added no longer counts, and nothing else is different.
+pub spec fn has_removed_changes(was: Histories, now: Histories, place: Place) -> Bool {
+  every account: Account {
+    every point: Point {
+      kg_of(now, account, point)
+        == kg_of(was, account, point)
+          - if account.register == place.register and place.version <= point {
+            kg_of(was, account, place.version) - kg_of(was, account, place.version - 1)
+          } else {
+            0
+          }
+    }
+  }
+}
+
+// Cleanup merges no version beyond a reading point, so an unread commit still has its own entries.
+pub fn remove_changes(edit histories: Histories, place: Place) {
+  claim has_removed_changes(old histories, histories, place)
+
+  for account, edit entries in histories {
+    if account.register == place.register {
+      entries.retain(entry => entry.version != place.version)
+    }
+  }
+
+  histories.retain((_, entries) => not entries.is_empty())
 }
 
 // Keeps what can be read at the `pinned` points, and at the `current` ones or any later.

@@ -1,6 +1,8 @@
 // All that a store knows, and the rules by which it changes. Nothing here touches a file.
 import bytes { Bytes }
-import ./accounts { Account, Balances, Histories, has_added, kg_of, reads_the_same }
+import ./accounts {
+  Account, Balances, Histories, has_added, has_removed_changes, kg_of, reads_the_same,
+}
 import ./cut { Joint, Joints, Place, Point, Points, is_at_or_before, point_of, splits_none }
 import ./history
 import ./logs { Commit, JointMark }
@@ -282,6 +284,94 @@ fn check_agrees(joint: Joint, mark: JointMark, place: Place) {
 
   if joint.arrived.first_where(part => part.register == place.register) is some(first) {
     fail Conflict.second_part(mark.id, first)
+  }
+}
+
+pub data AlreadyRead {}
+
+// Takes out a commit that has never been read. Returns false if there's no such commit, so that
+// it's safe to withdraw again after a crash.
+pub fn Ledger.withdraw(edit self, place: Place) -> Bool {
+  claim succeeds == (old self).is_unread(place)
+  claim if succeeds { result == ((old self).fingerprint(place) is not none) }
+  claim if succeeds and result {
+    has_removed(old self, self, place)
+  } else {
+    identical(self, old self)
+  }
+
+  if place.version <= point_of(@reading_points(), place.register) { fail AlreadyRead {} }
+  if @fingerprint(place) is none { return false }
+  @remove(place)
+  true
+}
+
+// The version is beyond its register's reading point.
+pub spec fn Ledger.is_unread(self, place: Place) -> Bool {
+  every points: Points {
+    if @is_consistent(points) { not cut.includes(points, place) }
+  }
+}
+
+// Repeats what `withdraw` did in an earlier run, without searching for the reading points again.
+pub fn Ledger.remove(edit self, place: Place) {
+  require @fingerprint(place) is not none
+  require every _, points in @snapshots { point_of(points, place.register) < place.version }
+
+  claim has_removed(old self, self, place)
+
+  remove_part(edit @joints, place)
+  edit receipts = @registers[place.register]
+  receipts.remove(place.version)
+  if receipts.is_empty() { @registers.swap_remove(place.register) }
+  accounts.remove_changes(edit @histories, place)
+}
+
+// The ledger has lost the commit's receipt, weights and joint part, and nothing else.
+pub spec fn has_removed(was: Ledger, now: Ledger, place: Place) -> Bool {
+  was.fingerprint(place) is not none
+    and now.fingerprint(place) is none
+    and (every other: Place {
+      other == place or now.fingerprint(other) == was.fingerprint(other)
+    })
+    // A register is forgotten with its last commit.
+    and (now.registers.get(place.register) is not some(receipts) or receipts.latest() > 0)
+    and has_removed_changes(was.histories, now.histories, place)
+    and has_removed_part(was.joints, now.joints, place)
+    and identical(now.snapshots, was.snapshots)
+    // So a reading point that's short of the commit doesn't move.
+    and every points: Points {
+      now.is_consistent(points) == (was.is_consistent(points) and not cut.includes(points, place))
+    }
+}
+
+// The transaction awaits this part again, or is forgotten if it has no other.
+pub spec fn has_removed_part(was: Joints, now: Joints, place: Place) -> Bool {
+  every id: Text {
+    if was.get(id) is some(known) and known.arrived.has(place) {
+      if now.get(id) is some(joint) {
+        not joint.arrived.is_empty()
+          and joint.arrived == known.arrived.filter(part => part != place)
+          and joint.awaited == known.awaited + [place.register]
+      } else {
+        every part in known.arrived { part == place }
+      }
+    } else {
+      identical(now.get(id), was.get(id))
+    }
+  }
+}
+
+fn remove_part(edit joints: Joints, place: Place) {
+  claim has_removed_part(old joints, joints, place)
+
+  ids: List<Text> =
+    joints.filter_map((id, joint) => if joint.arrived.has(place) { id } else { none })
+  for id in ids {
+    edit joint = joints[id]
+    joint.arrived.retain(part => part != place)
+    joint.awaited.push(place.register)
+    if joint.arrived.is_empty() { joints.swap_remove(id) }
   }
 }
 

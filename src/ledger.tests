@@ -1,3 +1,4 @@
+import ./cut { Version }
 import ./logs { Name }
 import ./samples { ledger_of, local, part }
 
@@ -95,4 +96,42 @@ test "old commits are still known after cleanup" {
   expect not ledger.add(local("a", 2, -5))
   expect ledger.add(local("a", 2, 5)) fails :other_contents(_)
   expect ledger.add(part("a", 3, 5, "t1", "b")) fails :second_part("t1", _)
+}
+
+fn at(register: Text, version: Version) -> Place { Place { register, version } }
+
+test "a withdrawn commit makes way for the right one, before or after cleanup" {
+  var ledger = ledger_of([local("a", 1, 500), part("a", 2, -900, "t1", "x"), local("a", 3, 40)])
+  if each(false, true) { ledger.clean_up() }
+  expect ledger.withdraw(at("a", 2))
+  expect ledger == ledger_of([local("a", 1, 500), local("a", 3, 40)])
+
+  expect ledger.add(part("b", 1, 200, "t1", "a")) and ledger.add(part("a", 2, -200, "t1", "b"))
+  expect ledger.tuna("a") == 340 and ledger.tuna("b") == 200
+}
+
+test "withdrawing a commit that has been read, or isn't there, changes nothing" {
+  commits = [local("a", 1, 1), local("a", 2, 2), local("a", 4, 4)]
+  var ledger = ledger_of(commits)
+  expect ledger.withdraw(at("a", each(1, 2))) fails AlreadyRead {}
+  expect not ledger.withdraw(each(at("a", 3), at("a", Int.max_value()), at("b", 1)))
+  expect ledger == ledger_of(commits)
+}
+
+test "a transaction awaits a withdrawn part again, and is forgotten with its last" {
+  others = [part("b", 2, -5, "t1", "a")]
+  var ledger = ledger_of([part("a", 1, 5, "t1", "b")] + others)
+  expect ledger.withdraw(at("a", 1))
+  expect ledger == ledger_of(others)
+  expect ledger.add(part("a", 1, 5, "t1", "c")) fails :other_registers("t1", ["a", "b"])
+
+  expect ledger.withdraw(at("b", 2))
+  expect ledger == Ledger.new()
+}
+
+test "a commit may be withdrawn whatever its version, and with no changes" {
+  version = each(2, Int.max_value())
+  var ledger = ledger_of([Commit { register: "a", version, changes: [] }])
+  expect ledger.withdraw(at("a", version))
+  expect ledger == Ledger.new()
 }

@@ -49,6 +49,26 @@ pub fn Receipts.add(edit self, version: Version, fingerprint: u64) {
   }
 }
 
+// Leaves a gap at the version, so the later ones become early.
+pub fn Receipts.remove(edit self, version: Version) {
+  claim @fingerprint(version) is none
+  claim every other: Version {
+    other == version or @fingerprint(other) == (old self).fingerprint(other)
+  }
+
+  claim @unbroken_to() == min((old self).unbroken_to(), version - 1)
+
+  for later in version..@unbroken.size { @early[later + 1] = @unbroken[later] }
+  @unbroken.truncate(version - 1)
+  @early.swap_remove(version)
+}
+
+pub fn Receipts.is_empty(self) -> Bool {
+  claim result == (@latest() == 0)
+
+  @unbroken.is_empty() and @early.is_empty()
+}
+
 // The highest version that has arrived.
 pub fn Receipts.latest(self) -> Point {
   claim result == 0 or @fingerprint(result) is not none

@@ -24,3 +24,16 @@ test "the gaps are the runs of missing versions below the latest" {
     Gap { first: 9, last: Int.max_value() - 1 },
   ]
 }
+
+test "a removed version leaves a gap, and the others stay" (versions: List<Few>, removed: Few) {
+  var receipts = Receipts.new(), others = Receipts.new()
+  for version in versions {
+    if receipts.fingerprint(version) is not none { continue }
+    receipts.add(version, u64(version * 7))
+    if version != removed { others.add(version, u64(version * 7)) }
+  }
+
+  receipts.remove(removed)
+  expect receipts == others
+  expect receipts.is_empty() == versions.all(version => version == removed)
+}
