@@ -48,15 +48,16 @@ write take turns, and those that only read don't keep them waiting.
 |-|-|
 | `init` | Makes a store in a new or empty folder. |
 | `ingest LOG...` | Adds the commits in these logs, or none of them if a line is refused. `-` is standard input. |
+| `withdraw REGISTER VERSION` | Takes out one commit that has never been read. See "Mending a mistake" below. |
 | `report` | Prints each register's reading point, and the missing logs with what each holds back. |
 | `totals` | Prints kilograms as CSV, at the latest consistent point or at `--snapshot NAME`. `--by` takes `register`, `vessel` or `species`, and may be repeated. |
 | `publish NAME` | Pins the latest consistent point as a snapshot. |
 | `snapshots` | Lists the snapshots and their reading points. |
 | `cleanup` | Merges the old versions that no snapshot needs, and frees their files. |
 
-The exit code is 1 if a log's line or a snapshot's name is refused, 2 for a wrong command line, and
-3 if a file or the store is missing, damaged or can't be written. It's always safe to run a command
-again after a failure or a kill.
+The exit code is 1 if a log's line, a withdrawal or a snapshot's name is refused, 2 for a wrong
+command line, and 3 if a file or the store is missing, damaged or can't be written. It's always safe
+to run a command again after a failure or a kill.
 
 ## Logs
 A log has one commit on each line, in JSON:
@@ -68,10 +69,30 @@ A log has one commit on each line, in JSON:
 - `joint` marks one part of a joint transaction, and is left out otherwise. Each of the two or more
   `registers` commits one part, with the same `id` and the same list.
 
+## Mending a mistake
+A mistyped partner, version or register leaves a false commit in the store, which can keep the true
+ones out. While it's beyond its register's reading point, it can be withdrawn. If north's version 2
+names "suoth" for "south":
+
+    $ catches data withdraw north 2
+    withdrew north version 2
+    $ catches data ingest north-corrected.log south.log
+    added 3 commits, skipped 2 repeats
+
+**Correct the log at its source.** The store answers as if the commit had never arrived, so it adds
+the wrong line again if that's sent again.
+
+- The register's later commits stay, and so do the other parts of the transaction. If several parts
+  have the mistake, withdraw each of them.
+- If there's no such commit, the command prints `nothing to withdraw`, and exits with 0.
+- A commit that has been read can't be withdrawn, so put its weight right with a later one. A plain
+  version 1 is read as soon as it arrives, even from a mistyped register.
+
 ## The store
 Each change is a new segment file, and a manifest that's replaced in one rename lists the segments
 with their checksums. The last segment file is empty, and shows that the manifest is the latest. An
-older manifest is reported as damage, so restore a backup whole, into an empty folder.
+older manifest is reported as damage, so restore a backup whole, into an empty folder. After a
+withdrawal, a release that has no `withdraw` refuses the store until this one has run `cleanup`.
 
 Every command reads the whole store into memory. With a million commits that takes a second or two
 and up to 550 MB, and a report takes five seconds if nearly all are held back by 50 registers at

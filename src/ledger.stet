@@ -302,6 +302,8 @@ pub fn Ledger.withdraw(edit self, place: Place) -> Bool {
 
   if place.version <= point_of(@reading_points(), place.register) { fail AlreadyRead {} }
   if @fingerprint(place) is none { return false }
+
+  // allow(slow-guard): it only loops over the snapshots, which never pass the reading points
   @remove(place)
   true
 }

@@ -4,7 +4,7 @@
 import cli
 import io
 import system
-import ./cut { Points }
+import ./cut { Place, Points, Version }
 import ./ledger { Ledger, place_of }
 import ./logs { Commit, Name }
 import ./report
@@ -22,13 +22,14 @@ data Options {
 }
 
 type Command =
-  | init                   // make an empty store
-  | ingest(logs: Logs)     // add the commits in these logs, or - for standard input
-  | report                 // print the reading points, and the missing logs that hold them back
-  | publish(name: Name)    // pin the latest consistent point as a snapshot
-  | snapshots              // list the published snapshots and their reading points
+  | init  // make an empty store
+  | ingest(logs: Logs)  // add the commits in these logs, or - for standard input
+  | withdraw(register: Name, version: Version)  // take out a commit that has never been read
+  | report  // print the reading points, and the missing logs that hold them back
+  | publish(name: Name)  // pin the latest consistent point as a snapshot
+  | snapshots  // list the published snapshots and their reading points
   | totals(TotalsOptions)  // print the totals, as CSV
-  | cleanup                // discard the old versions that no snapshot needs
+  | cleanup  // discard the old versions that no snapshot needs
 
 type Logs = List<cli.FileOrDash> where it.size > 0
 
@@ -108,6 +109,20 @@ fn ingest(folder: Path, files: [cli.FileOrDash]) -> Text {
   "added {added}, skipped {skipped}\n"
 }
 
+fn withdraw(folder: Path, place: Place) -> Text {
+  commit = "{place.register} version {place.version}"
+  var was_there = false
+  store.change(folder, (edit ledger) => {
+    was_there = ledger.withdraw(place) catch _ {
+      fail Refusal { message: "{commit} has already been read, so it can't be withdrawn" }
+    }
+
+    if was_there { :withdrew(place) } else { none }
+  })
+
+  if was_there { "withdrew {commit}\n" } else { "nothing to withdraw\n" }
+}
+
 fn publish(folder: Path, name: Str) -> Text {
   var points = Points()
   store.change(folder, (edit ledger) => {
@@ -161,6 +176,7 @@ fn run(folder: Path, command: Command) -> Text {
       ""
     }
     :ingest(files) => ingest(folder, files)
+    :withdraw(register, version) => withdraw(folder, Place { register, version })
     :report => report.of(store.load(folder)).text()
     :publish(name) => publish(folder, name)
     :snapshots => store.load(folder).snapshots.map(describe_snapshot).join("")

@@ -6,7 +6,7 @@ import server/scenarios {
 }
 import tasks
 import xxh
-import ./logs { Change, Commit }
+import ./logs { Change, Commit, Name }
 import ./model { Events, Island, Model }
 import ./samples { local, log_of, part }
 
@@ -174,9 +174,97 @@ test "an empty store can be published" with scenarios {
   })
 }
 
+fn caught_by(vessel: Name, commit: Commit) -> Commit {
+  Commit { ..commit, changes: commit.changes.map(change => Change { ..change, vessel }) }
+}
+
+fn north_log(partner: Name) -> Text {
+  commits = [
+    local("north", 1, 500),
+    part("north", 2, -200, "move-1", partner),
+    local("north", 3, 40),
+  ]
+  log_of(commits.map(commit => caught_by("Aroha", commit)))
+}
+
+test "a part with a misspelled partner is withdrawn, and the right logs come in" with scenarios {
+  cleans_up = each(false, true)
+  scenarios.run(main, autostart: false, () => {
+    south = [part("south", 1, 200, "move-1", "north"), local("south", 2, 30)]
+    write_file("south.log", log_of(south.map(commit => caught_by("Moana", commit))))
+    write_file("north.log", north_log("suoth"))
+    write_file("north-corrected.log", north_log("south"))
+    expect catches("init") == ""
+    expect catches("ingest north.log") == "added 3 commits, skipped 0 repeats\n"
+    if cleans_up { _ = catches("cleanup") }
+
+    expect run_command("s withdraw north 1")
+      == failure(1, "north version 1 has already been read, so it can't be withdrawn")
+    expect catches("withdraw north 2") == "withdrew north version 2\n"
+    if cleans_up { _ = catches("cleanup") }
+
+    expect catches("withdraw north 2") == "nothing to withdraw\n"
+    expect catches("report") == """
+      register  reading point  latest received
+      north                 1                3
+
+      Missing from north:
+        version 2
+        This holds north at 1.
+
+      """
+
+    expect catches("ingest south.log north-corrected.log") == "added 3 commits, skipped 2 repeats\n"
+    expect catches("totals")
+      == "register,vessel,species,kg\nnorth,Aroha,tuna,340\nsouth,Moana,tuna,230\n"
+  })
+}
+
+test "a withdrawn line counts as added if it's sent again" with scenarios {
+  with_store(() => {
+    report = catches("report")
+    _ = catches("withdraw a {each(2, 3)}")
+    expect catches("ingest a.log") == "added 1 commit, skipped 2 repeats\n"
+    expect catches("report") == report
+    _ = catches("ingest b.log")
+    expect catches("totals") == after_b
+  })
+}
+
+test "a forgotten register leaves the report, and stays in an earlier snapshot" with scenarios {
+  with_store(() => {
+    report = catches("report")
+    expect run_command("s ingest -", input: log_of([local("-x", 30, 9)])).exit_code == 0
+    expect catches("publish May") == "May: -x at 0, a at 1\n"
+    expect catches("withdraw -- -x 30") == "withdrew -x version 30\n"
+    if each(false, true) { _ = catches("cleanup") }
+
+    expect catches("report") == report
+    for name in ["May", "June"] { _ = catches("publish {name}") }
+    expect catches("snapshots") == "May: -x at 0, a at 1\nJune: a at 1\n"
+    expect catches("totals --snapshot May") == before_b
+  })
+}
+
+test "a withdrawal that's refused or finds nothing leaves the store as it was" with scenarios {
+  with_store(() => {
+    manifest = read_file_bytes("s/manifest")
+    expect run_command("s withdraw a 1").exit_code == 1
+    for place in ["a 4", "b 1", "z 1"] {
+      expect catches("withdraw {place}") == "nothing to withdraw\n"
+    }
+
+    for place in ["", "a", "a 0", "a -2", "a 2.0", "a two", "a 2 3", "'' 2", "'a ' 2"] {
+      expect run_command("s withdraw {place}").exit_code == 2
+    }
+
+    expect read_file_bytes("s/manifest") == manifest
+  })
+}
+
 test "a missing or damaged store is reported" with scenarios {
   with_store(() => {
-    expect run_command("other {each("totals", "ingest a.log")}")
+    expect run_command("other {each("totals", "ingest a.log", "withdraw a 2")}")
       == failure(3, "other: there's no store here, or its manifest is gone")
     expect run_command(". init") == failure(3, ".: a new store needs an empty folder")
 
@@ -188,6 +276,7 @@ test "a missing or damaged store is reported" with scenarios {
 
 const store_commands: List<Text> = [
   "ingest b.log",
+  "withdraw a 2",
   "report",
   "publish June",
   "snapshots",
@@ -271,6 +360,24 @@ test "a store from the first release has the same snapshots, and knows its commi
       `{"register":"north","version":1,"changes":[{"vessel":"Aroha","species":"tuna","kg":500}]}`,
     )
     expect catches("ingest old.log") == "added 0 commits, skipped 1 repeat\n"
+  })
+}
+
+test "a commit can be withdrawn from a store that the first release made" with scenarios {
+  scenarios.run(main, autostart: false, () => {
+    for (name, contents) in first_store { write_file("s/{name}", contents) }
+    if each(false, true) { _ = catches("cleanup") }
+
+    expect run_command("s withdraw east 2").exit_code == 1
+    expect catches("withdraw east 4") == "withdrew east version 4\n"
+    expect catches("report").ends_with("Nothing is held back.\n")
+
+    write_file(
+      "east.log",
+      log_of([3, 4].map(version => caught_by("Tiare", local("east", version, 1)))),
+    )
+    expect catches("ingest east.log") == "added 2 commits, skipped 0 repeats\n"
+    expect catches("totals --by vessel") == "vessel,kg\nAroha,250\nMoana,200\nTiare,132\n"
   })
 }
 

@@ -6,13 +6,17 @@ spec fn describes(record: Record, was: Ledger, now: Ledger) -> Bool {
   match record {
     :ingested(commits) => has_ingested(was, now, commits)
     :published(name, points) => has_pinned(was, now, name, points)
+    :withdrew(place) => has_removed(was, now, place)
   }
 }
 
-// A command may only save a record of what it did, and may only pin the latest points.
+// A command may only save a record of what it did, pin the latest points, and withdraw what has
+// never been read.
 spec fn is_fair(record: Record?, was: Ledger, now: Ledger) -> Bool {
   change = record else return identical(now, was)
-  describes(change, was, now) and (change is not :published(_, points) or was.is_latest(points))
+  describes(change, was, now)
+    and (change is not :published(_, points) or was.is_latest(points))
+    and (change is not :withdrew(place) or was.is_unread(place))
 }
 
 fn apply(edit ledger: Ledger, record: Record) {
@@ -34,6 +38,8 @@ fn apply(edit ledger: Ledger, record: Record) {
     }
     // allow(slow-guard): it only loops over the registers, once for each snapshot
     :published(name, points) => ledger.pin(name, points)
+    // allow(slow-guard): it only loops over the snapshots, once for each withdrawal
+    :withdrew(place) => ledger.remove(place)
   }
 }
 

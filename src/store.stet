@@ -14,12 +14,12 @@ import file_changes
 import file_trees
 import io
 import xxh
-import ./cut { Points }
-import ./ledger { Ledger, has_cleaned_up, has_pinned, keeps_snapshots }
+import ./cut { Place, Points }
+import ./ledger { Ledger, has_cleaned_up, has_pinned, has_removed, keeps_snapshots }
 import ./logs { Commit }
 import ./rules { Accepted, has_ingested, is_latest, stands_for }
 
-pub type Record = ingested(List<Commit>) | published(name: Text, points: Points)
+pub type Record = ingested(List<Commit>) | published(name: Text, points: Points) | withdrew(Place)
 
 Record is Bytes { is_saved = true }
 
