@@ -1,5 +1,7 @@
 import ./cut { Version }
 import ./logs { Name }
+import ./model { Island, Kg }
+import ./report
 import ./samples { ledger_of, local, part }
 
 // The tuna in a register at the current reading points.
@@ -134,4 +136,76 @@ test "a commit may be withdrawn whatever its version, and with no changes" {
   var ledger = ledger_of([Commit { register: "a", version, changes: [] }])
   expect ledger.withdraw(at("a", version))
   expect ledger == Ledger.new()
+}
+
+// There are so few registers, versions and ids that these commits often clash.
+type Early = Int where 1 <= it <= 4
+type Id = t1 | t2
+type Mark = plain | with_next(Id) | with_previous(Id) | with_all(Id) | misspelled(Id)
+data Sent { island: Island, version: Early, kg: Kg, mark: Mark }
+
+fn Sent.commit(self) -> Commit {
+  register: Name = "{@island.name}"
+  next: Name = "{Island.all[(Int(@island) + 1) % 3].name}"
+  previous: Name = "{Island.all[(Int(@island) + 2) % 3].name}"
+  joint: JointMark? = match @mark {
+    :plain => none
+    :with_next(id) => JointMark { id: "{id.name}", registers: [register, next] }
+    :with_previous(id) => JointMark { id: "{id.name}", registers: [register, previous] }
+    :with_all(id) => JointMark { id: "{id.name}", registers: [register, next, previous] }
+    :misspelled(id) => JointMark { id: "{id.name}", registers: [register, "suoth"] }
+  }
+
+  Commit { ..local(register, @version, @kg), joint }
+}
+
+fn Ledger.answer_to(edit self, commit: Commit) -> Text {
+  is_new = @add(commit) catch conflict { return conflict.message() }
+  if is_new { "added" } else { "repeat" }
+}
+
+type Step = send(List<Sent>) | withdraw(u8) | publish | cleanup
+type Steps = List<Step> where it.size <= 20
+
+test "a ledger answers as one that was never sent the withdrawn commits" (steps: Steps) {
+  var ledger = Ledger.new(), kept = List<Commit>(), published = Map<Text, (Points, Balances)>()
+  for number, step in steps {
+    points = ledger.reading_points()
+    balances = ledger.balances(points)
+    match step {
+      :send(log) => for sent in log.first_items(6) {
+        var never_sent = ledger_of(kept)
+        answer = ledger.answer_to(sent.commit())
+        expect answer == never_sent.answer_to(sent.commit())
+        if answer == "added" { kept.push(sent.commit()) }
+      }
+      :withdraw(index) => if not kept.is_empty() {
+        position = Int(index) % kept.size
+        place = at(kept[position].register, kept[position].version)
+        if place.version <= point_of(points, place.register) {
+          expect ledger.withdraw(place) fails AlreadyRead {}
+        } else {
+          expect ledger.withdraw(place)
+          _ = kept.remove(position)
+        }
+
+        expect is_same(ledger.reading_points(), points)
+        expect ledger.balances(ledger.reading_points()) == balances
+      }
+      :publish => {
+        expect ledger.publish("p{number}")
+        published["p{number}"] = (points, balances)
+      }
+      :cleanup => ledger.clean_up()
+    }
+
+    never_sent = ledger_of(kept)
+    expect ledger.reading_points() == never_sent.reading_points()
+    expect report.of(ledger).text() == report.of(never_sent).text()
+    expect ledger.balances(ledger.reading_points())
+      == never_sent.balances(never_sent.reading_points())
+    for name, (pinned, weights) in published {
+      expect ledger.snapshots[name] == pinned and ledger.balances(pinned) == weights
+    }
+  }
 }

@@ -7,7 +7,7 @@ import server/scenarios {
 import tasks
 import xxh
 import ./logs { Change, Commit, Name }
-import ./model { Events, Island, Model }
+import ./model { Events, Island, Model, Withdrawal }
 import ./samples { local, log_of, part }
 
 // Runs a command on the store s, which has to succeed, and returns what it prints.
@@ -511,6 +511,7 @@ test "several commands at once lose nothing, and publish no half of a move" with
 type Step =
   | send_one(u8)          // any one commit, which may be early or a repeat
   | send_log(Island, u8)  // the start of a register's log
+  | withdraw(u8)          // any one commit, which may have been read or never sent
   | publish
   | cleanup
   | lose_power
@@ -519,6 +520,15 @@ type Steps = List<Step> where it.size <= 12
 
 fn total_rows(options: Str) -> List<List<Text>> {
   copy csv.rows(catches("totals {options}"), ',')[1..]
+}
+
+fn answer_to(withdrawal: Withdrawal, commit: Commit) -> CommandResult {
+  place = "{commit.register} version {commit.version}"
+  match withdrawal {
+    :withdrawn => CommandResult { stdout: "withdrew {place}\n" }
+    :already_read => failure(1, "{place} has already been read, so it can't be withdrawn")
+    :nothing => CommandResult { stdout: "nothing to withdraw\n" }
+  }
 }
 
 test "any run of commands agrees with the model" (events: Events, steps: Steps) with scenarios {
@@ -535,6 +545,11 @@ test "any run of commands agrees with the model" (events: Events, steps: Steps) 
         }
         :send_log(island, end) =>
           sent = commits.filter(each => each.register == island.name and each.version <= end)
+        :withdraw(index) => if not commits.is_empty() {
+          commit = commits[Int(index) % commits.size]
+          expect run_command("s withdraw {commit.register} {commit.version}")
+            == answer_to(delivered.withdraw(commit.register, commit.version), commit)
+        }
         :publish => {
           _ = catches("publish p{published.size}")
           published.push(delivered.totals(delivered.latest()))

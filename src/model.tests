@@ -66,6 +66,15 @@ pub data Model { commits: List<Commit> = [] }
 
 pub fn Model.deliver(edit self, commit: Commit) { _ = @commits.push_unique(commit) }
 
+pub type Withdrawal = withdrawn | already_read | nothing
+
+pub fn Model.withdraw(edit self, register: Str, version: Int) -> Withdrawal {
+  if version <= @latest()[position(register)] { return :already_read }
+  if not @has(register, version) { return :nothing }
+  @commits.retain(commit => commit.register != register or commit.version != version)
+  :withdrawn
+}
+
 // A point for each of a, b and c.
 pub type Cut = [Int; 3]
 
