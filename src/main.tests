@@ -405,6 +405,18 @@ test "whatever fails, all the logs are added or none" with scenarios {
   with_store(() => check_all_or_nothing("s ingest b.log c.log", reads: ["s totals"]))
 }
 
+test "whatever fails, a commit is withdrawn whole or not at all" with scenarios {
+  with_store(() => {
+    _ = catches("publish May")
+    if each(false, true) { _ = catches("cleanup") }
+    check_all_or_nothing("s withdraw a 2", reads: [
+      "s report",
+      "s totals",
+      "s totals --snapshot May",
+    ])
+  })
+}
+
 test "whatever fails, a snapshot is published whole or not at all" with scenarios {
   with_store(() => check_all_or_nothing("s publish May", reads: [
     "s snapshots",
@@ -446,6 +458,7 @@ table Concurrent | arguments: Str {
   init           | "s init"
   ingest_b       | "s ingest b.log"
   ingest_c       | "s ingest c.log"
+  withdraw       | "s withdraw a 3"
   publish        | "s publish May"
   totals         | "s totals"
   cleanup        | "s cleanup"
@@ -458,6 +471,16 @@ test "two commands at once act as if one ran after the other" (
   with_store(() => check_concurrent(first.arguments, second.arguments, reads: [
     "s totals", "s snapshots",
   ]))
+}
+
+test "a withdrawal comes before the log that lets its commit be read, or is refused"
+    with scenarios {
+  (first, second) = each(
+    ("s withdraw a 2", "s ingest b.log"),
+    ("s ingest b.log", "s withdraw a 2"),
+    ("s withdraw a 2", "s withdraw a 2"),
+  )
+  with_store(() => check_concurrent(first, second, reads: ["s report", "s totals"]))
 }
 
 test "a reader never finds its files cleaned away" with scenarios {

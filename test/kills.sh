@@ -62,21 +62,24 @@ kill_everywhere() {
   done
 }
 
-{ commit north 1 500; commit north 2 -200 t1; commit north 3 40; } > north.log
+{ commit north 1 500; commit north 2 -200 t1; commit north 3 40; commit north 4 7; } > north.log
 { commit south 1 200 t1; commit south 2 -10 t2; } > south.log
 
 mkdir site
 kill_everywhere init
 kill_everywhere ingest north.log
 kill_everywhere publish May
+kill_everywhere withdraw north 4
 kill_everywhere cleanup
 
 # The same again, on top of the base that cleanup made.
 kill_everywhere ingest south.log
 kill_everywhere publish June
+kill_everywhere withdraw south 2
 kill_everywhere cleanup
 
 "$PROGRAM" site/store totals --by register --snapshot May > out
 printf 'register,kg\nnorth,500\n' | diff - out
 "$PROGRAM" site/store totals --by register --snapshot June > out
 printf 'register,kg\nnorth,340\nsouth,200\n' | diff - out
+"$PROGRAM" site/store report | grep -qF 'Nothing is held back.'

@@ -121,8 +121,17 @@ grep -qF 't100000 (r00 version 15002)' report
 
 kill_and_finish publish second
 kill_and_finish cleanup
-"$PROGRAM" store ingest lost.log early.log > out
-echo 'added 1 commit, skipped 300,000 repeats' | diff - out
+
+# The part that waits for the lost one has 35,000 later commits in its register, which stay.
+kill_and_finish withdraw r00 15002
+expect_tuna 300003
+"$PROGRAM" store report > report
+grep -qFx '  version 15002' report
+if grep -qF t100000 report; then fail "the withdrawn transaction is still in the report"; fi
+
+grep -F '"t100000"' late.log > withdrawn.log
+"$PROGRAM" store ingest lost.log withdrawn.log early.log > out
+echo 'added 2 commits, skipped 300,000 repeats' | diff - out
 expect_tuna 1000020
 
 size_before=$(cat store/* | wc -c)
