@@ -347,21 +347,21 @@ pub spec fn has_removed(was: Ledger, now: Ledger, place: Place) -> Bool {
     }
 }
 
-// The transaction awaits this part again, or is forgotten if it has no other.
+// The transaction that had this part awaits it again, or is forgotten if it has no other.
 pub spec fn has_removed_part(was: Joints, now: Joints, place: Place) -> Bool {
   every id: Text {
     if was.get(id) is some(known) and known.arrived.has(place) {
-      if now.get(id) is some(joint) {
-        not joint.arrived.is_empty()
-          and joint.arrived == known.arrived.filter(part => part != place)
-          and joint.awaited == known.awaited + [place.register]
-      } else {
-        every part in known.arrived { part == place }
-      }
+      has_lost_part(known, now.get(id), place)
     } else {
       identical(now.get(id), was.get(id))
     }
   }
+}
+
+pub spec fn has_lost_part(was: Joint, now: Joint?, place: Place) -> Bool {
+  left = was.arrived.filter(part => part != place)
+  joint = now else return left.is_empty()
+  not left.is_empty() and joint.arrived == left and joint.awaited == was.awaited + [place.register]
 }
 
 fn remove_part(edit joints: Joints, place: Place) {
@@ -369,7 +369,23 @@ fn remove_part(edit joints: Joints, place: Place) {
 
   ids: List<Text> =
     joints.filter_map((id, joint) => if joint.arrived.has(place) { id } else { none })
-  for id in ids {
+  prove every id: Text {
+    ids.has(id) == (joints.get(id) is some(known) and known.arrived.has(place))
+  }
+
+  prove every j in 0..ids.size {
+    every i in 0..j { ids[i] != ids[j] }
+  }
+
+  for done, id in ids {
+    invariant every each: Text {
+      if ids[..done].has(each) {
+        (old joints).get(each) is some(known) and has_lost_part(known, joints.get(each), place)
+      } else {
+        identical(joints.get(each), (old joints).get(each))
+      }
+    }
+
     edit joint = joints[id]
     joint.arrived.retain(part => part != place)
     joint.awaited.push(place.register)

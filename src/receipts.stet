@@ -58,7 +58,15 @@ pub fn Receipts.remove(edit self, version: Version) {
 
   claim @unbroken_to() == min((old self).unbroken_to(), version - 1)
 
-  for later in version..@unbroken.size { @early[later + 1] = @unbroken[later] }
+  for at in version..@unbroken.size {
+    invariant every each: Version {
+      @early.get(each)
+        == if version < each <= at { some(@unbroken[each - 1]) } else { (old @early).get(each) }
+    }
+
+    @early[at + 1] = @unbroken[at]
+  }
+
   @unbroken.truncate(version - 1)
   @early.swap_remove(version)
 }

@@ -43,28 +43,36 @@ fn apply(edit ledger: Ledger, record: Record) {
   }
 }
 
-spec fn commits_in(records: [Record]) -> [Commit] {
-  last = records.last() else return []
-  commits_in(records[..records.size - 1]) + if last is :ingested(commits) { commits } else { [] }
+// The commits that are left after the records.
+spec fn commits_after(earlier: [Commit], records: [Record]) -> [Commit] {
+  last = records.last() else return earlier
+  before = commits_after(earlier, records[..records.size - 1])
+  match last {
+    :ingested(commits) => before + commits
+    :published(_, _) => before
+    :withdrew(place) => without(before, place)
+  }
 }
 
-// Each snapshot has the points that were the latest for the commits before it.
-spec fn pins_the_latest(earlier: [Commit], records: [Record]) -> Bool {
+// Each snapshot has the points that were the latest for the commits before it, and each withdrawn
+// commit lay beyond those.
+spec fn were_fair(earlier: [Commit], records: [Record]) -> Bool {
   last = records.last() else return true
   before = records[..records.size - 1]
-  pins_the_latest(earlier, before)
-    and (last is not :published(_, points) or is_latest(earlier + commits_in(before), points))
+  were_fair(earlier, before)
+    and (last is not :published(_, points) or is_latest(commits_after(earlier, before), points))
+    and (last is not :withdrew(place) or is_unread(commits_after(earlier, before), place))
 }
 
-// The ledger has its earlier snapshots and those in the records, and stands for their commits too.
+// The ledger has its earlier snapshots and those in the records, and stands for the commits left.
 spec fn has_replayed(was: Ledger, now: Ledger, records: [Record]) -> Bool {
   keeps_snapshots(was, now)
     and (every record in records {
       record is not :published(name, points) or now.has_snapshot(name, points)
     })
     and every earlier: Accepted {
-      if stands_for(was, earlier.commits) and pins_the_latest(earlier.commits, records) {
-        stands_for(now, earlier.commits + commits_in(records))
+      if stands_for(was, earlier.commits) and were_fair(earlier.commits, records) {
+        stands_for(now, commits_after(earlier.commits, records))
       }
     }
 }

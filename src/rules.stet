@@ -1,15 +1,17 @@
 // The spec's rules, in terms of nothing but the commits that a store has accepted, and the proofs
 // that a ledger keeps them. Nothing here runs.
 //
-// A new ledger stands for no commits, and goes on standing for those that it has accepted,
-// whichever of its methods are called. The lemmas at the end say what follows from that.
+// A new ledger stands for no commits, and goes on standing for those that it has accepted and not
+// withdrawn, whichever of its methods are called. The lemmas at the end say what follows.
 part proofs/rules
 
-import ./accounts { Account, Histories, has_added, kg_added, kg_of, reads_the_same }
+import ./accounts {
+  Account, Histories, has_added, has_removed_changes, kg_added, kg_of, reads_the_same,
+}
 import ./cut { Joints, Place, Points, includes, is_at_or_before, point_of, splits_none }
 import ./ledger {
-  Ledger, has_accepted, has_arrived, has_cleaned_up, has_part_from, has_pinned, is_between,
-  place_of, unbroken_to,
+  Ledger, has_accepted, has_arrived, has_cleaned_up, has_part_from, has_pinned, has_removed,
+  has_removed_part, is_between, place_of, unbroken_to,
 }
 import ./logs { Commit }
 
@@ -62,6 +64,18 @@ pub spec fn kg_caught(commits: [Commit], points: Points, account: Account) -> In
       0
     }
   )
+}
+
+// No consistent points read this version.
+pub spec fn is_unread(commits: [Commit], place: Place) -> Bool {
+  every points: Points {
+    if is_consistent(commits, points) { not includes(points, place) }
+  }
+}
+
+// The commits that there would be if this one had never been sent.
+pub spec fn without(commits: [Commit], place: Place) -> [Commit] {
+  commits.filter(commit => place_of(commit) != place)
 }
 
 // Two commits that no store could hold together.
@@ -211,6 +225,27 @@ pub proof fn holds_after_cleanup(was: Ledger, now: Ledger, commits: [Commit]) {
   claim stands_for(now, commits)
 }
 
+// Rule 9: all that's proved of a ledger goes on as if the commit had never been sent.
+pub proof fn holds_after_removal(was: Ledger, now: Ledger, commits: [Commit], place: Place) {
+  require stands_for(was, commits), has_removed(was, now, place), is_unread(commits, place)
+
+  claim stands_for(now, without(commits, place))
+
+  agrees_on_consistency(was, commits)
+  removal_is_recorded(was, now, commits, place)
+  prove every points: Points {
+    if now.is_current_or_later(points) { weighs(now.histories, without(commits, place), points) }
+  } by {
+    removal_is_weighed(was, now, commits, place, points)
+  }
+
+  prove every _, points in now.snapshots {
+    weighs(now.histories, without(commits, place), points)
+  } by {
+    removal_is_weighed(was, now, commits, place, points)
+  }
+}
+
 // Rule 4: a commit is only refused if it clashes with an earlier one, however late it comes.
 pub proof fn refuses_only_a_clash(ledger: Ledger, commits: [Commit], commit: Commit) {
   require records(ledger, commits)
@@ -238,6 +273,9 @@ pub proof fn reads_the_latest(ledger: Ledger, commits: [Commit]) {
 
   // So the points that a command may pin are the ones that a replay takes for granted.
   claim every points: Points { ledger.is_latest(points) == is_latest(commits, points) }
+
+  // And so are the commits that it may withdraw.
+  claim every place: Place { ledger.is_unread(place) == is_unread(commits, place) }
 
   agrees_on_consistency(ledger, commits)
 }
@@ -286,5 +324,38 @@ pub proof fn later_commits_change_no_snapshot(
 
   prove every account: Account {
     kg_caught(commits + later, points, account) == kg_caught(commits, points, account)
+  }
+}
+
+// Rule 8, however the later ledger was rebuilt.
+pub proof fn withdrawing_changes_no_reading(
+  was: Ledger,
+  now: Ledger,
+  commits: [Commit],
+  place: Place,
+  points: Points,
+) {
+  require stands_for(was, commits), is_unread(commits, place)
+  require stands_for(now, without(commits, place))
+
+  claim now.is_latest(points) == was.is_latest(points)
+  claim if was.is_latest(points) { reads_the_same(points, was.histories, now.histories) }
+  claim every name: Text {
+    if was.has_snapshot(name, points) and now.has_snapshot(name, points) {
+      reads_the_same(points, was.histories, now.histories)
+    }
+  }
+
+  agrees_on_consistency(was, commits)
+  agrees_on_consistency(now, without(commits, place))
+  prove every other: Points {
+    is_consistent(without(commits, place), other) == is_consistent(commits, other)
+  } by {
+    removal_keeps_consistency(commits, place, other)
+  }
+
+  prove every account: Account {
+    includes(points, place)
+      or kg_caught(without(commits, place), points, account) == kg_caught(commits, points, account)
   }
 }

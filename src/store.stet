@@ -17,7 +17,7 @@ import xxh
 import ./cut { Place, Points }
 import ./ledger { Ledger, has_cleaned_up, has_pinned, has_removed, keeps_snapshots }
 import ./logs { Commit }
-import ./rules { Accepted, has_ingested, is_latest, stands_for }
+import ./rules { Accepted, has_ingested, is_latest, is_unread, stands_for, without }
 
 pub type Record = ingested(List<Commit>) | published(name: Text, points: Points) | withdrew(Place)
 

@@ -86,3 +86,150 @@ proof fn add_is_weighed(was: Histories, now: Histories, commits: [Commit], commi
     if weighs(was, commits, points) { weighs(now, commits + [commit], points) }
   }
 }
+
+proof fn other_parts_stay(was: Joints, now: Joints, commits: [Commit], place: Place) {
+  require has_every_part(was, commits), has_removed_part(was, now, place)
+
+  claim has_every_part(now, without(commits, place))
+
+  prove every commit in commits {
+    if place_of(commit) != place and commit.joint is some(mark) {
+      now.get(mark.id) is some(joint)
+        and joint.arrived.has(place_of(commit))
+        and is_between(joint, mark.registers)
+    }
+  } by {
+    if commit.joint is some(joined) and was[joined.id].arrived.has(place) {
+      prove was[joined.id].arrived.filter(part => part != place).has(place_of(commit))
+      prove now.has(joined.id)
+      prove every register: Text {
+        (now[joined.id].awaited.has(register) or has_part_from(now[joined.id], register))
+          == (was[joined.id].awaited.has(register) or has_part_from(was[joined.id], register))
+      }
+    }
+  }
+}
+
+proof fn still_one_part_each(was: Joints, now: Joints, place: Place) {
+  require has_one_part_each(was), has_removed_part(was, now, place)
+
+  claim has_one_part_each(now)
+
+  prove every id, joint in now {
+    was.get(id) is some(known)
+      and every part in joint.arrived { known.arrived.has(part) and part != place }
+  }
+
+  prove every _, joint in now {
+    every part in joint.arrived { not joint.awaited.has(part.register) }
+  }
+}
+
+proof fn removal_is_recorded(was: Ledger, now: Ledger, commits: [Commit], place: Place) {
+  require records(was, commits), has_removed(was, now, place)
+
+  claim records(now, without(commits, place))
+
+  other_parts_stay(was.joints, now.joints, commits, place)
+  still_one_part_each(was.joints, now.joints, place)
+}
+
+proof fn removal_keeps_consistency(commits: [Commit], place: Place, points: Points) {
+  claim is_consistent(without(commits, place), points)
+    == (is_consistent(commits, points) and not includes(points, place))
+
+  left = without(commits, place)
+  if not includes(points, place) {
+    prove every commit in commits {
+      if includes(points, place_of(commit)) { left.has(commit) }
+    }
+
+    prove every commit in left { commits.has(commit) }
+    prove skips_none(left, points) == skips_none(commits, points)
+    prove every id: Text {
+      every register: Text {
+        reads_part(left, points, id, register) == reads_part(commits, points, id, register)
+      }
+    }
+
+    prove reads_whole(left, points) == reads_whole(commits, points)
+  } else {
+    prove not skips_none(left, points)
+  }
+}
+
+// Only proofs call this. A spec function couldn't edit the Map in place.
+fn stopped_at(points: Points, register: Text, last: cut.Point) -> Points {
+  claim every name: Text {
+    point_of(result, name)
+      == if name == register { min(point_of(points, name), last) } else { point_of(points, name) }
+  }
+
+  var lowered = copy points
+  if edit lowered.get(register) is some(point) { point = min(point, last) }
+  lowered
+}
+
+// Points that read an unread commit could stop just at it or just before it. Cleanup keeps the
+// weights at both, and they differ by that commit alone.
+proof fn removal_is_weighed(
+  was: Ledger,
+  now: Ledger,
+  commits: [Commit],
+  place: Place,
+  points: Points,
+) {
+  require has_removed_changes(was.histories, now.histories, place), was.is_unread(place)
+  require every other: Points {
+    if was.is_current_or_later(other) { weighs(was.histories, commits, other) }
+  }
+
+  require weighs(was.histories, commits, points)
+  require not includes(points, place) or was.is_current_or_later(points)
+
+  claim weighs(now.histories, without(commits, place), points)
+
+  if includes(points, place) {
+    at = stopped_at(points, place.register, place.version)
+    before = stopped_at(points, place.register, place.version - 1)
+    prove was.is_current_or_later(at) and was.is_current_or_later(before)
+    prove every account: Account {
+      kg_caught(without(commits, place), points, account)
+        == kg_caught(commits, points, account)
+          - (kg_caught(commits, at, account) - kg_caught(commits, before, account))
+    } by {
+      differs_by_one_commit(commits, place, points, at, before, account)
+    }
+  } else {
+    prove every account: Account {
+      kg_caught(without(commits, place), points, account) == kg_caught(commits, points, account)
+    }
+  }
+}
+
+proof fn differs_by_one_commit(
+  commits: [Commit],
+  place: Place,
+  points: Points,
+  at: Points,
+  before: Points,
+  account: Account,
+) {
+  require includes(points, place)
+  require every other: Place {
+    includes(at, other) == (includes(before, other) or other == place)
+  }
+
+  require not includes(before, place)
+
+  claim kg_caught(without(commits, place), points, account)
+    == kg_caught(commits, points, account)
+      - (kg_caught(commits, at, account) - kg_caught(commits, before, account))
+
+  if commits.last() is some(last) {
+    earlier = commits[..commits.size - 1]
+    differs_by_one_commit(earlier, place, points, at, before, account)
+    prove identical(commits, earlier + [last])
+    prove identical(without(commits, place), without(earlier, place) + without([last], place))
+  }
+}

@@ -14,13 +14,15 @@ proof fn replays_one_more(
   all = records + [record]
   prove keeps_snapshots(first, now)
   prove every earlier: Accepted {
-    if stands_for(first, earlier.commits) and pins_the_latest(earlier.commits, all) {
-      stands_for(now, earlier.commits + commits_in(all))
+    if stands_for(first, earlier.commits) and were_fair(earlier.commits, all) {
+      stands_for(now, commits_after(earlier.commits, all))
     }
   } by {
-    so_far = Accepted { commits: earlier.commits + commits_in(records) }
+    so_far = Accepted { commits: commits_after(earlier.commits, records) }
     if record is :published(name, points) {
       rules.holds_after_pin(was, now, so_far.commits, name, points)
     }
+
+    if record is :withdrew(place) { rules.holds_after_removal(was, now, so_far.commits, place) }
   }
 }
