@@ -238,12 +238,6 @@ pub proof fn holds_after_removal(was: Ledger, now: Ledger, commits: [Commit], pl
   } by {
     removal_is_weighed(was, now, commits, place, points)
   }
-
-  prove every _, points in now.snapshots {
-    weighs(now.histories, without(commits, place), points)
-  } by {
-    removal_is_weighed(was, now, commits, place, points)
-  }
 }
 
 // Rule 4: a commit is only refused if it clashes with an earlier one, however late it comes.

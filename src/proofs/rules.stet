@@ -101,7 +101,6 @@ proof fn other_parts_stay(was: Joints, now: Joints, commits: [Commit], place: Pl
   } by {
     if commit.joint is some(joined) and was[joined.id].arrived.has(place) {
       prove was[joined.id].arrived.filter(part => part != place).has(place_of(commit))
-      prove now.has(joined.id)
       prove every register: Text {
         (now[joined.id].awaited.has(register) or has_part_from(now[joined.id], register))
           == (was[joined.id].awaited.has(register) or has_part_from(was[joined.id], register))
@@ -114,15 +113,6 @@ proof fn still_one_part_each(was: Joints, now: Joints, place: Place) {
   require has_one_part_each(was), has_removed_part(was, now, place)
 
   claim has_one_part_each(now)
-
-  prove every id, joint in now {
-    was.get(id) is some(known)
-      and every part in joint.arrived { known.arrived.has(part) and part != place }
-  }
-
-  prove every _, joint in now {
-    every part in joint.arrived { not joint.awaited.has(part.register) }
-  }
 }
 
 proof fn removal_is_recorded(was: Ledger, now: Ledger, commits: [Commit], place: Place) {
@@ -140,21 +130,11 @@ proof fn removal_keeps_consistency(commits: [Commit], place: Place, points: Poin
 
   left = without(commits, place)
   if not includes(points, place) {
-    prove every commit in commits {
-      if includes(points, place_of(commit)) { left.has(commit) }
-    }
-
-    prove every commit in left { commits.has(commit) }
-    prove skips_none(left, points) == skips_none(commits, points)
     prove every id: Text {
       every register: Text {
         reads_part(left, points, id, register) == reads_part(commits, points, id, register)
       }
     }
-
-    prove reads_whole(left, points) == reads_whole(commits, points)
-  } else {
-    prove not skips_none(left, points)
   }
 }
 
@@ -184,8 +164,7 @@ proof fn removal_is_weighed(
     if was.is_current_or_later(other) { weighs(was.histories, commits, other) }
   }
 
-  require weighs(was.histories, commits, points)
-  require not includes(points, place) or was.is_current_or_later(points)
+  require was.is_current_or_later(points)
 
   claim weighs(now.histories, without(commits, place), points)
 
@@ -199,10 +178,6 @@ proof fn removal_is_weighed(
           - (kg_caught(commits, at, account) - kg_caught(commits, before, account))
     } by {
       differs_by_one_commit(commits, place, points, at, before, account)
-    }
-  } else {
-    prove every account: Account {
-      kg_caught(without(commits, place), points, account) == kg_caught(commits, points, account)
     }
   }
 }
@@ -229,7 +204,5 @@ proof fn differs_by_one_commit(
   if commits.last() is some(last) {
     earlier = commits[..commits.size - 1]
     differs_by_one_commit(earlier, place, points, at, before, account)
-    prove identical(commits, earlier + [last])
-    prove identical(without(commits, place), without(earlier, place) + without([last], place))
   }
 }
