@@ -25,6 +25,8 @@ None.
   different copy of its version is refused.
 - Withdrawing takes out one commit. The register's later commits stay, and so do the other parts of
   its transaction. Any line for that version is then judged by the usual rules, and counts as added.
+- A version has to fit in a signed 64-bit number, in a log and for `withdraw`, where a larger one is
+  a wrong command line. A register whose name begins with a dash goes after `--`.
 - Every later commit in the same register counts as built on a transaction, and so do the other
   parts of those commits.
 - A register is known while a commit in the store comes from it or names it. The report can't name
