@@ -14,8 +14,8 @@ None.
 7. A damaged store is reported, and never gives wrong totals.
 8. Withdrawing never moves a reading point, and never changes the current totals or a published
    snapshot.
-9. Once a wrong commit is withdrawn, the report, the totals and what's accepted next are as if it had
-   never been sent.
+9. Once a wrong commit is withdrawn, the report, the totals and what's accepted next are as if it
+   had never been sent.
 
 ## Other rules that a user would notice
 - A published snapshot is never withdrawn, and its name is never given to other reading points. It
@@ -31,8 +31,8 @@ None.
   parts of those commits.
 - A register is known while a commit in the store comes from it or names it. The report can't name
   any other, or a missing end of a log that nothing waits for.
-- A joint transaction's id is used once in the whole store, so a second pair of islands picks another
-  and sends again. It's free again once all its parts are withdrawn. A part that names other
+- A joint transaction's id is used once in the whole store, so a second pair of islands picks
+  another and sends again. It's free again once all its parts are withdrawn. A part that names other
   registers than those in the store do is refused, and so is a second part from the same register.
 - A commit is a repeat if it has the same changes and the same joint mark, in any order. Repeats and
   contradictions are still recognized after cleanup.
