@@ -1,12 +1,18 @@
 # Notes
 
 ## Open questions about the spec
-None.
+- Should a write-off ever be taken back? If versions are written off below a mistyped one that's
+  then withdrawn, the register may never really make them. They still count as received, as the
+  ticket says, so they stay in the report's table and in `losses` until it does. Rule 10 is read as
+  covering only logs that have those versions.
 
 ## Rules that must always hold
-1. A snapshot includes a joint transaction in all its registers or in none.
-2. Each register's reading point is the latest that consistency allows.
-3. A published snapshot returns identical totals after new logs, cleanup and kills.
+1. The current totals and every snapshot count a joint transaction in all its registers or in none,
+   written off or not.
+2. Each register's reading point is the latest that consistency allows, and never moves back. A
+   written-off version counts as received, and a written-off transaction holds nothing back.
+3. A published snapshot returns identical totals and losses after new logs, write-offs, cleanup and
+   kills.
 4. No catch is lost or counted twice, however late, often or out of order its log arrives.
    Withdrawing a commit that has never been read is the only exception.
 5. A command that's killed has happened completely or not at all, and one that succeeded lasts.
@@ -15,7 +21,9 @@ None.
 8. Withdrawing never moves a reading point, and never changes the current totals or a published
    snapshot.
 9. Once a wrong commit is withdrawn, the report, the totals and what's accepted next are as if it
-   had never been sent.
+   had never been sent, except that write-offs stay.
+10. Writing off loses no catch and counts none twice. Once every log has arrived, the current totals
+    and the report are as if nothing had been written off.
 
 ## Other rules that a user would notice
 - A published snapshot is never withdrawn, and its name is never given to other reading points. It
@@ -25,12 +33,21 @@ None.
   different copy of its version is refused.
 - Withdrawing takes out one commit. The register's later commits stay, and so do the other parts of
   its transaction. Any line for that version is then judged by the usual rules, and counts as added.
-- A version has to fit in a signed 64-bit number, in a log and for `withdraw`, where a larger one is
-  a wrong command line. A register whose name begins with a dash goes after `--`.
+- Only the versions that are missing at the time are written off. If another in the range is
+  withdrawn later, it's missing again. A write-off outlasts the commit that turns up, so a version
+  whose commit is withdrawn goes back among the losses.
+- A written-off transaction stays written off once it's counted, and until all its parts are
+  withdrawn. A part that arrives at a written-off version writes its transaction off, even the last.
+- `losses` lists what's written off even beyond a reading point, and joins neighboring versions into
+  one run, whichever commands wrote them off.
+- A version has to fit in a signed 64-bit number, in a log and on the command line, where a larger
+  one is exit 2. A name that begins with a dash goes after `--`. A count has commas, as in
+  `wrote off 1,000 versions`, and a version has none.
 - Every later commit in the same register counts as built on a transaction, and so do the other
   parts of those commits.
-- A register is known while a commit in the store comes from it or names it. The report can't name
-  any other, or a missing end of a log that nothing waits for.
+- A register is known while it has a written-off version, or a commit in the store comes from it or
+  names it, even in a written-off transaction. The report's table has just those. The report can't
+  name a missing end of a log that nothing waits for.
 - A joint transaction's id is used once in the whole store, so a second pair of islands picks
   another and sends again. It's free again once all its parts are withdrawn. A part that names other
   registers than those in the store do is refused, and so is a second part from the same register.
@@ -45,10 +62,11 @@ None.
   would run as a formula is printed with a ' before it, and so is such a part after a comma.
 - In the report, "This holds north at 3" is how far north could be read if every other register's
   logs were complete. A reading point is the lowest such limit.
-- Publishing a name again succeeds while the reading points are the same, and is refused after that.
+- Publishing a name again succeeds while the reading points and the losses are the same, and is
+  refused otherwise.
 - `init` leaves an existing store as it is, and no other command makes one.
 - A manifest that's older than the files beside it counts as damage, so restore a backup into an
   empty folder. A stray file with a later segment's name, such as 20270107.segment, is reported in
   the same way. In a store from the first release, a manifest that's just one change behind is only
   noticed once this release has written there.
-- Cleanup keeps every version beyond a reading point, and removes only the store's own files.
+- Cleanup keeps every version that isn't counted yet, and removes only the store's own files.
