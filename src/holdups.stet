@@ -51,9 +51,9 @@ pub spec fn has_right_holds(ledger: Ledger, register: Str, holds: Points) -> Boo
   }
 }
 
-pub spec fn has_right_gaps(ledger: Ledger, register: Text, gaps: [Gap]) -> Bool {
+pub spec fn has_right_gaps(ledger: Ledger, register: Text, gaps: [Run]) -> Bool {
   every version: Version {
-    is_in_gap(version, gaps)
+    is_in(version, gaps)
       == (version < highest(ledger, register)
         and ledger.fingerprint(Place { register, version }) is none)
   }

@@ -1,6 +1,7 @@
 // Which versions of one register have arrived, in whatever order they came.
 import bytes { Bytes }
 import ./cut { Point, Version }
+import ./runs { Run, Runs, is_in }
 
 // `unbroken` has the fingerprints of versions 1, 2, 3 and so on up to the first gap, and `early`
 // those of the versions beyond it.
@@ -85,16 +86,10 @@ pub fn Receipts.latest(self) -> Point {
   @early.keys().max() else @unbroken.size
 }
 
-// A run of versions that haven't arrived, though a later one has.
-pub data Gap { first: Version, last: Version }
-
-pub spec fn is_in_gap(version: Version, gaps: [Gap]) -> Bool {
-  any gap in gaps { gap.first <= version <= gap.last }
-}
-
-pub fn Receipts.gaps(self) -> List<Gap> {
+// The runs of versions that haven't arrived, though a later one has.
+pub fn Receipts.gaps(self) -> List<Run> {
   claim every version: Version {
-    is_in_gap(version, result) == (version < @latest() and @fingerprint(version) is none)
+    is_in(version, result) == (version < @latest() and @fingerprint(version) is none)
   }
 
   claim every gap in result { gap.first <= gap.last }
@@ -104,23 +99,6 @@ pub fn Receipts.gaps(self) -> List<Gap> {
     @latest() == @unbroken_to()
   }
 
-  var gaps = List<Gap>(), previous: Int = @unbroken.size
-  versions = @early.keys().sorted()
-  for done, version in versions {
-    invariant previous == if done == 0 { @unbroken.size } else { versions[done - 1] }
-    invariant if gaps.first() is some(gap) {
-      gap.first == @unbroken.size + 1 and done > 0
-    } else {
-      done == 0
-    }
-
-    invariant every each: Version {
-      is_in_gap(each, gaps) == (@unbroken.size < each < previous and not @early.has(each))
-    }
-
-    if version - previous > 1 { gaps.push(Gap { first: previous + 1, last: version - 1 }) }
-    previous = version
-  }
-
-  gaps
+  if @early.is_empty() { return [] }
+  Runs.between(@unbroken.size + 1, @latest(), @early.map((version, _) => Run.of(version))).list
 }

@@ -19,9 +19,9 @@ test "the gaps are the runs of missing versions below the latest" {
   for version in [Int.max_value(), 4, 1, 3, 8] { receipts.add(version, 0) }
   expect receipts.latest() == Int.max_value()
   expect receipts.gaps() == [
-    Gap { first: 2, last: 2 },
-    Gap { first: 5, last: 7 },
-    Gap { first: 9, last: Int.max_value() - 1 },
+    Run { first: 2, last: 2 },
+    Run { first: 5, last: 7 },
+    Run { first: 9, last: Int.max_value() - 1 },
   ]
 }
 

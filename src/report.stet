@@ -8,8 +8,8 @@ import ./cut {
 }
 import ./ledger { Ledger, unbroken_to }
 import ./logs { Commit }
-import ./receipts { Gap, is_in_gap }
 import ./rules
+import ./runs { Run, is_in }
 
 // `latest` has the highest version that has arrived from each register that's been heard of.
 pub data Report { reading: Points, latest: Points, missing: List<MissingLog> }
@@ -17,7 +17,7 @@ pub data Report { reading: Points, latest: Points, missing: List<MissingLog> }
 // All that one register is known to owe.
 pub data MissingLog {
   register: Text,
-  gaps: List<Gap>,
+  gaps: List<Run>,
   parts: List<AwaitedPart>,
   holds: Points,  // the registers that it holds back, and how far they could go without it
 }
@@ -161,7 +161,7 @@ fn MissingLog.of(
 }
 
 // The register's first missing version, and the commits that await a part from it.
-fn blocked_commits(register: Text, gaps: [Gap], parts: [AwaitedPart]) -> List<Place> {
+fn blocked_commits(register: Text, gaps: [Run], parts: [AwaitedPart]) -> List<Place> {
   claim are_blocked(result, register, gaps, parts)
 
   var places = List<Place>()
@@ -193,15 +193,7 @@ pub fn Report.text(self) -> Text {
 
 fn MissingLog.text(self, latest: Point) -> Text {
   var text = "\nMissing from {@register}:\n"
-  for gap in @gaps {
-    text.add(
-      if gap.first == gap.last {
-        "  version {gap.first}\n"
-      } else {
-        "  versions {gap.first} to {gap.last}\n"
-      }
-    )
-  }
+  for gap in @gaps { text.add("  {gap.text()}\n") }
 
   // A part doesn't say which version it will have in another register.
   if not @parts.is_empty() { text.add("  {where_parts_lie(@gaps, latest)}\n") }
@@ -213,7 +205,7 @@ fn MissingLog.text(self, latest: Point) -> Text {
   text + "  This holds {cut.describe(@holds)}.\n"
 }
 
-fn where_parts_lie(gaps: [Gap], latest: Point) -> Text {
+fn where_parts_lie(gaps: [Run], latest: Point) -> Text {
   if latest == 0 { return "the whole log, with its part of:" }
   if gaps.is_empty() { return "the log after version {latest}, with its part of:" }
   "in those versions or after version {latest}, its part of:"

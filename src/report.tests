@@ -99,7 +99,7 @@ test "a part that has arrived beyond a gap is held back by the gap" {
   expect of(ledger_of(commits)).missing == [
     MissingLog {
       register: "b",
-      gaps: [Gap { first: 1, last: Int.max_value() - 1 }],
+      gaps: [Run { first: 1, last: Int.max_value() - 1 }],
       parts: [],
       holds: Map.of_pairs([("a", 0), ("b", 0)]),
     },

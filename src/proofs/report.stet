@@ -1,6 +1,6 @@
 part of report
 
-spec fn are_blocked(places: [Place], register: Text, gaps: [Gap], parts: [AwaitedPart]) -> Bool {
+spec fn are_blocked(places: [Place], register: Text, gaps: [Run], parts: [AwaitedPart]) -> Bool {
   (gaps.first() is not some(gap) or places.has(Place { register, version: gap.first }))
     and (every part in parts {
       every place in part.arrived { places.has(place) }
@@ -39,7 +39,7 @@ spec fn blocks(ledger: Ledger, register: Str, unwanted: [Place]) -> Bool {
 proof fn blocks_just_these(
   ledger: Ledger,
   register: Text,
-  gaps: [Gap],
+  gaps: [Run],
   parts: [AwaitedPart],
   unwanted: [Place],
 ) {

@@ -1,0 +1,55 @@
+// Sets of one register's versions. They're kept as runs, so a set may have any number of them.
+import ./cut { Point, Version }
+
+pub data Run { first: Version, last: Version }
+
+pub fn Run.of(version: Version) -> Run { Run { first: version, last: version } }
+
+pub fn Run.text(self) -> Text {
+  if @first == @last { "version {@first}" } else { "versions {@first} to {@last}" }
+}
+
+pub spec fn is_in(version: Int, runs: [Run]) -> Bool {
+  any run in runs { run.first <= version <= run.last }
+}
+
+// The runs are in order, and each is as long as it can be.
+pub type Runs { pub readonly list: List<Run> = [] }
+  claim every run in @list { run.first <= run.last }
+  claim every at in 1..@list.size { @list[at - 1].last < @list[at].first - 1 }
+
+pub fn Runs.new() -> Runs { Runs {} }
+
+// The versions from `first` to `last` that are in none of the `taken` runs, which may overlap.
+pub fn Runs.between(first: Version, last: Point, take taken: List<Run>) -> Runs {
+  proved require every run in taken { run.first <= run.last }
+
+  claim every version: Version {
+    is_in(version, result.list) == (first <= version <= last and not is_in(version, old taken))
+  }
+
+  taken.sort_by_int(run => run.first)
+  var list = List<Run>(), passed: Point = first - 1
+  for done, run in taken {
+    invariant passed >= first - 1
+    invariant every each in taken[..done] { min(each.last, last) <= passed }
+    invariant every each in list { each.first <= each.last < passed }
+    invariant every at in 1..list.size { list[at - 1].last < list[at].first - 1 }
+    invariant every version: Version {
+      is_in(version, list) == (first <= version <= min(passed, last) and not is_in(version, taken))
+    }
+
+    end = min(run.first - 1, last)
+    if passed < end { list.push(Run { first: passed + 1, last: end }) }
+    passed = max(passed, run.last)
+  }
+
+  if passed < last { list.push(Run { first: passed + 1, last }) }
+  Runs { list }
+}
+
+pub fn Runs.has(self, version: Version) -> Bool {
+  claim result == is_in(version, @list)
+
+  @list.get(@list.partition_point(run => run.last < version)) is some(run) and run.first <= version
+}
