@@ -1,7 +1,9 @@
 // The histories of all the catches, and how commits, withdrawals and cleanup change them.
-import ./cut { Place, Point, Points, point_of }
+import ./cut { Place, Point }
 import ./history { Entry, History }
 import ./logs { Change, Commit }
+import ./reading { Counted, Reading, counts, covers, is_index_of }
+import ./runs { Runs }
 
 // Says whose catch a history or a weight is.
 pub data Account { register: Text, vessel: Text, species: Text }
@@ -11,9 +13,10 @@ pub type Balances = Map<Account, i128>
 
 pub type Histories = Map<Account, History>
 
-// The sum of an account's changes in the versions up to `point`.
-pub spec fn kg_of(histories: Histories, account: Account, point: Int) -> Int {
-  if histories.get(account) is some(entries) { history.kg_at(entries, point) } else { 0 }
+// The sum of an account's changes in the versions that the reading counts.
+pub spec fn kg_of(histories: Histories, account: Account, reading: Reading) -> Int {
+  entries = histories.get(account) else return 0
+  history.kg_at(entries, reading, account.register)
 }
 
 // What a commit's changes add to an account.
@@ -25,20 +28,18 @@ pub spec fn kg_added(changes: [Change], account: Account) -> Int {
   })
 }
 
-pub spec fn reads_the_same(points: Points, was: Histories, now: Histories) -> Bool {
-  every account: Account {
-    kg_of(now, account, point_of(points, account.register))
-      == kg_of(was, account, point_of(points, account.register))
-  }
+pub spec fn reads_the_same(reading: Reading, was: Histories, now: Histories) -> Bool {
+  every account: Account { kg_of(now, account, reading) == kg_of(was, account, reading) }
 }
 
-// Each change counts once from the commit's version on, and nothing else is different.
+// Each change counts once wherever the commit's version does, and nothing else is different.
 pub spec fn has_added(was: Histories, now: Histories, commit: Commit, changes: [Change]) -> Bool {
+  place = Place { register: commit.register, version: commit.version }
   every account: Account {
-    every point: Point {
-      kg_of(now, account, point)
-        == kg_of(was, account, point)
-          + if account.register == commit.register and commit.version <= point {
+    every reading: Reading {
+      kg_of(now, account, reading)
+        == kg_of(was, account, reading)
+          + if account.register == commit.register and counts(reading, place) {
             kg_added(changes, account)
           } else {
             0
@@ -58,22 +59,26 @@ pub fn add_changes(edit histories: Histories, commit: Commit) {
   }
 }
 
-// What the version added no longer counts, and nothing else is different.
+// Any reading gives what it would have given without this version.
 pub spec fn has_removed_changes(was: Histories, now: Histories, place: Place) -> Bool {
   every account: Account {
-    every point: Point {
-      kg_of(now, account, point)
-        == kg_of(was, account, point)
-          - if account.register == place.register and place.version <= point {
-            kg_of(was, account, place.version) - kg_of(was, account, place.version - 1)
-          } else {
-            0
-          }
+    every reading: Reading {
+      every rest: Reading {
+        if counts_all_but(rest, reading, place) {
+          kg_of(now, account, reading) == kg_of(was, account, rest)
+        }
+      }
     }
   }
 }
 
-// Cleanup merges no version beyond a reading point, so an unread commit still has its own entries.
+pub spec fn counts_all_but(rest: Reading, reading: Reading, place: Place) -> Bool {
+  every other: Place {
+    counts(rest, other) == (counts(reading, other) and other != place)
+  }
+}
+
+// Cleanup merges only versions that count, so an unread commit still has its own entries.
 pub fn remove_changes(edit histories: Histories, place: Place) {
   claim has_removed_changes(old histories, histories, place)
 
@@ -86,58 +91,50 @@ pub fn remove_changes(edit histories: Histories, place: Place) {
   histories.retain((_, entries) => not entries.is_empty())
 }
 
-// Keeps what can be read at the `pinned` points, and at the `current` ones or any later.
-pub fn compact(histories: Histories, pinned: [Points], current: Points) -> Histories {
-  claim every account: Account {
-    every point: Point {
-      if may_be_read(point, account.register, pinned, current) {
-        kg_of(result, account, point) == kg_of(histories, account, point)
-      }
-    }
+// Keeps what the `pinned` readings count, and the `current` one or any that counts more.
+pub fn compact(histories: Histories, pinned: [Reading], current: Reading) -> Histories {
+  claim every reading: Reading {
+    if may_be_read(reading, pinned, current) { reads_the_same(reading, histories, result) }
   }
 
-  var compacted = Histories(), kept_by_register = Map<Text, List<Point>>()
+  counted = current.counted()
+  kept_by_register = kept_points(pinned.map(reading => reading.counted()) + [counted])
+  none_counted = Runs.new()
+  var compacted = Histories()
   for account, entries in histories {
-    invariant every register, kept in kept_by_register {
-      keeps_all_readers(kept, register, pinned, current)
-    }
-
     invariant every each, _ in compacted { histories.has(each) and not _rest.has(each) }
     invariant every each: Account {
-      every point: Point {
-        if not _rest.has(each) and may_be_read(point, each.register, pinned, current) {
-          kg_of(compacted, each, point) == kg_of(histories, each, point)
+      every reading: Reading {
+        if not _rest.has(each) and may_be_read(reading, pinned, current) {
+          kg_of(compacted, each, reading) == kg_of(histories, each, reading)
         }
       }
     }
 
-    kept = kept_by_register.get_or_insert_by(
-      account.register,
-      () => kept_points(account.register, pinned, current),
-    )
-    merged = history.compact(entries, kept)
+    kept = kept_by_register.get(account.register) else []
+    merged = history.compact(entries, kept, counted.get(account.register) else none_counted)
     if not merged.is_empty() { compacted[account] = merged }
   }
 
   compacted
 }
 
-pub spec fn may_be_read(point: Point, register: Str, pinned: [Points], current: Points) -> Bool {
-  point >= point_of(current, register)
-    or any points in pinned { point == point_of(points, register) }
+pub spec fn may_be_read(reading: Reading, pinned: [Reading], current: Reading) -> Bool {
+  covers(reading, current) or any each in pinned { identical(each, reading) }
 }
 
-spec fn keeps_all_readers(kept: [Point], register: Str, pinned: [Points], current: Points) -> Bool {
-  kept.is_sorted() and every point: Point {
-    if may_be_read(point, register, pinned, current) { history.is_readable(point, kept) }
+// The points in each register where one of the readers starts or stops counting, in order.
+fn kept_points(readers: [Counted]) -> Map<Text, List<Point>> {
+  claim every _, points in result { points.is_sorted() }
+
+  var kept = Map<Text, List<Point>>()
+  for counted in readers {
+    for register, versions in counted {
+      edit points = kept.get_or_insert(register, [])
+      for run in versions.list { points.extend([run.first - 1, run.last]) }
+    }
   }
-}
 
-// The points at which snapshots read a register, up to its current one, in order.
-fn kept_points(register: Str, pinned: [Points], current: Points) -> List<Point> {
-  claim keeps_all_readers(result, register, pinned, current)
-
-  last = point_of(current, register)
-  earlier = pinned.map(points => point_of(points, register)).filter(point => point < last)
-  (earlier + [last]).sorted()
+  for _, edit points in kept { points.sort() }
+  kept
 }

@@ -6,29 +6,30 @@ import ./accounts {
 import ./cut { Joint, Joints, Place, Point, Points, is_at_or_before, point_of, splits_none }
 import ./history
 import ./logs { Commit, JointMark }
+import ./reading { Losses, Reading, counts, covers }
 import ./receipts { Receipts }
 
 pub type Ledger {
   pub readonly registers: Map<Text, Receipts> = Map(),
   pub readonly joints: Joints = Map(),
   pub readonly histories: Histories = Map(),
-  pub readonly snapshots: Map<Text, Points> = Map(),  // in the order that they were published
+  pub readonly snapshots: Map<Text, Reading> = Map(),  // in the order that they were published
 }
-  claim every _, points in @snapshots { has_arrived(points, @registers) }
+  claim every _, pinned in @snapshots { has_arrived(pinned.points, @registers) }
 
   // Whatever happens, a published snapshot keeps its points and its weights, and stays consistent.
   claim every method { keeps_snapshots(old self, self) }
 
 pub spec fn keeps_snapshots(was: Ledger, now: Ledger) -> Bool {
-  every name, points in was.snapshots {
-    now.has_snapshot(name, points)
-      and reads_the_same(points, was.histories, now.histories)
-      and (splits_none(points, now.joints) or not splits_none(points, was.joints))
+  every name, pinned in was.snapshots {
+    now.has_snapshot(name, pinned)
+      and reads_the_same(pinned, was.histories, now.histories)
+      and (splits_none(pinned.points, now.joints) or not splits_none(pinned.points, was.joints))
   }
 }
 
-pub spec fn Ledger.has_snapshot(self, name: Str, points: Points) -> Bool {
-  @snapshots.get(name) is some(pinned) and identical(pinned, points)
+pub spec fn Ledger.has_snapshot(self, name: Str, reading: Reading) -> Bool {
+  @snapshots.get(name) is some(pinned) and identical(pinned, reading)
 }
 
 pub Ledger is Bytes { is_saved = true }
@@ -93,16 +94,24 @@ pub fn Ledger.reading_points(self) -> Points {
   cut.latest_points(@received(), @joints)
 }
 
-pub fn Ledger.balances(self, points: Points) -> Balances {
+pub fn Ledger.reading(self) -> Reading {
+  claim @is_latest(result.points)
+
+  Reading { points: @reading_points() }
+}
+
+pub fn Ledger.balances(self, reading: Reading) -> Balances {
   claim every account: Account {
-    (result.get(account) else 0) == kg_of(@histories, account, point_of(points, account.register))
+    (result.get(account) else 0) == kg_of(@histories, account, reading)
   }
 
   claim every _, kg in result { kg != 0 }
 
+  counted = reading.counted()
   var balances = Balances()
   for account, entries in @histories {
-    kg = history.read_at(entries, point_of(points, account.register))
+    versions = counted.get(account.register) else continue
+    kg = history.read(entries, versions)
     if kg != 0 { balances[account] = kg }
   }
 
@@ -111,25 +120,30 @@ pub fn Ledger.balances(self, points: Points) -> Balances {
 
 pub data NameTaken {}
 
-// Pins the current reading points under a name. Returns false if that name already has them, so
-// that it's safe to publish again after a crash.
+// Pins the current reading under a name. Returns false if that name already has it, so that it's
+// safe to publish again after a crash.
 pub fn Ledger.publish(edit self, name: Str) -> Bool {
   claim if (old @snapshots).get(name) is some(pinned) {
-    succeeds == (old self).is_latest(pinned) and identical(self, old self) and (fails or not result)
+    succeeds == (old self).is_latest(pinned.points)
+      and identical(self, old self)
+      and (fails or not result)
   } else {
     succeeds and result
   }
 
-  claim if succeeds { @snapshots.get(name) is some(points) and @is_latest(points) }
+  claim if succeeds {
+    @snapshots.get(name) is some(pinned) and @is_latest(pinned.points)
+  }
+
   claim if succeeds and result { has_pinned(old self, self, name, @snapshots[name]) }
 
-  points = @reading_points()
+  current = @reading()
   if @snapshots.get(name) is some(pinned) {
-    if not is_same(pinned, points) { fail NameTaken {} }
+    if not is_same(pinned.points, current.points) { fail NameTaken {} }
     return false
   }
 
-  @snapshots[name] = points
+  @snapshots[name] = current
   true
 }
 
@@ -139,18 +153,18 @@ fn is_same(a: Points, b: Points) -> Bool {
 }
 
 // Restores a snapshot that `publish` made in an earlier run.
-pub fn Ledger.pin(edit self, name: Str, points: Points) {
-  require not @snapshots.has(name), has_arrived(points, @registers)
+pub fn Ledger.pin(edit self, name: Str, reading: Reading) {
+  require not @snapshots.has(name), has_arrived(reading.points, @registers)
 
-  claim has_pinned(old self, self, name, points)
+  claim has_pinned(old self, self, name, reading)
 
-  @snapshots[name] = points
+  @snapshots[name] = reading
 }
 
 // The snapshot comes after the earlier ones, and nothing else is different.
-pub spec fn has_pinned(was: Ledger, now: Ledger, name: Str, points: Points) -> Bool {
+pub spec fn has_pinned(was: Ledger, now: Ledger, name: Str, reading: Reading) -> Bool {
   identical(now, Ledger { ..was, snapshots: now.snapshots })
-    and now.has_snapshot(name, points)
+    and now.has_snapshot(name, reading)
     and now.snapshots.keys() == was.snapshots.keys() + [name]
     and every other, pinned in was.snapshots { now.has_snapshot(other, pinned) }
 }
@@ -318,7 +332,7 @@ pub spec fn Ledger.is_unread(self, place: Place) -> Bool {
 // Repeats what `withdraw` did in an earlier run, without searching for the reading points again.
 pub fn Ledger.remove(edit self, place: Place) {
   require @fingerprint(place) is not none
-  require every _, points in @snapshots { point_of(points, place.register) < place.version }
+  require every _, pinned in @snapshots { point_of(pinned.points, place.register) < place.version }
 
   claim has_removed(old self, self, place)
 
@@ -398,15 +412,17 @@ fn remove_part(edit joints: Joints, place: Place) {
 pub fn Ledger.clean_up(edit self) {
   claim has_cleaned_up(old self, self)
 
-  @histories = accounts.compact(@histories, @snapshots.values(), @reading_points())
+  @histories = accounts.compact(@histories, @snapshots.values(), @reading())
 }
 
 pub spec fn has_cleaned_up(was: Ledger, now: Ledger) -> Bool {
   identical(now, Ledger { ..was, histories: now.histories })
     and keeps_snapshots(was, now)
-    // Reading points never move back, so this covers the totals now and all those to come.
-    and every points: Points {
-      if was.is_current_or_later(points) { reads_the_same(points, was.histories, now.histories) }
+    // What counts now always will, so this covers the totals now and all those to come.
+    and every reading: Reading {
+      if was.is_current_or_later(reading.points) {
+        reads_the_same(reading, was.histories, now.histories)
+      }
     }
 }
 

@@ -7,7 +7,7 @@ import ./samples { ledger_of, local, part }
 // The tuna in a register at the current reading points.
 fn Ledger.tuna(self, register: Str) -> i128 {
   account = Account { register, vessel: "{register} star", species: "tuna" }
-  @balances(@reading_points()).get(account) else 0
+  @balances(@reading()).get(account) else 0
 }
 
 test "a moved catch shows in both registers or in neither" {
@@ -65,7 +65,7 @@ test "a total may need more than 64 bits" {
 
 test "an account that comes to nothing isn't listed" {
   ledger = ledger_of([local("a", 1, 5), local("a", 2, -5), local("b", 2, 9)])
-  expect ledger.balances(ledger.reading_points()).is_empty()
+  expect ledger.balances(ledger.reading()).is_empty()
 }
 
 test "cleanup keeps what snapshots and later readers need" {
@@ -168,10 +168,11 @@ type Step = send(List<Sent>) | withdraw(u8) | publish | cleanup
 type Steps = List<Step> where it.size <= 20
 
 test "a ledger answers as one that was never sent the withdrawn commits" (steps: Steps) {
-  var ledger = Ledger.new(), kept = List<Commit>(), published = Map<Text, (Points, Balances)>()
+  var ledger = Ledger.new(), kept = List<Commit>(), published = Map<Text, (Reading, Balances)>()
   for number, step in steps {
-    points = ledger.reading_points()
-    balances = ledger.balances(points)
+    reading = ledger.reading()
+    points = reading.points
+    balances = ledger.balances(reading)
     match step {
       :send(log) => for sent in log.first_items(6) {
         var never_sent = ledger_of(kept)
@@ -190,11 +191,11 @@ test "a ledger answers as one that was never sent the withdrawn commits" (steps:
         }
 
         expect is_same(ledger.reading_points(), points)
-        expect ledger.balances(ledger.reading_points()) == balances
+        expect ledger.balances(ledger.reading()) == balances
       }
       :publish => {
         expect ledger.publish("p{number}")
-        published["p{number}"] = (points, balances)
+        published["p{number}"] = (reading, balances)
       }
       :cleanup => ledger.clean_up()
     }
@@ -202,8 +203,7 @@ test "a ledger answers as one that was never sent the withdrawn commits" (steps:
     never_sent = ledger_of(kept)
     expect ledger.reading_points() == never_sent.reading_points()
     expect report.of(ledger).text() == report.of(never_sent).text()
-    expect ledger.balances(ledger.reading_points())
-      == never_sent.balances(never_sent.reading_points())
+    expect ledger.balances(ledger.reading()) == never_sent.balances(never_sent.reading())
     for name, (pinned, weights) in published {
       expect ledger.snapshots[name] == pinned and ledger.balances(pinned) == weights
     }

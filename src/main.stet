@@ -7,6 +7,7 @@ import system
 import ./cut { Place, Points, Version }
 import ./ledger { Ledger, place_of }
 import ./logs { Commit, Name }
+import ./reading { Reading }
 import ./report
 import ./rules { has_ingested }
 import ./store { StoreError }
@@ -124,20 +125,21 @@ fn withdraw(folder: Path, place: Place) -> Text {
 }
 
 fn publish(folder: Path, name: Str) -> Text {
-  var points = Points()
+  var reading = Reading { points: Points() }
   store.change(folder, (edit ledger) => {
     is_new = ledger.publish(name) catch _ {
       fail Refusal { message: "{name} is already published, at earlier reading points" }
     }
 
-    points = ledger.snapshots[name]
-    if is_new { :published(name, points) } else { none }
+    reading = ledger.snapshots[name]
+    if is_new { :published(name, reading) } else { none }
   })
 
-  describe_snapshot(name, points)
+  describe_snapshot(name, reading)
 }
 
-fn describe_snapshot(name: Str, points: Points) -> Text {
+fn describe_snapshot(name: Str, reading: Reading) -> Text {
+  points = reading.points
   "{name}: {if points.is_empty() { "no registers" } else { cut.describe(points) }}\n"
 }
 

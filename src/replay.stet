@@ -5,7 +5,7 @@ part of store
 spec fn describes(record: Record, was: Ledger, now: Ledger) -> Bool {
   match record {
     :ingested(commits) => has_ingested(was, now, commits)
-    :published(name, points) => has_pinned(was, now, name, points)
+    :published(name, reading) => has_pinned(was, now, name, reading)
     :withdrew(place) => has_removed(was, now, place)
   }
 }
@@ -15,7 +15,7 @@ spec fn describes(record: Record, was: Ledger, now: Ledger) -> Bool {
 spec fn is_fair(record: Record?, was: Ledger, now: Ledger) -> Bool {
   change = record else return identical(now, was)
   describes(change, was, now)
-    and (change is not :published(_, points) or was.is_latest(points))
+    and (change is not :published(_, reading) or was.is_latest(reading.points))
     and (change is not :withdrew(place) or was.is_unread(place))
 }
 
@@ -37,7 +37,7 @@ fn apply(edit ledger: Ledger, record: Record) {
       proof rules.ingests_one_more(old ledger, was, ledger, commits[..done], commit)
     }
     // allow(slow-guard): it only loops over the registers, once for each snapshot
-    :published(name, points) => ledger.pin(name, points)
+    :published(name, reading) => ledger.pin(name, reading)
     // allow(slow-guard): it only loops over the snapshots, once for each withdrawal
     :withdrew(place) => ledger.remove(place)
   }
@@ -60,7 +60,8 @@ spec fn were_fair(earlier: [Commit], records: [Record]) -> Bool {
   last = records.last() else return true
   before = records[..records.size - 1]
   were_fair(earlier, before)
-    and (last is not :published(_, points) or is_latest(commits_after(earlier, before), points))
+    and (last is not :published(_, reading)
+      or is_latest(commits_after(earlier, before), reading.points))
     and (last is not :withdrew(place) or is_unread(commits_after(earlier, before), place))
 }
 
@@ -68,7 +69,7 @@ spec fn were_fair(earlier: [Commit], records: [Record]) -> Bool {
 spec fn has_replayed(was: Ledger, now: Ledger, records: [Record]) -> Bool {
   keeps_snapshots(was, now)
     and (every record in records {
-      record is not :published(name, points) or now.has_snapshot(name, points)
+      record is not :published(name, reading) or now.has_snapshot(name, reading)
     })
     and every earlier: Accepted {
       if stands_for(was, earlier.commits) and were_fair(earlier.commits, records) {

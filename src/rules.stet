@@ -6,7 +6,8 @@
 part proofs/rules
 
 import ./accounts {
-  Account, Histories, has_added, has_removed_changes, kg_added, kg_of, reads_the_same,
+  Account, Histories, counts_all_but, has_added, has_removed_changes, kg_added, kg_of,
+  reads_the_same,
 }
 import ./cut { Joints, Place, Points, includes, is_at_or_before, point_of, splits_none }
 import ./ledger {
@@ -14,6 +15,7 @@ import ./ledger {
   has_removed_part, is_between, place_of, unbroken_to,
 }
 import ./logs { Commit }
+import ./reading { Reading, counts }
 
 pub spec fn is_part_of(commit: Commit, id: Str) -> Bool {
   commit.joint is some(mark) and mark.id == id
@@ -56,9 +58,9 @@ pub spec fn is_latest(commits: [Commit], points: Points) -> Bool {
 }
 
 // Rule 4: an account's catch is the sum of its changes in the commits that are read.
-pub spec fn kg_caught(commits: [Commit], points: Points, account: Account) -> Int {
+pub spec fn kg_caught(commits: [Commit], reading: Reading, account: Account) -> Int {
   commits.sum(
-    commit => if commit.register == account.register and includes(points, place_of(commit)) {
+    commit => if commit.register == account.register and counts(reading, place_of(commit)) {
       kg_added(commit.changes, account)
     } else {
       0
@@ -143,10 +145,9 @@ pub spec fn records(ledger: Ledger, commits: [Commit]) -> Bool {
     and has_one_part_each(ledger.joints)
 }
 
-pub spec fn weighs(histories: Histories, commits: [Commit], points: Points) -> Bool {
+pub spec fn weighs(histories: Histories, commits: [Commit], reading: Reading) -> Bool {
   every account: Account {
-    kg_of(histories, account, point_of(points, account.register))
-      == kg_caught(commits, points, account)
+    kg_of(histories, account, reading) == kg_caught(commits, reading, account)
   }
 }
 
@@ -156,11 +157,11 @@ pub spec fn stands_for(ledger: Ledger, commits: [Commit]) -> Bool {
 
   records(ledger, commits)
     and commits.all_distinct(commit => place_of(commit))
-    and (every _, points in ledger.snapshots {
-      ledger.is_consistent(points) and weighs(ledger.histories, commits, points)
+    and (every _, pinned in ledger.snapshots {
+      ledger.is_consistent(pinned.points) and weighs(ledger.histories, commits, pinned)
     })
-    and every points: Points {
-      if ledger.is_current_or_later(points) { weighs(ledger.histories, commits, points) }
+    and every reading: Reading {
+      if ledger.is_current_or_later(reading.points) { weighs(ledger.histories, commits, reading) }
     }
 }
 
@@ -210,9 +211,11 @@ pub proof fn holds_after_pin(
   now: Ledger,
   commits: [Commit],
   name: Str,
-  points: Points,
+  reading: Reading,
 ) {
-  require stands_for(was, commits), has_pinned(was, now, name, points), is_latest(commits, points)
+  require stands_for(was, commits),
+    has_pinned(was, now, name, reading),
+    is_latest(commits, reading.points)
 
   claim stands_for(now, commits)
 
@@ -233,10 +236,12 @@ pub proof fn holds_after_removal(was: Ledger, now: Ledger, commits: [Commit], pl
 
   agrees_on_consistency(was, commits)
   removal_is_recorded(was, now, commits, place)
-  prove every points: Points {
-    if now.is_current_or_later(points) { weighs(now.histories, without(commits, place), points) }
+  prove every reading: Reading {
+    if now.is_current_or_later(reading.points) {
+      weighs(now.histories, without(commits, place), reading)
+    }
   } by {
-    removal_is_weighed(was, now, commits, place, points)
+    removal_is_weighed(was, now, commits, place, reading)
   }
 }
 
@@ -278,7 +283,7 @@ pub proof fn reads_the_latest(ledger: Ledger, commits: [Commit]) {
 pub proof fn snapshots_are_consistent(ledger: Ledger, commits: [Commit]) {
   require stands_for(ledger, commits)
 
-  claim every _, points in ledger.snapshots { is_consistent(commits, points) }
+  claim every _, pinned in ledger.snapshots { is_consistent(commits, pinned.points) }
 
   agrees_on_consistency(ledger, commits)
 }
@@ -287,14 +292,14 @@ pub proof fn snapshots_are_consistent(ledger: Ledger, commits: [Commit]) {
 pub proof fn counts_each_catch_once(
   ledger: Ledger,
   commits: [Commit],
-  points: Points,
+  reading: Reading,
   account: Account,
 ) {
   require stands_for(ledger, commits)
-  require ledger.is_latest(points) or any name: Text { ledger.has_snapshot(name, points) }
+  require ledger.is_latest(reading.points) or any name: Text { ledger.has_snapshot(name, reading) }
 
-  claim if ledger.balances(points) returns balances {
-    (balances.get(account) else 0) == kg_caught(commits, points, account)
+  claim if ledger.balances(reading) returns balances {
+    (balances.get(account) else 0) == kg_caught(commits, reading, account)
   }
 
   claim commits.all_distinct(commit => place_of(commit))
@@ -307,17 +312,17 @@ pub proof fn later_commits_change_no_snapshot(
   commits: [Commit],
   later: [Commit],
   name: Str,
-  points: Points,
+  reading: Reading,
 ) {
-  require stands_for(was, commits), was.has_snapshot(name, points)
-  require stands_for(now, commits + later), now.has_snapshot(name, points)
+  require stands_for(was, commits), was.has_snapshot(name, reading)
+  require stands_for(now, commits + later), now.has_snapshot(name, reading)
 
-  claim reads_the_same(points, was.histories, now.histories)
+  claim reads_the_same(reading, was.histories, now.histories)
 
-  prove every at in 0..later.size { not includes(points, place_of(later[at])) }
+  prove every at in 0..later.size { not counts(reading, place_of(later[at])) }
 
   prove every account: Account {
-    kg_caught(commits + later, points, account) == kg_caught(commits, points, account)
+    kg_caught(commits + later, reading, account) == kg_caught(commits, reading, account)
   }
 }
 
@@ -327,16 +332,16 @@ pub proof fn withdrawing_changes_no_reading(
   now: Ledger,
   commits: [Commit],
   place: Place,
-  points: Points,
+  reading: Reading,
 ) {
   require stands_for(was, commits), is_unread(commits, place)
   require stands_for(now, without(commits, place))
 
-  claim now.is_latest(points) == was.is_latest(points)
-  claim if was.is_latest(points) { reads_the_same(points, was.histories, now.histories) }
+  claim now.is_latest(reading.points) == was.is_latest(reading.points)
+  claim if was.is_latest(reading.points) { reads_the_same(reading, was.histories, now.histories) }
   claim every name: Text {
-    if was.has_snapshot(name, points) and now.has_snapshot(name, points) {
-      reads_the_same(points, was.histories, now.histories)
+    if was.has_snapshot(name, reading) and now.has_snapshot(name, reading) {
+      reads_the_same(reading, was.histories, now.histories)
     }
   }
 
@@ -349,7 +354,8 @@ pub proof fn withdrawing_changes_no_reading(
   }
 
   prove every account: Account {
-    includes(points, place)
-      or kg_caught(without(commits, place), points, account) == kg_caught(commits, points, account)
+    counts(reading, place)
+      or kg_caught(without(commits, place), reading, account)
+        == kg_caught(commits, reading, account)
   }
 }

@@ -1,4 +1,5 @@
 // Sets of one register's versions. They're kept as runs, so a set may have any number of them.
+import bytes { Bytes }
 import ./cut { Point, Version }
 
 pub data Run { first: Version, last: Version }
@@ -17,6 +18,8 @@ pub spec fn is_in(version: Int, runs: [Run]) -> Bool {
 pub type Runs { pub readonly list: List<Run> = [] }
   claim every run in @list { run.first <= run.last }
   claim every at in 1..@list.size { @list[at - 1].last < @list[at].first - 1 }
+
+pub Runs is Bytes
 
 pub fn Runs.new() -> Runs { Runs {} }
 

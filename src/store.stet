@@ -14,12 +14,13 @@ import file_changes
 import file_trees
 import io
 import xxh
-import ./cut { Place, Points }
+import ./cut { Place }
 import ./ledger { Ledger, has_cleaned_up, has_pinned, has_removed, keeps_snapshots }
 import ./logs { Commit }
+import ./reading { Reading }
 import ./rules { Accepted, has_ingested, is_latest, is_unread, stands_for, without }
 
-pub type Record = ingested(List<Commit>) | published(name: Text, points: Points) | withdrew(Place)
+pub type Record = ingested(List<Commit>) | published(name: Text, reading: Reading) | withdrew(Place)
 
 Record is Bytes { is_saved = true }
 

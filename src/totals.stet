@@ -3,8 +3,8 @@ part proofs/totals
 
 import csv
 import ./accounts { Account, Balances, reads_the_same }
-import ./cut { Points }
 import ./ledger { Ledger }
+import ./reading { Reading }
 
 pub type Column = register | vessel | species
 
@@ -83,42 +83,42 @@ fn write(rows: [Row], columns: [Column]) -> Text {
 
 pub data NoSnapshot { name: Text }
 
-// Reads a snapshot, or else the current reading points.
+// Reads a snapshot, or else the current reading.
 pub fn of(ledger: Ledger, snapshot: Text?, columns: [Column]) -> Text {
   claim if snapshot is not some(name) {
-    succeeds and result == to_csv(ledger.balances(ledger.reading_points()), columns)
+    succeeds and result == to_csv(ledger.balances(ledger.reading()), columns)
   } else if ledger.snapshots.get(name) is some(pinned) {
     succeeds and result == to_csv(ledger.balances(pinned), columns)
   } else {
     fails
   }
 
-  points = if snapshot is some(name) {
+  reading = if snapshot is some(name) {
     ledger.snapshots.get(name) else fail NoSnapshot { name }
   } else {
-    ledger.reading_points()
+    ledger.reading()
   }
 
-  to_csv(ledger.balances(points), columns)
+  to_csv(ledger.balances(reading), columns)
 }
 
-// Rule 3: while a snapshot keeps its points and its weights, its totals are the same text.
+// Rule 3: while a snapshot keeps its reading and its weights, its totals are the same text.
 pub proof fn snapshot_totals_never_change(
   was: Ledger,
   now: Ledger,
   name: Text,
-  points: Points,
+  pinned: Reading,
   columns: [Column],
 ) {
-  require was.has_snapshot(name, points), now.has_snapshot(name, points)
-  require reads_the_same(points, was.histories, now.histories)
+  require was.has_snapshot(name, pinned), now.has_snapshot(name, pinned)
+  require reads_the_same(pinned, was.histories, now.histories)
 
   claim if of(was, name, columns) returns first and of(now, name, columns) returns later {
     later == first
   }
 
-  if was.balances(points) returns a
-      and now.balances(points) returns b
+  if was.balances(pinned) returns a
+      and now.balances(pinned) returns b
       and add_up(a, columns) returns _
       and add_up(b, columns) returns _ {
     prove every account: Account { a.get(account) == b.get(account) }

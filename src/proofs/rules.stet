@@ -82,8 +82,8 @@ proof fn add_is_recorded(was: Ledger, now: Ledger, commits: [Commit], commit: Co
 proof fn add_is_weighed(was: Histories, now: Histories, commits: [Commit], commit: Commit) {
   require has_added(was, now, commit, commit.changes)
 
-  claim every points: Points {
-    if weighs(was, commits, points) { weighs(now, commits + [commit], points) }
+  claim every reading: Reading {
+    if weighs(was, commits, reading) { weighs(now, commits + [commit], reading) }
   }
 }
 
@@ -139,70 +139,34 @@ proof fn removal_keeps_consistency(commits: [Commit], place: Place, points: Poin
 }
 
 // Only proofs call this. A spec function couldn't edit the Map in place.
-fn stopped_at(points: Points, register: Text, last: cut.Point) -> Points {
-  claim every name: Text {
-    point_of(result, name)
-      == if name == register { min(point_of(points, name), last) } else { point_of(points, name) }
-  }
+fn leaving_out(reading: Reading, place: Place) -> Reading {
+  claim counts_all_but(result, reading, place)
 
-  var lowered = copy points
-  if edit lowered.get(register) is some(point) { point = min(point, last) }
-  lowered
+  var rest = copy reading
+  rest.losses.joints.get_or_insert("", []).push(place)
+  rest
 }
 
-// Points that read an unread commit could stop just at it or just before it. Cleanup keeps the
-// weights at both, and they differ by that commit alone.
+// A reading that counts an unread commit could leave just that one out, and cleanup keeps the
+// weights there.
 proof fn removal_is_weighed(
   was: Ledger,
   now: Ledger,
   commits: [Commit],
   place: Place,
-  points: Points,
+  reading: Reading,
 ) {
   require has_removed_changes(was.histories, now.histories, place), was.is_unread(place)
-  require every other: Points {
-    if was.is_current_or_later(other) { weighs(was.histories, commits, other) }
+  require every other: Reading {
+    if was.is_current_or_later(other.points) { weighs(was.histories, commits, other) }
   }
 
-  require was.is_current_or_later(points)
+  require was.is_current_or_later(reading.points)
 
-  claim weighs(now.histories, without(commits, place), points)
+  claim weighs(now.histories, without(commits, place), reading)
 
-  if includes(points, place) {
-    at = stopped_at(points, place.register, place.version)
-    before = stopped_at(points, place.register, place.version - 1)
-    prove was.is_current_or_later(at) and was.is_current_or_later(before)
-    prove every account: Account {
-      kg_caught(without(commits, place), points, account)
-        == kg_caught(commits, points, account)
-          - (kg_caught(commits, at, account) - kg_caught(commits, before, account))
-    } by {
-      differs_by_one_commit(commits, place, points, at, before, account)
-    }
-  }
-}
-
-proof fn differs_by_one_commit(
-  commits: [Commit],
-  place: Place,
-  points: Points,
-  at: Points,
-  before: Points,
-  account: Account,
-) {
-  require includes(points, place)
-  require every other: Place {
-    includes(at, other) == (includes(before, other) or other == place)
-  }
-
-  require not includes(before, place)
-
-  claim kg_caught(without(commits, place), points, account)
-    == kg_caught(commits, points, account)
-      - (kg_caught(commits, at, account) - kg_caught(commits, before, account))
-
-  if commits.last() is some(last) {
-    earlier = commits[..commits.size - 1]
-    differs_by_one_commit(earlier, place, points, at, before, account)
+  rest = leaving_out(reading, place)
+  prove every account: Account {
+    kg_caught(without(commits, place), reading, account) == kg_caught(commits, rest, account)
   }
 }

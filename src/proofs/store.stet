@@ -19,8 +19,8 @@ proof fn replays_one_more(
     }
   } by {
     so_far = Accepted { commits: commits_after(earlier.commits, records) }
-    if record is :published(name, points) {
-      rules.holds_after_pin(was, now, so_far.commits, name, points)
+    if record is :published(name, reading) {
+      rules.holds_after_pin(was, now, so_far.commits, name, reading)
     }
 
     if record is :withdrew(place) { rules.holds_after_removal(was, now, so_far.commits, place) }

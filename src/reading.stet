@@ -1,0 +1,82 @@
+// Says which commits count: those up to the reading points, except for what's written off.
+import bytes { Bytes }
+import ./cut { Place, Points, Version, includes }
+import ./runs { Run, Runs, is_in }
+
+// What's written off and isn't counted.
+pub data Losses {
+  versions: Map<Text, Runs> = Map(),       // those that have no commit, by register
+  joints: Map<Text, List<Place>> = Map(),  // the parts that have arrived, in order, by id
+}
+
+// This is all that a snapshot has to pin, since whatever turns up later is among its losses.
+pub data Reading { points: Points, losses: Losses = Losses {} }
+
+pub Reading is Bytes {
+  version = 2
+
+  // Before there were write-offs, a snapshot was just its points.
+  fn upgrade(take old: Points) -> Reading { Reading { points: old } }
+}
+
+pub spec fn is_lost_version(losses: Losses, place: Place) -> Bool {
+  losses.versions.get(place.register) is some(lost) and is_in(place.version, lost.list)
+}
+
+pub spec fn is_lost_part(losses: Losses, place: Place) -> Bool {
+  any _, parts in losses.joints { parts.has(place) }
+}
+
+pub spec fn counts(reading: Reading, place: Place) -> Bool {
+  includes(reading.points, place)
+    and not is_lost_version(reading.losses, place)
+    and not is_lost_part(reading.losses, place)
+}
+
+// The later reading counts all that the earlier one does.
+pub spec fn covers(late: Reading, early: Reading) -> Bool {
+  every place: Place {
+    if counts(early, place) { counts(late, place) }
+  }
+}
+
+// The versions that count, by register. Nothing counts in a register that isn't listed.
+pub type Counted = Map<Text, Runs>
+
+pub spec fn is_index_of(counted: Counted, reading: Reading) -> Bool {
+  every place: Place {
+    counts(reading, place)
+      == (counted.get(place.register) is some(versions) and is_in(place.version, versions.list))
+  }
+}
+
+pub fn Reading.counted(self) -> Counted {
+  claim is_index_of(result, self)
+
+  parts = lost_parts(@losses)
+  var counted = Counted()
+  for register, point in @points {
+    left_out = (@losses.versions.get(register)?.list else [])
+      + (parts.get(register) else []).map(version => Run.of(version))
+    counted[register] = Runs.between(1, point, left_out)
+  }
+
+  counted
+}
+
+// The versions of the parts that aren't counted, by register.
+fn lost_parts(losses: Losses) -> Map<Text, List<Version>> {
+  claim every place: Place {
+    is_lost_part(losses, place)
+      == (result.get(place.register) is some(versions) and versions.has(place.version))
+  }
+
+  var by_register = Map<Text, List<Version>>()
+  for _, parts in losses.joints {
+    for part in parts {
+      by_register.get_or_insert(part.register, []).push(part.version)
+    }
+  }
+
+  by_register
+}
