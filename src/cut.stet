@@ -14,8 +14,9 @@ pub data Place { register: Text, version: Version }
 
 pub Place is Ordered
 
-// The parts of a joint transaction that have arrived, and the registers that still owe one.
-pub data Joint { arrived: List<Place>, awaited: List<Text> }
+// The parts of a joint transaction that have arrived, and the registers that still owe one. Once
+// it's written off, the reading points pay it no heed.
+pub data Joint { arrived: List<Place>, awaited: List<Text>, is_written_off: Bool = false }
 
 // Joint transactions by id.
 pub type Joints = Map<Text, Joint>
@@ -41,12 +42,16 @@ pub spec fn is_all_out(joint: Joint, points: Points) -> Bool {
 }
 
 pub spec fn splits_none(points: Points, joints: Joints) -> Bool {
-  every _, joint in joints { is_all_in(joint, points) or is_all_out(joint, points) }
+  every _, joint in joints {
+    joint.is_written_off or is_all_in(joint, points) or is_all_out(joint, points)
+  }
 }
 
 // The parts that have arrived are all read, or none is. Others may still be awaited.
 pub spec fn keeps_together(points: Points, joint: Joint) -> Bool {
-  is_all_out(joint, points) or every part in joint.arrived { includes(points, part) }
+  joint.is_written_off
+    or is_all_out(joint, points)
+    or every part in joint.arrived { includes(points, part) }
 }
 
 pub spec fn keeps_all_together(points: Points, joints: Joints) -> Bool {
@@ -76,7 +81,9 @@ pub fn latest_points(received: Points, joints: Joints) -> Points {
 // The parts that have arrived of the transactions that aren't whole yet.
 fn half_received(received: Points, joints: Joints) -> List<Place> {
   claim every _, joint in joints {
-    is_all_in(joint, received) or every part in joint.arrived { result.has(part) }
+    joint.is_written_off
+      or is_all_in(joint, received)
+      or every part in joint.arrived { result.has(part) }
   }
 
   claim every other: Points {
@@ -87,12 +94,16 @@ fn half_received(received: Points, joints: Joints) -> List<Place> {
 
   var parts = List<Place>()
   for _, joint in joints {
-    is_whole = joint.awaited.is_empty()
-      and joint.arrived.all(part => part.version <= point_of(received, part.register))
-    if not is_whole { parts.extend(joint.arrived) }
+    if not joint.is_written_off and not joint.is_whole_at(received) { parts.extend(joint.arrived) }
   }
 
   parts
+}
+
+pub fn Joint.is_whole_at(self, points: Points) -> Bool {
+  claim result == is_all_in(self, points)
+
+  @awaited.is_empty() and @arrived.all(part => part.version <= point_of(points, part.register))
 }
 
 // As in "north at 3, south at 0", in order of name.
@@ -118,7 +129,7 @@ spec fn has_tie(by_register: Map<Text, List<Tie>>, part: Place, partner: Place) 
 }
 
 spec fn ties_all_parts(by_register: Map<Text, List<Tie>>, joint: Joint) -> Bool {
-  every part in joint.arrived {
+  joint.is_written_off or every part in joint.arrived {
     every partner in joint.arrived { partner == part or has_tie(by_register, part, partner) }
   }
 }
@@ -131,7 +142,7 @@ spec fn breaks_no_tie(points: Points, by_register: Map<Text, List<Tie>>) -> Bool
   }
 }
 
-// There's a tie between every two parts of a transaction, and no other.
+// There's a tie between every two parts of a transaction that isn't written off, and no other.
 pub spec fn Ties.is_index_of(self, joints: Joints) -> Bool {
   (every _, joint in joints { ties_all_parts(@by_register, joint) }) and every points: Points {
     if keeps_all_together(points, joints) { breaks_no_tie(points, @by_register) }
@@ -169,6 +180,7 @@ fn add_ties(edit by_register: Map<Text, List<Tie>>, joint: Joint) {
     }
   }
 
+  if joint.is_written_off { return }
   for done, part in joint.arrived {
     invariant every i in 0..done {
       every each in joint.arrived {
@@ -275,7 +287,9 @@ pub fn Ties.leave_out(self, start: Points, unwanted: [Place], joints: ProofOnly<
   prove every _, joint in joints {
     every part in joint.arrived {
       every partner in joint.arrived {
-        if includes(start, part) and not includes(points, part) { not includes(points, partner) }
+        if not joint.is_written_off and includes(start, part) and not includes(points, part) {
+          not includes(points, partner)
+        }
       }
     }
   }

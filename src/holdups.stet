@@ -10,8 +10,12 @@ pub spec fn has_gap(ledger: Ledger, register: Str) -> Bool {
   unbroken_to(ledger.registers, register) < highest(ledger, register)
 }
 
+pub spec fn waits_for(joint: Joint, register: Str) -> Bool {
+  joint.awaited.has(register) and not joint.is_written_off
+}
+
 pub spec fn is_awaited(joints: Joints, register: Str) -> Bool {
-  any _, joint in joints { joint.awaited.has(register) }
+  any _, joint in joints { waits_for(joint, register) }
 }
 
 // The points could be read if every other register's logs were complete.
@@ -20,7 +24,7 @@ pub spec fn is_allowed_by(ledger: Ledger, register: Str, points: Points) -> Bool
     and point_of(points, register) <= unbroken_to(ledger.registers, register)
     and keeps_all_together(points, ledger.joints)
     and every _, joint in ledger.joints {
-      if joint.awaited.has(register) { is_all_out(joint, points) }
+      if waits_for(joint, register) { is_all_out(joint, points) }
     }
 }
 
@@ -61,14 +65,14 @@ pub spec fn has_right_gaps(ledger: Ledger, register: Text, gaps: [Run]) -> Bool 
 
 pub spec fn is_owed(joints: Joints, register: Str, part: AwaitedPart) -> Bool {
   joints.get(part.id) is some(joint)
-    and joint.awaited.has(register)
+    and waits_for(joint, register)
     and (every place in joint.arrived { part.arrived.has(place) })
     and every place in part.arrived { joint.arrived.has(place) }
 }
 
 pub spec fn has_right_parts(joints: Joints, register: Str, parts: [AwaitedPart]) -> Bool {
   (every part in parts { is_owed(joints, register, part) }) and every id, joint in joints {
-    if joint.awaited.has(register) {
+    if waits_for(joint, register) {
       any part in parts { part.id == id }
     }
   }

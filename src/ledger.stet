@@ -94,10 +94,44 @@ pub fn Ledger.reading_points(self) -> Points {
   cut.latest_points(@received(), @joints)
 }
 
-pub fn Ledger.reading(self) -> Reading {
-  claim @is_latest(result.points)
+// The reading has the latest points, and its losses are just what's written off and not counted.
+pub spec fn Ledger.is_current(self, reading: Reading) -> Bool {
+  @is_latest(reading.points) and lists_uncounted(reading.losses.joints, @joints, reading.points)
+}
 
-  Reading { points: @reading_points() }
+pub fn Ledger.reading(self) -> Reading {
+  claim @is_current(result)
+
+  points = @reading_points()
+  Reading { points, losses: Losses { joints: uncounted_joints(@joints, points) } }
+}
+
+pub spec fn lists_uncounted(
+  listed: Map<Text, List<Place>>,
+  joints: Joints,
+  points: Points,
+) -> Bool {
+  every id: Text {
+    if joints.get(id) is some(joint) and joint.is_written_off and not cut.is_all_in(joint, points) {
+      listed.get(id) is some(parts)
+        and every part: Place { parts.has(part) == joint.arrived.has(part) }
+    } else {
+      not listed.has(id)
+    }
+  }
+}
+
+fn uncounted_joints(joints: Joints, points: Points) -> Map<Text, List<Place>> {
+  claim lists_uncounted(result, joints, points)
+
+  var listed = Map<Text, List<Place>>()
+  for id, joint in joints {
+    if joint.is_written_off and not joint.is_whole_at(points) {
+      listed[id] = joint.arrived.sorted()
+    }
+  }
+
+  listed
 }
 
 pub fn Ledger.balances(self, reading: Reading) -> Balances {
@@ -118,13 +152,14 @@ pub fn Ledger.balances(self, reading: Reading) -> Balances {
   balances
 }
 
-pub data NameTaken {}
+pub type NameTaken = other_points | other_losses
 
 // Pins the current reading under a name. Returns false if that name already has it, so that it's
 // safe to publish again after a crash.
 pub fn Ledger.publish(edit self, name: Str) -> Bool {
   claim if (old @snapshots).get(name) is some(pinned) {
-    succeeds == (old self).is_latest(pinned.points)
+    succeeds
+        == ((old self).is_latest(pinned.points) and pinned.losses == (old self).reading().losses)
       and identical(self, old self)
       and (fails or not result)
   } else {
@@ -135,11 +170,14 @@ pub fn Ledger.publish(edit self, name: Str) -> Bool {
     @snapshots.get(name) is some(pinned) and @is_latest(pinned.points)
   }
 
-  claim if succeeds and result { has_pinned(old self, self, name, @snapshots[name]) }
+  claim if succeeds and result {
+    has_pinned(old self, self, name, @snapshots[name]) and (old self).is_current(@snapshots[name])
+  }
 
   current = @reading()
   if @snapshots.get(name) is some(pinned) {
-    if not is_same(pinned.points, current.points) { fail NameTaken {} }
+    if not is_same(pinned.points, current.points) { fail NameTaken.other_points }
+    if pinned.losses != current.losses { fail NameTaken.other_losses }
     return false
   }
 
@@ -251,6 +289,7 @@ pub spec fn has_added_part(was: Joints, now: Joints, mark: JointMark, place: Pla
     and now.get(mark.id) is some(joint)
     and joint.arrived == (was.get(mark.id)?.arrived else []) + [place]
     and is_between(joint, mark.registers)
+    and joint.is_written_off == is_joint_written_off(was, mark.id)
     and (every register in joint.awaited {
       register != place.register
         and (was.get(mark.id) is not some(earlier) or earlier.awaited.has(register))
@@ -375,7 +414,10 @@ pub spec fn has_removed_part(was: Joints, now: Joints, place: Place) -> Bool {
 pub spec fn has_lost_part(was: Joint, now: Joint?, place: Place) -> Bool {
   left = was.arrived.filter(part => part != place)
   joint = now else return left.is_empty()
-  not left.is_empty() and joint.arrived == left and joint.awaited == was.awaited + [place.register]
+  not left.is_empty()
+    and joint.arrived == left
+    and joint.awaited == was.awaited + [place.register]
+    and joint.is_written_off == was.is_written_off
 }
 
 fn remove_part(edit joints: Joints, place: Place) {
@@ -407,7 +449,43 @@ fn remove_part(edit joints: Joints, place: Place) {
   }
 }
 
-// Merges the versions that neither a snapshot nor the current reading points can tell apart.
+pub type NotAwaited = unknown | complete
+
+pub spec fn is_joint_written_off(joints: Joints, id: Str) -> Bool {
+  joints.get(id) is some(joint) and joint.is_written_off
+}
+
+// Stops waiting for a transaction. Returns false if it's already written off, so that it's safe to
+// do again after a crash.
+pub fn Ledger.write_off_joint(edit self, id: Str) -> Bool {
+  claim succeeds
+    == ((old @joints).get(id) is some(joint)
+      and (joint.is_written_off or not joint.awaited.is_empty()))
+  claim if succeeds { result == not is_joint_written_off(old @joints, id) }
+  claim if succeeds and result {
+    has_written_off_joint(old self, self, id)
+  } else {
+    identical(self, old self)
+  }
+
+  edit joint = @joints.get(id) else fail NotAwaited.unknown
+  if joint.is_written_off { return false }
+  if joint.awaited.is_empty() { fail NotAwaited.complete }
+  joint.is_written_off = true
+  true
+}
+
+// The transaction is marked as written off, and nothing else is different.
+pub spec fn has_written_off_joint(was: Ledger, now: Ledger, id: Str) -> Bool {
+  identical(now, Ledger { ..was, joints: now.joints })
+    and was.joints.get(id) is some(joint)
+    and now.joints.get(id) == Joint { ..joint, is_written_off: true }
+    and every other: Text {
+      other == id or identical(now.joints.get(other), was.joints.get(other))
+    }
+}
+
+// Merges the versions that neither a snapshot nor the current reading can tell apart.
 // Fingerprints and joint transactions stay, so that an old log is still known if it's sent again.
 pub fn Ledger.clean_up(edit self) {
   claim has_cleaned_up(old self, self)
@@ -419,9 +497,9 @@ pub spec fn has_cleaned_up(was: Ledger, now: Ledger) -> Bool {
   identical(now, Ledger { ..was, histories: now.histories })
     and keeps_snapshots(was, now)
     // What counts now always will, so this covers the totals now and all those to come.
-    and every reading: Reading {
-      if was.is_current_or_later(reading.points) {
-        reads_the_same(reading, was.histories, now.histories)
+    and any current: Reading {
+      was.is_current(current) and every reading: Reading {
+        if covers(reading, current) { reads_the_same(reading, was.histories, now.histories) }
       }
     }
 }

@@ -138,6 +138,49 @@ test "a commit may be withdrawn whatever its version, and with no changes" {
   expect ledger == Ledger.new()
 }
 
+test "a written-off transaction holds nothing back, and counts once all its parts are read" {
+  var ledger = ledger_of([local("a", 1, 500), part("a", 2, -200, "t1", "b"), local("a", 3, 40)])
+  expect ledger.write_off_joint("t1") and ledger.publish("May")
+  expect ledger.tuna("a") == 540
+
+  expect ledger.add(part("b", 2, 200, "t1", "a"))
+  if each(false, true) { ledger.clean_up() }
+  expect ledger.tuna("a") == 540 and ledger.tuna("b") == 0
+  expect ledger.reading().losses.joints["t1"] == [at("a", 2), at("b", 2)]
+  expect ledger.publish("May") fails :other_losses
+
+  expect ledger.add(local("b", 1, 70))
+  if each(false, true) { ledger.clean_up() }
+  expect ledger.tuna("a") == 340 and ledger.tuna("b") == 270
+  expect ledger.reading().losses == Losses {}
+  expect ledger.balances(ledger.snapshots["May"]).values() == [540]
+  expect not ledger.write_off_joint("t1")
+}
+
+test "only a transaction that awaits a part can be written off" {
+  commits = [part("a", 1, 5, "t1", "b"), part("b", 9, -5, "t1", "a")]
+  var ledger = ledger_of(commits)
+  expect ledger.write_off_joint("t1") fails :complete
+  expect ledger.write_off_joint("t2") fails :unknown
+  expect ledger == ledger_of(commits)
+}
+
+test "a part that's read can't be withdrawn, though it isn't counted" {
+  var ledger = ledger_of([part("a", 1, 5, "t1", "b")])
+  expect ledger.write_off_joint("t1")
+  expect ledger.withdraw(at("a", 1)) fails AlreadyRead {}
+}
+
+test "a transaction stays written off until it's forgotten" {
+  var ledger = ledger_of([part("a", 2, 5, "t1", "b")])
+  expect ledger.write_off_joint("t1") and ledger.add(part("b", 2, -5, "t1", "a"))
+  expect ledger.withdraw(at("a", 2))
+  expect ledger.reading().losses.joints["t1"] == [at("b", 2)]
+
+  expect ledger.withdraw(at("b", 2))
+  expect ledger == Ledger.new()
+}
+
 // There are so few registers, versions and ids that these commits often clash.
 type Early = Int where 1 <= it <= 4
 type Id = t1 | t2

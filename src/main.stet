@@ -127,8 +127,13 @@ fn withdraw(folder: Path, place: Place) -> Text {
 fn publish(folder: Path, name: Str) -> Text {
   var reading = Reading { points: Points() }
   store.change(folder, (edit ledger) => {
-    is_new = ledger.publish(name) catch _ {
-      fail Refusal { message: "{name} is already published, at earlier reading points" }
+    is_new = ledger.publish(name) catch taken {
+      difference = match taken {
+        :other_points => "at earlier reading points"
+        :other_losses => "with other losses"
+      }
+
+      fail Refusal { message: "{name} is already published, {difference}" }
     }
 
     reading = ledger.snapshots[name]

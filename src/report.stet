@@ -3,7 +3,7 @@ part holdups, proofs/report
 
 import unicode
 import ./cut {
-  Joints, Place, Point, Points, Ties, Version, includes, is_all_out, is_at_or_before,
+  Joint, Joints, Place, Point, Points, Ties, Version, includes, is_all_out, is_at_or_before,
   keeps_all_together, point_of,
 }
 import ./ledger { Ledger, unbroken_to }
@@ -77,7 +77,7 @@ pub fn of(ledger: Ledger) -> Report {
   Report { reading: ledger.reading_points(), latest, missing }
 }
 
-// The parts that each register owes.
+// The parts that each register owes. One that only owes written-off parts is listed with none.
 fn awaited_parts(joints: Joints) -> Map<Text, List<AwaitedPart>> {
   claim every register: Text {
     has_right_parts(joints, register, result.get(register) else [])
@@ -92,7 +92,9 @@ fn awaited_parts(joints: Joints) -> Map<Text, List<AwaitedPart>> {
     }
 
     invariant every each, done in joints {
-      _rest.has(each) or every register in done.awaited { lists(awaited, register, each) }
+      _rest.has(each)
+        or done.is_written_off
+        or every register in done.awaited { lists(awaited, register, each) }
     }
 
     spec before = awaited
@@ -101,14 +103,18 @@ fn awaited_parts(joints: Joints) -> Map<Text, List<AwaitedPart>> {
         every part in parts { is_owed(joints, name, part) }
       }
 
-      invariant every name in joint.awaited[..at] { lists(awaited, name, id) }
+      invariant joint.is_written_off
+        or every name in joint.awaited[..at] { lists(awaited, name, id) }
       invariant every name: Text {
         every each: Text {
           if lists(before, name, each) { lists(awaited, name, each) }
         }
       }
 
-      awaited.get_or_insert(register, []).push(AwaitedPart { id, arrived: joint.arrived.sorted() })
+      edit owed = awaited.get_or_insert(register, [])
+      if not joint.is_written_off {
+        owed.push(AwaitedPart { id, arrived: joint.arrived.sorted() })
+      }
     }
   }
 

@@ -106,6 +106,23 @@ test "a part that has arrived beyond a gap is held back by the gap" {
   ]
 }
 
+test "a written-off transaction isn't waited for, and the registers that it names stay known" {
+  var ledger = ledger_of([part("a", 1, 1, "t1", "c"), part("a", 2, 1, "t2", "b")])
+  expect ledger.write_off_joint("t1")
+  expect of(ledger).text() == """
+    register  reading point  latest received
+    a                     1                2
+    b                     0                0
+    c                     0                0
+
+    Missing from b:
+      the whole log, with its part of:
+        t2 (a version 2)
+      This holds a at 1.
+
+    """
+}
+
 test "the report agrees with the model, whichever commits are lost" (
   events: Events,
   lost: List<u8>,

@@ -91,7 +91,7 @@ proof fn shows_the_limit(
 
   if has_its_parts(ledger) and is_limit_of(ledger, register, limit) {
     prove every _, joint in ledger.joints {
-      if joint.awaited.has(register) { holds.has(joint.arrived[0].register) }
+      if waits_for(joint, register) { holds.has(joint.arrived[0].register) }
     }
   }
 }
@@ -126,9 +126,9 @@ proof fn allowed_is_consistent(ledger: Ledger, logs: [MissingLog], points: Point
   claim ledger.is_consistent(points)
 
   prove every _, joint in ledger.joints {
-    joint.awaited.is_empty() or is_all_out(joint, points)
+    joint.is_written_off or joint.awaited.is_empty() or is_all_out(joint, points)
   } by {
-    if joint.awaited.first() is some(name) {
+    if not joint.is_written_off and joint.awaited.first() is some(name) {
       prove is_awaited(ledger.joints, name) and is_allowed_by(ledger, name, points)
     }
   }
