@@ -1,13 +1,8 @@
 // What it means for a missing log to hold something back, which is rule 6. Nothing here runs.
 part of report
 
-// The highest version that has arrived from a register.
-pub spec fn highest(ledger: Ledger, register: Str) -> Int {
-  if ledger.registers.get(register) is some(receipts) { receipts.latest() } else { 0 }
-}
-
 pub spec fn has_gap(ledger: Ledger, register: Str) -> Bool {
-  unbroken_to(ledger.registers, register) < highest(ledger, register)
+  unbroken_to(ledger.registers, register) < ledger.highest(register)
 }
 
 pub spec fn waits_for(joint: Joint, register: Str) -> Bool {
@@ -20,7 +15,7 @@ pub spec fn is_awaited(joints: Joints, register: Str) -> Bool {
 
 // The points could be read if every other register's logs were complete.
 pub spec fn is_allowed_by(ledger: Ledger, register: Str, points: Points) -> Bool {
-  (every name, point in points { point <= highest(ledger, name) })
+  (every name, point in points { point <= ledger.highest(name) })
     and point_of(points, register) <= unbroken_to(ledger.registers, register)
     and keeps_all_together(points, ledger.joints)
     and every _, joint in ledger.joints {
@@ -39,7 +34,7 @@ pub spec fn is_limit_of(ledger: Ledger, register: Str, points: Points) -> Bool {
 pub spec fn shows_limit(ledger: Ledger, holds: Points, limit: Points) -> Bool {
   every name: Text {
     holds.get(name)
-      == if point_of(limit, name) < highest(ledger, name) {
+      == if point_of(limit, name) < ledger.highest(name) {
         some(point_of(limit, name))
       } else {
         none
@@ -58,8 +53,9 @@ pub spec fn has_right_holds(ledger: Ledger, register: Str, holds: Points) -> Boo
 pub spec fn has_right_gaps(ledger: Ledger, register: Text, gaps: [Run]) -> Bool {
   every version: Version {
     is_in(version, gaps)
-      == (version < highest(ledger, register)
-        and ledger.fingerprint(Place { register, version }) is none)
+      == (version < ledger.highest(register)
+        and ledger.fingerprint(Place { register, version }) is none
+        and not ledger.is_written_off(Place { register, version }))
   }
 }
 
@@ -95,7 +91,7 @@ pub spec fn explains(ledger: Ledger, report: Report, register: Text) -> Bool {
   (every log in report.missing {
     log.holds.get(register) is not some(point) or reading <= point
   })
-    and (reading == highest(ledger, register)
+    and (reading == ledger.highest(register)
       or any log in report.missing { log.holds.get(register) == reading })
 }
 

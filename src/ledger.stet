@@ -6,8 +6,9 @@ import ./accounts {
 import ./cut { Joint, Joints, Place, Point, Points, is_at_or_before, point_of, splits_none }
 import ./history
 import ./logs { Commit, JointMark }
-import ./reading { Losses, Reading, counts, covers }
+import ./reading { Losses, Reading, counts, covers, is_lost_version }
 import ./receipts { Receipts }
+import ./runs { Run, Runs }
 
 pub type Ledger {
   pub readonly registers: Map<Text, Receipts> = Map(),
@@ -23,8 +24,16 @@ pub type Ledger {
 pub spec fn keeps_snapshots(was: Ledger, now: Ledger) -> Bool {
   every name, pinned in was.snapshots {
     now.has_snapshot(name, pinned)
-      and reads_the_same(pinned, was.histories, now.histories)
+      and (not was.has_commits_of(pinned)
+        or (now.has_commits_of(pinned) and reads_the_same(pinned, was.histories, now.histories)))
       and (splits_none(pinned.points, now.joints) or not splits_none(pinned.points, was.joints))
+  }
+}
+
+// Each version that the reading counts has its commit. That's true of whatever is published.
+pub spec fn Ledger.has_commits_of(self, reading: Reading) -> Bool {
+  every place: Place {
+    if counts(reading, place) { @fingerprint(place) is not none }
   }
 }
 
@@ -57,12 +66,12 @@ pub fn unbroken_to(registers: Map<Text, Receipts>, register: Str) -> Point {
   if registers.get(register) is some(receipts) { receipts.unbroken_to() } else { 0 }
 }
 
-// Every version that the points read has arrived.
+// Every version that the points read has arrived or is written off.
 pub fn has_arrived(points: Points, registers: Map<Text, Receipts>) -> Bool {
   every register, point in points { point <= unbroken_to(registers, register) }
 }
 
-// The points read only what has arrived, skip no version, and split no joint transaction.
+// The points skip no version and split no joint transaction, except for those written off.
 pub spec fn Ledger.is_consistent(self, points: Points) -> Bool {
   has_arrived(points, @registers) and splits_none(points, @joints)
 }
@@ -96,14 +105,37 @@ pub fn Ledger.reading_points(self) -> Points {
 
 // The reading has the latest points, and its losses are just what's written off and not counted.
 pub spec fn Ledger.is_current(self, reading: Reading) -> Bool {
-  @is_latest(reading.points) and lists_uncounted(reading.losses.joints, @joints, reading.points)
+  @is_latest(reading.points)
+    and lists_uncounted(reading.losses.joints, @joints, reading.points)
+    and every place: Place { is_lost_version(reading.losses, place) == @is_lost(place) }
+}
+
+pub spec fn Ledger.is_lost(self, place: Place) -> Bool {
+  @is_written_off(place) and @fingerprint(place) is none
 }
 
 pub fn Ledger.reading(self) -> Reading {
   claim @is_current(result)
 
   points = @reading_points()
-  Reading { points, losses: Losses { joints: uncounted_joints(@joints, points) } }
+  losses = Losses { versions: @lost_versions(), joints: uncounted_joints(@joints, points) }
+  Reading { points, losses }
+}
+
+fn Ledger.lost_versions(self) -> Map<Text, Runs> {
+  claim every place: Place {
+    is_lost_version(Losses { versions: result }, place) == @is_lost(place)
+  }
+
+  claim every _, lost in result { not lost.list.is_empty() }
+
+  var by_register = Map<Text, Runs>()
+  for register, receipts in @registers {
+    lost = receipts.lost()
+    if not lost.list.is_empty() { by_register[register] = lost }
+  }
+
+  by_register
 }
 
 pub spec fn lists_uncounted(
@@ -226,7 +258,7 @@ pub fn Ledger.add(edit self, commit: Commit) -> Bool {
     return false
   }
 
-  if commit.joint is some(mark) { add_part(edit @joints, mark, place) }
+  if commit.joint is some(mark) { add_part(edit @joints, mark, place, @is_written_off(place)) }
   @registers.get_or_insert(commit.register, Receipts.new()).add(commit.version, fingerprint)
   accounts.add_changes(edit @histories, commit)
   true
@@ -244,6 +276,7 @@ pub spec fn has_accepted(was: Ledger, now: Ledger, commit: Commit) -> Bool {
     and (every other: Place {
       other == place or now.fingerprint(other) == was.fingerprint(other)
     })
+    and has_same_write_offs(was, now)
     and has_added(was.histories, now.histories, commit, commit.changes)
     and identical(now.snapshots, was.snapshots)
     // So a reading point never moves back.
@@ -251,10 +284,14 @@ pub spec fn has_accepted(was: Ledger, now: Ledger, commit: Commit) -> Bool {
       if was.is_consistent(points) { now.is_consistent(points) }
     })
     and if commit.joint is some(mark) {
-      has_added_part(was.joints, now.joints, mark, place)
+      has_added_part(was.joints, now.joints, mark, place, was.is_written_off(place))
     } else {
       identical(now.joints, was.joints)
     }
+}
+
+pub spec fn has_same_write_offs(was: Ledger, now: Ledger) -> Bool {
+  every place: Place { now.is_written_off(place) == was.is_written_off(place) }
 }
 
 // The only reasons to refuse a commit.
@@ -284,12 +321,18 @@ pub spec fn has_part_from(joint: Joint, register: Str) -> Bool {
 }
 
 // The transaction has its earlier parts and this one, and awaits the rest. No other has changed.
-pub spec fn has_added_part(was: Joints, now: Joints, mark: JointMark, place: Place) -> Bool {
+pub spec fn has_added_part(
+  was: Joints,
+  now: Joints,
+  mark: JointMark,
+  place: Place,
+  is_late: Bool,
+) -> Bool {
   (was.get(mark.id) is not some(known) or has_room_for(known, mark, place.register))
     and now.get(mark.id) is some(joint)
     and joint.arrived == (was.get(mark.id)?.arrived else []) + [place]
     and is_between(joint, mark.registers)
-    and joint.is_written_off == is_joint_written_off(was, mark.id)
+    and joint.is_written_off == (is_late or is_joint_written_off(was, mark.id))
     and (every register in joint.awaited {
       register != place.register
         and (was.get(mark.id) is not some(earlier) or earlier.awaited.has(register))
@@ -302,7 +345,13 @@ pub fn Ledger.fingerprint(self, place: Place) -> u64? {
   receipts.fingerprint(place.version)
 }
 
-fn add_part(edit joints: Joints, mark: JointMark, place: Place) {
+pub fn Ledger.is_written_off(self, place: Place) -> Bool {
+  @registers.get(place.register) is some(receipts) and receipts.is_written_off(place.version)
+}
+
+// A part `is_late` if its version was written off. A reading point may have passed it, so its
+// transaction has to be written off too.
+fn add_part(edit joints: Joints, mark: JointMark, place: Place, is_late: Bool) {
   proved require mark.registers.has(place.register)
 
   claim fails
@@ -310,11 +359,11 @@ fn add_part(edit joints: Joints, mark: JointMark, place: Place) {
   claim if fails {
     identical(joints, old joints)
   } else {
-    has_added_part(old joints, joints, mark, place)
+    has_added_part(old joints, joints, mark, place, is_late)
   }
 
   claim every points: Points {
-    if splits_none(points, old joints) and not cut.includes(points, place) {
+    if splits_none(points, old joints) and (is_late or not cut.includes(points, place)) {
       splits_none(points, joints)
     }
   }
@@ -325,6 +374,7 @@ fn add_part(edit joints: Joints, mark: JointMark, place: Place) {
     joints.get_or_insert_by(mark.id, () => Joint { arrived: [], awaited: copy mark.registers })
   joint.awaited.retain(register => register != place.register)
   joint.arrived.push(place)
+  if is_late { joint.is_written_off = true }
 }
 
 fn check_agrees(joint: Joint, mark: JointMark, place: Place) {
@@ -389,15 +439,25 @@ pub spec fn has_removed(was: Ledger, now: Ledger, place: Place) -> Bool {
     and (every other: Place {
       other == place or now.fingerprint(other) == was.fingerprint(other)
     })
-    // A register is forgotten with its last commit.
+    and has_same_write_offs(was, now)
+    // A register is forgotten with its last commit, unless it has a written-off version.
     and (now.registers.get(place.register) is not some(receipts) or receipts.latest() > 0)
     and has_removed_changes(was.histories, now.histories, place)
     and has_removed_part(was.joints, now.joints, place)
     and identical(now.snapshots, was.snapshots)
     // So a reading point that's short of the commit doesn't move.
     and every points: Points {
-      now.is_consistent(points) == (was.is_consistent(points) and not cut.includes(points, place))
+      if not was.is_written_off(place) {
+        now.is_consistent(points) == (was.is_consistent(points) and not cut.includes(points, place))
+      } else if ties_nothing_to(was.joints, place) {
+        now.is_consistent(points) == was.is_consistent(points)
+      }
     }
+}
+
+// If the commit is a part, its transaction is written off. That's true at any written-off version.
+pub spec fn ties_nothing_to(joints: Joints, place: Place) -> Bool {
+  every _, joint in joints { joint.is_written_off or not joint.arrived.has(place) }
 }
 
 // The transaction that had this part awaits it again, or is forgotten if it has no other.
@@ -447,6 +507,42 @@ fn remove_part(edit joints: Joints, place: Place) {
     joint.awaited.push(place.register)
     if joint.arrived.is_empty() { joints.swap_remove(id) }
   }
+}
+
+pub data BeyondLatest { latest: Point }
+
+// The highest version that has arrived from a register, or is written off.
+pub spec fn Ledger.highest(self, register: Str) -> Int {
+  if @registers.get(register) is some(receipts) { receipts.latest() } else { 0 }
+}
+
+// Stops waiting for the versions in the range that are missing, and returns how many those were.
+pub fn Ledger.write_off(edit self, register: Text, range: Run) -> Int {
+  claim succeeds == (range.last <= (old self).highest(register))
+  claim if succeeds { has_written_off(old self, self, register, range) }
+  claim if fails or result == 0 { identical(self, old self) }
+
+  edit receipts = @registers.get(register) else fail BeyondLatest { latest: 0 }
+  latest = receipts.latest()
+  if range.last > latest { fail BeyondLatest { latest } }
+  receipts.write_off(range)
+}
+
+// The versions in the range that have no commit are written off, and nothing else is different.
+pub spec fn has_written_off(was: Ledger, now: Ledger, register: Text, range: Run) -> Bool {
+  identical(now, Ledger { ..was, registers: now.registers })
+    and (every place: Place {
+      now.fingerprint(place) == was.fingerprint(place)
+        and now.is_written_off(place)
+          == (was.is_written_off(place)
+            or (place.register == register
+              and range.first <= place.version <= range.last
+              and was.fingerprint(place) is none))
+    })
+    // So a reading point never moves back.
+    and every points: Points {
+      if was.is_consistent(points) { now.is_consistent(points) }
+    }
 }
 
 pub type NotAwaited = unknown | complete

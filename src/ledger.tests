@@ -181,6 +181,53 @@ test "a transaction stays written off until it's forgotten" {
   expect ledger == Ledger.new()
 }
 
+fn versions(first: Version, last: Version) -> Run { Run { first, last } }
+
+test "any number of versions are written off, and a commit that turns up is counted at once" {
+  end = Int.max_value()
+  var ledger = ledger_of([local("a", 1, 1), local("a", end, 8)])
+  expect ledger.write_off("a", versions(1, end)) == end - 2 and ledger.publish("May")
+  expect ledger.write_off("a", versions(1, end)) == 0
+  expect ledger.tuna("a") == 9
+  if each(false, true) { ledger.clean_up() }
+
+  expect ledger.add(local("a", end - 1, 4)) and ledger.add(local("a", 7, 2))
+  if each(false, true) { ledger.clean_up() }
+  expect ledger.tuna("a") == 15
+  expect ledger.reading().losses.versions["a"].list == [versions(2, 6), versions(8, end - 2)]
+  expect ledger.balances(ledger.snapshots["May"]).values() == [9]
+}
+
+test "nothing beyond the latest received version is written off" {
+  commits = [part("a", 3, 5, "t1", "b")]
+  var ledger = ledger_of(commits)
+  expect ledger.write_off("a", versions(1, 4)) fails BeyondLatest { latest: 3 }
+  expect ledger.write_off(each("b", "c"), versions(1, 1)) fails BeyondLatest { latest: 0 }
+  expect ledger == ledger_of(commits)
+}
+
+test "a part that turns up writes its transaction off, and moves no reading point back" {
+  var ledger = ledger_of([local("a", 2, 40)])
+  expect ledger.write_off("a", versions(1, 1)) == 1
+  expect ledger.add(part("a", 1, -5, "t1", "b"))
+  expect ledger.reading_points()["a"] == 2 and ledger.tuna("a") == 40
+  expect not ledger.write_off_joint("t1")
+
+  expect ledger.add(part("b", 1, 5, "t1", "a"))
+  expect ledger.tuna("a") == 35 and ledger.tuna("b") == 5
+}
+
+test "withdrawing takes back no write-off" {
+  var ledger = ledger_of([local("a", 3, 1), part("b", 1, 5, "t1", "a")])
+  expect ledger.write_off("a", versions(2, 3)) == 1
+  expect ledger.add(part("a", 2, -5, "t1", "b"))
+  expect ledger.withdraw(at("a", 2)) and ledger.withdraw(at("a", 3))
+  expect not ledger.withdraw(at("a", 2))
+  expect ledger.reading().losses.versions["a"].list == [versions(2, 2)]
+  expect ledger.reading().losses.joints["t1"] == [at("b", 1)]
+  expect report.of(ledger).latest["a"] == 2
+}
+
 // There are so few registers, versions and ids that these commits often clash.
 type Early = Int where 1 <= it <= 4
 type Id = t1 | t2

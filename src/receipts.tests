@@ -37,3 +37,34 @@ test "a removed version leaves a gap, and the others stay" (versions: List<Few>,
   expect receipts == others
   expect receipts.is_empty() == versions.all(version => version == removed)
 }
+
+type Step = add(Few) | remove(Few) | write_off(Few, Few)
+
+test "each version is missing, written off or lost just as two plain sets say" (steps: List<Step>) {
+  var receipts = Receipts.new(), arrived = Set<Int>(), written_off = Set<Int>()
+  for step in steps {
+    match step {
+      :add(version) => if arrived.add(version) { receipts.add(version, 0) }
+      :remove(version) => if arrived.swap_remove(version) { receipts.remove(version) }
+      :write_off(a, b) => {
+        var count = 0
+        for version in min(a, b)..=max(a, b) {
+          if not arrived.has(version) and written_off.add(version) { count += 1 }
+        }
+
+        expect receipts.write_off(Run { first: min(a, b), last: max(a, b) }) == count
+      }
+    }
+
+    received = arrived.union(written_off)
+    expect receipts.latest() == (received.keys().max() else 0)
+    var is_unbroken = true
+    for version in 1..=9 {
+      is_unbroken = is_unbroken and received.has(version)
+      expect (version <= receipts.unbroken_to()) == is_unbroken
+      expect receipts.lost().has(version) == (written_off.has(version) and not arrived.has(version))
+      expect receipts.gaps().any(gap => gap.first <= version <= gap.last)
+        == (version < receipts.latest() and not received.has(version))
+    }
+  }
+}

@@ -11,7 +11,7 @@ import ./logs { Commit }
 import ./rules
 import ./runs { Run, is_in }
 
-// `latest` has the highest version that has arrived from each register that's been heard of.
+// `latest` has the highest version that's received from each register that's been heard of.
 pub data Report { reading: Points, latest: Points, missing: List<MissingLog> }
 
 // All that one register is known to owe.
@@ -28,7 +28,7 @@ pub data AwaitedPart { id: Text, arrived: List<Place> }
 pub fn of(ledger: Ledger) -> Report {
   claim ledger.is_latest(result.reading)
   claim every register: Text {
-    point_of(result.latest, register) == highest(ledger, register)
+    point_of(result.latest, register) == ledger.highest(register)
   }
 
   // Rule 6.
@@ -127,7 +127,7 @@ spec fn lists(awaited: Map<Text, List<AwaitedPart>>, register: Str, id: Str) -> 
 
 // Lists the `awaited` registers too, even if nothing has come from them.
 fn latest_received(ledger: Ledger, awaited: [Text]) -> Points {
-  claim every register: Text { point_of(result, register) == highest(ledger, register) }
+  claim every register: Text { point_of(result, register) == ledger.highest(register) }
   claim every register in awaited { result.has(register) }
 
   var latest = Points()
@@ -145,7 +145,7 @@ fn MissingLog.of(
   take parts: List<AwaitedPart>,
 ) -> MissingLog? {
   proved require ties.is_index_of(ledger.joints), has_right_parts(ledger.joints, register, parts)
-  proved require every name: Text { point_of(latest, name) == highest(ledger, name) }
+  proved require every name: Text { point_of(latest, name) == ledger.highest(name) }
 
   claim (result is not none) == (has_gap(ledger, register) or is_awaited(ledger.joints, register))
   claim if result is some(log) { log.register == register and is_right(ledger, log) }

@@ -22,3 +22,8 @@ test "runs may be as long as the versions go" {
   expect Runs.between(1, end, [run(end, end), run(1, end - 1)]).list.is_empty()
   expect Runs.between(1, 0, []).list.is_empty()
 }
+
+test "a union joins runs that touch" {
+  both = Runs.between(2, 9, [run(4, 5), run(8, 8)]).union(Runs.between(4, 5, []))
+  expect both.list == [run(2, 7), run(9, 9)] and both.version_count() == 7
+}

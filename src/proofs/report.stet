@@ -23,7 +23,7 @@ spec fn leaves_out(points: Points, places: [Place]) -> Bool {
 }
 
 spec fn is_up_to_highest(ledger: Ledger, points: Points) -> Bool {
-  every name, point in points { point <= highest(ledger, name) }
+  every name, point in points { point <= ledger.highest(name) }
 }
 
 spec fn blocks(ledger: Ledger, register: Str, unwanted: [Place]) -> Bool {
@@ -63,7 +63,7 @@ proof fn finds_the_limit(
   limit: Points,
 ) {
   require blocks(ledger, register, unwanted),
-    every name: Text { point_of(latest, name) == highest(ledger, name) }
+    every name: Text { point_of(latest, name) == ledger.highest(name) }
   require cut.is_best_without(limit, latest, unwanted, ledger.joints)
 
   claim if has_its_parts(ledger) { is_limit_of(ledger, register, limit) }
@@ -77,7 +77,7 @@ proof fn shows_the_limit(
   holds: Points,
 ) {
   require every name: Text {
-    point_of(latest, name) == highest(ledger, name) and limit.has(name) == latest.has(name)
+    point_of(latest, name) == ledger.highest(name) and limit.has(name) == latest.has(name)
   }
 
   require are_lowered(holds, latest, limit),
@@ -110,7 +110,7 @@ spec fn meets_holds(ledger: Ledger, logs: [MissingLog], points: Points) -> Bool 
     and keeps_all_together(points, ledger.joints)
     and (every log in logs { is_allowed_by(ledger, log.register, points) })
     and every name: Text {
-      point_of(points, name) == highest(ledger, name)
+      point_of(points, name) == ledger.highest(name)
         or any log in logs { log.holds.get(name) == point_of(points, name) }
     }
 }
@@ -169,7 +169,7 @@ proof fn meets_one_more(
 
 proof fn all_holds_can_be_met(ledger: Ledger, logs: [MissingLog], latest: Points) {
   require has_its_parts(ledger), every log in logs { is_right(ledger, log) }
-  require every name: Text { point_of(latest, name) == highest(ledger, name) }
+  require every name: Text { point_of(latest, name) == ledger.highest(name) }
 
   claim any points: Points { meets_holds(ledger, logs, points) }
 
@@ -195,7 +195,7 @@ proof fn all_holds_can_be_met(ledger: Ledger, logs: [MissingLog], latest: Points
 proof fn explains_reading_point(ledger: Ledger, report: Report, register: Text) {
   require has_its_parts(ledger), ledger.is_latest(report.reading)
   require every log in report.missing { is_right(ledger, log) }
-  require every name: Text { point_of(report.latest, name) == highest(ledger, name) }
+  require every name: Text { point_of(report.latest, name) == ledger.highest(name) }
   require every name: Text {
     if has_gap(ledger, name) or is_awaited(ledger.joints, name) {
       any log in report.missing { log.register == name }
@@ -219,5 +219,5 @@ proof fn explains_reading_point(ledger: Ledger, report: Report, register: Text) 
     allowed_is_consistent(ledger, report.missing, points)
   }
 
-  prove point_of(report.reading, register) <= highest(ledger, register)
+  prove point_of(report.reading, register) <= ledger.highest(register)
 }
