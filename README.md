@@ -49,15 +49,18 @@ write take turns, and those that only read don't keep them waiting.
 | `init` | Makes a store in a new or empty folder. |
 | `ingest LOG...` | Adds the commits in these logs, or none of them if a line is refused. `-` is standard input. |
 | `withdraw REGISTER VERSION` | Takes out one commit that has never been read. See "Mending a mistake" below. |
+| `write-off REGISTER FIRST LAST` | Stops waiting for the versions in that range that are missing. See "When a log is lost" below. |
+| `write-off-joint ID` | Stops waiting for a joint transaction. |
+| `losses` | Lists what's written off and isn't counted, now or at `--snapshot NAME`. |
 | `report` | Prints each register's reading point, and the missing logs with what each holds back. |
 | `totals` | Prints kilograms as CSV, at the latest consistent point or at `--snapshot NAME`. `--by` takes `register`, `vessel` or `species`, and may be repeated. |
-| `publish NAME` | Pins the latest consistent point as a snapshot. |
+| `publish NAME` | Pins the latest consistent point and its losses as a snapshot. |
 | `snapshots` | Lists the snapshots and their reading points. |
 | `cleanup` | Merges the old versions that no snapshot needs, and frees their files. |
 
-The exit code is 1 if a log's line, a withdrawal or a snapshot's name is refused, 2 for a wrong
-command line, and 3 if a file or the store is missing, damaged or can't be written. It's always safe
-to run a command again after a failure or a kill.
+The exit code is 1 if a log's line, a withdrawal, a write-off or a snapshot's name is refused, 2 for
+a wrong command line, and 3 if a file or the store is missing, damaged or can't be written. It's
+always safe to run a command again after a failure or a kill.
 
 ## Logs
 A log has one commit on each line, in JSON:
@@ -88,11 +91,74 @@ the wrong line again if that's sent again.
 - A commit that has been read can't be withdrawn, so put its weight right with a later one. A plain
   version 1 is read as soon as it arrives, even from a mistyped register.
 
+## When a log is lost
+One lost commit holds back all that's built on it. If it can't be had, write it off. In
+example/loss/, north's versions 2 to 4 are lost, and with them its part of a move to south:
+
+    $ catches loss init
+    $ catches loss ingest example/loss/north.log example/loss/south.log
+    added 4 commits, skipped 0 repeats
+    $ catches loss write-off north 2 4
+    wrote off 3 versions
+    $ catches loss write-off-joint move-1
+    wrote off move-1
+    $ catches loss publish May
+    May: north at 5, south at 2
+    $ catches loss totals --by register
+    register,kg
+    north,540
+    south,30
+    $ catches loss losses
+    north versions 2 to 4
+    move-1 (south version 1)
+
+Neither command implies the other. The versions now count as received and empty. The move holds
+nothing back, and none of it is counted until all its parts have arrived and are read.
+
+**Totals may be off by what's lost,** in either direction, so give out `losses` with them. Here south
+is short of the 200 kg that it took over, and north still has them.
+
+If the log turns up, ingest it as usual. It completes move-1, which is then counted. It also has a
+part of move-2, which is written off in its turn, so that no reading point moves back:
+
+    $ catches loss ingest example/loss/found.log
+    added 3 commits, skipped 0 repeats
+    $ catches loss losses
+    move-2 (north version 3)
+    $ catches loss ingest example/loss/east.log
+    added 1 commit, skipped 0 repeats
+    $ catches loss losses
+    Nothing is written off.
+    $ catches loss totals --by register
+    register,kg
+    east,50
+    north,297
+    south,230
+
+A snapshot never gains what turns up, so publish a new one to count it:
+
+    $ catches loss totals --by register --snapshot May
+    register,kg
+    north,540
+    south,30
+    $ catches loss losses --snapshot May
+    north versions 2 to 4
+    move-1 (south version 1)
+
+**Withdraw a typing slip, and don't write it off.** A mistyped version or partner looks like a loss in
+the report. Writing that off lets the false commit be read, and then it can never be withdrawn, and
+keeps the true line out. No command takes a write-off back.
+
+- `write-off` is refused if LAST is beyond the register's latest received version.
+- `write-off-joint` is refused for an unknown id, or one whose parts have all arrived. If it's already
+  written off, the command succeeds and changes nothing.
+
 ## The store
 Each change is a new segment file, and a manifest that's replaced in one rename lists the segments
 with their checksums. The last segment file is empty, and shows that the manifest is the latest. An
-older manifest is reported as damage, so restore a backup whole, into an empty folder. After a
-withdrawal, a release that has no `withdraw` refuses the store until this one has run `cleanup`.
+older manifest is reported as damage, so restore a backup whole, into an empty folder. Earlier
+releases' stores open as they are. But once this release has published, written off or cleaned up, a
+release that has no `write-off` refuses the store.
 
 Every command reads the whole store into memory. With a million commits that takes a second or two
 and up to 550 MB, and a report takes five seconds if nearly all are held back by 50 registers at

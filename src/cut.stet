@@ -111,6 +111,12 @@ pub fn describe(points: Points) -> Text {
   points.keys().sorted().map(register => "{register} at {points[register]}").join(", ")
 }
 
+// As in "move-1 (north version 2, south version 1)".
+pub fn describe_parts(id: Str, parts: [Place]) -> Text {
+  places = parts.map(part => "{part.register} version {part.version}")
+  "{id} ({places.join(", ")})"
+}
+
 // Says that `version` of some register commits together with `partner`.
 data Tie { version: Version, partner: Place }
 

@@ -166,6 +166,20 @@ fn uncounted_joints(joints: Joints, points: Points) -> Map<Text, List<Place>> {
   listed
 }
 
+pub data NoSnapshot { name: Text }
+
+// A snapshot's reading, or else the current one.
+pub fn Ledger.reading_of(self, snapshot: Text?) -> Reading {
+  claim if snapshot is not some(name) {
+    succeeds and identical(result, @reading())
+  } else {
+    succeeds == @snapshots.has(name) and (fails or @has_snapshot(name, result))
+  }
+
+  name = snapshot else return @reading()
+  @snapshots.get(name) else fail NoSnapshot { name }
+}
+
 pub fn Ledger.balances(self, reading: Reading) -> Balances {
   claim every account: Account {
     (result.get(account) else 0) == kg_of(@histories, account, reading)

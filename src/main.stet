@@ -5,11 +5,12 @@ import cli
 import io
 import system
 import ./cut { Place, Points, Version }
-import ./ledger { Ledger, place_of }
+import ./ledger { Ledger, NoSnapshot, place_of }
 import ./logs { Commit, Name }
 import ./reading { Reading }
 import ./report
 import ./rules { has_ingested }
+import ./runs { Run }
 import ./store { StoreError }
 import ./totals { Column }
 
@@ -26,6 +27,9 @@ type Command =
   | init  // make an empty store
   | ingest(logs: Logs)  // add the commits in these logs, or - for standard input
   | withdraw(register: Name, version: Version)  // take out a commit that has never been read
+  | write_off(WriteOff)  // stop waiting for the missing versions in a range
+  | write_off_joint(id: Name)  // stop waiting for a joint transaction
+  | losses(LossesOptions)  // list what's written off and isn't counted
   | report  // print the reading points, and the missing logs that hold them back
   | publish(name: Name)  // pin the latest consistent point as a snapshot
   | snapshots  // list the published snapshots and their reading points
@@ -34,12 +38,20 @@ type Command =
 
 type Logs = List<cli.FileOrDash> where it.size > 0
 
+data WriteOff { register: Name, first: Version, last: Version }
+  where first <= last, "FIRST is above LAST"
+
+data LossesOptions {
+  snapshot: Name?,  // list them as they were when this snapshot was published
+}
+
 data TotalsOptions {
   snapshot: Name?,        // read this snapshot, in place of the latest consistent point
   columns: List<Column>,  // add up by these columns, in place of all three
 }
 
 Options is cli.Cli { store as "STORE", command as "COMMAND" }
+WriteOff is cli.Cli { register as "REGISTER", first as "FIRST", last as "LAST" }
 TotalsOptions is cli.Cli { columns as "--by" }
 
 // The command asked for something that can't be done, and the store is as it was.
@@ -124,6 +136,38 @@ fn withdraw(folder: Path, place: Place) -> Text {
   if was_there { "withdrew {commit}\n" } else { "nothing to withdraw\n" }
 }
 
+fn write_off(folder: Path, register: Text, range: Run) -> Text {
+  var count = 0
+  store.change(folder, (edit ledger) => {
+    count = ledger.write_off(register, range) catch beyond {
+      fail Refusal {
+        message: "{register} version {range.last} is beyond the latest received, {beyond.latest}",
+      }
+    }
+
+    if count == 0 { none } else { :wrote_off(register, range) }
+  })
+
+  "wrote off {count.with_noun("version", "versions")}\n"
+}
+
+fn write_off_joint(folder: Path, id: Text) -> Text {
+  store.change(folder, (edit ledger) => {
+    is_new = ledger.write_off_joint(id) catch reason {
+      fail Refusal {
+        message: match reason {
+          :unknown => "no joint transaction is named {id}"
+          :complete => "every part of {id} has arrived, so it can't be written off"
+        },
+      }
+    }
+
+    if is_new { :wrote_off_joint(id) } else { none }
+  })
+
+  "wrote off {id}\n"
+}
+
 fn publish(folder: Path, name: Str) -> Text {
   var reading = Reading { points: Points() }
   store.change(folder, (edit ledger) => {
@@ -157,20 +201,30 @@ fn show_totals(folder: Path, options: TotalsOptions) -> Text {
 
   columns: [Column] = if options.columns.is_empty() { Column.all } else { options.columns }
   ledger = store.load(folder)
-  totals.of(ledger, options.snapshot, columns) catch unknown {
-    fail Refusal { message: "no snapshot is named {unknown.name}" }
+  totals.of(ledger, options.snapshot, columns) catch unknown { fail refuse_name(unknown) }
+}
+
+fn show_losses(folder: Path, snapshot: Text?) -> Text {
+  reading = store.load(folder).reading_of(snapshot) catch NoSnapshot(unknown) {
+    fail refuse_name(unknown)
   }
+
+  reading.losses.text()
+}
+
+fn refuse_name(unknown: NoSnapshot) -> Refusal {
+  Refusal { message: "no snapshot is named {unknown.name}" }
 }
 
 // Returns what to print.
 fn run(folder: Path, command: Command) -> Text {
-  claim if command is :report | :snapshots | :totals(_) {
+  claim if command is :report | :snapshots | :totals(_) | :losses(_) {
     io.save never called and io.remove never called
   }
 
   // However many readers there are, none holds a writer up while the store can be read.
   claim before io.lock(_) {
-    command is not (:report | :snapshots | :totals(_))
+    command is not (:report | :snapshots | :totals(_) | :losses(_))
       or store.load_manifest failed _
       or store.replay failed _
   }
@@ -184,6 +238,10 @@ fn run(folder: Path, command: Command) -> Text {
     }
     :ingest(files) => ingest(folder, files)
     :withdraw(register, version) => withdraw(folder, Place { register, version })
+    :write_off(asked) =>
+      write_off(folder, asked.register, Run { first: asked.first, last: asked.last })
+    :write_off_joint(id) => write_off_joint(folder, id)
+    :losses(options) => show_losses(folder, options.snapshot)
     :report => report.of(store.load(folder)).text()
     :publish(name) => publish(folder, name)
     :snapshots => store.load(folder).snapshots.map(describe_snapshot).join("")

@@ -262,6 +262,88 @@ test "a withdrawal that's refused or finds nothing leaves the store as it was" w
   })
 }
 
+test "a lost log is written off, and counts when it turns up" with scenarios {
+  cleans_up = each(false, true)
+  scenarios.run(main, autostart: false, () => {
+    north = [local("north", 1, 500), local("north", 5, 40)]
+    south = [part("south", 1, 200, "move-1", "north"), local("south", 2, 30)]
+    found = [
+      part("north", 2, -200, "move-1", "south"),
+      part("north", 3, -50, "move-2", "east"),
+      local("north", 4, 7),
+    ]
+    write_file("north.log", log_of(north.map(commit => caught_by("Aroha", commit))))
+    write_file("south.log", log_of(south.map(commit => caught_by("Moana", commit))))
+    write_file("found.log", log_of(found.map(commit => caught_by("Aroha", commit))))
+
+    header = "register,vessel,species,kg\n"
+    transcript: List<(Text, Text)> = [
+      ("init", ""),
+      ("ingest north.log south.log", "added 4 commits, skipped 0 repeats\n"),
+      ("losses", "Nothing is written off.\n"),
+      ("write-off north 1 4", "wrote off 3 versions\n"),
+      ("write-off-joint move-1", "wrote off move-1\n"),
+      ("publish May", "May: north at 5, south at 2\n"),
+      ("ingest found.log", "added 3 commits, skipped 0 repeats\n"),
+      ("losses --snapshot May", "north versions 2 to 4\nmove-1 (south version 1)\n"),
+      ("totals", header + "north,Aroha,tuna,347\nsouth,Moana,tuna,230\n"),
+      ("totals --snapshot May", header + "north,Aroha,tuna,540\nsouth,Moana,tuna,30\n"),
+      ("losses", "move-2 (north version 3)\n"),
+      ("write-off-joint move-1", "wrote off move-1\n"),
+    ]
+    for (command, output) in transcript {
+      expect catches(command) == output
+      if cleans_up { _ = catches("cleanup") }
+    }
+
+    expect run_command("s publish May") == failure(1, "May is already published, with other losses")
+  })
+}
+
+test "losses are listed in runs by register, and then by id" with scenarios {
+  with_store(() => {
+    log = log_of([local("d", 5, 1), local("-x", Int.max_value(), 1), part("c", 2, 1, "t0", "b")])
+    expect run_command("s ingest -", input: log).exit_code == 0
+    expect catches("write-off d 4 4") == "wrote off 1 version\n"
+    expect catches("write-off d 2 5") == "wrote off 2 versions\n"
+    expect catches("write-off -- -x 7 {Int.max_value()}")
+      == "wrote off 9,223,372,036,854,775,800 versions\n"
+    for command in ["-joint t1", "-joint t0", " c 1 1"] { _ = catches("write-off{command}") }
+    expect run_command("s ingest -", input: log_of([part("b", 2, 1, "t0", "c")])).exit_code == 0
+    expect catches("losses") == """
+      -x versions 7 to 9223372036854775806
+      c version 1
+      d versions 2 to 4
+      t0 (b version 2, c version 2)
+      t1 (a version 2)
+
+      """
+  })
+}
+
+test "a write-off that's refused or finds nothing leaves the store as it was" with scenarios {
+  with_store(() => {
+    _ = catches("ingest b.log")
+    manifest = read_file_bytes("s/manifest")
+    expect catches("write-off a 1 3") == "wrote off 0 versions\n"
+    expect run_command("s write-off a 1 4")
+      == failure(1, "a version 4 is beyond the latest received, 3")
+    expect run_command("s write-off z 1 1")
+      == failure(1, "z version 1 is beyond the latest received, 0")
+    expect run_command("s write-off-joint t1")
+      == failure(1, "every part of t1 has arrived, so it can't be written off")
+    expect run_command("s write-off-joint t2") == failure(1, "no joint transaction is named t2")
+    expect run_command("s losses --snapshot May") == failure(1, "no snapshot is named May")
+
+    for operands in ["", "a 1", "a 0 1", "a 3 2", "z 9 8", "a 1 2.0", "a 1 2 3", "'a ' 1 2"] {
+      expect run_command("s write-off {operands}").exit_code == 2
+    }
+
+    for id in ["", "''", "t1 t2"] { expect run_command("s write-off-joint {id}").exit_code == 2 }
+    expect read_file_bytes("s/manifest") == manifest
+  })
+}
+
 test "a missing or damaged store is reported" with scenarios {
   with_store(() => {
     expect run_command("other {each("totals", "ingest a.log", "withdraw a 2")}")
@@ -277,6 +359,9 @@ test "a missing or damaged store is reported" with scenarios {
 const store_commands: List<Text> = [
   "ingest b.log",
   "withdraw a 2",
+  "write-off a 1 3",
+  "write-off-joint t1",
+  "losses",
   "report",
   "publish June",
   "snapshots",
@@ -378,6 +463,18 @@ test "a commit can be withdrawn from a store that the first release made" with s
     )
     expect catches("ingest east.log") == "added 2 commits, skipped 0 repeats\n"
     expect catches("totals --by vessel") == "vessel,kg\nAroha,250\nMoana,200\nTiare,132\n"
+  })
+}
+
+test "a version can be written off in a store that the first release made" with scenarios {
+  scenarios.run(main, autostart: false, () => {
+    for (name, contents) in first_store { write_file("s/{name}", contents) }
+    expect catches("write-off east 1 4") == "wrote off 1 version\n"
+    if each(false, true) { _ = catches("cleanup") }
+
+    expect catches("losses") == "east version 3\n"
+    expect catches("losses --snapshot {each("May", "June")}") == "Nothing is written off.\n"
+    expect catches("publish July") == "July: east at 4, north at 3, south at 1\n"
   })
 }
 

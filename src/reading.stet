@@ -9,6 +9,16 @@ pub data Losses {
   joints: Map<Text, List<Place>> = Map(),  // the parts that have arrived, in order, by id
 }
 
+pub fn Losses.text(self) -> Text {
+  var text = ""
+  for register in @versions.keys().sorted() {
+    for run in @versions[register].list { text.add("{register} {run.text()}\n") }
+  }
+
+  for id in @joints.keys().sorted() { text.add("{cut.describe_parts(id, @joints[id])}\n") }
+  if text.is_empty() { "Nothing is written off.\n" } else { text }
+}
+
 // This is all that a snapshot has to pin, since whatever turns up later is among its losses.
 pub data Reading { points: Points, losses: Losses = Losses {} }
 

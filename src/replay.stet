@@ -7,6 +7,8 @@ spec fn describes(record: Record, was: Ledger, now: Ledger) -> Bool {
     :ingested(commits) => has_ingested(was, now, commits)
     :published(name, reading) => has_pinned(was, now, name, reading)
     :withdrew(place) => has_removed(was, now, place)
+    :wrote_off(register, range) => has_written_off(was, now, register, range)
+    :wrote_off_joint(id) => has_written_off_joint(was, now, id)
   }
 }
 
@@ -40,6 +42,15 @@ fn apply(edit ledger: Ledger, record: Record) {
     :published(name, reading) => ledger.pin(name, reading)
     // allow(slow-guard): it only loops over the snapshots, once for each withdrawal
     :withdrew(place) => ledger.remove(place)
+    :wrote_off(register, range) => _ = ledger.write_off(register, range) catch _ {
+      panic("versions are only written off up to the latest received")
+    }
+    :wrote_off_joint(id) => {
+      is_new = ledger.write_off_joint(id) catch _ { false }
+      if not is_new {
+        panic("a transaction is only written off once, while it awaits a part")
+      }
+    }
   }
 }
 
@@ -49,7 +60,7 @@ spec fn commits_after(earlier: [Commit], records: [Record]) -> [Commit] {
   before = commits_after(earlier, records[..records.size - 1])
   match last {
     :ingested(commits) => before + commits
-    :published(_, _) => before
+    :published(_, _) | :wrote_off(_, _) | :wrote_off_joint(_) => before
     :withdrew(place) => without(before, place)
   }
 }

@@ -204,8 +204,7 @@ fn MissingLog.text(self, latest: Point) -> Text {
   // A part doesn't say which version it will have in another register.
   if not @parts.is_empty() { text.add("  {where_parts_lie(@gaps, latest)}\n") }
   for part in @parts {
-    places = part.arrived.map(place => "{place.register} version {place.version}")
-    text.add("    {part.id} ({places.join(", ")})\n")
+    text.add("    {cut.describe_parts(part.id, part.arrived)}\n")
   }
 
   text + "  This holds {cut.describe(@holds)}.\n"

@@ -15,12 +15,21 @@ import file_trees
 import io
 import xxh
 import ./cut { Place }
-import ./ledger { Ledger, has_cleaned_up, has_pinned, has_removed, keeps_snapshots }
+import ./ledger {
+  Ledger, has_cleaned_up, has_pinned, has_removed, has_written_off, has_written_off_joint,
+  keeps_snapshots,
+}
 import ./logs { Commit }
 import ./reading { Reading }
 import ./rules { Accepted, has_ingested, is_latest, is_unread, stands_for, without }
+import ./runs { Run }
 
-pub type Record = ingested(List<Commit>) | published(name: Text, reading: Reading) | withdrew(Place)
+pub type Record =
+  | ingested(List<Commit>)
+  | published(name: Text, reading: Reading)
+  | withdrew(Place)
+  | wrote_off(register: Text, range: Run)
+  | wrote_off_joint(id: Text)
 
 Record is Bytes { is_saved = true }
 

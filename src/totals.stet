@@ -81,8 +81,6 @@ fn write(rows: [Row], columns: [Column]) -> Text {
   out.take_text()
 }
 
-pub data NoSnapshot { name: Text }
-
 // Reads a snapshot, or else the current reading.
 pub fn of(ledger: Ledger, snapshot: Text?, columns: [Column]) -> Text {
   claim if snapshot is not some(name) {
@@ -93,13 +91,7 @@ pub fn of(ledger: Ledger, snapshot: Text?, columns: [Column]) -> Text {
     fails
   }
 
-  reading = if snapshot is some(name) {
-    ledger.snapshots.get(name) else fail NoSnapshot { name }
-  } else {
-    ledger.reading()
-  }
-
-  to_csv(ledger.balances(reading), columns)
+  to_csv(ledger.balances(ledger.reading_of(snapshot)), columns)
 }
 
 // Rule 3: while a snapshot keeps its reading and its weights, its totals are the same text.
