@@ -1,8 +1,9 @@
 import ./cut { Version }
 import ./logs { Name }
-import ./model { Island, Kg }
+import ./model { Events, Island, Kg, Model }
 import ./report
 import ./samples { ledger_of, local, part }
+import ./totals { Column }
 
 // The tuna in a register at the current reading points.
 fn Ledger.tuna(self, register: Str) -> i128 {
@@ -298,4 +299,101 @@ test "a ledger answers as one that was never sent the withdrawn commits" (steps:
       expect ledger.snapshots[name] == pinned and ledger.balances(pinned) == weights
     }
   }
+}
+
+// Each of these picks one of the commits that the registers made.
+type Recovery =
+  | find(u8)
+  | withdraw(u8)
+  | write_off(u8, more: Early)
+  | write_off_joint(u8)
+  | publish(Id)
+  | cleanup
+
+type Recoveries = List<Recovery> where it.size <= 24
+
+fn Ledger.rows(self, reading: Reading) -> List<List<Text>> {
+  totals.add_up(@balances(reading), Column.all).map(row => row.names + ["{row.kg}"])
+}
+
+data Published { cut: model.Cut, rows: List<List<Text>>, losses: Text }
+
+test "any run of write-offs agrees with the model, and ends as if there had been none" (
+  events: Events,
+  is_lost: [Bool; 30],
+  steps: Recoveries,
+) {
+  commits = model.commits_of(events + [:land(:a, :aroha, 1)])
+  var delivered = Model {}, published = Map<Text, Published>()
+  for index, commit in commits {
+    if is_lost.get(index) != true { delivered.deliver(commit) }
+  }
+
+  var ledger = ledger_of(delivered.commits)
+  for step in steps {
+    points_before = ledger.reading_points()
+    match step {
+      :find(index) => {
+        commit = commits[Int(index) % commits.size]
+        expect ledger.add(commit) == not delivered.has(commit.register, commit.version)
+        delivered.deliver(commit)
+      }
+      :withdraw(index) => {
+        commit = commits[Int(index) % commits.size]
+        was_there: Bool? = ledger.withdraw(at(commit.register, commit.version)) catch _ { none }
+        expect delivered.withdraw(commit.register, commit.version)
+          == if was_there is none {
+            :already_read
+          } else if was_there == true {
+            :withdrawn
+          } else {
+            :nothing
+          }
+
+        expect is_same(ledger.reading_points(), points_before)
+      }
+      :write_off(index, more) => {
+        commit = commits[Int(index) % commits.size]
+        range = versions(max(commit.version - more + 1, 1), commit.version)
+        count: Int? = ledger.write_off(commit.register, range) catch _ { none }
+        expect count == delivered.write_off(commit.register, range.first, range.last)
+      }
+      :write_off_joint(index) => {
+        id = commits[Int(index) % commits.size].joint?.id else "unknown"
+        is_new: Bool? = ledger.write_off_joint(id) catch _ { none }
+        expect (is_new is not none) == delivered.write_off_joint(id)
+      }
+      :publish(name) => {
+        cut = delivered.latest()
+        now = Published { cut, rows: delivered.totals(cut), losses: delivered.losses() }
+        is_new: Bool? = ledger.publish(name.name) catch _ { none }
+        expect (is_new is not none) == (published.get_or_insert(name.name, now) == now)
+      }
+      :cleanup => {
+        ledger.clean_up()
+        ledger = bytes.try_decode<Ledger>(bytes.encode(ledger)) else panic("a base reads back")
+      }
+    }
+
+    reading = ledger.reading()
+    cut = delivered.latest()
+    expect Island.all.map(island => Int(point_of(reading.points, island.name))) == cut
+    expect points_before.all((register, point) => point <= point_of(reading.points, register))
+    expect ledger.rows(reading) == delivered.totals(cut)
+    expect reading.losses.text() == delivered.losses()
+
+    // Moving a catch never makes or loses any, so a split transaction would show here.
+    expect totals.add_up(ledger.balances(reading), [:species]).all(row => row.names != ["moved"])
+    for name, then in published {
+      expect ledger.rows(ledger.snapshots[name]) == then.rows
+      expect ledger.snapshots[name].losses.text() == then.losses
+    }
+  }
+
+  for commit in commits { _ = ledger.add(commit) }
+  never_lost = ledger_of(commits)
+  expect ledger.reading() == never_lost.reading()
+  expect ledger.rows(ledger.reading()) == never_lost.rows(never_lost.reading())
+  expect report.of(ledger).text() == report.of(never_lost).text()
+  for name, then in published { expect ledger.rows(ledger.snapshots[name]) == then.rows }
 }

@@ -632,6 +632,8 @@ type Step =
   | send_one(u8)          // any one commit, which may be early or a repeat
   | send_log(Island, u8)  // the start of a register's log
   | withdraw(u8)          // any one commit, which may have been read or never sent
+  | write_off(u8)         // a register's versions up to any one commit's
+  | write_off_joint(u8)   // any one commit's transaction
   | publish
   | cleanup
   | lose_power
@@ -655,7 +657,7 @@ test "any run of commands agrees with the model" (events: Events, steps: Steps) 
   commits = model.commits_of(events)
   scenarios.run(main, autostart: false, () => {
     _ = catches("init")
-    var delivered = Model {}, published = List<List<List<Text>>>()
+    var delivered = Model {}, published = List<(List<List<Text>>, Text)>()
     send_the_rest = Island.all.map(island => Step.send_log(island, 255))
     for step in steps + send_the_rest + [:cleanup] {
       var sent = List<Commit>()
@@ -670,9 +672,24 @@ test "any run of commands agrees with the model" (events: Events, steps: Steps) 
           expect run_command("s withdraw {commit.register} {commit.version}")
             == answer_to(delivered.withdraw(commit.register, commit.version), commit)
         }
+        :write_off(index) => if not commits.is_empty() {
+          commit = commits[Int(index) % commits.size]
+          outcome = run_command("s write-off {commit.register} 1 {commit.version}")
+          if delivered.write_off(commit.register, 1, commit.version) is some(count) {
+            expect outcome.stdout
+              == "wrote off {count} version{if count == 1 { "" } else { "s" }}\n"
+          } else {
+            expect outcome.exit_code == 1
+          }
+        }
+        :write_off_joint(index) => if not commits.is_empty() {
+          id = commits[Int(index) % commits.size].joint?.id else "unknown"
+          expect run_command("s write-off-joint {id}").exit_code
+            == if delivered.write_off_joint(id) { 0 } else { 1 }
+        }
         :publish => {
           _ = catches("publish p{published.size}")
-          published.push(delivered.totals(delivered.latest()))
+          published.push((delivered.totals(delivered.latest()), delivered.losses()))
         }
         :cleanup => _ = catches("cleanup")
         :lose_power => power_loss()
@@ -684,7 +701,8 @@ test "any run of commands agrees with the model" (events: Events, steps: Steps) 
 
       for commit in sent { delivered.deliver(commit) }
       expect total_rows("") == delivered.totals(delivered.latest())
-      if published.last() is some(rows) {
+      expect catches("losses") == delivered.losses()
+      if published.last() is some((rows, _)) {
         expect total_rows("--snapshot p{published.size - 1}") == rows
       }
 
@@ -693,7 +711,10 @@ test "any run of commands agrees with the model" (events: Events, steps: Steps) 
     }
 
     expect catches("report").ends_with("Nothing is held back.\n")
-    for number, rows in published { expect total_rows("--snapshot p{number}") == rows }
+    for number, (rows, losses) in published {
+      expect total_rows("--snapshot p{number}") == rows
+      expect catches("losses --snapshot p{number}") == losses
+    }
   })
 }
 

@@ -61,10 +61,39 @@ fn commit(
   })
 }
 
-// The commits that have been delivered.
-pub data Model { commits: List<Commit> = [] }
+// The commits that have been delivered, and the versions and transactions that are written off.
+pub data Model {
+  commits: List<Commit> = [],
+  versions: List<(Text, Int)> = [],
+  ids: List<Text> = [],
+}
 
-pub fn Model.deliver(edit self, commit: Commit) { _ = @commits.push_unique(commit) }
+pub fn Model.deliver(edit self, commit: Commit) {
+  _ = @commits.push_unique(commit)
+  if commit.joint is some(mark) and @is_written_off(commit.register, commit.version) {
+    _ = @ids.push_unique(mark.id)
+  }
+}
+
+// Returns how many versions were written off, or none for a refusal.
+pub fn Model.write_off(edit self, register: Text, first: Int, last: Int) -> Int? {
+  if last > @highest(register) { return none }
+  count_before = @versions.size
+  for version in first..=last {
+    if not @is_received(register, version) { @versions.push((register, version)) }
+  }
+
+  @versions.size - count_before
+}
+
+// Returns false for a refusal.
+pub fn Model.write_off_joint(edit self, id: Text) -> Bool {
+  if @ids.has(id) { return true }
+  mark = @parts(id).first()?.joint else return false
+  if @parts(id).size == mark.registers.size { return false }
+  @ids.push(id)
+  true
+}
 
 pub type Withdrawal = withdrawn | already_read | nothing
 
@@ -72,6 +101,7 @@ pub fn Model.withdraw(edit self, register: Str, version: Int) -> Withdrawal {
   if version <= @latest()[position(register)] { return :already_read }
   if not @has(register, version) { return :nothing }
   @commits.retain(commit => commit.register != register or commit.version != version)
+  @ids = @ids.filter(id => not @parts(id).is_empty())
   :withdrawn
 }
 
@@ -83,12 +113,23 @@ fn position(register: Str) -> Int { Int(register[0] - 'a') }
 fn is_in(commit: Commit, cut: Cut) -> Bool { commit.version <= cut[position(commit.register)] }
 
 pub fn Model.highest(self, register: Str) -> Int {
-  @commits.filter(commit => commit.register == register).map(commit => commit.version).max() else 0
+  places = @commits.map(commit => ("{commit.register}", Int(commit.version))) + @versions
+  places.filter(place => place.0 == register).map(place => place.1).max() else 0
 }
 
 pub fn Model.has(self, register: Str, version: Int) -> Bool {
   @commits.any(commit => commit.register == register and commit.version == version)
 }
+
+fn Model.is_written_off(self, register: Str, version: Int) -> Bool {
+  @versions.any(place => place.0 == register and place.1 == version)
+}
+
+pub fn Model.is_received(self, register: Str, version: Int) -> Bool {
+  @has(register, version) or @is_written_off(register, version)
+}
+
+fn Model.parts(self, id: Str) -> List<Commit> { @commits.filter(commit => commit.joint?.id == id) }
 
 pub fn Model.part(self, id: Str, register: Str) -> Commit? {
   try @commits.first_where(commit => commit.register == register and commit.joint?.id == id)
@@ -98,13 +139,14 @@ pub fn Model.part(self, id: Str, register: Str) -> Commit? {
 fn Model.allows(self, cut: Cut, blamed: [Str]) -> Bool {
   for register in blamed {
     for version in 1..=cut[position(register)] {
-      if not @has(register, version) { return false }
+      if not @is_received(register, version) { return false }
     }
   }
 
   for commit in @commits {
     if not is_in(commit, cut) { continue }
     mark = commit.joint else continue
+    if @ids.has(mark.id) { continue }
     for register in mark.registers {
       is_allowed = if @part(mark.id, register) is some(other) {
         is_in(other, cut)
@@ -132,6 +174,34 @@ pub fn Model.latest(self, blamed: [Str] = ["a", "b", "c"]) -> Cut {
   best
 }
 
+fn Model.is_counted(self, commit: Commit, cut: Cut) -> Bool {
+  mark = commit.joint else return is_in(commit, cut)
+  @parts(mark.id).count(part => is_in(part, cut)) == mark.registers.size
+}
+
+// What `losses` prints.
+pub fn Model.losses(self) -> Text {
+  var lines = List<Text>()
+  for register in ["a", "b", "c"] {
+    var start = 1
+    for version in 1..=@highest(register) + 1 {
+      if @is_written_off(register, version) and not @has(register, version) { continue }
+      if start == version - 1 { lines.push("{register} version {start}\n") }
+      if start < version - 1 { lines.push("{register} versions {start} to {version - 1}\n") }
+      start = version + 1
+    }
+  }
+
+  cut = @latest()
+  for id in @ids.sorted() {
+    if @is_counted(@parts(id)[0], cut) { continue }
+    places = @parts(id).map(part => "{part.register} version {part.version}").sorted()
+    lines.push("{id} ({places.join(", ")})\n")
+  }
+
+  if lines.is_empty() { "Nothing is written off.\n" } else { lines.join("") }
+}
+
 // The rows of totals, as register, vessel, species and kg.
 pub fn Model.totals(self, cut: Cut) -> List<List<Text>> {
   var rows = List<List<Text>>()
@@ -139,7 +209,7 @@ pub fn Model.totals(self, cut: Cut) -> List<List<Text>> {
     for vessel in ["aroha", "moana"] {
       for species in ["landed", "moved"] {
         kg = @commits
-          .filter(commit => commit.register == register and is_in(commit, cut))
+          .filter(commit => commit.register == register and @is_counted(commit, cut))
           .flat_map(commit => copy commit.changes)
           .sum(change => if change.vessel == vessel and change.species == species {
             change.kg

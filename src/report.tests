@@ -134,7 +134,43 @@ test "the report agrees with the model, whichever commits are lost" (
     }
   }
 
-  report = of(ledger_of(delivered.commits))
+  expect_agreement(of(ledger_of(delivered.commits)), delivered)
+}
+
+test "the report agrees with the model, whichever losses are written off" (
+  events: Events,
+  lost: List<u8>,
+  is_written_off: [Bool; 8],
+) {
+  var delivered = Model { commits: model.commits_of(events) }, missing = List<Commit>()
+  for index in lost.first_items(4) {
+    if not delivered.commits.is_empty() {
+      missing.push(delivered.commits.swap_remove(Int(index) % delivered.commits.size))
+    }
+  }
+
+  var ledger = ledger_of(delivered.commits)
+  for at, commit in missing {
+    if is_written_off[at]
+        and delivered.write_off(commit.register, commit.version, commit.version) is not none {
+      _ = ledger.write_off(commit.register, Run.of(commit.version))
+    }
+
+    if is_written_off[4 + at]
+        and commit.joint is some(mark)
+        and delivered.write_off_joint(mark.id) {
+      _ = ledger.write_off_joint(mark.id)
+    }
+  }
+
+  for commit in missing {
+    expect_agreement(of(ledger), delivered)
+    delivered.deliver(commit)
+    expect ledger.add(commit)
+  }
+}
+
+fn expect_agreement(report: Report, delivered: Model) {
   names = ["a", "b", "c"]
   for position, register in names {
     expect point_of(report.reading, register) == delivered.latest()[position]
@@ -153,12 +189,13 @@ test "the report agrees with the model, whichever commits are lost" (
     expect not holds.is_empty() and log.holds == holds
     for version in 1..=delivered.highest(register) + 1 {
       expect log.gaps.any(gap => gap.first <= version <= gap.last)
-        == (version < delivered.highest(register) and not delivered.has(register, version))
+        == (version < delivered.highest(register) and not delivered.is_received(register, version))
     }
 
     var owed = Set<Text>()
     for commit in delivered.commits {
       mark = commit.joint else continue
+      if delivered.ids.has(mark.id) { continue }
       if mark.registers.has(register) and delivered.part(mark.id, register) is none {
         _ = owed.add(mark.id)
       }
