@@ -514,6 +514,21 @@ test "whatever fails, a commit is withdrawn whole or not at all" with scenarios 
   })
 }
 
+test "whatever fails, a write-off is made whole or not at all" with scenarios {
+  set_time_limit(120s)
+  with_store(() => {
+    expect run_command("s ingest -", input: log_of([local("a", 9, 1)])).exit_code == 0
+    _ = catches("publish May")
+    if each(false, true) { _ = catches("cleanup") }
+    check_all_or_nothing(each("s write-off a 1 9", "s write-off-joint t1"), reads: [
+      "s report",
+      "s losses",
+      "s totals",
+      "s losses --snapshot May",
+    ])
+  })
+}
+
 test "whatever fails, a snapshot is published whole or not at all" with scenarios {
   with_store(() => check_all_or_nothing("s publish May", reads: [
     "s snapshots",
@@ -578,6 +593,16 @@ test "a withdrawal comes before the log that lets its commit be read, or is refu
     ("s withdraw a 2", "s withdraw a 2"),
   )
   with_store(() => check_concurrent(first, second, reads: ["s report", "s totals"]))
+}
+
+test "a write-off and another command at once act as if one ran after the other" with scenarios {
+  first = each("s write-off b 1 2", "s write-off-joint t1")
+  second =
+    each(first, "s ingest b.log", "s withdraw b 3", "s withdraw a 2", "s publish May", "s cleanup")
+  with_store(() => {
+    expect run_command("s ingest -", input: log_of([local("b", 3, 1)])).exit_code == 0
+    check_concurrent(first, second, reads: ["s report", "s losses", "s totals", "s snapshots"])
+  })
 }
 
 test "a reader never finds its files cleaned away" with scenarios {

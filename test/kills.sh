@@ -23,7 +23,8 @@ commit() {
 
 # All that can be read from the store, or why it can't be.
 state() {
-  for query in report snapshots totals "totals --snapshot May" "totals --snapshot June"; do
+  for query in report snapshots totals losses "totals --snapshot May" "totals --snapshot June" \
+    "totals --snapshot July" "losses --snapshot July"; do
     "$PROGRAM" site/store $query 2>&1 || echo "exit code $?"
   done
 }
@@ -77,6 +78,23 @@ kill_everywhere ingest south.log
 kill_everywhere publish June
 kill_everywhere withdraw south 2
 kill_everywhere cleanup
+
+# A loss and its recovery.
+commit north 6 -1 t3 > gap.log
+{ commit north 4 7; commit north 5 2; commit south 2 1 t3; } > found.log
+"$PROGRAM" site/store ingest gap.log > /dev/null
+kill_everywhere write-off north 4 5
+kill_everywhere write-off-joint t3
+kill_everywhere publish July
+kill_everywhere ingest found.log
+kill_everywhere cleanup
+
+"$PROGRAM" site/store totals --by register --snapshot July > out
+printf 'register,kg\nnorth,340\nsouth,200\n' | diff - out
+"$PROGRAM" site/store losses --snapshot July > out
+printf 'north versions 4 to 5\nt3 (north version 6)\n' | diff - out
+"$PROGRAM" site/store totals --by register > out
+printf 'register,kg\nnorth,348\nsouth,201\n' | diff - out
 
 "$PROGRAM" site/store totals --by register --snapshot May > out
 printf 'register,kg\nnorth,500\n' | diff - out
