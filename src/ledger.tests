@@ -1,6 +1,6 @@
 import ./cut { Version }
 import ./logs { Name }
-import ./model { Events, Island, Kg, Model }
+import ./model { Event, Island, Kg, Model }
 import ./report
 import ./samples { ledger_of, local, part }
 import ./totals { Column }
@@ -301,7 +301,7 @@ test "a ledger answers as one that was never sent the withdrawn commits" (steps:
   }
 }
 
-// Each of these picks one of the commits that the registers made.
+// Each number picks one of the commits that were lost at first. `withdraw` picks any commit.
 type Recovery =
   | find(u8)
   | withdraw(u8)
@@ -310,8 +310,6 @@ type Recovery =
   | publish(Id)
   | cleanup
 
-type Recoveries = List<Recovery> where it.size <= 24
-
 fn Ledger.rows(self, reading: Reading) -> List<List<Text>> {
   totals.add_up(@balances(reading), Column.all).map(row => row.names + ["{row.kg}"])
 }
@@ -319,14 +317,20 @@ fn Ledger.rows(self, reading: Reading) -> List<List<Text>> {
 data Published { cut: model.Cut, rows: List<List<Text>>, losses: Text }
 
 test "any run of write-offs agrees with the model, and ends as if there had been none" (
-  events: Events,
-  is_lost: [Bool; 30],
-  steps: Recoveries,
+  events: [Event; 8],
+  picks: [u8; 3],
+  steps: [Recovery; 30],
 ) {
-  commits = model.commits_of(events + [:land(:a, :aroha, 1)])
+  // Each landing gets a weight of its own, so that none is miscounted unseen.
+  var commits = model.commits_of([Event.share_out(1, 0)] + events[..])
+  for edit commit in commits {
+    if commit.joint is none { commit.changes[0].kg = 10 << commit.version }
+  }
+
+  lost = picks.map(index => commits[Int(index) % commits.size])
   var delivered = Model {}, published = Map<Text, Published>()
-  for index, commit in commits {
-    if is_lost.get(index) != true { delivered.deliver(commit) }
+  for commit in commits {
+    if not lost.has(commit) { delivered.deliver(commit) }
   }
 
   var ledger = ledger_of(delivered.commits)
@@ -334,7 +338,7 @@ test "any run of write-offs agrees with the model, and ends as if there had been
     points_before = ledger.reading_points()
     match step {
       :find(index) => {
-        commit = commits[Int(index) % commits.size]
+        commit = lost[index % 3]
         expect ledger.add(commit) == not delivered.has(commit.register, commit.version)
         delivered.deliver(commit)
       }
@@ -353,13 +357,13 @@ test "any run of write-offs agrees with the model, and ends as if there had been
         expect is_same(ledger.reading_points(), points_before)
       }
       :write_off(index, more) => {
-        commit = commits[Int(index) % commits.size]
+        commit = lost[index % 3]
         range = versions(max(commit.version - more + 1, 1), commit.version)
         count: Int? = ledger.write_off(commit.register, range) catch _ { none }
         expect count == delivered.write_off(commit.register, range.first, range.last)
       }
       :write_off_joint(index) => {
-        id = commits[Int(index) % commits.size].joint?.id else "unknown"
+        id = lost[index % 3].joint?.id else "unknown"
         is_new: Bool? = ledger.write_off_joint(id) catch _ { none }
         expect (is_new is not none) == delivered.write_off_joint(id)
       }
