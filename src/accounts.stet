@@ -1,9 +1,11 @@
 // The histories of all the catches, and how commits, withdrawals and cleanup change them.
-import ./cut { Place, Point }
+part proofs/accounts
+
+import ./cut { Place, Point, Version }
 import ./history { Entry, History }
 import ./logs { Change, Commit }
 import ./reading { Counted, Reading, counts, covers, is_index_of }
-import ./runs { Runs }
+import ./runs { Run, Runs, is_in }
 
 // Says whose catch a history or a weight is.
 pub data Account { register: Text, vessel: Text, species: Text }
@@ -59,23 +61,21 @@ pub fn add_changes(edit histories: Histories, commit: Commit) {
   }
 }
 
-// Any reading gives what it would have given without this version.
+// What the version added no longer counts, and nothing else is different.
 pub spec fn has_removed_changes(was: Histories, now: Histories, place: Place) -> Bool {
   every account: Account {
     every reading: Reading {
-      every rest: Reading {
-        if counts_all_but(rest, reading, place) {
-          kg_of(now, account, reading) == kg_of(was, account, rest)
-        }
-      }
+      kg_of(now, account, reading)
+        == kg_of(was, account, reading)
+          - if counts(reading, place) { kg_stored_at(was, account, place) } else { 0 }
     }
   }
 }
 
-pub spec fn counts_all_but(rest: Reading, reading: Reading, place: Place) -> Bool {
-  every other: Place {
-    counts(rest, other) == (counts(reading, other) and other != place)
-  }
+// What an account has under just this version.
+pub spec fn kg_stored_at(histories: Histories, account: Account, place: Place) -> Int {
+  entries = histories.get(account) else return 0
+  if account.register == place.register { history.kg_under(entries, place.version) } else { 0 }
 }
 
 // Cleanup merges only versions that count, so an unread commit still has its own entries.
@@ -98,7 +98,13 @@ pub fn compact(histories: Histories, pinned: [Reading], current: Reading) -> His
   }
 
   counted = current.counted()
-  kept_by_register = kept_points(pinned.map(reading => reading.counted()) + [counted])
+  readers = pinned.map(reading => reading.counted()) + [counted]
+  kept_by_register = kept_points(readers)
+  prove keeps_edges(kept_by_register, counted)
+  prove every at in 0..pinned.size {
+    is_index_of(readers[at], pinned[at]) and keeps_edges(kept_by_register, readers[at])
+  }
+
   none_counted = Runs.new()
   var compacted = Histories()
   for account, entries in histories {
@@ -112,7 +118,22 @@ pub fn compact(histories: Histories, pinned: [Reading], current: Reading) -> His
     }
 
     kept = kept_by_register.get(account.register) else []
-    merged = history.compact(entries, kept, counted.get(account.register) else none_counted)
+    versions = counted.get(account.register) else none_counted
+    prove every reading: Reading {
+      if covers(reading, current) {
+        history.is_readable(reading, account.register, kept, versions)
+      }
+    } by {
+      later_is_readable(reading, current, account.register, kept, versions)
+    }
+
+    prove every at in 0..pinned.size {
+      history.is_readable(pinned[at], account.register, kept, versions)
+    } by {
+      pinned_is_readable(pinned[at], readers[at], kept_by_register, account.register, versions)
+    }
+
+    merged = history.compact(entries, kept, versions)
     if not merged.is_empty() { compacted[account] = merged }
   }
 
@@ -123,18 +144,42 @@ pub spec fn may_be_read(reading: Reading, pinned: [Reading], current: Reading) -
   covers(reading, current) or any each in pinned { identical(each, reading) }
 }
 
+// `kept` has the point before each run that's counted, and the one at its end.
+spec fn has_edges(kept: [Point], runs: [Run]) -> Bool {
+  every run in runs { kept.has(run.first - 1) and kept.has(run.last) }
+}
+
+spec fn keeps_edges(kept: Map<Text, List<Point>>, counted: Counted) -> Bool {
+  every register, versions in counted { has_edges(kept.get(register) else [], versions.list) }
+}
+
 // The points in each register where one of the readers starts or stops counting, in order.
 fn kept_points(readers: [Counted]) -> Map<Text, List<Point>> {
   claim every _, points in result { points.is_sorted() }
+  claim every counted in readers { keeps_edges(result, counted) }
 
   var kept = Map<Text, List<Point>>()
-  for counted in readers {
+  for done, counted in readers {
+    invariant every each in readers[..done] { keeps_edges(kept, each) }
+
     for register, versions in counted {
-      edit points = kept.get_or_insert(register, [])
-      for run in versions.list { points.extend([run.first - 1, run.last]) }
+      invariant every each in readers[..done] { keeps_edges(kept, each) }
+      invariant every name, each in counted {
+        _rest.has(name) or has_edges(kept.get(name) else [], each.list)
+      }
+
+      kept.get_or_insert(register, []).append(edges(versions.list))
     }
   }
 
   for _, edit points in kept { points.sort() }
   kept
+}
+
+fn edges(runs: [Run]) -> List<Point> {
+  claim has_edges(result, runs)
+
+  var points = List<Point>()
+  for run in runs { points.extend([run.first - 1, run.last]) }
+  points
 }

@@ -18,6 +18,10 @@ pub spec fn kg_at(history: [Entry], reading: Reading, register: Text) -> Int {
   })
 }
 
+pub spec fn kg_under(history: [Entry], version: Version) -> Int {
+  history.sum(entry => if entry.version == version { entry.kg } else { 0 })
+}
+
 pub fn read(history: [Entry], counted: Runs) -> i128 {
   claim every reading: Reading {
     every register: Text {

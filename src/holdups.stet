@@ -103,8 +103,8 @@ pub spec fn has_its_parts(ledger: Ledger) -> Bool {
   }
 }
 
-pub proof fn accepted_parts_have_receipts(ledger: Ledger, commits: [Commit]) {
-  require rules.stands_for(ledger, commits)
+pub proof fn accepted_parts_have_receipts(ledger: Ledger, accepted: Accepted) {
+  require rules.stands_for(ledger, accepted)
 
   claim has_its_parts(ledger)
 }

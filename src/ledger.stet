@@ -131,11 +131,21 @@ fn Ledger.lost_versions(self) -> Map<Text, Runs> {
 
   var by_register = Map<Text, Runs>()
   for register, receipts in @registers {
+    invariant every name, each in by_register { not _rest.has(name) and not each.list.is_empty() }
+    invariant every place: Place {
+      is_lost_version(Losses { versions: by_register }, place)
+        == (@is_lost(place) and not _rest.has(place.register))
+    }
+
     lost = receipts.lost()
     if not lost.list.is_empty() { by_register[register] = lost }
   }
 
   by_register
+}
+
+pub spec fn is_uncounted(joint: Joint, points: Points) -> Bool {
+  joint.is_written_off and not cut.is_all_in(joint, points)
 }
 
 pub spec fn lists_uncounted(
@@ -144,7 +154,7 @@ pub spec fn lists_uncounted(
   points: Points,
 ) -> Bool {
   every id: Text {
-    if joints.get(id) is some(joint) and joint.is_written_off and not cut.is_all_in(joint, points) {
+    if joints.get(id) is some(joint) and is_uncounted(joint, points) {
       listed.get(id) is some(parts)
         and every part: Place { parts.has(part) == joint.arrived.has(part) }
     } else {
@@ -158,6 +168,16 @@ fn uncounted_joints(joints: Joints, points: Points) -> Map<Text, List<Place>> {
 
   var listed = Map<Text, List<Place>>()
   for id, joint in joints {
+    invariant every each, parts in listed {
+      joints.get(each) is some(done)
+        and is_uncounted(done, points)
+        and every part: Place { parts.has(part) == done.arrived.has(part) }
+    }
+
+    invariant every each, done in joints {
+      if is_uncounted(done, points) { _rest.has(each) or listed.has(each) }
+    }
+
     if joint.is_written_off and not joint.is_whole_at(points) {
       listed[id] = joint.arrived.sorted()
     }
@@ -461,17 +481,12 @@ pub spec fn has_removed(was: Ledger, now: Ledger, place: Place) -> Bool {
     and identical(now.snapshots, was.snapshots)
     // So a reading point that's short of the commit doesn't move.
     and every points: Points {
-      if not was.is_written_off(place) {
-        now.is_consistent(points) == (was.is_consistent(points) and not cut.includes(points, place))
-      } else if ties_nothing_to(was.joints, place) {
+      if not cut.includes(points, place) {
         now.is_consistent(points) == was.is_consistent(points)
+      } else {
+        was.is_written_off(place) or not now.is_consistent(points)
       }
     }
-}
-
-// If the commit is a part, its transaction is written off. That's true at any written-off version.
-pub spec fn ties_nothing_to(joints: Joints, place: Place) -> Bool {
-  every _, joint in joints { joint.is_written_off or not joint.arrived.has(place) }
 }
 
 // The transaction that had this part awaits it again, or is forgotten if it has no other.

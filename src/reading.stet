@@ -53,11 +53,12 @@ pub spec fn covers(late: Reading, early: Reading) -> Bool {
 // The versions that count, by register. Nothing counts in a register that isn't listed.
 pub type Counted = Map<Text, Runs>
 
+pub spec fn is_listed(counted: Counted, place: Place) -> Bool {
+  counted.get(place.register) is some(versions) and is_in(place.version, versions.list)
+}
+
 pub spec fn is_index_of(counted: Counted, reading: Reading) -> Bool {
-  every place: Place {
-    counts(reading, place)
-      == (counted.get(place.register) is some(versions) and is_in(place.version, versions.list))
-  }
+  every place: Place { counts(reading, place) == is_listed(counted, place) }
 }
 
 pub fn Reading.counted(self) -> Counted {
@@ -66,24 +67,49 @@ pub fn Reading.counted(self) -> Counted {
   parts = lost_parts(@losses)
   var counted = Counted()
   for register, point in @points {
+    invariant every name, _ in counted { @points.has(name) and not _rest.has(name) }
+    invariant every place: Place {
+      _rest.has(place.register) or counts(self, place) == is_listed(counted, place)
+    }
+
     left_out = (@losses.versions.get(register)?.list else [])
       + (parts.get(register) else []).map(version => Run.of(version))
+    prove every version: Version {
+      is_in(version, left_out)
+        == (is_lost_version(@losses, Place { register, version })
+          or has_version(parts, Place { register, version }))
+    }
+
     counted[register] = Runs.between(1, point, left_out)
   }
 
   counted
 }
 
+spec fn has_version(by_register: Map<Text, List<Version>>, place: Place) -> Bool {
+  by_register.get(place.register) is some(versions) and versions.has(place.version)
+}
+
 // The versions of the parts that aren't counted, by register.
 fn lost_parts(losses: Losses) -> Map<Text, List<Version>> {
-  claim every place: Place {
-    is_lost_part(losses, place)
-      == (result.get(place.register) is some(versions) and versions.has(place.version))
-  }
+  claim every place: Place { is_lost_part(losses, place) == has_version(result, place) }
 
   var by_register = Map<Text, List<Version>>()
   for _, parts in losses.joints {
-    for part in parts {
+    invariant every place: Place {
+      if has_version(by_register, place) { is_lost_part(losses, place) }
+    }
+
+    invariant every id, done in losses.joints {
+      _rest.has(id) or every place in done { has_version(by_register, place) }
+    }
+
+    spec before = by_register
+    for at, part in parts {
+      invariant every place: Place {
+        has_version(by_register, place) == (has_version(before, place) or parts[..at].has(place))
+      }
+
       by_register.get_or_insert(part.register, []).push(part.version)
     }
   }

@@ -142,6 +142,8 @@ pub fn Receipts.write_off(edit self, range: Run) -> Int {
 
   missing = @missing(range.first, range.last)
   if missing.list.is_empty() { return 0 }
+  spec first = missing.list[0].first
+  prove is_in(first, missing.list) and not @is_received(first)
   @written_off = @written_off.union(missing)
   @bridged = last_received(@unbroken.size, @early, @written_off) - @unbroken.size
   missing.version_count()
@@ -189,7 +191,6 @@ pub fn Receipts.gaps(self) -> List<Run> {
     is_in(version, result) == (version < @latest() and not @is_received(version))
   }
 
-  claim every gap in result { gap.first <= gap.last }
   claim if result.first() is some(gap) {
     gap.first == @unbroken_to() + 1 and gap.first < @latest()
   } else {

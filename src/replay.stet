@@ -12,12 +12,12 @@ spec fn describes(record: Record, was: Ledger, now: Ledger) -> Bool {
   }
 }
 
-// A command may only save a record of what it did, pin the latest points, and withdraw what has
+// A command may only save a record of what it did, pin the current reading, and withdraw what has
 // never been read.
 spec fn is_fair(record: Record?, was: Ledger, now: Ledger) -> Bool {
   change = record else return identical(now, was)
   describes(change, was, now)
-    and (change is not :published(_, reading) or was.is_latest(reading.points))
+    and (change is not :published(_, reading) or was.is_current(reading))
     and (change is not :withdrew(place) or was.is_unread(place))
 }
 
@@ -54,37 +54,38 @@ fn apply(edit ledger: Ledger, record: Record) {
   }
 }
 
-// The commits that are left after the records.
-spec fn commits_after(earlier: [Commit], records: [Record]) -> [Commit] {
+// What has been accepted and not withdrawn, after the records.
+spec fn accepted_after(earlier: Accepted, records: [Record]) -> Accepted {
   last = records.last() else return earlier
-  before = commits_after(earlier, records[..records.size - 1])
+  before = accepted_after(earlier, records[..records.size - 1])
   match last {
-    :ingested(commits) => before + commits
-    :published(_, _) | :wrote_off(_, _) | :wrote_off_joint(_) => before
-    :withdrew(place) => without(before, place)
+    :ingested(commits) => rules.after_commits(before, commits)
+    :published(_, _) => before
+    :withdrew(place) => rules.after_withdrawal(before, place)
+    :wrote_off(register, range) => rules.after_write_off(before, register, range)
+    :wrote_off_joint(id) => rules.after_joint_write_off(before, id)
   }
 }
 
-// Each snapshot has the points that were the latest for the commits before it, and each withdrawn
-// commit lay beyond those.
-spec fn were_fair(earlier: [Commit], records: [Record]) -> Bool {
+// Each snapshot has the reading that was current after the records before it, and each withdrawn
+// commit lay beyond the points then.
+spec fn were_fair(earlier: Accepted, records: [Record]) -> Bool {
   last = records.last() else return true
   before = records[..records.size - 1]
   were_fair(earlier, before)
-    and (last is not :published(_, reading)
-      or is_latest(commits_after(earlier, before), reading.points))
-    and (last is not :withdrew(place) or is_unread(commits_after(earlier, before), place))
+    and (last is not :published(_, reading) or is_current(accepted_after(earlier, before), reading))
+    and (last is not :withdrew(place) or is_unread(accepted_after(earlier, before), place))
 }
 
-// The ledger has its earlier snapshots and those in the records, and stands for the commits left.
+// The ledger has its earlier snapshots and those in the records, and stands for what they accepted.
 spec fn has_replayed(was: Ledger, now: Ledger, records: [Record]) -> Bool {
   keeps_snapshots(was, now)
     and (every record in records {
       record is not :published(name, reading) or now.has_snapshot(name, reading)
     })
     and every earlier: Accepted {
-      if stands_for(was, earlier.commits) and were_fair(earlier.commits, records) {
-        stands_for(now, commits_after(earlier.commits, records))
+      if stands_for(was, earlier) and were_fair(earlier, records) {
+        stands_for(now, accepted_after(earlier, records))
       }
     }
 }

@@ -7,8 +7,7 @@ import ./cut {
   keeps_all_together, point_of,
 }
 import ./ledger { Ledger, unbroken_to }
-import ./logs { Commit }
-import ./rules
+import ./rules { Accepted }
 import ./runs { Run, is_in }
 
 // `latest` has the highest version that's received from each register that's been heard of.

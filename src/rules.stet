@@ -1,31 +1,86 @@
-// The spec's rules, in terms of nothing but the commits that a store has accepted, and the proofs
-// that a ledger keeps them. Nothing here runs.
+// The spec's rules, in terms of nothing but the commits and write-offs that a store has accepted,
+// and the proofs that a ledger keeps them. Nothing here runs.
 //
-// A new ledger stands for no commits, and goes on standing for those that it has accepted and not
-// withdrawn, whichever of its methods are called. The lemmas at the end say what follows.
+// A new ledger stands for nothing, and goes on standing for what it has accepted and not withdrawn,
+// whichever of its methods are called. The lemmas at the end say what follows.
 part proofs/rules
 
 import ./accounts {
-  Account, Histories, counts_all_but, has_added, has_removed_changes, kg_added, kg_of,
-  reads_the_same,
+  Account, Histories, has_added, has_removed_changes, kg_added, kg_of, kg_stored_at, reads_the_same,
 }
-import ./cut { Joints, Place, Points, includes, is_at_or_before, point_of, splits_none }
+import ./cut { Joints, Place, Points, Version, includes, is_at_or_before, point_of, splits_none }
+import ./history { Entry }
 import ./ledger {
   Ledger, has_accepted, has_arrived, has_cleaned_up, has_part_from, has_pinned, has_removed,
-  has_removed_part, is_between, place_of, unbroken_to,
+  has_removed_part, has_written_off, has_written_off_joint, is_between, is_joint_written_off,
+  lists_uncounted, place_of, unbroken_to,
 }
 import ./logs { Commit }
-import ./reading { Reading, counts }
+import ./reading { Reading, counts, covers, is_lost_part, is_lost_version }
+import ./runs { Run }
+
+// `ids` has the written-off transactions. Unlike the code's lists, these may have any length.
+pub spec data Accepted { commits: List<Commit>, write_offs: List<WriteOff>, ids: List<Text> }
+
+// `spared` has the commits that had arrived by then.
+pub spec data WriteOff { register: Text, range: Run, spared: List<Commit> }
+
+pub spec fn has_commit(commits: [Commit], place: Place) -> Bool {
+  any commit in commits { place_of(commit) == place }
+}
+
+pub spec fn is_written_off(write_offs: [WriteOff], place: Place) -> Bool {
+  any each in write_offs {
+    each.register == place.register
+      and each.range.first <= place.version <= each.range.last
+      and not has_commit(each.spared, place)
+  }
+}
 
 pub spec fn is_part_of(commit: Commit, id: Str) -> Bool {
   commit.joint is some(mark) and mark.id == id
 }
 
-// Every version that the points read is among the commits.
-pub spec fn skips_none(commits: [Commit], points: Points) -> Bool {
+// A part that arrives at a written-off version writes its transaction off too.
+pub spec fn after_commit(before: Accepted, commit: Commit) -> Accepted {
+  ids = if commit.joint is some(mark) and is_written_off(before.write_offs, place_of(commit)) {
+    before.ids + [mark.id]
+  } else {
+    before.ids
+  }
+
+  Accepted { ..before, commits: before.commits + [commit], ids }
+}
+
+pub spec fn after_commits(before: Accepted, commits: [Commit]) -> Accepted {
+  last = commits.last() else return before
+  after_commit(after_commits(before, commits[..commits.size - 1]), last)
+}
+
+// No write-off is taken back, except that a forgotten transaction's goes with it.
+pub spec fn after_withdrawal(before: Accepted, place: Place) -> Accepted {
+  commits = without(before.commits, place)
+  Accepted { ..before, commits, ids: before.ids.filter(id => is_known(commits, id)) }
+}
+
+pub spec fn is_known(commits: [Commit], id: Str) -> Bool {
+  any commit in commits { is_part_of(commit, id) }
+}
+
+pub spec fn after_write_off(before: Accepted, register: Text, range: Run) -> Accepted {
+  write_off = WriteOff { register, range, spared: before.commits }
+  Accepted { ..before, write_offs: before.write_offs + [write_off] }
+}
+
+pub spec fn after_joint_write_off(before: Accepted, id: Text) -> Accepted {
+  Accepted { ..before, ids: before.ids + [id] }
+}
+
+// Every version that the points read is among the commits, or is written off.
+pub spec fn skips_none(accepted: Accepted, points: Points) -> Bool {
   every place: Place {
     if includes(points, place) {
-      any commit in commits { place_of(commit) == place }
+      has_commit(accepted.commits, place) or is_written_off(accepted.write_offs, place)
     }
   }
 }
@@ -37,27 +92,95 @@ pub spec fn reads_part(commits: [Commit], points: Points, id: Str, register: Str
   }
 }
 
-// Rule 1: a joint transaction that's read in one register is read in all that it names.
-pub spec fn reads_whole(commits: [Commit], points: Points) -> Bool {
-  every commit in commits {
-    if includes(points, place_of(commit)) and commit.joint is some(mark) {
-      every register in mark.registers { reads_part(commits, points, mark.id, register) }
+// The points read every part of the commit's transaction, if it has one.
+pub spec fn reads_all_parts(commits: [Commit], points: Points, commit: Commit) -> Bool {
+  mark = commit.joint else return true
+  every register in mark.registers { reads_part(commits, points, mark.id, register) }
+}
+
+pub spec fn is_written_off_part(commit: Commit, ids: [Text]) -> Bool {
+  commit.joint is some(mark) and ids.has(mark.id)
+}
+
+// A joint transaction that's read in one register is read in all, unless it's written off.
+pub spec fn reads_whole(accepted: Accepted, points: Points) -> Bool {
+  every commit in accepted.commits {
+    if includes(points, place_of(commit)) and not is_written_off_part(commit, accepted.ids) {
+      reads_all_parts(accepted.commits, points, commit)
     }
   }
 }
 
-pub spec fn is_consistent(commits: [Commit], points: Points) -> Bool {
-  skips_none(commits, points) and reads_whole(commits, points)
+pub spec fn is_consistent(accepted: Accepted, points: Points) -> Bool {
+  skips_none(accepted, points) and reads_whole(accepted, points)
 }
 
 // Rule 2: no consistent points read further in any register.
-pub spec fn is_latest(commits: [Commit], points: Points) -> Bool {
-  is_consistent(commits, points) and every other: Points {
-    if is_consistent(commits, other) { is_at_or_before(other, points) }
+pub spec fn is_latest(accepted: Accepted, points: Points) -> Bool {
+  is_consistent(accepted, points) and every other: Points {
+    if is_consistent(accepted, other) { is_at_or_before(other, points) }
   }
 }
 
-// Rule 4: an account's catch is the sum of its changes in the commits that are read.
+pub spec fn counts_only(commits: [Commit], reading: Reading) -> Bool {
+  every place: Place {
+    if counts(reading, place) { has_commit(commits, place) }
+  }
+}
+
+// The reading has the latest points, and counts just the commits that are read with all their
+// parts.
+pub spec fn is_current(accepted: Accepted, reading: Reading) -> Bool {
+  is_latest(accepted, reading.points)
+    and counts_only(accepted.commits, reading)
+    and every commit in accepted.commits {
+      counts(reading, place_of(commit))
+        == (includes(reading.points, place_of(commit))
+          and reads_all_parts(accepted.commits, reading.points, commit))
+    }
+}
+
+pub spec fn counts_part(commits: [Commit], reading: Reading, id: Str, register: Str) -> Bool {
+  any part in commits {
+    part.register == register and is_part_of(part, id) and counts(reading, place_of(part))
+  }
+}
+
+// Rule 1: a transaction that's counted in one register is counted in all, written off or not.
+pub spec fn counts_whole(commits: [Commit], reading: Reading) -> Bool {
+  every commit in commits {
+    if counts(reading, place_of(commit)) and commit.joint is some(mark) {
+      every register in mark.registers { counts_part(commits, reading, mark.id, register) }
+    }
+  }
+}
+
+// A snapshot stays so, whatever comes after it.
+pub spec fn is_sound(accepted: Accepted, reading: Reading) -> Bool {
+  opaque
+
+  is_consistent(accepted, reading.points)
+    and counts_only(accepted.commits, reading)
+    and counts_whole(accepted.commits, reading)
+}
+
+pub spec fn is_current_or_later(accepted: Accepted, reading: Reading) -> Bool {
+  every other: Reading {
+    if is_sound(accepted, other) { covers(reading, other) }
+  }
+}
+
+// Whatever could be read or counted before still can be.
+pub spec fn takes_nothing_back(before: Accepted, after: Accepted) -> Bool {
+  (every points: Points {
+    if is_consistent(before, points) { is_consistent(after, points) }
+  })
+    and every reading: Reading {
+      if is_sound(before, reading) { is_sound(after, reading) }
+    }
+}
+
+// Rule 4: an account's catch is the sum of its changes in the commits that are counted.
 pub spec fn kg_caught(commits: [Commit], reading: Reading, account: Account) -> Int {
   commits.sum(
     commit => if commit.register == account.register and counts(reading, place_of(commit)) {
@@ -69,9 +192,9 @@ pub spec fn kg_caught(commits: [Commit], reading: Reading, account: Account) -> 
 }
 
 // No consistent points read this version.
-pub spec fn is_unread(commits: [Commit], place: Place) -> Bool {
+pub spec fn is_unread(accepted: Accepted, place: Place) -> Bool {
   every points: Points {
-    if is_consistent(commits, points) { not includes(points, place) }
+    if is_consistent(accepted, points) { not includes(points, place) }
   }
 }
 
@@ -101,9 +224,7 @@ pub spec fn has_same_names(a: [Text], b: [Text]) -> Bool {
 pub spec fn has_receipts(ledger: Ledger, commits: [Commit]) -> Bool {
   (every commit in commits { ledger.fingerprint(place_of(commit)) == commit.fingerprint() })
     and every place: Place {
-      if ledger.fingerprint(place) is not none {
-        any commit in commits { place_of(commit) == place }
-      }
+      if ledger.fingerprint(place) is not none { has_commit(commits, place) }
     }
 }
 
@@ -137,12 +258,38 @@ pub spec fn has_one_part_each(joints: Joints) -> Bool {
   }
 }
 
+// The ledger has written off just these versions and transactions.
+pub spec fn has_write_offs(ledger: Ledger, accepted: Accepted) -> Bool {
+  (every place: Place {
+    ledger.is_written_off(place) == is_written_off(accepted.write_offs, place)
+  })
+    and every id: Text {
+      is_joint_written_off(ledger.joints, id) == accepted.ids.has(id)
+    }
+}
+
+// Each part at a written-off version is of a written-off transaction.
+pub spec fn has_marked_late_parts(accepted: Accepted) -> Bool {
+  every commit in accepted.commits {
+    if commit.joint is some(mark) and is_written_off(accepted.write_offs, place_of(commit)) {
+      accepted.ids.has(mark.id)
+    }
+  }
+}
+
 // The ledger's receipts and transactions are those of just these commits.
-pub spec fn records(ledger: Ledger, commits: [Commit]) -> Bool {
+pub spec fn has_commits(ledger: Ledger, commits: [Commit]) -> Bool {
   has_receipts(ledger, commits)
     and has_every_part(ledger.joints, commits)
     and has_no_other_part(ledger.joints, commits)
     and has_one_part_each(ledger.joints)
+}
+
+pub spec fn records(ledger: Ledger, accepted: Accepted) -> Bool {
+  has_commits(ledger, accepted.commits)
+    and accepted.commits.all_distinct(commit => place_of(commit))
+    and has_write_offs(ledger, accepted)
+    and has_marked_late_parts(accepted)
 }
 
 pub spec fn weighs(histories: Histories, commits: [Commit], reading: Reading) -> Bool {
@@ -151,38 +298,41 @@ pub spec fn weighs(histories: Histories, commits: [Commit], reading: Reading) ->
   }
 }
 
-// The ledger knows of just these commits, and has their weights wherever it can still be read.
-pub spec fn stands_for(ledger: Ledger, commits: [Commit]) -> Bool {
+// The ledger knows of just what was accepted, and has its weights wherever it can still be read.
+pub spec fn stands_for(ledger: Ledger, accepted: Accepted) -> Bool {
   opaque
 
-  records(ledger, commits)
-    and commits.all_distinct(commit => place_of(commit))
+  records(ledger, accepted)
     and (every _, pinned in ledger.snapshots {
-      ledger.is_consistent(pinned.points) and weighs(ledger.histories, commits, pinned)
+      is_sound(accepted, pinned) and weighs(ledger.histories, accepted.commits, pinned)
     })
     and every reading: Reading {
-      if ledger.is_current_or_later(reading.points) { weighs(ledger.histories, commits, reading) }
+      if is_current_or_later(accepted, reading) {
+        weighs(ledger.histories, accepted.commits, reading)
+      }
     }
 }
 
-pub proof fn starts_empty() { claim stands_for(Ledger.new(), []) }
-
-pub proof fn holds_after_add(was: Ledger, now: Ledger, commits: [Commit], commit: Commit) {
-  require stands_for(was, commits), has_accepted(was, now, commit)
-
-  claim stands_for(now, commits + [commit])
-
-  add_is_recorded(was, now, commits, commit)
-  add_is_weighed(was.histories, now.histories, commits, commit)
+pub proof fn starts_empty() {
+  claim stands_for(Ledger.new(), Accepted { commits: [], write_offs: [], ids: [] })
 }
 
-// A list of commits, which unlike the code's lists may have any length.
-pub spec data Accepted { commits: List<Commit> }
+pub proof fn holds_after_add(was: Ledger, now: Ledger, before: Accepted, commit: Commit) {
+  require stands_for(was, before), has_accepted(was, now, commit)
+
+  claim stands_for(now, after_commit(before, commit))
+  claim takes_nothing_back(before, after_commit(before, commit))
+
+  add_is_recorded(was, now, before.commits, commit)
+  add_is_marked(was, now, before, commit)
+  add_is_weighed(was.histories, now.histories, before.commits, commit)
+  add_takes_nothing_back(before, commit)
+}
 
 // The ledger has accepted just these commits since, in this order.
 pub spec fn has_ingested(was: Ledger, now: Ledger, commits: [Commit]) -> Bool {
   identical(now.snapshots, was.snapshots) and every earlier: Accepted {
-    if stands_for(was, earlier.commits) { stands_for(now, earlier.commits + commits) }
+    if stands_for(was, earlier) { stands_for(now, after_commits(earlier, commits)) }
   }
 }
 
@@ -198,56 +348,94 @@ pub proof fn ingests_one_more(
   claim has_ingested(first, now, commits + [commit])
 
   prove every earlier: Accepted {
-    if stands_for(first, earlier.commits) {
-      stands_for(now, earlier.commits + (commits + [commit]))
-    }
+    if stands_for(first, earlier) { stands_for(now, after_commits(earlier, commits + [commit])) }
   } by {
-    holds_after_add(was, now, earlier.commits + commits, commit)
+    holds_after_add(was, now, after_commits(earlier, commits), commit)
   }
 }
 
 pub proof fn holds_after_pin(
   was: Ledger,
   now: Ledger,
-  commits: [Commit],
+  accepted: Accepted,
   name: Str,
   reading: Reading,
 ) {
-  require stands_for(was, commits),
-    has_pinned(was, now, name, reading),
-    is_latest(commits, reading.points)
+  require stands_for(was, accepted), has_pinned(was, now, name, reading)
+  require is_current(accepted, reading)
 
-  claim stands_for(now, commits)
+  claim stands_for(now, accepted)
 
-  agrees_on_consistency(was, commits)
+  current_is_greatest(was, accepted, reading)
 }
 
-pub proof fn holds_after_cleanup(was: Ledger, now: Ledger, commits: [Commit]) {
-  require stands_for(was, commits), has_cleaned_up(was, now)
+pub proof fn holds_after_cleanup(was: Ledger, now: Ledger, accepted: Accepted) {
+  require stands_for(was, accepted), has_cleaned_up(was, now)
 
-  claim stands_for(now, commits)
+  claim stands_for(now, accepted)
+
+  prove every _, pinned in was.snapshots { was.has_commits_of(pinned) }
+  prove every current: Reading {
+    if was.is_current(current) { is_sound(accepted, current) }
+  } by {
+    agrees_on_current(was, accepted, current)
+    current_is_greatest(was, accepted, current)
+  }
 }
 
 // Rule 9: all that's proved of a ledger goes on as if the commit had never been sent.
-pub proof fn holds_after_removal(was: Ledger, now: Ledger, commits: [Commit], place: Place) {
-  require stands_for(was, commits), has_removed(was, now, place), is_unread(commits, place)
+pub proof fn holds_after_removal(was: Ledger, now: Ledger, before: Accepted, place: Place) {
+  require stands_for(was, before), has_removed(was, now, place), is_unread(before, place)
 
-  claim stands_for(now, without(commits, place))
+  claim stands_for(now, after_withdrawal(before, place))
+  claim takes_nothing_back(before, after_withdrawal(before, place))
 
-  agrees_on_consistency(was, commits)
-  removal_is_recorded(was, now, commits, place)
-  prove every reading: Reading {
-    if now.is_current_or_later(reading.points) {
-      weighs(now.histories, without(commits, place), reading)
-    }
-  } by {
-    removal_is_weighed(was, now, commits, place, reading)
+  after = after_withdrawal(before, place)
+  removal_is_recorded(was, now, before.commits, place)
+  removal_is_marked(was, now, before, place)
+  removal_takes_nothing_back(before, place)
+  prove every _, pinned in was.snapshots { weighs(now.histories, after.commits, pinned) } by {
+    prove not counts(pinned, place)
+    leaves_out_one(before.commits, place, pinned, pinned)
   }
+
+  prove every reading: Reading {
+    if is_current_or_later(after, reading) { weighs(now.histories, after.commits, reading) }
+  } by {
+    removal_is_weighed(was.histories, now.histories, before, place, reading)
+  }
+}
+
+// Rule 10: a write-off leaves the commits as they were, and nothing that was counted is lost.
+pub proof fn holds_after_write_off(
+  was: Ledger,
+  now: Ledger,
+  before: Accepted,
+  register: Text,
+  range: Run,
+) {
+  require stands_for(was, before), has_written_off(was, now, register, range)
+
+  claim stands_for(now, after_write_off(before, register, range))
+  claim takes_nothing_back(before, after_write_off(before, register, range))
+
+  prove records(now, after_write_off(before, register, range))
+  prove takes_nothing_back(before, after_write_off(before, register, range))
+}
+
+pub proof fn holds_after_joint_write_off(was: Ledger, now: Ledger, before: Accepted, id: Text) {
+  require stands_for(was, before), has_written_off_joint(was, now, id)
+
+  claim stands_for(now, after_joint_write_off(before, id))
+  claim takes_nothing_back(before, after_joint_write_off(before, id))
+
+  prove records(now, after_joint_write_off(before, id))
+  prove takes_nothing_back(before, after_joint_write_off(before, id))
 }
 
 // Rule 4: a commit is only refused if it clashes with an earlier one, however late it comes.
 pub proof fn refuses_only_a_clash(ledger: Ledger, commits: [Commit], commit: Commit) {
-  require records(ledger, commits)
+  require has_commits(ledger, commits)
   require commit.fingerprint() returns _,
     every earlier in commits { earlier.fingerprint() returns _ }
 
@@ -265,64 +453,84 @@ pub proof fn refuses_only_a_clash(ledger: Ledger, commits: [Commit], commit: Com
 }
 
 // Rules 1 and 2.
-pub proof fn reads_the_latest(ledger: Ledger, commits: [Commit]) {
-  require records(ledger, commits)
+pub proof fn reads_the_latest(ledger: Ledger, accepted: Accepted) {
+  require records(ledger, accepted)
 
-  claim is_latest(commits, ledger.reading_points())
+  claim is_latest(accepted, ledger.reading_points())
+  claim every points: Points { ledger.is_latest(points) == is_latest(accepted, points) }
 
-  // So the points that a command may pin are the ones that a replay takes for granted.
-  claim every points: Points { ledger.is_latest(points) == is_latest(commits, points) }
+  // So the reading that a command may pin is one that a replay takes for granted.
+  claim every reading: Reading {
+    if ledger.is_current(reading) {
+      is_current(accepted, reading) and counts_whole(accepted.commits, reading)
+    }
+  } by {
+    agrees_on_current(ledger, accepted, reading)
+    current_is_greatest(ledger, accepted, reading)
+  }
 
   // And so are the commits that it may withdraw.
-  claim every place: Place { ledger.is_unread(place) == is_unread(commits, place) }
+  claim every place: Place { ledger.is_unread(place) == is_unread(accepted, place) }
 
-  agrees_on_consistency(ledger, commits)
+  agrees_on_consistency(ledger, accepted)
 }
 
-// Rule 1, for a snapshot of any age.
-pub proof fn snapshots_are_consistent(ledger: Ledger, commits: [Commit]) {
-  require stands_for(ledger, commits)
+// Rule 1, for a snapshot of any age. It has all its commits, so every method keeps its weights.
+pub proof fn snapshots_are_consistent(ledger: Ledger, accepted: Accepted) {
+  require stands_for(ledger, accepted)
 
-  claim every _, pinned in ledger.snapshots { is_consistent(commits, pinned.points) }
-
-  agrees_on_consistency(ledger, commits)
+  claim every _, pinned in ledger.snapshots {
+    is_consistent(accepted, pinned.points)
+      and counts_whole(accepted.commits, pinned)
+      and ledger.has_commits_of(pinned)
+  }
 }
 
 // Rule 4.
 pub proof fn counts_each_catch_once(
   ledger: Ledger,
-  commits: [Commit],
+  accepted: Accepted,
   reading: Reading,
   account: Account,
 ) {
-  require stands_for(ledger, commits)
-  require ledger.is_latest(reading.points) or any name: Text { ledger.has_snapshot(name, reading) }
+  require stands_for(ledger, accepted)
+  require ledger.is_current(reading) or any name: Text { ledger.has_snapshot(name, reading) }
 
   claim if ledger.balances(reading) returns balances {
-    (balances.get(account) else 0) == kg_caught(commits, reading, account)
+    (balances.get(account) else 0) == kg_caught(accepted.commits, reading, account)
   }
 
-  claim commits.all_distinct(commit => place_of(commit))
+  claim accepted.commits.all_distinct(commit => place_of(commit))
+
+  if ledger.is_current(reading) {
+    agrees_on_current(ledger, accepted, reading)
+    current_is_greatest(ledger, accepted, reading)
+  }
 }
 
-// Rule 3, however the later ledger was rebuilt: what came after a snapshot lies beyond its points.
+// Rule 3, however the later ledger was rebuilt, and whatever it has written off: a snapshot counts
+// nothing that came after it.
 pub proof fn later_commits_change_no_snapshot(
   was: Ledger,
   now: Ledger,
-  commits: [Commit],
+  before: Accepted,
+  after: Accepted,
   later: [Commit],
   name: Str,
   reading: Reading,
 ) {
-  require stands_for(was, commits), was.has_snapshot(name, reading)
-  require stands_for(now, commits + later), now.has_snapshot(name, reading)
+  require stands_for(was, before), was.has_snapshot(name, reading)
+  require stands_for(now, after), now.has_snapshot(name, reading)
+  require identical(after.commits, before.commits + later)
 
   claim reads_the_same(reading, was.histories, now.histories)
 
+  prove counts_only(before.commits, reading)
   prove every at in 0..later.size { not counts(reading, place_of(later[at])) }
 
   prove every account: Account {
-    kg_caught(commits + later, reading, account) == kg_caught(commits, reading, account)
+    kg_caught(before.commits + later, reading, account)
+      == kg_caught(before.commits, reading, account)
   }
 }
 
@@ -330,32 +538,73 @@ pub proof fn later_commits_change_no_snapshot(
 pub proof fn withdrawing_changes_no_reading(
   was: Ledger,
   now: Ledger,
-  commits: [Commit],
+  before: Accepted,
   place: Place,
-  reading: Reading,
+  points: Points,
 ) {
-  require stands_for(was, commits), is_unread(commits, place)
-  require stands_for(now, without(commits, place))
+  require stands_for(was, before), is_unread(before, place)
+  require stands_for(now, after_withdrawal(before, place))
 
-  claim now.is_latest(reading.points) == was.is_latest(reading.points)
-  claim if was.is_latest(reading.points) { reads_the_same(reading, was.histories, now.histories) }
-  claim every name: Text {
-    if was.has_snapshot(name, reading) and now.has_snapshot(name, reading) {
-      reads_the_same(reading, was.histories, now.histories)
+  claim now.is_latest(points) == was.is_latest(points)
+
+  // The losses may differ, but what they leave to be counted doesn't.
+  claim every earlier: Reading {
+    every later: Reading {
+      if was.is_current(earlier) and now.is_current(later) {
+        every account: Account {
+          kg_of(now.histories, account, later) == kg_of(was.histories, account, earlier)
+        }
+      }
     }
-  }
-
-  agrees_on_consistency(was, commits)
-  agrees_on_consistency(now, without(commits, place))
-  prove every other: Points {
-    is_consistent(without(commits, place), other) == is_consistent(commits, other)
   } by {
-    removal_keeps_consistency(commits, place, other)
+    removal_keeps_totals(was, now, before, place, earlier, later)
   }
 
-  prove every account: Account {
-    counts(reading, place)
-      or kg_caught(without(commits, place), reading, account)
-        == kg_caught(commits, reading, account)
+  claim every name, pinned in was.snapshots {
+    if now.has_snapshot(name, pinned) { reads_the_same(pinned, was.histories, now.histories) }
+  } by {
+    prove not counts(pinned, place) and counts_all_but(pinned, pinned, place)
+    leaves_out_one(before.commits, place, pinned, pinned)
   }
+
+  agrees_on_consistency(was, before)
+  agrees_on_consistency(now, after_withdrawal(before, place))
+  removal_takes_nothing_back(before, place)
+}
+
+// Every version up to the last commit or write-off has its commit, and every transaction its parts.
+pub spec fn is_complete(accepted: Accepted) -> Bool {
+  (every place: Place {
+    if is_written_off(accepted.write_offs, place) { has_commit(accepted.commits, place) }
+  })
+    and (every commit in accepted.commits {
+      every version: Version {
+        version > commit.version
+          or has_commit(accepted.commits, Place { register: commit.register, version })
+      }
+    })
+    and every commit in accepted.commits {
+      if commit.joint is some(mark) {
+        every register in mark.registers {
+          any part in accepted.commits { part.register == register and is_part_of(part, mark.id) }
+        }
+      }
+    }
+}
+
+// Rule 10: once every log has arrived, just the commits are read and counted, whatever was written
+// off.
+pub proof fn complete_logs_lose_nothing(ledger: Ledger, accepted: Accepted, reading: Reading) {
+  require records(ledger, accepted), is_complete(accepted), ledger.is_current(reading)
+  require ledger.received() returns _
+
+  claim every place: Place {
+    includes(reading.points, place) == has_commit(accepted.commits, place)
+      and counts(reading, place) == has_commit(accepted.commits, place)
+  }
+
+  agrees_on_current(ledger, accepted, reading)
+  received = ledger.received()
+  complete_logs_are_read(ledger, accepted, received)
+  prove every commit in accepted.commits { includes(reading.points, place_of(commit)) }
 }

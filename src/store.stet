@@ -21,7 +21,7 @@ import ./ledger {
 }
 import ./logs { Commit }
 import ./reading { Reading }
-import ./rules { Accepted, has_ingested, is_latest, is_unread, stands_for, without }
+import ./rules { Accepted, has_ingested, is_current, is_unread, stands_for }
 import ./runs { Run }
 
 pub type Record =

@@ -1,82 +1,229 @@
 // The lemmas that relate a ledger's own records to the commits that they came from.
 part of rules
 
-proof fn agrees_on_gaps(ledger: Ledger, commits: [Commit], points: Points) {
-  require has_receipts(ledger, commits)
+proof fn agrees_on_gaps(ledger: Ledger, accepted: Accepted, points: Points) {
+  require has_receipts(ledger, accepted.commits), has_write_offs(ledger, accepted)
 
-  claim has_arrived(points, ledger.registers) == skips_none(commits, points)
+  claim has_arrived(points, ledger.registers) == skips_none(accepted, points)
 
   prove every register, point in points {
-    if skips_none(commits, points) { point <= unbroken_to(ledger.registers, register) }
+    if skips_none(accepted, points) { point <= unbroken_to(ledger.registers, register) }
   } by {
     end = unbroken_to(ledger.registers, register)
     if end < point {
       gap = Place { register, version: end + 1 }
-      prove includes(points, gap) and ledger.fingerprint(gap) is none
+      prove includes(points, gap)
+        and ledger.fingerprint(gap) is none
+        and not ledger.is_written_off(gap)
     }
   }
 }
 
-proof fn whole_splits_none(joints: Joints, commits: [Commit], points: Points) {
+// A commit's transaction is all in just when the points read a part in each register that it names.
+proof fn agrees_on_parts(joints: Joints, commits: [Commit], points: Points, commit: Commit) {
   require has_every_part(joints, commits),
     has_no_other_part(joints, commits),
     has_one_part_each(joints)
-  require reads_whole(commits, points)
+  require commits.has(commit)
 
-  claim splits_none(points, joints)
-
-  prove every id, joint in joints {
-    every part in joint.arrived {
-      if includes(points, part) { cut.is_all_in(joint, points) }
-    }
-  } by {
-    prove any commit in commits { place_of(commit) == part and is_part_of(commit, id) }
-    prove every register: Text {
-      if joint.awaited.has(register) or has_part_from(joint, register) {
-        any each in joint.arrived { each.register == register and includes(points, each) }
-      }
-    }
-
-    if joint.awaited.first() is some(register) { prove joint.awaited.has(register) }
+  claim if commit.joint is some(mark) {
+    joints.get(mark.id) is some(joint)
+      and cut.is_all_in(joint, points) == reads_all_parts(commits, points, commit)
   }
-}
 
-proof fn unsplit_is_whole(joints: Joints, commits: [Commit], points: Points) {
-  require has_every_part(joints, commits), has_no_other_part(joints, commits)
-  require splits_none(points, joints)
-
-  claim reads_whole(commits, points)
-
-  prove every commit in commits {
-    if includes(points, place_of(commit)) and commit.joint is some(mark) {
-      every register in mark.registers { reads_part(commits, points, mark.id, register) }
-    }
-  } by {
-    if commit.joint is some(joined) {
-      prove cut.is_all_in(joints[joined.id], points)
+  if commit.joint is some(joined) {
+    known = joints[joined.id]
+    if cut.is_all_in(known, points) {
       prove every register in joined.registers {
         reads_part(commits, points, joined.id, register)
       } by {
-        prove has_part_from(joints[joined.id], register)
+        prove has_part_from(known, register)
+      }
+    }
+
+    if reads_all_parts(commits, points, commit) {
+      prove every register: Text {
+        if known.awaited.has(register) or has_part_from(known, register) {
+          any each in known.arrived { each.register == register and includes(points, each) }
+        }
+      } by {
+        prove is_between(known, joined.registers)
+        prove joined.registers.has(register)
+        prove reads_part(commits, points, joined.id, register)
+      }
+
+      if known.awaited.first() is some(register) { prove known.awaited.has(register) }
+      prove cut.is_all_in(known, points)
+    }
+  }
+}
+
+proof fn agrees_on_splits(ledger: Ledger, accepted: Accepted, points: Points) {
+  require has_commits(ledger, accepted.commits), has_write_offs(ledger, accepted)
+
+  claim splits_none(points, ledger.joints) == reads_whole(accepted, points)
+
+  prove every commit in accepted.commits {
+    if commit.joint is some(mark) {
+      ledger.joints.get(mark.id) is some(joint)
+        and cut.is_all_in(joint, points) == reads_all_parts(accepted.commits, points, commit)
+    }
+  } by {
+    agrees_on_parts(ledger.joints, accepted.commits, points, commit)
+  }
+
+  if reads_whole(accepted, points) {
+    prove every id, joint in ledger.joints {
+      every part in joint.arrived {
+        if includes(points, part) and not joint.is_written_off { cut.is_all_in(joint, points) }
+      }
+    } by {
+      prove any commit in accepted.commits { place_of(commit) == part and is_part_of(commit, id) }
+    }
+  }
+}
+
+proof fn agrees_on_consistency(ledger: Ledger, accepted: Accepted) {
+  require records(ledger, accepted)
+
+  claim every other: Points {
+    ledger.is_consistent(other) == is_consistent(accepted, other)
+  } by {
+    agrees_on_gaps(ledger, accepted, other)
+    agrees_on_splits(ledger, accepted, other)
+  }
+}
+
+spec fn is_one_to_a_place(commits: [Commit]) -> Bool {
+  every a in commits {
+    every b in commits { place_of(a) != place_of(b) or identical(a.joint, b.joint) }
+  }
+}
+
+proof fn distinct_is_one_to_a_place(commits: [Commit]) {
+  require commits.all_distinct(commit => place_of(commit))
+
+  claim is_one_to_a_place(commits)
+}
+
+// A commit that's read is among the losses just when a part of its transaction isn't read.
+proof fn agrees_on_losses(ledger: Ledger, accepted: Accepted, reading: Reading, commit: Commit) {
+  require has_commits(ledger, accepted.commits), is_one_to_a_place(accepted.commits)
+  require splits_none(reading.points, ledger.joints),
+    lists_uncounted(reading.losses.joints, ledger.joints, reading.points)
+  require accepted.commits.has(commit), includes(reading.points, place_of(commit))
+
+  claim is_lost_part(reading.losses, place_of(commit))
+    == not reads_all_parts(accepted.commits, reading.points, commit)
+
+  agrees_on_parts(ledger.joints, accepted.commits, reading.points, commit)
+  prove every id, joint in ledger.joints {
+    joint.arrived.has(place_of(commit)) == is_part_of(commit, id)
+  }
+
+  if commit.joint is some(mark) and not reads_all_parts(accepted.commits, reading.points, commit) {
+    prove reading.losses.joints.get(mark.id) is some(parts) and parts.has(place_of(commit))
+  }
+}
+
+proof fn agrees_on_current(ledger: Ledger, accepted: Accepted, reading: Reading) {
+  require records(ledger, accepted), ledger.is_current(reading)
+
+  claim is_current(accepted, reading)
+
+  agrees_on_consistency(ledger, accepted)
+  distinct_is_one_to_a_place(accepted.commits)
+  prove is_latest(accepted, reading.points)
+  prove counts_only(accepted.commits, reading)
+  prove every commit in accepted.commits {
+    if includes(reading.points, place_of(commit)) {
+      counts(reading, place_of(commit)) == reads_all_parts(accepted.commits, reading.points, commit)
+    }
+  } by {
+    agrees_on_losses(ledger, accepted, reading, commit)
+  }
+}
+
+proof fn current_counts_whole(joints: Joints, accepted: Accepted, reading: Reading) {
+  require has_every_part(joints, accepted.commits), is_current(accepted, reading)
+
+  claim counts_whole(accepted.commits, reading)
+
+  prove every commit in accepted.commits {
+    every part in accepted.commits {
+      if commit.joint is some(mark)
+          and is_part_of(part, mark.id)
+          and reads_all_parts(accepted.commits, reading.points, commit) {
+        reads_all_parts(accepted.commits, reading.points, part)
       }
     }
   }
 }
 
-proof fn agrees_on_consistency(ledger: Ledger, commits: [Commit]) {
-  require records(ledger, commits)
+proof fn current_covers(accepted: Accepted, reading: Reading, other: Reading) {
+  require is_current(accepted, reading), is_sound(accepted, other)
 
-  claim every other: Points { ledger.is_consistent(other) == is_consistent(commits, other) } by {
-    agrees_on_gaps(ledger, commits, other)
-    if splits_none(other, ledger.joints) { unsplit_is_whole(ledger.joints, commits, other) }
-    if reads_whole(commits, other) { whole_splits_none(ledger.joints, commits, other) }
+  claim covers(reading, other)
+
+  prove is_at_or_before(other.points, reading.points)
+  prove every commit in accepted.commits {
+    if counts(other, place_of(commit)) { reads_all_parts(accepted.commits, reading.points, commit) }
+  }
+}
+
+proof fn current_is_greatest(ledger: Ledger, accepted: Accepted, reading: Reading) {
+  require records(ledger, accepted), is_current(accepted, reading)
+
+  claim is_sound(accepted, reading) and counts_whole(accepted.commits, reading)
+  claim every other: Reading {
+    if is_sound(accepted, other) { covers(reading, other) }
+  } by {
+    current_covers(accepted, reading, other)
+  }
+
+  current_counts_whole(ledger.joints, accepted, reading)
+}
+
+proof fn complete_logs_are_read(ledger: Ledger, accepted: Accepted, received: Points) {
+  require records(ledger, accepted), is_complete(accepted)
+  require every register: Text {
+    point_of(received, register) == unbroken_to(ledger.registers, register)
+  }
+
+  claim every commit in accepted.commits { includes(received, place_of(commit)) }
+  claim is_consistent(accepted, received)
+
+  agrees_on_gaps(ledger, accepted, received)
+  prove every commit in accepted.commits { includes(received, place_of(commit)) } by {
+    end = unbroken_to(ledger.registers, commit.register)
+    if end < commit.version {
+      prove has_commit(accepted.commits, Place { register: commit.register, version: end + 1 })
+    }
   }
 }
 
 proof fn add_is_recorded(was: Ledger, now: Ledger, commits: [Commit], commit: Commit) {
-  require records(was, commits), has_accepted(was, now, commit)
+  require has_commits(was, commits), has_accepted(was, now, commit)
 
-  claim records(now, commits + [commit])
+  claim has_commits(now, commits + [commit])
+}
+
+proof fn add_is_marked(was: Ledger, now: Ledger, before: Accepted, commit: Commit) {
+  require has_write_offs(was, before), has_marked_late_parts(before), has_accepted(was, now, commit)
+
+  claim has_write_offs(now, after_commit(before, commit))
+  claim has_marked_late_parts(after_commit(before, commit))
+}
+
+proof fn add_takes_nothing_back(before: Accepted, commit: Commit) {
+  require not has_commit(before.commits, place_of(commit))
+
+  claim takes_nothing_back(before, after_commit(before, commit))
+
+  after = after_commit(before, commit)
+  prove every points: Points {
+    if is_consistent(before, points) { is_consistent(after, points) }
+  }
 }
 
 proof fn add_is_weighed(was: Histories, now: Histories, commits: [Commit], commit: Commit) {
@@ -116,57 +263,233 @@ proof fn still_one_part_each(was: Joints, now: Joints, place: Place) {
 }
 
 proof fn removal_is_recorded(was: Ledger, now: Ledger, commits: [Commit], place: Place) {
-  require records(was, commits), has_removed(was, now, place)
+  require has_commits(was, commits), has_removed(was, now, place)
 
-  claim records(now, without(commits, place))
+  claim has_commits(now, without(commits, place))
 
   other_parts_stay(was.joints, now.joints, commits, place)
   still_one_part_each(was.joints, now.joints, place)
 }
 
-proof fn removal_keeps_consistency(commits: [Commit], place: Place, points: Points) {
-  claim is_consistent(without(commits, place), points)
-    == (is_consistent(commits, points) and not includes(points, place))
+proof fn removal_is_marked(was: Ledger, now: Ledger, before: Accepted, place: Place) {
+  require has_write_offs(was, before), has_marked_late_parts(before), has_removed(was, now, place)
+  require has_commits(now, without(before.commits, place))
 
-  left = without(commits, place)
+  claim has_write_offs(now, after_withdrawal(before, place))
+  claim has_marked_late_parts(after_withdrawal(before, place))
+
+  left = without(before.commits, place)
+  prove every id: Text { now.joints.has(id) == is_known(left, id) } by {
+    if now.joints.get(id) is some(joint) {
+      prove any commit in left {
+        place_of(commit) == joint.arrived[0] and is_part_of(commit, id)
+      }
+    }
+  }
+
+  prove every id: Text {
+    is_joint_written_off(now.joints, id)
+      == (is_joint_written_off(was.joints, id) and now.joints.has(id))
+  }
+}
+
+proof fn removal_keeps_consistency(before: Accepted, place: Place, points: Points) {
+  require has_marked_late_parts(before), is_unread(before, place)
+
+  claim is_consistent(after_withdrawal(before, place), points) == is_consistent(before, points)
+
+  after = after_withdrawal(before, place)
+  prove every commit in after.commits {
+    is_written_off_part(commit, after.ids) == is_written_off_part(commit, before.ids)
+  }
+
+  if is_consistent(after, points) {
+    prove skips_none(before, points)
+    prove includes(points, place)
+      == (includes(points, place) and is_written_off(before.write_offs, place))
+    prove every commit in before.commits {
+      if includes(points, place_of(commit)) and not is_written_off_part(commit, before.ids) {
+        reads_all_parts(before.commits, points, commit)
+      }
+    } by {
+      prove place_of(commit) != place
+      prove after.commits.has(commit)
+      prove reads_all_parts(after.commits, points, commit)
+    }
+  }
+
   if not includes(points, place) {
     prove every id: Text {
       every register: Text {
-        reads_part(left, points, id, register) == reads_part(commits, points, id, register)
+        reads_part(after.commits, points, id, register)
+          == reads_part(before.commits, points, id, register)
       }
     }
   }
 }
 
-// Only proofs call this. A spec function couldn't edit the Map in place.
-fn leaving_out(reading: Reading, place: Place) -> Reading {
-  claim counts_all_but(result, reading, place)
+proof fn removal_keeps_soundness(before: Accepted, place: Place, reading: Reading) {
+  require has_marked_late_parts(before), is_unread(before, place)
 
-  var rest = copy reading
-  rest.losses.joints.get_or_insert("", []).push(place)
-  rest
+  claim is_sound(after_withdrawal(before, place), reading) == is_sound(before, reading)
+  claim if is_sound(before, reading) { not counts(reading, place) }
+
+  removal_keeps_consistency(before, place, reading.points)
+  left = without(before.commits, place)
+  if not counts(reading, place) {
+    prove every id: Text {
+      every register: Text {
+        counts_part(left, reading, id, register)
+          == counts_part(before.commits, reading, id, register)
+      }
+    }
+
+    prove counts_only(left, reading) == counts_only(before.commits, reading)
+    prove counts_whole(left, reading) == counts_whole(before.commits, reading)
+  }
 }
 
-// A reading that counts an unread commit could leave just that one out, and cleanup keeps the
-// weights there.
+proof fn removal_takes_nothing_back(before: Accepted, place: Place) {
+  require has_marked_late_parts(before), is_unread(before, place)
+
+  claim every points: Points {
+    is_consistent(after_withdrawal(before, place), points) == is_consistent(before, points)
+  } by {
+    removal_keeps_consistency(before, place, points)
+  }
+
+  claim every reading: Reading {
+    is_sound(after_withdrawal(before, place), reading) == is_sound(before, reading)
+      and not (is_sound(before, reading) and counts(reading, place))
+  } by {
+    removal_keeps_soundness(before, place, reading)
+  }
+}
+
+spec fn counts_all_but(rest: Reading, reading: Reading, place: Place) -> Bool {
+  every other: Place {
+    counts(rest, other) == (counts(reading, other) and other != place)
+  }
+}
+
+proof fn leaves_out_one(commits: [Commit], place: Place, reading: Reading, rest: Reading) {
+  require counts_all_but(rest, reading, place)
+
+  claim every account: Account {
+    kg_caught(without(commits, place), reading, account) == kg_caught(commits, rest, account)
+  }
+}
+
+// Only proofs call this. A spec function couldn't edit the Map in place.
+fn stopped_at(points: Points, register: Text, last: cut.Point) -> Points {
+  claim every name: Text {
+    point_of(result, name)
+      == if name == register { min(point_of(points, name), last) } else { point_of(points, name) }
+  }
+
+  var lowered = copy points
+  if edit lowered.get(register) is some(point) { point = min(point, last) }
+  lowered
+}
+
+// A reading that counts an unread commit could stop just at it or just before it. Cleanup keeps the
+// weights at both, and they differ by that commit alone.
 proof fn removal_is_weighed(
-  was: Ledger,
-  now: Ledger,
-  commits: [Commit],
+  was: Histories,
+  now: Histories,
+  accepted: Accepted,
   place: Place,
   reading: Reading,
 ) {
-  require has_removed_changes(was.histories, now.histories, place), was.is_unread(place)
+  require has_removed_changes(was, now, place), is_unread(accepted, place)
   require every other: Reading {
-    if was.is_current_or_later(other.points) { weighs(was.histories, commits, other) }
+    if is_current_or_later(accepted, other) { weighs(was, accepted.commits, other) }
   }
 
-  require was.is_current_or_later(reading.points)
+  require is_current_or_later(accepted, reading)
 
-  claim weighs(now.histories, without(commits, place), reading)
+  claim weighs(now, without(accepted.commits, place), reading)
 
-  rest = leaving_out(reading, place)
-  prove every account: Account {
-    kg_caught(without(commits, place), reading, account) == kg_caught(commits, rest, account)
+  commits = accepted.commits
+  if counts(reading, place) {
+    at = Reading { ..reading, points: stopped_at(reading.points, place.register, place.version) }
+    before = Reading {
+      ..reading,
+      points: stopped_at(reading.points, place.register, place.version - 1),
+    }
+
+    prove counts(at, place) and counts_all_but(before, at, place)
+    prove is_current_or_later(accepted, before) and is_current_or_later(accepted, at)
+    prove every account: Account {
+      kg_caught(without(commits, place), reading, account)
+        == kg_caught(commits, reading, account) - kg_stored_at(was, account, place)
+    } by {
+      differs_by_one_commit(commits, place, reading, at, before, account)
+      differs_by_one_version(was.get(account) else [], place, at, before, account.register)
+    }
+  } else {
+    leaves_out_one(commits, place, reading, reading)
   }
+}
+
+proof fn differs_by_one_commit(
+  commits: [Commit],
+  place: Place,
+  reading: Reading,
+  at: Reading,
+  before: Reading,
+  account: Account,
+) {
+  require counts(reading, place), counts(at, place), counts_all_but(before, at, place)
+
+  claim kg_caught(without(commits, place), reading, account)
+    == kg_caught(commits, reading, account)
+      - (kg_caught(commits, at, account) - kg_caught(commits, before, account))
+
+  if commits.last() is some(last) {
+    earlier = commits[..commits.size - 1]
+    differs_by_one_commit(earlier, place, reading, at, before, account)
+  }
+}
+
+proof fn differs_by_one_version(
+  entries: [Entry],
+  place: Place,
+  at: Reading,
+  before: Reading,
+  register: Text,
+) {
+  require counts(at, place), counts_all_but(before, at, place)
+
+  claim history.kg_at(entries, at, register) - history.kg_at(entries, before, register)
+    == if register == place.register { history.kg_under(entries, place.version) } else { 0 }
+
+  if not entries.is_empty() {
+    differs_by_one_version(entries[..entries.size - 1], place, at, before, register)
+  }
+}
+
+proof fn removal_keeps_totals(
+  was: Ledger,
+  now: Ledger,
+  before: Accepted,
+  place: Place,
+  earlier: Reading,
+  later: Reading,
+) {
+  require stands_for(was, before), is_unread(before, place), was.is_current(earlier)
+  require stands_for(now, after_withdrawal(before, place)), now.is_current(later)
+
+  claim every account: Account {
+    kg_of(now.histories, account, later) == kg_of(was.histories, account, earlier)
+  }
+
+  after = after_withdrawal(before, place)
+  agrees_on_current(was, before, earlier)
+  current_is_greatest(was, before, earlier)
+  agrees_on_current(now, after, later)
+  current_is_greatest(now, after, later)
+  removal_takes_nothing_back(before, place)
+  prove covers(earlier, later) and covers(later, earlier)
+  leaves_out_one(before.commits, place, later, earlier)
 }

@@ -14,15 +14,17 @@ proof fn replays_one_more(
   all = records + [record]
   prove keeps_snapshots(first, now)
   prove every earlier: Accepted {
-    if stands_for(first, earlier.commits) and were_fair(earlier.commits, all) {
-      stands_for(now, commits_after(earlier.commits, all))
+    if stands_for(first, earlier) and were_fair(earlier, all) {
+      stands_for(now, accepted_after(earlier, all))
     }
   } by {
-    so_far = Accepted { commits: commits_after(earlier.commits, records) }
-    if record is :published(name, reading) {
-      rules.holds_after_pin(was, now, so_far.commits, name, reading)
+    so_far = accepted_after(earlier, records)
+    match record {
+      :ingested(_) => {}
+      :published(name, reading) => rules.holds_after_pin(was, now, so_far, name, reading)
+      :withdrew(place) => rules.holds_after_removal(was, now, so_far, place)
+      :wrote_off(register, range) => rules.holds_after_write_off(was, now, so_far, register, range)
+      :wrote_off_joint(id) => rules.holds_after_joint_write_off(was, now, so_far, id)
     }
-
-    if record is :withdrew(place) { rules.holds_after_removal(was, now, so_far.commits, place) }
   }
 }
