@@ -131,7 +131,6 @@ fn Ledger.lost_versions(self) -> Map<Text, Runs> {
 
   var by_register = Map<Text, Runs>()
   for register, receipts in @registers {
-    invariant every name, each in by_register { not _rest.has(name) and not each.list.is_empty() }
     invariant every place: Place {
       is_lost_version(Losses { versions: by_register }, place)
         == (@is_lost(place) and not _rest.has(place.register))

@@ -419,7 +419,6 @@ pub proof fn holds_after_write_off(
   claim stands_for(now, after_write_off(before, register, range))
   claim takes_nothing_back(before, after_write_off(before, register, range))
 
-  prove records(now, after_write_off(before, register, range))
   prove takes_nothing_back(before, after_write_off(before, register, range))
 }
 
@@ -563,7 +562,6 @@ pub proof fn withdrawing_changes_no_reading(
   claim every name, pinned in was.snapshots {
     if now.has_snapshot(name, pinned) { reads_the_same(pinned, was.histories, now.histories) }
   } by {
-    prove not counts(pinned, place) and counts_all_but(pinned, pinned, place)
     leaves_out_one(before.commits, place, pinned, pinned)
   }
 

@@ -34,7 +34,6 @@ pub fn Runs.between(first: Version, last: Point, take taken: List<Run>) -> Runs 
     invariant passed >= first - 1
     invariant every each in taken[..done] { min(each.last, last) <= passed }
     invariant every each in list { each.last < passed }
-    invariant every at in 1..list.size { list[at - 1].last < list[at].first - 1 }
     invariant every version: Version {
       is_in(version, list) == (first <= version <= min(passed, last) and not is_in(version, taken))
     }

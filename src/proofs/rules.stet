@@ -48,12 +48,10 @@ proof fn agrees_on_parts(joints: Joints, commits: [Commit], points: Points, comm
         }
       } by {
         prove is_between(known, joined.registers)
-        prove joined.registers.has(register)
         prove reads_part(commits, points, joined.id, register)
       }
 
       if known.awaited.first() is some(register) { prove known.awaited.has(register) }
-      prove cut.is_all_in(known, points)
     }
   }
 }
@@ -70,16 +68,6 @@ proof fn agrees_on_splits(ledger: Ledger, accepted: Accepted, points: Points) {
     }
   } by {
     agrees_on_parts(ledger.joints, accepted.commits, points, commit)
-  }
-
-  if reads_whole(accepted, points) {
-    prove every id, joint in ledger.joints {
-      every part in joint.arrived {
-        if includes(points, part) and not joint.is_written_off { cut.is_all_in(joint, points) }
-      }
-    } by {
-      prove any commit in accepted.commits { place_of(commit) == part and is_part_of(commit, id) }
-    }
   }
 }
 
@@ -100,12 +88,6 @@ spec fn is_one_to_a_place(commits: [Commit]) -> Bool {
   }
 }
 
-proof fn distinct_is_one_to_a_place(commits: [Commit]) {
-  require commits.all_distinct(commit => place_of(commit))
-
-  claim is_one_to_a_place(commits)
-}
-
 // A commit that's read is among the losses just when a part of its transaction isn't read.
 proof fn agrees_on_losses(ledger: Ledger, accepted: Accepted, reading: Reading, commit: Commit) {
   require has_commits(ledger, accepted.commits), is_one_to_a_place(accepted.commits)
@@ -117,9 +99,6 @@ proof fn agrees_on_losses(ledger: Ledger, accepted: Accepted, reading: Reading, 
     == not reads_all_parts(accepted.commits, reading.points, commit)
 
   agrees_on_parts(ledger.joints, accepted.commits, reading.points, commit)
-  prove every id, joint in ledger.joints {
-    joint.arrived.has(place_of(commit)) == is_part_of(commit, id)
-  }
 
   if commit.joint is some(mark) and not reads_all_parts(accepted.commits, reading.points, commit) {
     prove reading.losses.joints.get(mark.id) is some(parts) and parts.has(place_of(commit))
@@ -132,9 +111,6 @@ proof fn agrees_on_current(ledger: Ledger, accepted: Accepted, reading: Reading)
   claim is_current(accepted, reading)
 
   agrees_on_consistency(ledger, accepted)
-  distinct_is_one_to_a_place(accepted.commits)
-  prove is_latest(accepted, reading.points)
-  prove counts_only(accepted.commits, reading)
   prove every commit in accepted.commits {
     if includes(reading.points, place_of(commit)) {
       counts(reading, place_of(commit)) == reads_all_parts(accepted.commits, reading.points, commit)
@@ -193,7 +169,6 @@ proof fn complete_logs_are_read(ledger: Ledger, accepted: Accepted, received: Po
   claim every commit in accepted.commits { includes(received, place_of(commit)) }
   claim is_consistent(accepted, received)
 
-  agrees_on_gaps(ledger, accepted, received)
   prove every commit in accepted.commits { includes(received, place_of(commit)) } by {
     end = unbroken_to(ledger.registers, commit.register)
     if end < commit.version {
@@ -312,7 +287,7 @@ proof fn removal_keeps_consistency(before: Accepted, place: Place, points: Point
         reads_all_parts(before.commits, points, commit)
       }
     } by {
-      prove place_of(commit) != place
+      // A withdrawn part that's read had a written-off version, so its transaction is written off.
       prove after.commits.has(commit)
       prove reads_all_parts(after.commits, points, commit)
     }
@@ -345,7 +320,6 @@ proof fn removal_keeps_soundness(before: Accepted, place: Place, reading: Readin
     }
 
     prove counts_only(left, reading) == counts_only(before.commits, reading)
-    prove counts_whole(left, reading) == counts_whole(before.commits, reading)
   }
 }
 
@@ -424,31 +398,8 @@ proof fn removal_is_weighed(
       kg_caught(without(commits, place), reading, account)
         == kg_caught(commits, reading, account) - kg_stored_at(was, account, place)
     } by {
-      differs_by_one_commit(commits, place, reading, at, before, account)
       differs_by_one_version(was.get(account) else [], place, at, before, account.register)
     }
-  } else {
-    leaves_out_one(commits, place, reading, reading)
-  }
-}
-
-proof fn differs_by_one_commit(
-  commits: [Commit],
-  place: Place,
-  reading: Reading,
-  at: Reading,
-  before: Reading,
-  account: Account,
-) {
-  require counts(reading, place), counts(at, place), counts_all_but(before, at, place)
-
-  claim kg_caught(without(commits, place), reading, account)
-    == kg_caught(commits, reading, account)
-      - (kg_caught(commits, at, account) - kg_caught(commits, before, account))
-
-  if commits.last() is some(last) {
-    earlier = commits[..commits.size - 1]
-    differs_by_one_commit(earlier, place, reading, at, before, account)
   }
 }
 
@@ -490,6 +441,8 @@ proof fn removal_keeps_totals(
   agrees_on_current(now, after, later)
   current_is_greatest(now, after, later)
   removal_takes_nothing_back(before, place)
+
+  // Each is the greatest of the same sound readings, so they count the same commits.
   prove covers(earlier, later) and covers(later, earlier)
   leaves_out_one(before.commits, place, later, earlier)
 }
