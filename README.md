@@ -162,8 +162,8 @@ release that has no `write-off` refuses the store.
 
 Every command reads the whole store into memory. With a million commits that takes a second or two
 and up to 550 MB, and a report takes five seconds if nearly all are held back by 50 registers at
-once, and longer with more of them. Each withdrawal adds about 15 ms until the next cleanup. After
-`cleanup` it takes a tenth or two of a second and 80 MB.
+once, and longer with more of them. Each withdrawal adds about 15 ms until the next cleanup, and each
+`write-off` up to about 10 ms. After `cleanup` it takes a tenth or two of a second and 80 MB.
 
 Keep the store on a local disk. On a network share, its lock may not keep out other machines.
 
@@ -171,40 +171,55 @@ Keep the store on a local disk. On a network share, its lock may not keep out ot
 The proofs cover every input, as long as memory lasts. They begin at a parsed commit, and each item
 says where it stops.
 
-**Proved of the ledger in memory,** in terms of the commits that it has accepted and not withdrawn
-(src/rules.stet):
-- The reading points skip no version. If they read a joint commit, they read a part of that
-  transaction in every register that it names. No other such points read further in any register,
-  and the search ends. No commit moves a reading point back.
-- A new snapshot gets those points, and publishing changes nothing else. A name is refused just
-  when it's already pinned at other points.
-- At the reading points and at every snapshot, each vessel's weight is the sum of its changes in
-  the commits that are read there, each counted once. That holds after any new commits, withdrawals,
+**Proved of the ledger in memory,** in terms of its write-offs and the commits that it has accepted
+and not withdrawn (src/rules.stet):
+- The reading points skip no version, unless it's written off. If they read a joint commit, they
+  read a part of that transaction in every register that it names, unless it's written off. No other
+  such points read further in any register, and the search ends. No commit or write-off moves a
+  reading point back, or stops a commit from being counted.
+- A commit is counted just when it's read, with all its transaction's parts if it has one. So the
+  current totals and every snapshot count a transaction in all its registers or in none, written
+  off or not.
+- The losses are just the written-off versions that have no commit, and the written-off transactions
+  that aren't counted, with their arrived parts. Sorting and printing them are only tested.
+- A new snapshot gets those points and losses, and publishing changes nothing else. A name is
+  refused just when it's already pinned with other points or losses.
+- Now and at every snapshot, each vessel's weight is the sum of its changes in the commits that are
+  counted there, each counted once. That holds after any new commits, withdrawals, write-offs,
   snapshots and cleanups. That cleanup frees anything is only tested.
+- A write-off is refused just as "When a log is lost" says, and then changes nothing. Otherwise it
+  marks just the range's missing versions, or the one transaction. A part that turns up at a
+  written-off version marks its transaction too. The count that `write-off` prints is only tested.
+- Once every log has arrived, with a commit for each written-off version, just the commits are read
+  and counted, whatever was written off.
 - A commit is refused only if it clashes with an earlier one: the same version has another
   fingerprint, or the same transaction has other registers or already has this register's part. A
   repeat or a refused commit changes nothing. What goes into a fingerprint is only tested.
 - A withdrawal is refused just when its version is at or below the reading point. If it's refused,
   or there's no such commit, nothing changes. Otherwise the reading points, the weights there and
   every snapshot stay as they were, and this whole list goes on to hold of the other commits, as if
-  that one had never been sent. That a forgotten register leaves the report's table is only tested.
+  that one had never been sent. Every write-off stays, but for a forgotten transaction's. That a
+  forgotten register leaves the report's table is only tested.
 - The totals have one row for each group whose weights don't add up to zero, with that sum, in
-  order. A snapshot's totals are the same text after new commits, withdrawals, snapshots and
-  cleanups. Picking a column's value and writing the rows as CSV are only tested.
+  order. A snapshot keeps its losses, and its totals are the same text, after new commits,
+  withdrawals, write-offs, snapshots and cleanups. Picking a column's value and writing the rows as
+  CSV are only tested.
 - The report names just the registers that have a gap or owe a part, with just those versions and
-  parts (src/holdups.stet). Each of them holds something back, and its "holds" are the furthest that
-  could be read if the others' logs were complete. Each reading point is the lowest of the holds on
-  its register, or else its latest version. Laying the report out as text is only tested.
+  parts, leaving out what's written off (src/holdups.stet). Each of them holds something back, and
+  its "holds" are the furthest that could be read if the others' logs were complete. Each reading
+  point is the lowest of the holds on its register, or else its latest version. Laying the report
+  out as text is only tested.
 
 **Proved of one command's use of the store** (src/store.stet and src/replay.stet):
-- `ingest`, `withdraw` and `publish` save a record of just what they did to the ledger that they
-  loaded, and `cleanup` saves the cleaned ledger. No command saves the withdrawal of a commit that
-  has been read. A segment is saved before the manifest that lists it, under a number that the old
-  one doesn't list. Cleanup removes nothing before its manifest is saved, and the commands that only
-  read save and remove nothing.
+- `ingest`, `withdraw`, `write-off`, `write-off-joint` and `publish` save a record of just what they
+  did to the ledger that they loaded, and `cleanup` saves the cleaned ledger. No command saves the
+  withdrawal of a commit that has been read. A segment is saved before the manifest that lists it,
+  under a number that the old one doesn't list. Cleanup removes nothing before its manifest is
+  saved, and the commands that only read save and remove nothing.
 - Loading applies each listed record to the base, once and in order. Every snapshot in them comes
-  back with the points that were saved. If the base and the records are the ones that were saved,
-  all of the above holds of the loaded ledger, and so a snapshot's totals are the same text.
+  back with the points and losses that were saved. If the base and the records are the ones that
+  were saved, all of the above holds of the loaded ledger, and so a snapshot's totals are the same
+  text.
 - A command that only reads takes no lock, unless reading without it has failed.
 - A record and a manifest decode to what was encoded. For a base that's only tested.
 
@@ -212,22 +227,26 @@ No proof says which name a file is saved under, or that the next command finds i
 crash, or two commands at once.
 
 **Only tested:**
-- Reading the command line and the logs, passing them on, and printing the answers. Totals and
-  reports are compared with a model that tries every choice of reading points, and printed totals
-  with plain sums of the logs.
+- Reading the command line and the logs, passing them on, and printing the answers. Totals, losses
+  and reports are compared with a model that tries every choice of reading points, and printed
+  totals with plain sums of the logs.
 - That after a withdrawal the report's text, and the answer to each later commit, are exactly those
   of a ledger that was never sent the withdrawn one.
+- That once every log has arrived, the report's text is exactly that of a ledger with no write-offs.
 - That a command happens whole or not at all, and lasts. Each one that writes is tried with a
   simulated kill, power cut and disk failure at its file operations, and beside other commands.
 - Real kills. test/kills.sh kills each command that writes at every system call that makes a folder,
   writes, syncs, renames or removes, and is skipped without strace. test/large.sh kills `ingest`,
   `withdraw`, `publish` and `cleanup` as they start to load, start to write and commit, with a
   million commits.
+- Losing a long stretch of a log among a million commits, writing it off and finding it again
+  (test/losses.sh).
 - Which files cleanup removes, that an older manifest is noticed, the messages about a damaged
   store, and reading a store that the first release made.
 
 **Checked at run time:** the checksum of each of the store's files, whenever it's read. It's proved
 that loading one fails if that doesn't match. A repeat is told from a different commit by a 64-bit
 fingerprint. Both catch accidents, and neither stops a forger. Loading also stops, with a panic, if a
-saved commit isn't new, a saved snapshot reuses a name or reads what hasn't arrived, or a saved
-withdrawal names a commit that isn't there or that a snapshot reads.
+saved commit isn't new, a saved snapshot reuses a name or reads a missing version, a saved withdrawal
+names a commit that isn't there or that a snapshot reads, or a saved write-off would be refused or
+names a transaction that's already written off.
