@@ -1,18 +1,18 @@
 # Notes
 
 ## Open questions about the spec
-- Should a write-off ever be taken back? If versions are written off below a mistyped one that's
-  then withdrawn, the register may never really make them. They still count as received, as the
-  ticket says, so they stay in the report's table and in `losses` until it does. Rule 10 is read as
-  covering only logs that have those versions.
+- Should a snapshot that's already published show a later renaming? The ticket says "the totals",
+  but rule 3 outranks it, so a snapshot keeps the names that it was published with, even a slip.
+- Should publishing a name again be refused after a renaming? The ticket doesn't change `publish`,
+  so it still succeeds, and the snapshot keeps its earlier names.
 
 ## Rules that must always hold
 1. The current totals and every snapshot count a joint transaction in all its registers or in none,
    written off or not.
 2. Each register's reading point is the latest that consistency allows, and never moves back. A
    written-off version counts as received, and a written-off transaction holds nothing back.
-3. A published snapshot returns identical totals and losses after new logs, write-offs, cleanup and
-   kills.
+3. A published snapshot returns identical totals and losses after new logs, write-offs, renamings,
+   cleanup and kills.
 4. No catch is lost or counted twice, however late, often or out of order its log arrives.
    Withdrawing a commit that has never been read is the only exception.
 5. A command that's killed has happened completely or not at all, and one that succeeded lasts.
@@ -24,6 +24,8 @@
    had never been sent, except that write-offs stay.
 10. Writing off loses no catch and counts none twice. Once every log has arrived, the current totals
     and the report are as if nothing had been written off.
+11. Renaming loses no catch and counts none twice. Each register's total of each species stays the
+    same.
 
 ## Other rules that a user would notice
 - A published snapshot is never withdrawn, and its name is never given to other reading points. It
@@ -36,6 +38,9 @@
 - Only the versions that are missing at the time are written off. If another in the range is
   withdrawn later, it's missing again. A write-off outlasts the commit that turns up, so a version
   whose commit is withdrawn goes back among the losses.
+- No write-off is ever taken back, even below a mistyped commit that's later withdrawn. Those
+  versions stay in the report's table and in `losses` until the register makes them, so rule 10
+  covers only logs that have them.
 - A written-off transaction stays written off once it's counted, and until all its parts are
   withdrawn. A part that arrives at a written-off version writes its transaction off, even the last.
 - `losses` lists what's written off even beyond a reading point, and joins neighboring versions into
@@ -58,12 +63,16 @@
 - Names are compared byte for byte, even if they look alike. One can't be empty, begin or end with a
   space, or have control characters. An unknown field in a log is refused, and a blank line is
   skipped.
+- A renaming moves the names that are shown as OLD at that moment. After A to B and B to C, renaming
+  B again, even to B, leaves A shown as C. Renaming C to C leaves the names that are shown as C.
+- A renaming only changes the vessel column of the totals. Commits are still compared as they were
+  logged, so a copy with the new spelling is refused, and one with the old is a repeat.
 - Totals are sorted by their columns, and a total of zero has no row. A name that a spreadsheet
   would run as a formula is printed with a ' before it, and so is such a part after a comma.
 - In the report, "This holds north at 3" is how far north could be read if every other register's
   logs were complete. A reading point is the lowest such limit.
 - Publishing a name again succeeds while the reading points and the losses are the same, and is
-  refused otherwise.
+  refused otherwise. Renamings since then don't count, and don't reach the snapshot.
 - `init` leaves an existing store as it is, and no other command makes one.
 - A manifest that's older than the files beside it counts as damage, so restore a backup into an
   empty folder. A stray file with a later segment's name, such as 20270107.segment, is reported in
