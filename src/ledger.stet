@@ -8,6 +8,7 @@ import ./history
 import ./logs { Commit, JointMark }
 import ./reading { Losses, Reading, counts, covers, is_lost_version }
 import ./receipts { Receipts }
+import ./renamings { Renamings }
 import ./runs { Run, Runs }
 
 pub type Ledger {
@@ -15,6 +16,7 @@ pub type Ledger {
   pub readonly joints: Joints = Map(),
   pub readonly histories: Histories = Map(),
   pub readonly snapshots: Map<Text, Reading> = Map(),  // in the order that they were published
+  pub readonly renamings: Renamings = Renamings.new(),
 }
   claim every _, pinned in @snapshots { has_arrived(pinned.points, @registers) }
 
@@ -103,9 +105,11 @@ pub fn Ledger.reading_points(self) -> Points {
   cut.latest_points(@received(), @joints)
 }
 
-// The reading has the latest points, and its losses are just what's written off and not counted.
+// The reading has the latest points and names, and its losses are just what's written off and not
+// counted.
 pub spec fn Ledger.is_current(self, reading: Reading) -> Bool {
   @is_latest(reading.points)
+    and identical(reading.renamings, @renamings)
     and lists_uncounted(reading.losses.joints, @joints, reading.points)
     and every place: Place { is_lost_version(reading.losses, place) == @is_lost(place) }
 }
@@ -119,7 +123,7 @@ pub fn Ledger.reading(self) -> Reading {
 
   points = @reading_points()
   losses = Losses { versions: @lost_versions(), joints: uncounted_joints(@joints, points) }
-  Reading { points, losses }
+  Reading { points, losses, renamings: @renamings }
 }
 
 fn Ledger.lost_versions(self) -> Map<Text, Runs> {
@@ -219,8 +223,8 @@ pub fn Ledger.balances(self, reading: Reading) -> Balances {
 
 pub type NameTaken = other_points | other_losses
 
-// Pins the current reading under a name. Returns false if that name already has it, so that it's
-// safe to publish again after a crash.
+// Pins the current reading under a name. Returns false if that name already has its points and
+// losses, so that it's safe to publish again after a crash.
 pub fn Ledger.publish(edit self, name: Str) -> Bool {
   claim if (old @snapshots).get(name) is some(pinned) {
     succeeds
@@ -608,6 +612,10 @@ pub spec fn has_written_off_joint(was: Ledger, now: Ledger, id: Str) -> Bool {
       other == id or identical(now.joints.get(other), was.joints.get(other))
     }
 }
+
+// Shows a vessel's catch under another name, except in the snapshots that are already published.
+// Returns false if it's already shown so.
+pub fn Ledger.rename_vessel(edit self, from: Text, to: Text) -> Bool { @renamings.rename(from, to) }
 
 // Merges the versions that neither a snapshot nor the current reading can tell apart.
 // Fingerprints and joint transactions stay, so that an old log is still known if it's sent again.

@@ -311,7 +311,8 @@ type Recovery =
   | cleanup
 
 fn Ledger.rows(self, reading: Reading) -> List<List<Text>> {
-  totals.add_up(@balances(reading), Column.all).map(row => row.names + ["{row.kg}"])
+  totals.add_up(@balances(reading), reading.renamings, Column.all)
+    .map(row => row.names + ["{row.kg}"])
 }
 
 data Published { cut: model.Cut, rows: List<List<Text>>, losses: Text }
@@ -387,7 +388,8 @@ test "any run of write-offs agrees with the model, and ends as if there had been
     expect reading.losses.text() == delivered.losses()
 
     // Moving a catch never makes or loses any, so a split transaction would show here.
-    expect totals.add_up(ledger.balances(reading), [:species]).all(row => row.names != ["moved"])
+    expect totals.add_up(ledger.balances(reading), reading.renamings, [:species])
+      .all(row => row.names != ["moved"])
     for name, then in published {
       expect ledger.rows(ledger.snapshots[name]) == then.rows
       expect ledger.snapshots[name].losses.text() == then.losses
@@ -400,4 +402,17 @@ test "any run of write-offs agrees with the model, and ends as if there had been
   expect ledger.rows(ledger.reading()) == never_lost.rows(never_lost.reading())
   expect report.of(ledger).text() == report.of(never_lost).text()
   for name, then in published { expect ledger.rows(ledger.snapshots[name]) == then.rows }
+}
+
+test "a snapshot keeps the names that it was published with" {
+  var ledger = ledger_of([local("a", 1, 5), local("b", 1, 7)])
+  expect ledger.publish("May")
+  expect ledger.rename_vessel("a star", "b star") and ledger.publish("June")
+  expect ledger.rename_vessel("b star", "Rua")
+  expect not ledger.publish(each("May", "June"))
+  if each(false, true) { ledger.clean_up() }
+
+  expect totals.of(ledger, "May", [:vessel]) == "vessel,kg\na star,5\nb star,7\n"
+  expect totals.of(ledger, "June", [:vessel]) == "vessel,kg\nb star,12\n"
+  expect totals.of(ledger, none, [:vessel]) == "vessel,kg\nRua,12\n"
 }

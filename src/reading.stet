@@ -1,6 +1,7 @@
 // Says which commits count: those up to the reading points, except for what's written off.
 import bytes { Bytes }
 import ./cut { Place, Points, Version, includes }
+import ./renamings { Renamings }
 import ./runs { Run, Runs, is_in }
 
 // What's written off and isn't counted.
@@ -20,7 +21,11 @@ pub fn Losses.text(self) -> Text {
 }
 
 // This is all that a snapshot has to pin, since whatever turns up later is among its losses.
-pub data Reading { points: Points, losses: Losses = Losses {} }
+pub data Reading {
+  points: Points,
+  losses: Losses = Losses {},
+  renamings: Renamings = Renamings.new(),
+}
 
 pub Reading is Bytes {
   version = 2

@@ -5,37 +5,44 @@ import csv
 import ./accounts { Account, Balances, reads_the_same }
 import ./ledger { Ledger }
 import ./reading { Reading }
+import ./renamings { Renamings }
 
 pub type Column = register | vessel | species
 
-fn Column.of(self, account: Account) -> Text {
+fn Column.of(self, account: Account, renamings: Renamings) -> Text {
   match self {
     :register => account.register
-    :vessel => account.vessel
+    :vessel => renamings.shown(account.vessel)
     :species => account.species
   }
 }
 
-// The total of the accounts that have these names in the chosen columns.
+// The total of the accounts that are shown with these names in the chosen columns.
 pub data Row { names: List<Text>, kg: i128 }
 
-spec fn kg_under(entries: [MapEntry<Account, i128>], columns: [Column], names: [Text]) -> Int {
-  entries.sum(entry => if is_under(entry.key, columns, names) { entry.value } else { 0 })
+spec fn kg_under(
+  entries: [MapEntry<Account, i128>],
+  renamings: Renamings,
+  columns: [Column],
+  names: [Text],
+) -> Int {
+  entries.sum(entry => if is_under(entry.key, renamings, columns, names) { entry.value } else { 0 })
 }
 
-spec fn is_under(account: Account, columns: [Column], names: [Text]) -> Bool {
-  names == columns.map(column => column.of(account))
+spec fn is_under(account: Account, renamings: Renamings, columns: [Column], names: [Text]) -> Bool {
+  names == columns.map(column => column.of(account, renamings))
 }
 
 // Has a row for each combination of the columns' values whose total isn't zero. The rows are
 // sorted, so they don't depend on the order in which logs arrived.
-pub fn add_up(balances: Balances, columns: [Column]) -> List<Row> {
+pub fn add_up(balances: Balances, renamings: Renamings, columns: [Column]) -> List<Row> {
   claim every row in result {
-    row.kg != 0 and row.kg == kg_under(balances.entry_list(), columns, row.names)
+    row.kg != 0 and row.kg == kg_under(balances.entry_list(), renamings, columns, row.names)
   }
 
   claim every names: List<Text> {
-    kg_under(balances.entry_list(), columns, names) == 0 or any row in result { row.names == names }
+    kg_under(balances.entry_list(), renamings, columns, names) == 0
+      or any row in result { row.names == names }
   }
 
   claim result.strictly_sorted((a, b) => a.names < b.names)
@@ -43,11 +50,15 @@ pub fn add_up(balances: Balances, columns: [Column]) -> List<Row> {
   var totals = Map<List<Text>, i128>()
   for account, kg in balances {
     invariant every names: List<Text> {
-      (totals.get(names) else 0)
-        == kg_under(balances.entry_list()[..balances.size - _rest.size()], columns, names)
+      (totals.get(names) else 0) == kg_under(
+        balances.entry_list()[..balances.size - _rest.size()],
+        renamings,
+        columns,
+        names,
+      )
     }
 
-    totals.get_or_insert(columns.map(column => column.of(account)), 0) += kg
+    totals.get_or_insert(columns.map(column => column.of(account, renamings)), 0) += kg
   }
 
   totals.retain((_, kg) => kg != 0)
@@ -68,8 +79,8 @@ pub fn add_up(balances: Balances, columns: [Column]) -> List<Row> {
   groups.map(names => Row { names, kg: totals[names] })
 }
 
-fn to_csv(balances: Balances, columns: [Column]) -> Text {
-  write(add_up(balances, columns), columns)
+fn to_csv(balances: Balances, renamings: Renamings, columns: [Column]) -> Text {
+  write(add_up(balances, renamings, columns), columns)
 }
 
 fn write(rows: [Row], columns: [Column]) -> Text {
@@ -84,14 +95,15 @@ fn write(rows: [Row], columns: [Column]) -> Text {
 // Reads a snapshot, or else the current reading.
 pub fn of(ledger: Ledger, snapshot: Text?, columns: [Column]) -> Text {
   claim if snapshot is not some(name) {
-    succeeds and result == to_csv(ledger.balances(ledger.reading()), columns)
+    succeeds and result == to_csv(ledger.balances(ledger.reading()), ledger.renamings, columns)
   } else if ledger.snapshots.get(name) is some(pinned) {
-    succeeds and result == to_csv(ledger.balances(pinned), columns)
+    succeeds and result == to_csv(ledger.balances(pinned), pinned.renamings, columns)
   } else {
     fails
   }
 
-  to_csv(ledger.balances(ledger.reading_of(snapshot)), columns)
+  reading = ledger.reading_of(snapshot)
+  to_csv(ledger.balances(reading), reading.renamings, columns)
 }
 
 // Rule 3: while a snapshot keeps its reading and its weights, its totals are the same text.
@@ -111,9 +123,9 @@ pub proof fn snapshot_totals_never_change(
 
   if was.balances(pinned) returns a
       and now.balances(pinned) returns b
-      and add_up(a, columns) returns _
-      and add_up(b, columns) returns _ {
+      and add_up(a, pinned.renamings, columns) returns _
+      and add_up(b, pinned.renamings, columns) returns _ {
     prove every account: Account { a.get(account) == b.get(account) }
-    order_is_ignored(a, b, columns)
+    order_is_ignored(a, b, pinned.renamings, columns)
   }
 }

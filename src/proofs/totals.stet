@@ -1,14 +1,18 @@
 part of totals
 
 // Cleanup and late logs may reorder the accounts.
-proof fn order_is_ignored(a: Balances, b: Balances, columns: [Column]) {
-  require a == b, add_up(a, columns) returns _, add_up(b, columns) returns _
+proof fn order_is_ignored(a: Balances, b: Balances, renamings: Renamings, columns: [Column]) {
+  require a == b, add_up(a, renamings, columns) returns _, add_up(b, renamings, columns) returns _
 
-  claim identical(add_up(a, columns), add_up(b, columns))
+  claim identical(add_up(a, renamings, columns), add_up(b, renamings, columns))
 
   permutation_of_equal_maps(a, b)
 
-  same_members_sorted(add_up(a, columns), add_up(b, columns), (x, y) => x.names < y.names)
+  same_members_sorted(
+    add_up(a, renamings, columns),
+    add_up(b, renamings, columns),
+    (x, y) => x.names < y.names,
+  )
 }
 
 proof fn rows_can_be_sorted(groups: [List<Text>]) {
