@@ -51,16 +51,17 @@ write take turns, and those that only read don't keep them waiting.
 | `withdraw REGISTER VERSION` | Takes out one commit that has never been read. See "Mending a mistake" below. |
 | `write-off REGISTER FIRST LAST` | Stops waiting for the versions in that range that are missing. See "When a log is lost" below. |
 | `write-off-joint ID` | Stops waiting for a joint transaction. |
+| `rename-vessel OLD NEW` | Shows the catch logged as OLD under NEW in the totals. See "When a vessel has two names" below. |
 | `losses` | Lists what's written off and isn't counted, now or at `--snapshot NAME`. |
 | `report` | Prints each register's reading point, and the missing logs with what each holds back. |
 | `totals` | Prints kilograms as CSV, at the latest consistent point or at `--snapshot NAME`. `--by` takes `register`, `vessel` or `species`, and may be repeated. |
-| `publish NAME` | Pins the latest consistent point and its losses as a snapshot. |
+| `publish NAME` | Pins the latest consistent point, its losses and the vessels' names as a snapshot. |
 | `snapshots` | Lists the snapshots and their reading points. |
 | `cleanup` | Merges the old versions that no snapshot needs, and frees their files. |
 
-The exit code is 1 if a log's line, a withdrawal, a write-off or a snapshot's name is refused, 2 for
-a wrong command line, and 3 if a file or the store is missing, damaged or can't be written. It's
-always safe to run a command again after a failure or a kill.
+The exit code is 1 if a log's line, a withdrawal, a write-off, a renaming or a snapshot's name is
+refused, 2 for a wrong command line, and 3 if a file or the store is missing, damaged or can't be
+written. It's always safe to run a command again after a failure or a kill.
 
 ## Logs
 A log has one commit on each line, in JSON:
@@ -152,6 +153,37 @@ keeps the true line out. No command takes a write-off back.
 - `write-off` is refused if LAST is beyond the register's latest received version.
 - `write-off-joint` is refused for an unknown id, or one whose parts have all arrived. If it's already
   written off, the command succeeds and changes nothing.
+
+## When a vessel has two names
+If a vessel changes its name, or is spelled in two ways, show all its catch under one. Going on from
+"Try it":
+
+    $ catches data rename-vessel Aroha Tiare
+    renamed Aroha to Tiare
+    $ catches data totals --by vessel
+    vessel,kg
+    Moana,200
+    Tiare,380
+
+That holds in every register, and for logs that arrive later, so neither name has to be in a log
+yet. Rows that now have the same names become one.
+
+**A snapshot keeps the names that it was published with,** so publish under a new name to show a
+renaming:
+
+    $ catches data totals --by vessel --snapshot May
+    vessel,kg
+    Aroha,500
+    Tiare,80
+
+- Any name that was shown as OLD is now shown as NEW too. After A to B and then B to C, both A and B
+  are shown as C.
+- Renaming OLD again replaces its earlier renaming. After A to B and then A to C, A is shown as C,
+  and B as B.
+- `rename-vessel A A` mends a slip: the catch logged as A is shown as A again. Any other names that
+  the slip took along stay where they are, so rename each of those too.
+- Otherwise, a NEW that's itself shown under another name is refused, and the message gives that name.
+- Repeating the last renaming prints the same and changes nothing.
 
 ## The store
 Each change is a new segment file, and a manifest that's replaced in one rename lists the segments

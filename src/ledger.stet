@@ -615,7 +615,15 @@ pub spec fn has_written_off_joint(was: Ledger, now: Ledger, id: Str) -> Bool {
 
 // Shows a vessel's catch under another name, except in the snapshots that are already published.
 // Returns false if it's already shown so.
-pub fn Ledger.rename_vessel(edit self, from: Text, to: Text) -> Bool { @renamings.rename(from, to) }
+pub fn Ledger.rename_vessel(edit self, from: Text, to: Text) -> Bool {
+  claim has_only_renamed(old self, self)
+
+  @renamings.rename(from, to)
+}
+
+pub spec fn has_only_renamed(was: Ledger, now: Ledger) -> Bool {
+  identical(now, Ledger { ..was, renamings: now.renamings })
+}
 
 // Merges the versions that neither a snapshot nor the current reading can tell apart.
 // Fingerprints and joint transactions stay, so that an old log is still known if it's sent again.

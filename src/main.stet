@@ -29,6 +29,7 @@ type Command =
   | withdraw(register: Name, version: Version)  // take out a commit that has never been read
   | write_off(WriteOff)  // stop waiting for the missing versions in a range
   | write_off_joint(id: Name)  // stop waiting for a joint transaction
+  | rename_vessel(RenameVessel)  // show a vessel's catch under another name in the totals
   | losses(LossesOptions)  // list what's written off and isn't counted
   | report  // print the reading points, and the missing logs that hold them back
   | publish(name: Name)  // pin the latest consistent point as a snapshot
@@ -41,6 +42,8 @@ type Logs = List<cli.FileOrDash> where it.size > 0
 data WriteOff { register: Name, first: Version, last: Version }
   where first <= last, "FIRST is above LAST"
 
+data RenameVessel { from: Name, to: Name }
+
 data LossesOptions {
   snapshot: Name?,  // list them as they were when this snapshot was published
 }
@@ -52,6 +55,7 @@ data TotalsOptions {
 
 Options is cli.Cli { store as "STORE", command as "COMMAND" }
 WriteOff is cli.Cli { register as "REGISTER", first as "FIRST", last as "LAST" }
+RenameVessel is cli.Cli { from as "OLD", to as "NEW" }
 TotalsOptions is cli.Cli { columns as "--by" }
 
 // The command asked for something that can't be done, and the store is as it was.
@@ -168,6 +172,18 @@ fn write_off_joint(folder: Path, id: Text) -> Text {
   "wrote off {id}\n"
 }
 
+fn rename_vessel(folder: Path, from: Text, to: Text) -> Text {
+  store.change(folder, (edit ledger) => {
+    is_new = ledger.rename_vessel(from, to) catch renamed {
+      fail Refusal { message: "{to} is itself shown as {renamed.shown}" }
+    }
+
+    if is_new { :renamed_vessel(from, to) } else { none }
+  })
+
+  "renamed {from} to {to}\n"
+}
+
 fn publish(folder: Path, name: Str) -> Text {
   var reading = Reading { points: Points() }
   store.change(folder, (edit ledger) => {
@@ -241,6 +257,7 @@ fn run(folder: Path, command: Command) -> Text {
     :write_off(asked) =>
       write_off(folder, asked.register, Run { first: asked.first, last: asked.last })
     :write_off_joint(id) => write_off_joint(folder, id)
+    :rename_vessel(asked) => rename_vessel(folder, asked.from, asked.to)
     :losses(options) => show_losses(folder, options.snapshot)
     :report => report.of(store.load(folder)).text()
     :publish(name) => publish(folder, name)

@@ -344,6 +344,91 @@ test "a write-off that's refused or finds nothing leaves the store as it was" wi
   })
 }
 
+// A commit with these vessels, species and weights.
+fn landed(register: Name, version: Version, rows: [(Name, Name, Int)]) -> Commit {
+  changes = rows.map(((vessel, species, kg)) => Change { vessel, species, kg })
+  Commit { register, version, changes }
+}
+
+test "a renamed vessel is shown under one name, even in a log that comes later" with scenarios {
+  cleans_up = each(false, true)
+  scenarios.run(main, autostart: false, () => {
+    write_file("all.log", log_of([
+      landed("north", 1, [("Aroha", "tuna", 500), ("Aroha", "wahoo", 20), ("Moana", "tuna", 70)]),
+      landed("north", 2, [("Arhoa", "tuna", 40), ("Arhoa", "wahoo", -20)]),
+      landed("south", 1, [("Arhoa", "tuna", 5), ("Tiare", "tuna", 100)]),
+    ]))
+    expect catches("init") == ""
+    expect catches("rename-vessel Arhoa Aroha") == "renamed Arhoa to Aroha\n"
+    if cleans_up { _ = catches("cleanup") }
+
+    expect catches("ingest all.log") == "added 3 commits, skipped 0 repeats\n"
+    expect run_command("s rename-vessel Moana Arhoa")
+      == failure(1, "Arhoa is itself shown as Aroha")
+    expect catches("rename-vessel Aroha Tiare") == "renamed Aroha to Tiare\n"
+    expect catches("totals") == """
+      register,vessel,species,kg
+      north,Moana,tuna,70
+      north,Tiare,tuna,540
+      south,Tiare,tuna,105
+
+      """
+
+    expect catches("publish June") == "June: north at 2, south at 1\n"
+    if cleans_up { _ = catches("cleanup") }
+
+    expect catches("totals --snapshot June --by vessel") == "vessel,kg\nMoana,70\nTiare,645\n"
+  })
+}
+
+test "a slip is mended even after cleanup, and no published snapshot changes" with scenarios {
+  cleans_up = each(false, true)
+  with_store(() => {
+    _ = catches("ingest b.log")
+    joined = "vessel,kg\nb star,610\n"
+    transcript: List<(Text, Text)> = [
+      ("publish May", "May: a at 3, b at 2\n"),
+      ("rename-vessel 'a star' 'b star'", "renamed a star to b star\n"),
+      ("totals --by vessel", joined),
+      ("publish May", "May: a at 3, b at 2\n"),
+      ("totals --snapshot May", after_b),
+      ("publish June", "June: a at 3, b at 2\n"),
+      ("rename-vessel 'a star' 'a star'", "renamed a star to a star\n"),
+      ("totals", after_b),
+      ("totals --snapshot June --by vessel", joined),
+    ]
+    for (command, output) in transcript {
+      expect catches(command) == output
+      if cleans_up { _ = catches("cleanup") }
+      power_loss()
+    }
+  })
+}
+
+test "commits are compared as they were logged, whatever is renamed" with scenarios {
+  with_store(() => {
+    expect catches("rename-vessel -- 'a star' -x") == "renamed a star to -x\n"
+    expect catches("ingest a.log") == "added 0 commits, skipped 3 repeats\n"
+    respelled = log_of([caught_by("-x", local("a", 1, 500))])
+    expect run_command("s ingest -", input: respelled).exit_code == 1
+  })
+}
+
+test "a renaming that's refused or repeated leaves the store as it was" with scenarios {
+  with_store(() => {
+    _ = catches("rename-vessel A B")
+    manifest = read_file_bytes("s/manifest")
+    expect catches("rename-vessel A B") == "renamed A to B\n"
+    expect catches("rename-vessel B B") == "renamed B to B\n"
+    expect run_command("s rename-vessel B A") == failure(1, "A is itself shown as B")
+    for names in ["", "A", "A B C", "'' B", "A ''", "'A ' B", "A ' B'", "A 'B\tC'"] {
+      expect run_command("s rename-vessel {names}").exit_code == 2
+    }
+
+    expect read_file_bytes("s/manifest") == manifest
+  })
+}
+
 test "a missing or damaged store is reported" with scenarios {
   with_store(() => {
     expect run_command("other {each("totals", "ingest a.log", "withdraw a 2")}")
@@ -361,6 +446,7 @@ const store_commands: List<Text> = [
   "withdraw a 2",
   "write-off a 1 3",
   "write-off-joint t1",
+  "rename-vessel A B",
   "losses",
   "report",
   "publish June",
@@ -475,6 +561,19 @@ test "a version can be written off in a store that the first release made" with 
     expect catches("losses") == "east version 3\n"
     expect catches("losses --snapshot {each("May", "June")}") == "Nothing is written off.\n"
     expect catches("publish July") == "July: east at 4, north at 3, south at 1\n"
+  })
+}
+
+test "a vessel can be renamed in a store that the first release made" with scenarios {
+  scenarios.run(main, autostart: false, () => {
+    for (name, contents) in first_store { write_file("s/{name}", contents) }
+    _ = catches("rename-vessel Aroha Tiare")
+    if each(false, true) { _ = catches("cleanup") }
+
+    expect catches("totals --by vessel") == "vessel,kg\nMoana,200\nTiare,380\n"
+    expect catches("totals --snapshot May --by vessel") == "vessel,kg\nAroha,500\nTiare,80\n"
+    expect catches("totals --snapshot June --by vessel")
+      == "vessel,kg\nAroha,250\nMoana,200\nTiare,130\n"
   })
 }
 

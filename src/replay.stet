@@ -9,6 +9,7 @@ spec fn describes(record: Record, was: Ledger, now: Ledger) -> Bool {
     :withdrew(place) => has_removed(was, now, place)
     :wrote_off(register, range) => has_written_off(was, now, register, range)
     :wrote_off_joint(id) => has_written_off_joint(was, now, id)
+    :renamed_vessel(_, _) => has_only_renamed(was, now)
   }
 }
 
@@ -51,6 +52,9 @@ fn apply(edit ledger: Ledger, record: Record) {
         panic("a transaction is only written off once, while it awaits a part")
       }
     }
+    :renamed_vessel(from, to) => _ = ledger.rename_vessel(from, to) catch _ {
+      panic("a renaming is only saved when it has been accepted")
+    }
   }
 }
 
@@ -64,6 +68,7 @@ spec fn accepted_after(earlier: Accepted, records: [Record]) -> Accepted {
     :withdrew(place) => rules.after_withdrawal(before, place)
     :wrote_off(register, range) => rules.after_write_off(before, register, range)
     :wrote_off_joint(id) => rules.after_joint_write_off(before, id)
+    :renamed_vessel(_, _) => before
   }
 }
 

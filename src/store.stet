@@ -16,8 +16,8 @@ import io
 import xxh
 import ./cut { Place }
 import ./ledger {
-  Ledger, has_cleaned_up, has_pinned, has_removed, has_written_off, has_written_off_joint,
-  keeps_snapshots,
+  Ledger, has_cleaned_up, has_only_renamed, has_pinned, has_removed, has_written_off,
+  has_written_off_joint, keeps_snapshots,
 }
 import ./logs { Commit }
 import ./reading { Reading }
@@ -30,6 +30,7 @@ pub type Record =
   | withdrew(Place)
   | wrote_off(register: Text, range: Run)
   | wrote_off_joint(id: Text)
+  | renamed_vessel(from: Text, to: Text)
 
 Record is Bytes { is_saved = true }
 
