@@ -1,6 +1,6 @@
 import ./cut { Version }
 import ./logs { Name }
-import ./model { Event, Island, Kg, Model }
+import ./model { Event, Island, Kg, Model, VesselName }
 import ./report
 import ./samples { ledger_of, local, part }
 import ./totals { Column }
@@ -415,4 +415,31 @@ test "a snapshot keeps the names that it was published with" {
   expect totals.of(ledger, "May", [:vessel]) == "vessel,kg\na star,5\nb star,7\n"
   expect totals.of(ledger, "June", [:vessel]) == "vessel,kg\nb star,12\n"
   expect totals.of(ledger, none, [:vessel]) == "vessel,kg\nRua,12\n"
+}
+
+test "any run of renamings agrees with the model, and keeps each register's catch" (
+  events: [Event; 8],
+  steps: [(VesselName, VesselName); 12],
+) {
+  var delivered = Model { commits: model.commits_of(events) }
+  var ledger = ledger_of(delivered.commits), published = List<Text>()
+  cut = delivered.latest()
+  by_species = totals.of(ledger, none, [:register, :species])
+  for number, (from, to) in steps {
+    expect ledger.publish("p{number}")
+    published.push(totals.of(ledger, none, Column.all))
+    if delivered.rename(from, to) {
+      _ = ledger.rename_vessel(from.name, to.name)
+      expect not ledger.rename_vessel(from.name, to.name)
+    } else {
+      expect ledger.rename_vessel(from.name, to.name) fails refusal
+        and refusal.shown == delivered.shown[Int(to)].name
+    }
+
+    ledger = bytes.try_decode<Ledger>(bytes.encode(ledger)) else panic("a base reads back")
+    expect ledger.rows(ledger.reading()) == delivered.totals(cut)
+    expect totals.of(ledger, none, [:register, :species]) == by_species
+  }
+
+  for number, text in published { expect totals.of(ledger, "p{number}", Column.all) == text }
 }

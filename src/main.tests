@@ -7,7 +7,7 @@ import server/scenarios {
 import tasks
 import xxh
 import ./logs { Change, Commit, Name }
-import ./model { Events, Island, Model, Withdrawal }
+import ./model { Events, Island, Model, VesselName, Withdrawal }
 import ./samples { local, log_of, part }
 
 // Runs a command on the store s, which has to succeed, and returns what it prints.
@@ -628,6 +628,21 @@ test "whatever fails, a write-off is made whole or not at all" with scenarios {
   })
 }
 
+test "whatever fails, a renaming is made whole or not at all" with scenarios {
+  set_time_limit(120s)
+  with_store(() => {
+    for command in ["ingest b.log", "rename-vessel 'a star' 'b star'", "publish May"] {
+      _ = catches(command)
+    }
+
+    if each(false, true) { _ = catches("cleanup") }
+    check_all_or_nothing("s rename-vessel 'b star' Rua", reads: [
+      "s totals",
+      "s totals --snapshot May",
+    ])
+  })
+}
+
 test "whatever fails, a snapshot is published whole or not at all" with scenarios {
   with_store(() => check_all_or_nothing("s publish May", reads: [
     "s snapshots",
@@ -704,6 +719,19 @@ test "a write-off and another command at once act as if one ran after the other"
   })
 }
 
+test "a renaming and another command at once act as if one ran after the other" with scenarios {
+  first = "s rename-vessel 'a star' Rua"
+  second = each(
+    first,
+    "s rename-vessel Rua 'a star'",
+    "s rename-vessel Rua Toru",
+    "s ingest b.log",
+    "s publish May",
+    "s cleanup",
+  )
+  with_store(() => check_concurrent(first, second, reads: ["s totals", "s totals --snapshot May"]))
+}
+
 test "a reader never finds its files cleaned away" with scenarios {
   with_store(() => {
     _ = catches("ingest b.log")
@@ -758,6 +786,7 @@ type Step =
   | withdraw(u8)          // any one commit, which may have been read or never sent
   | write_off(u8)         // a register's versions up to any one commit's
   | write_off_joint(u8)   // any one commit's transaction
+  | rename(from: VesselName, to: VesselName)
   | publish
   | cleanup
   | lose_power
@@ -811,6 +840,8 @@ test "any run of commands agrees with the model" (events: Events, steps: Steps) 
           expect run_command("s write-off-joint {id}").exit_code
             == if delivered.write_off_joint(id) { 0 } else { 1 }
         }
+        :rename(from, to) => expect run_command("s rename-vessel {from.name} {to.name}").exit_code
+          == if delivered.rename(from, to) { 0 } else { 1 }
         :publish => {
           _ = catches("publish p{published.size}")
           published.push((delivered.totals(delivered.latest()), delivered.losses()))

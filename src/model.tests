@@ -4,6 +4,7 @@ import ./logs { Change, Commit, JointMark }
 
 pub type Island = a | b | c
 pub type Vessel = aroha | moana
+pub type VesselName = aroha | kiri | moana | tiare  // No log has kiri or tiare.
 pub type Kg = Int where -3 <= it <= 3
 pub type Lag = Int where 0 <= it <= 2
 
@@ -66,6 +67,7 @@ pub data Model {
   commits: List<Commit> = [],
   versions: List<(Text, Int)> = [],
   ids: List<Text> = [],
+  shown: List<VesselName> = copy VesselName.all,  // by the position of the name that's logged
 }
 
 pub fn Model.deliver(edit self, commit: Commit) {
@@ -93,6 +95,18 @@ pub fn Model.write_off_joint(edit self, id: Text) -> Bool {
   if @parts(id).size == mark.registers.size { return false }
   @ids.push(id)
   true
+}
+
+// Returns false for a refusal.
+pub fn Model.rename(edit self, from: VesselName, to: VesselName) -> Bool {
+  if from != to and @shown[Int(to)] != to { return false }
+  @shown = @shown.map(name => if name == from { to } else { name })
+  @shown[Int(from)] = to
+  true
+}
+
+fn Model.is_shown_as(self, logged: Str, vessel: VesselName) -> Bool {
+  VesselName.all.any(each => each.name == logged and @shown[Int(each)] == vessel)
 }
 
 pub type Withdrawal = withdrawn | already_read | nothing
@@ -206,18 +220,18 @@ pub fn Model.losses(self) -> Text {
 pub fn Model.totals(self, cut: Cut) -> List<List<Text>> {
   var rows = List<List<Text>>()
   for register in ["a", "b", "c"] {
-    for vessel in ["aroha", "moana"] {
+    for vessel in VesselName.all {
       for species in ["landed", "moved"] {
         kg = @commits
           .filter(commit => commit.register == register and @is_counted(commit, cut))
           .flat_map(commit => copy commit.changes)
-          .sum(change => if change.vessel == vessel and change.species == species {
+          .sum(change => if @is_shown_as(change.vessel, vessel) and change.species == species {
             change.kg
           } else {
             0
           })
 
-        if kg != 0 { rows.push([register, vessel, species, "{kg}"]) }
+        if kg != 0 { rows.push([register, vessel.name, species, "{kg}"]) }
       }
     }
   }

@@ -89,6 +89,16 @@ kill_everywhere publish July
 kill_everywhere ingest found.log
 kill_everywhere cleanup
 
+# The second renaming takes the first one's name along.
+kill_everywhere rename-vessel Aroha Moana
+kill_everywhere rename-vessel Moana Tiare
+kill_everywhere cleanup
+
+"$PROGRAM" site/store totals --by vessel > out
+printf 'vessel,kg\nTiare,549\n' | diff - out
+"$PROGRAM" site/store totals --by vessel --snapshot July > out
+printf 'vessel,kg\nAroha,540\n' | diff - out
+
 "$PROGRAM" site/store totals --by register --snapshot July > out
 printf 'register,kg\nnorth,340\nsouth,200\n' | diff - out
 "$PROGRAM" site/store losses --snapshot July > out

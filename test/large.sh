@@ -134,10 +134,14 @@ grep -F '"t100000"' late.log > withdrawn.log
 echo 'added 2 commits, skipped 300,000 repeats' | diff - out
 expect_tuna 1000020
 
+# v0 and v1 each have 335 of the landings.
+"$PROGRAM" store rename-vessel v0 v1 > /dev/null
+
 size_before=$(cat store/* | wc -c)
 kill_and_finish cleanup
 [ "$(cat store/* | wc -c)" -lt "$size_before" ]
 [ "$(ls -A store | wc -l)" -eq 3 ]
 expect_tuna 1000020
 expect_tuna 300003 --snapshot second
+[ "$("$PROGRAM" store totals --by vessel | grep '^v[01],')" = v1,2010 ]
 "$PROGRAM" store report | grep -qF 'Nothing is held back.'
