@@ -8,7 +8,7 @@ import ./history
 import ./logs { Commit, JointMark }
 import ./reading { Losses, Reading, counts, covers, is_lost_version }
 import ./receipts { Receipts }
-import ./renamings { Renamings }
+import ./renamings { Renamings, has_renamed }
 import ./runs { Run, Runs }
 
 pub type Ledger {
@@ -316,6 +316,7 @@ pub spec fn has_accepted(was: Ledger, now: Ledger, commit: Commit) -> Bool {
     and has_same_write_offs(was, now)
     and has_added(was.histories, now.histories, commit, commit.changes)
     and identical(now.snapshots, was.snapshots)
+    and identical(now.renamings, was.renamings)
     // So a reading point never moves back.
     and (every points: Points {
       if was.is_consistent(points) { now.is_consistent(points) }
@@ -482,6 +483,7 @@ pub spec fn has_removed(was: Ledger, now: Ledger, place: Place) -> Bool {
     and has_removed_changes(was.histories, now.histories, place)
     and has_removed_part(was.joints, now.joints, place)
     and identical(now.snapshots, was.snapshots)
+    and identical(now.renamings, was.renamings)
     // So a reading point that's short of the commit doesn't move.
     and every points: Points {
       if not cut.includes(points, place) {
@@ -616,13 +618,18 @@ pub spec fn has_written_off_joint(was: Ledger, now: Ledger, id: Str) -> Bool {
 // Shows a vessel's catch under another name, except in the snapshots that are already published.
 // Returns false if it's already shown so.
 pub fn Ledger.rename_vessel(edit self, from: Text, to: Text) -> Bool {
-  claim has_only_renamed(old self, self)
+  claim succeeds == (from == to or (old @renamings).shown(to) == to)
+  claim if succeeds { has_renamed_vessel(old self, self, from, to) }
+  claim if succeeds { result == ((old @renamings).shown(from) != to) }
+  claim if fails or not result { identical(self, old self) }
 
   @renamings.rename(from, to)
 }
 
-pub spec fn has_only_renamed(was: Ledger, now: Ledger) -> Bool {
+// Nothing is different but the names that are shown.
+pub spec fn has_renamed_vessel(was: Ledger, now: Ledger, from: Text, to: Text) -> Bool {
   identical(now, Ledger { ..was, renamings: now.renamings })
+    and has_renamed(was.renamings, now.renamings, from, to)
 }
 
 // Merges the versions that neither a snapshot nor the current reading can tell apart.

@@ -9,7 +9,7 @@ spec fn describes(record: Record, was: Ledger, now: Ledger) -> Bool {
     :withdrew(place) => has_removed(was, now, place)
     :wrote_off(register, range) => has_written_off(was, now, register, range)
     :wrote_off_joint(id) => has_written_off_joint(was, now, id)
-    :renamed_vessel(_, _) => has_only_renamed(was, now)
+    :renamed_vessel(from, to) => has_renamed_vessel(was, now, from, to)
   }
 }
 
@@ -72,6 +72,13 @@ spec fn accepted_after(earlier: Accepted, records: [Record]) -> Accepted {
   }
 }
 
+// The name that a vessel is shown under, after the records.
+spec fn shown_after(earlier: Renamings, records: [Record], logged: Text) -> Text {
+  last = records.last() else return earlier.shown(logged)
+  before = shown_after(earlier, records[..records.size - 1], logged)
+  if last is :renamed_vessel(from, to) { after_renaming(logged, before, from, to) } else { before }
+}
+
 // Each snapshot has the reading that was current after the records before it, and each withdrawn
 // commit lay beyond the points then.
 spec fn were_fair(earlier: Accepted, records: [Record]) -> Bool {
@@ -82,11 +89,15 @@ spec fn were_fair(earlier: Accepted, records: [Record]) -> Bool {
     and (last is not :withdrew(place) or is_unread(accepted_after(earlier, before), place))
 }
 
-// The ledger has its earlier snapshots and those in the records, and stands for what they accepted.
+// The ledger has its earlier snapshots and renamings and those in the records, and stands for what
+// they accepted.
 spec fn has_replayed(was: Ledger, now: Ledger, records: [Record]) -> Bool {
   keeps_snapshots(was, now)
     and (every record in records {
       record is not :published(name, reading) or now.has_snapshot(name, reading)
+    })
+    and (every logged: Text {
+      now.renamings.shown(logged) == shown_after(was.renamings, records, logged)
     })
     and every earlier: Accepted {
       if stands_for(was, earlier) and were_fair(earlier, records) {

@@ -12,8 +12,8 @@ import ./cut { Joints, Place, Points, Version, includes, is_at_or_before, point_
 import ./history { Entry }
 import ./ledger {
   Ledger, has_accepted, has_arrived, has_cleaned_up, has_part_from, has_pinned, has_removed,
-  has_removed_part, has_written_off, has_written_off_joint, is_between, is_joint_written_off,
-  lists_uncounted, place_of, unbroken_to,
+  has_removed_part, has_renamed_vessel, has_written_off, has_written_off_joint, is_between,
+  is_joint_written_off, lists_uncounted, place_of, unbroken_to,
 }
 import ./logs { Commit }
 import ./reading { Reading, counts, covers, is_lost_part, is_lost_version }
@@ -331,9 +331,11 @@ pub proof fn holds_after_add(was: Ledger, now: Ledger, before: Accepted, commit:
 
 // The ledger has accepted just these commits since, in this order.
 pub spec fn has_ingested(was: Ledger, now: Ledger, commits: [Commit]) -> Bool {
-  identical(now.snapshots, was.snapshots) and every earlier: Accepted {
-    if stands_for(was, earlier) { stands_for(now, after_commits(earlier, commits)) }
-  }
+  identical(now.snapshots, was.snapshots)
+    and identical(now.renamings, was.renamings)
+    and every earlier: Accepted {
+      if stands_for(was, earlier) { stands_for(now, after_commits(earlier, commits)) }
+    }
 }
 
 pub proof fn ingests_one_more(
@@ -430,6 +432,19 @@ pub proof fn holds_after_joint_write_off(was: Ledger, now: Ledger, before: Accep
 
   prove records(now, after_joint_write_off(before, id))
   prove takes_nothing_back(before, after_joint_write_off(before, id))
+}
+
+// Rule 11: every catch is still counted once, under the name that it was logged with.
+pub proof fn holds_after_renaming(
+  was: Ledger,
+  now: Ledger,
+  accepted: Accepted,
+  from: Text,
+  to: Text,
+) {
+  require stands_for(was, accepted), has_renamed_vessel(was, now, from, to)
+
+  claim stands_for(now, accepted)
 }
 
 // Rule 4: a commit is only refused if it clashes with an earlier one, however late it comes.

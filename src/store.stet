@@ -16,11 +16,12 @@ import io
 import xxh
 import ./cut { Place }
 import ./ledger {
-  Ledger, has_cleaned_up, has_only_renamed, has_pinned, has_removed, has_written_off,
+  Ledger, has_cleaned_up, has_pinned, has_removed, has_renamed_vessel, has_written_off,
   has_written_off_joint, keeps_snapshots,
 }
 import ./logs { Commit }
 import ./reading { Reading }
+import ./renamings { Renamings, after_renaming }
 import ./rules { Accepted, has_ingested, is_current, is_unread, stands_for }
 import ./runs { Run }
 

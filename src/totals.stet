@@ -129,3 +129,37 @@ pub proof fn snapshot_totals_never_change(
     order_is_ignored(a, b, pinned.renamings, columns)
   }
 }
+
+// A register's catch of one species, by all its vessels.
+spec fn kg_in_accounts(entries: [MapEntry<Account, i128>], register: Text, species: Text) -> Int {
+  entries.sum(entry => if entry.key.register == register and entry.key.species == species {
+    entry.value
+  } else {
+    0
+  })
+}
+
+// The same, from rows that have all three columns.
+spec fn kg_in_rows(rows: [Row], register: Text, species: Text) -> Int {
+  rows.sum(row => if row.names.get(0) == register and row.names.get(2) == species {
+    row.kg
+  } else {
+    0
+  })
+}
+
+// Rule 11: whatever is renamed, a register's rows for a species add up to its catch of it.
+pub proof fn renaming_keeps_each_catch(
+  balances: Balances,
+  renamings: Renamings,
+  register: Text,
+  species: Text,
+) {
+  claim if add_up(balances, renamings, Column.all) returns rows {
+    kg_in_rows(rows, register, species) == kg_in_accounts(balances.entry_list(), register, species)
+  }
+
+  if add_up(balances, renamings, Column.all) returns all_rows {
+    rows_add_up(balances.entry_list(), renamings, all_rows, register, species)
+  }
+}

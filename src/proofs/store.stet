@@ -25,7 +25,7 @@ proof fn replays_one_more(
       :withdrew(place) => rules.holds_after_removal(was, now, so_far, place)
       :wrote_off(register, range) => rules.holds_after_write_off(was, now, so_far, register, range)
       :wrote_off_joint(id) => rules.holds_after_joint_write_off(was, now, so_far, id)
-      :renamed_vessel(_, _) => {}
+      :renamed_vessel(from, to) => rules.holds_after_renaming(was, now, so_far, from, to)
     }
   }
 }
