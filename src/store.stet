@@ -254,7 +254,6 @@ fn replay(folder: Path, manifest: Manifest) -> Ledger {
     record = load_record(folder, segment)
     apply(edit ledger, record)
     proof replays_one_more(start, was, ledger, records, record)
-    prove identical(records_read(), records + [record])
   }
 
   ledger

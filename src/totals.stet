@@ -125,7 +125,6 @@ pub proof fn snapshot_totals_never_change(
       and now.balances(pinned) returns b
       and add_up(a, pinned.renamings, columns) returns _
       and add_up(b, pinned.renamings, columns) returns _ {
-    prove every account: Account { a.get(account) == b.get(account) }
     order_is_ignored(a, b, pinned.renamings, columns)
   }
 }

@@ -63,10 +63,7 @@ proof fn rows_add_up(
     }
 
     prove kg_named(rows, group) == kg_under(entries, renamings, Column.all, group)
-    prove other_entries.size + other_rows.size < entries.size + rows.size
     rows_add_up(other_entries, renamings, other_rows, register, species)
-    prove kg_in_rows(other_rows, register, species)
-      == kg_in_accounts(other_entries, register, species)
   }
 }
 
