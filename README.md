@@ -189,8 +189,9 @@ renaming:
 Each change is a new segment file, and a manifest that's replaced in one rename lists the segments
 with their checksums. The last segment file is empty, and shows that the manifest is the latest. An
 older manifest is reported as damage, so restore a backup whole, into an empty folder. Earlier
-releases' stores open as they are. But once this release has published, written off or cleaned up, a
-release that has no `write-off` refuses the store.
+releases' stores open as they are. But once this release has published, renamed or cleaned up, a
+release that has no `rename-vessel` refuses the store. One that has no `write-off` also refuses it
+after a write-off.
 
 Every command reads the whole store into memory. With a million commits that takes a second or two
 and up to 550 MB, and a report takes five seconds if nearly all are held back by 50 registers at
@@ -214,11 +215,11 @@ and not withdrawn (src/rules.stet):
   off or not.
 - The losses are just the written-off versions that have no commit, and the written-off transactions
   that aren't counted, with their arrived parts. Sorting and printing them are only tested.
-- A new snapshot gets those points and losses, and publishing changes nothing else. A name is
-  refused just when it's already pinned with other points or losses.
-- Now and at every snapshot, each vessel's weight is the sum of its changes in the commits that are
-  counted there, each counted once. That holds after any new commits, withdrawals, write-offs,
-  snapshots and cleanups. That cleanup frees anything is only tested.
+- A new snapshot gets those points and losses and the vessels' current names, and publishing changes
+  nothing else. A name is refused just when it's already pinned with other points or losses.
+- Now and at every snapshot, each logged vessel's weight is the sum of its changes in the commits
+  that are counted there, each counted once. That holds after any new commits, withdrawals,
+  write-offs, renamings, snapshots and cleanups. That cleanup frees anything is only tested.
 - A write-off is refused just as "When a log is lost" says, and then changes nothing. Otherwise it
   marks just the range's missing versions, or the one transaction. A part that turns up at a
   written-off version marks its transaction too. The count that `write-off` prints is only tested.
@@ -232,10 +233,15 @@ and not withdrawn (src/rules.stet):
   every snapshot stay as they were, and this whole list goes on to hold of the other commits, as if
   that one had never been sent. Every write-off stays, but for a forgotten transaction's. That a
   forgotten register leaves the report's table is only tested.
+- A renaming is refused just as "When a vessel has two names" says. If it's refused or repeated,
+  nothing changes. Otherwise OLD and the names that were shown as OLD are shown as NEW, and nothing
+  else changes. Nothing but a renaming changes a name. The name that a refusal gives is only tested.
+- Whatever is renamed, a register's rows for a species in the full totals add up to its catch of
+  that species. That the rows have the new names is only tested.
 - The totals have one row for each group whose weights don't add up to zero, with that sum, in
   order. A snapshot keeps its losses, and its totals are the same text, after new commits,
-  withdrawals, write-offs, snapshots and cleanups. Picking a column's value and writing the rows as
-  CSV are only tested.
+  withdrawals, write-offs, renamings, snapshots and cleanups. Picking a column's value and writing
+  the rows as CSV are only tested.
 - The report names just the registers that have a gap or owe a part, with just those versions and
   parts, leaving out what's written off (src/holdups.stet). Each of them holds something back, and
   its "holds" are the furthest that could be read if the others' logs were complete. Each reading
@@ -243,15 +249,15 @@ and not withdrawn (src/rules.stet):
   out as text is only tested.
 
 **Proved of one command's use of the store** (src/store.stet and src/replay.stet):
-- `ingest`, `withdraw`, `write-off`, `write-off-joint` and `publish` save a record of just what they
-  did to the ledger that they loaded, and `cleanup` saves the cleaned ledger. No command saves the
-  withdrawal of a commit that has been read. A segment is saved before the manifest that lists it,
-  under a number that the old one doesn't list. Cleanup removes nothing before its manifest is
-  saved, and the commands that only read save and remove nothing.
+- `ingest`, `withdraw`, `write-off`, `write-off-joint`, `rename-vessel` and `publish` save a record
+  of just what they did to the ledger that they loaded, and `cleanup` saves the cleaned ledger. No
+  command saves the withdrawal of a commit that has been read. A segment is saved before the manifest
+  that lists it, under a number that the old one doesn't list. Cleanup removes nothing before its
+  manifest is saved, and the commands that only read save and remove nothing.
 - Loading applies each listed record to the base, once and in order. Every snapshot in them comes
-  back with the points and losses that were saved. If the base and the records are the ones that
-  were saved, all of the above holds of the loaded ledger, and so a snapshot's totals are the same
-  text.
+  back with the points, losses and names that were saved, and the current names are the base's after
+  each saved renaming. If the base and the records are the ones that were saved, all of the above
+  holds of the loaded ledger, and so a snapshot's totals are the same text.
 - A command that only reads takes no lock, unless reading without it has failed.
 - A record and a manifest decode to what was encoded. For a base that's only tested.
 
@@ -280,5 +286,5 @@ crash, or two commands at once.
 that loading one fails if that doesn't match. A repeat is told from a different commit by a 64-bit
 fingerprint. Both catch accidents, and neither stops a forger. Loading also stops, with a panic, if a
 saved commit isn't new, a saved snapshot reuses a name or reads a missing version, a saved withdrawal
-names a commit that isn't there or that a snapshot reads, or a saved write-off would be refused or
-names a transaction that's already written off.
+names a commit that isn't there or that a snapshot reads, a saved renaming would be refused, or a
+saved write-off would be refused or names a transaction that's already written off.
