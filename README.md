@@ -116,8 +116,8 @@ example/loss/, north's versions 2 to 4 are lost, and with them its part of a mov
 Neither command implies the other. The versions now count as received and empty. The move holds
 nothing back, and none of it is counted until all its parts have arrived and are read.
 
-**Totals may be off by what's lost,** in either direction, so give out `losses` with them. Here south
-is short of the 200 kg that it took over, and north still has them.
+**Totals may be off by what's lost,** in either direction, so give out `losses` with them. Here
+south is short of the 200 kg that it took over, and north still has them.
 
 If the log turns up, ingest it as usual. It completes move-1, which is then counted. It also has a
 part of move-2, which is written off in its turn, so that no reading point moves back:
@@ -151,8 +151,8 @@ the report. Writing that off lets the false commit be read, and then it can neve
 keeps the true line out. No command takes a write-off back.
 
 - `write-off` is refused if LAST is beyond the register's latest received version.
-- `write-off-joint` is refused for an unknown id, or one whose parts have all arrived. If it's already
-  written off, the command succeeds and changes nothing.
+- `write-off-joint` is refused for an unknown id, or one whose parts have all arrived. If it's
+  already written off, the command succeeds and changes nothing.
 
 ## When a vessel has two names
 If a vessel changes its name, or is spelled in two ways, show all its catch under one. Going on from
@@ -182,7 +182,8 @@ renaming:
   and B as B.
 - `rename-vessel A A` mends a slip: the catch logged as A is shown as A again. Any other names that
   the slip took along stay where they are, so rename each of those too.
-- Otherwise, a NEW that's itself shown under another name is refused, and the message gives that name.
+- Otherwise, a NEW that's itself shown under another name is refused, and the message gives that
+  name.
 - Repeating the last renaming prints the same and changes nothing.
 
 ## The store
@@ -195,8 +196,8 @@ after a write-off.
 
 Every command reads the whole store into memory. With a million commits that takes a second or two
 and up to 550 MB, and a report takes five seconds if nearly all are held back by 50 registers at
-once, and longer with more of them. Each withdrawal adds about 15 ms until the next cleanup, and each
-`write-off` up to about 10 ms. After `cleanup` it takes a tenth or two of a second and 80 MB.
+once, and longer with more of them. Each withdrawal adds about 15 ms until the next cleanup, and
+each `write-off` up to about 10 ms. After `cleanup` it takes a tenth or two of a second and 80 MB.
 
 Keep the store on a local disk. On a network share, its lock may not keep out other machines.
 
@@ -251,9 +252,9 @@ and not withdrawn (src/rules.stet):
 **Proved of one command's use of the store** (src/store.stet and src/replay.stet):
 - `ingest`, `withdraw`, `write-off`, `write-off-joint`, `rename-vessel` and `publish` save a record
   of just what they did to the ledger that they loaded, and `cleanup` saves the cleaned ledger. No
-  command saves the withdrawal of a commit that has been read. A segment is saved before the manifest
-  that lists it, under a number that the old one doesn't list. Cleanup removes nothing before its
-  manifest is saved, and the commands that only read save and remove nothing.
+  command saves the withdrawal of a commit that has been read. A segment is saved before the
+  manifest that lists it, under a number that the old one doesn't list. Cleanup removes nothing
+  before its manifest is saved, and the commands that only read save and remove nothing.
 - Loading applies each listed record to the base, once and in order. Every snapshot in them comes
   back with the points, losses and names that were saved, and the current names are the base's after
   each saved renaming. If the base and the records are the ones that were saved, all of the above
@@ -284,7 +285,7 @@ crash, or two commands at once.
 
 **Checked at run time:** the checksum of each of the store's files, whenever it's read. It's proved
 that loading one fails if that doesn't match. A repeat is told from a different commit by a 64-bit
-fingerprint. Both catch accidents, and neither stops a forger. Loading also stops, with a panic, if a
-saved commit isn't new, a saved snapshot reuses a name or reads a missing version, a saved withdrawal
-names a commit that isn't there or that a snapshot reads, a saved renaming would be refused, or a
-saved write-off would be refused or names a transaction that's already written off.
+fingerprint. Both catch accidents, and neither stops a forger. Loading also stops, with a panic, if
+a saved commit isn't new, a saved snapshot reuses a name or reads a missing version, a saved
+withdrawal names a commit that isn't there or that a snapshot reads, a saved renaming would be
+refused, or a saved write-off would be refused or names a transaction that's already written off.
