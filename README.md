@@ -202,76 +202,101 @@ each `write-off` up to about 10 ms. After `cleanup` it takes a tenth or two of a
 Keep the store on a local disk. On a network share, its lock may not keep out other machines.
 
 ## What's proved and what's tested
-The proofs cover every input, as long as memory lasts. They begin at a parsed commit, and each item
-says where it stops.
+The proofs are about a store's contents in memory, and about what one command saves and loads. There
+they cover every input. They all share these gaps:
+- They say that an answer is right, and not that there is one. A command could still panic or run
+  out of memory.
+- Reading the command line and the logs, passing them on, and printing the answers are only tested.
+  Printing includes the CSV, the report's layout, the order of the losses, and each message with its
+  counts and names.
+- No proof says that the next command finds what this one saved, or covers a kill, two commands at
+  once or a change of release. So **that anything lasts from one command to the next is only
+  tested,** even a snapshot.
+- They take the store's folder to stay the same while a command runs. If another store takes its
+  place during a write, that store can be destroyed (see REVIEWS.md).
 
-**Proved of the ledger in memory,** in terms of its write-offs and the commits that it has accepted
-and not withdrawn (src/rules.stet):
-- The reading points skip no version, unless it's written off. If they read a joint commit, they
-  read a part of that transaction in every register that it names, unless it's written off. No other
-  such points read further in any register, and the search ends. No commit or write-off moves a
-  reading point back, or stops a commit from being counted.
-- A commit is counted just when it's read, with all its transaction's parts if it has one. So the
-  current totals and every snapshot count a transaction in all its registers or in none, written
-  off or not.
-- The losses are just the written-off versions that have no commit, and the written-off transactions
-  that aren't counted, with their arrived parts. Sorting and printing them are only tested.
-- A new snapshot gets those points and losses and the vessels' current names, and publishing changes
-  nothing else. A name is refused just when it's already pinned with other points or losses.
-- Now and at every snapshot, each logged vessel's weight is the sum of its changes in the commits
-  that are counted there, each counted once. That holds after any new commits, withdrawals,
-  write-offs, renamings, snapshots and cleanups. That cleanup frees anything is only tested.
-- A write-off is refused just as "When a log is lost" says, and then changes nothing. Otherwise it
-  marks just the range's missing versions, or the one transaction. A part that turns up at a
-  written-off version marks its transaction too. The count that `write-off` prints is only tested.
-- Once every log has arrived, with a commit for each written-off version, just the commits are read
-  and counted, whatever was written off.
-- A commit is refused only if it clashes with an earlier one: the same version has another
-  fingerprint, or the same transaction has other registers or already has this register's part. A
-  repeat or a refused commit changes nothing. What goes into a fingerprint is only tested.
-- A withdrawal is refused just when its version is at or below the reading point. If it's refused,
-  or there's no such commit, nothing changes. Otherwise the reading points, the weights there and
-  every snapshot stay as they were, and this whole list goes on to hold of the other commits, as if
-  that one had never been sent. Every write-off stays, but for a forgotten transaction's. That a
-  forgotten register leaves the report's table is only tested.
-- A renaming is refused just as "When a vessel has two names" says. If it's refused or repeated,
-  nothing changes. Otherwise OLD and the names that were shown as OLD are shown as NEW, and nothing
-  else changes. Nothing but a renaming changes a name. The name that a refusal gives is only tested.
-- Whatever is renamed, a register's rows for a species in the full totals add up to its catch of
-  that species. That the rows have the new names is only tested.
-- The totals have one row for each group whose weights don't add up to zero, with that sum, in
-  order. A snapshot keeps its losses, and its totals are the same text, after new commits,
-  withdrawals, write-offs, renamings, snapshots and cleanups. Picking a column's value and writing
-  the rows as CSV are only tested.
-- The report names just the registers that have a gap or owe a part, with just those versions and
-  parts, leaving out what's written off (src/holdups.stet). Each of them holds something back, and
-  its "holds" are the furthest that could be read if the others' logs were complete. Each reading
-  point is the lowest of the holds on its register, or else its latest version. Laying the report
-  out as text is only tested.
+### Proved in memory
+The rules are stated in src/rules.stet, src/ledger.stet, src/totals.stet and src/holdups.stet. A
+commit is *read* if it's at or below its register's reading point, and *counted* if it's in the
+totals.
 
-**Proved of one command's use of the store** (src/store.stet and src/replay.stet):
+**Reading points**
+- They skip no version and split no joint transaction, except for those that are written off.
+- Each is the latest that this allows, and the search for them always ends.
+- No new commit or write-off moves one back, or stops a commit from being counted.
+
+**Totals**
+- A plain commit is counted exactly when it's read, and a joint one when all its transaction's parts
+  are. So the current totals and every snapshot count a transaction in all its registers or in none,
+  written off or not.
+- Each vessel's catch, under the name that it was logged with, is the sum of its changes in the
+  counted commits, each taken once. That holds now and at every snapshot, after any commands.
+- The totals have one row for each group whose catch isn't zero, with its sum, in order. That a
+  catch goes into the right group, such as that of its vessel's new name, is only tested.
+- Whatever is renamed, a register's rows for a species add up to its catch of that species, in the
+  totals without `--by`.
+
+**Snapshots**
+- A new snapshot gets the current reading points, losses and vessels' names, and publishing changes
+  nothing else. A name is refused exactly when it's already published with other points or losses.
+- A snapshot's losses and the text of its totals stay the same after new commits, withdrawals,
+  write-offs, renamings, snapshots and cleanups.
+
+**The report**
+- It names as missing exactly the versions in a register's gaps and the parts that the register
+  owes, leaving out what's written off. Each register that it blames does hold something back.
+- "This holds" gives the furthest that could be read if the other registers' logs were complete.
+  Each reading point is the lowest of the holds on its register, or else its latest version.
+
+**New commits**
+- A commit is refused only if it clashes with one in the store: the same version has other contents,
+  or the same transaction has other registers or already has this register's part. Contents are
+  compared by a fingerprint, and what goes into that is only tested.
+- A repeat or a refused commit changes nothing.
+
+**Withdrawals**
+- A withdrawal is refused exactly when its version is at or below the reading point. If it's
+  refused, or there's no such commit, nothing changes.
+- It never changes a reading point, a counted catch or a snapshot. All these rules go on holding, as
+  if the commit had never been sent.
+- Every write-off stays, except that a transaction's goes when its last part is withdrawn.
+
+**Write-offs**
+- A write-off is refused exactly as "When a log is lost" says, and then changes nothing. Otherwise
+  it marks just the range's missing versions, or the one transaction.
+- A part that turns up at a written-off version writes its transaction off too.
+- The losses are exactly the written-off versions that have no commit, and the written-off
+  transactions that aren't counted, with their arrived parts.
+- Once every log has arrived, with a commit for each written-off version, every commit is read and
+  counted, and nothing else is.
+
+**Renamings**
+- A renaming is refused exactly as "When a vessel has two names" says. If it's refused, or repeats
+  the last renaming, nothing changes.
+- Otherwise it records NEW as the name for OLD, and for any name that was shown as OLD. It changes
+  nothing else, and nothing but a renaming changes a name.
+
+### Proved of one command's saving and loading
+These are in src/store.stet and src/replay.stet. The *base* is the whole store as the last cleanup
+saved it, and a *record* is one change since then.
 - `ingest`, `withdraw`, `write-off`, `write-off-joint`, `rename-vessel` and `publish` save a record
-  of just what they did to the ledger that they loaded, and `cleanup` saves the cleaned ledger. No
-  command saves the withdrawal of a commit that has been read. A segment is saved before the
-  manifest that lists it, under a number that the old one doesn't list. Cleanup removes nothing
-  before its manifest is saved, and the commands that only read save and remove nothing.
-- Loading applies each listed record to the base, once and in order. Every snapshot in them comes
-  back with the points, losses and names that were saved, and the current names are the base's after
-  each saved renaming. If the base and the records are the ones that were saved, all of the above
-  holds of the loaded ledger, and so a snapshot's totals are the same text.
-- A command that only reads takes no lock, unless reading without it has failed.
+  of exactly what they changed in memory, and `cleanup` saves the cleaned store as the base. No
+  command saves the withdrawal of a commit that has been read.
+- A segment is saved before the manifest that lists it, under a number that the old one doesn't
+  list. Cleanup removes nothing before its manifest is saved.
+- A command that only reads saves and removes nothing. It takes no lock, unless reading without one
+  has failed.
+- Loading applies each listed record to the base, once and in order. If those are the ones that were
+  saved, the snapshots and the vessels' names come back as they were, and all the rules above hold.
 - A record and a manifest decode to what was encoded. For a base that's only tested.
 
-No proof says which name a file is saved under, or that the next command finds it. None covers a
-crash, or two commands at once.
-
-**Only tested:**
-- Reading the command line and the logs, passing them on, and printing the answers. Totals, losses
-  and reports are compared with a model that tries every choice of reading points, and printed
-  totals with plain sums of the logs.
+### Only tested
+- What the commands print. Totals, losses and reports are compared with a model that tries every
+  choice of reading points, and printed totals with plain sums of the logs.
+- That one refused line keeps out all the logs of that `ingest`.
 - That after a withdrawal the report's text, and the answer to each later commit, are exactly those
-  of a ledger that was never sent the withdrawn one.
-- That once every log has arrived, the report's text is exactly that of a ledger with no write-offs.
+  of a store that was never sent the withdrawn one. So a forgotten register leaves the report.
+- That once every log has arrived, the report's text is exactly that of a store with no write-offs.
 - That a command happens whole or not at all, and lasts. Each one that writes is tried with a
   simulated kill, power cut and disk failure at its file operations, and beside other commands.
 - Real kills. test/kills.sh kills each command that writes at every system call that makes a folder,
@@ -280,12 +305,17 @@ crash, or two commands at once.
   million commits.
 - Losing a long stretch of a log among a million commits, writing it off and finding it again
   (test/losses.sh).
-- Which files cleanup removes, that an older manifest is noticed, the messages about a damaged
-  store, and reading a store that the first release made.
+- That cleanup frees anything, and which files it removes.
+- That an older manifest is noticed, and the messages about a damaged store.
+- Reading a store that the first release made. No test has one from the releases in between.
 
-**Checked at run time:** the checksum of each of the store's files, whenever it's read. It's proved
-that loading one fails if that doesn't match. A repeat is told from a different commit by a 64-bit
-fingerprint. Both catch accidents, and neither stops a forger. Loading also stops, with a panic, if
-a saved commit isn't new, a saved snapshot reuses a name or reads a missing version, a saved
-withdrawal names a commit that isn't there or that a snapshot reads, a saved renaming would be
-refused, or a saved write-off would be refused or names a transaction that's already written off.
+### Checked at run time
+- Each of the store's files is compared with its checksum whenever it's read. It's proved that
+  loading one fails if they don't match.
+- A repeat is told from a different commit by a 64-bit fingerprint. Like the checksum, that catches
+  accidents, and doesn't stop a forger.
+- Loading stops with a panic at a record that can't be applied:
+  - a commit that isn't new
+  - a snapshot that reuses a name, or reads a missing version
+  - a withdrawal of a commit that isn't there, or that a snapshot reads
+  - a renaming or a write-off that would be refused, or a second write-off of a transaction
