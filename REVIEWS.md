@@ -1,5 +1,89 @@
 # Reviews
 
+## 2027-01-08, at 81b377f
+Two more bugs were found, both narrower than the one of 2027-01-07, which isn't fixed yet. The
+program wasn't changed. Both scripts use this, which makes north's commits from a list of versions:
+
+    change='{"vessel":"Aroha","species":"tuna","kg":1}'
+    log() { sed 's/.*/{"register":"north","version":&,"changes":['"$change]$1"'}/'; }
+
+### Bug 1: after a kill or a full disk, an older manifest silently loses a snapshot
+Input: `publish` is killed just before it ends, and its snapshot is read. Before anything else is
+written, the last backup is copied over the store.
+
+    catches data init; echo 1 | log | catches data ingest -; cp -r data backup
+    strace -f -o /dev/null -e inject=renameat:signal=KILL:when=3 catches data publish May
+    catches data totals --snapshot May
+    cp backup/* data/
+    echo 2 | log | catches data ingest -; catches data publish May
+    catches data totals --snapshot May
+
+**The right answer** after the copy is exit 3 and `its manifest is older than`, as it is without the
+kill. README.md advises against restoring like that, but says that an older manifest is reported as
+damage. So does NOTES.md, whose only exception is a store from the first release.
+
+**What it did:** every later command exited with 0, and gave no warning. May was gone, and was
+published again, so its total went from `north,Aroha,tuna,1` to `north,Aroha,tuna,2`, against rules
+3 and 7. It's the same with `error=ENOSPC` for `signal=KILL`, and a killed `ingest` loses commits
+that were already in the totals. If the killed command is run again before the copy, it's noticed.
+
+### Bug 2: mending 40 commits one at a time takes three minutes
+Input: one register has a million commits that are held back. Forty early ones are each withdrawn
+and sent again, as "Mending a mistake" in README.md shows for one.
+
+    catches big init
+    echo 1 | log ',"joint":{"id":"m","registers":["north","south"]}' | catches big ingest -
+    seq 2 1000000 | log | catches big ingest -; catches big cleanup
+    for v in $(seq 2 41); do
+      catches big withdraw north $v; echo $v | log | catches big ingest -
+    done
+    catches big totals
+
+**The right answer** takes about half a minute, since README.md says that at this size each
+withdrawal adds about 15 ms. Withdrawing all 40 first, and then sending them, took 8 seconds.
+
+**What it did:** the loop took 187 to 210 seconds, in three runs. Each mend added 70 ms or more to
+every later command, so `totals` went from 0.04 seconds to about 3 to 6, until a cleanup. The totals
+were right. With the million spread over 12 registers, one of them held back, it took 7 seconds.
+
+### For the owner to decide
+Each of these was tried, and could hurt a user. None is counted as a bug.
+
+1. **A slip in a log that turns up keeps another island's log out for good.** Write off north's
+   version 2, which then arrives as part of move-1, with "suoth" for "south". It's read at once, so
+   it can't be withdrawn. North's corrected line is refused, and so is every log of south's that has
+   the true part, while the report says `Nothing is held back.` That follows the tickets, but nobody
+   wrote a slip off. Should a part that has never been counted be open to withdrawal?
+2. **So does a part that's sent without its `joint`.** South's 200 kg is read as a plain commit, and
+   can't be corrected. North is held until the move is written off, and the 200 kg count in both.
+3. **After a write-off, the report points at the wrong log.** North has versions 1 and 5, and its
+   part of move-1 was lost with 2 to 4, as in README.md. Once those are written off, the report asks
+   for `the log after version 5`, which will never have it. Should it suggest `write-off-joint`?
+4. **Losing a whole island takes an hour to write off.** With 12 islands, a million commits and a
+   tenth of the transactions joint, it left 15,139 moves waiting. Each needs its own command, and
+   the three that were timed took 0.24 seconds each.
+5. **README.md doesn't say how to make a backup, and a bad one can't be read at all.** During writes,
+   1 of 391 copies by `cp -r` was damaged, though `cp` succeeded. None of 391 by `flock data cp -r`
+   was. Copying just the manifest and the new file names gives a damaged store too. Damage to the
+   latest change also shuts out every earlier snapshot, and no command salvages them.
+6. **README.md's 550 MB, and 80 MB after cleanup, are too low for some stores of a million commits.**
+   If all are joint between 12 registers, it's 1,050 MB and 730 MB. Between 50, it's 3.2 GB and 17
+   seconds, and 2.8 GB after cleanup. With 420,000 rows, `totals` takes 385 MB after cleanup.
+7. **`totals --snapshot May --snapshot July` prints July alone,** and doesn't say which it is.
+
+### Tried, with nothing else found
+- 2,126 runs of the built program with one system call failed or interrupted, over every command
+  that writes, and `totals`. They had a full or failing disk, no locks, no file descriptors, Ctrl-C
+  and a hang-up. Each left the old state or the new, none claimed a false success, and a second run
+  finished the work.
+- A reader paused at each of its file calls while others wrote and cleaned up, and a writer behind
+  three busy ones.
+- 20 odd paths for a store, copies made of hard or symbolic links, a link planted as the next
+  segment, and files that resemble the store's own during cleanup.
+- Logs from pipes, FIFOs and slow or closed input, and with byte-order marks, other line endings,
+  UTF-16, gzip or zeros at the end. Full and closed output. Snapshots named `help`, `none` and `--`.
+- A million changes in one commit, a million half-received moves, and a million far-apart versions.
+
 ## 2027-01-07, at 227676b
 One bug was found. The program wasn't changed.
 
