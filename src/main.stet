@@ -247,6 +247,25 @@ fn run(folder: Path, command: Command) -> Text {
 
   claim if command is not :cleanup { io.remove never called }
 
+  // A path may come to name another store at any moment. So a command looks its store up once, and
+  // reaches every file but the logs through the folder that it opened.
+  claim io.Folder.open_to_read.calls.size
+      + io.Folder.open_to_edit.calls.size
+      + io.Folder.open_or_create.calls.size
+    <= 1
+  claim never uses files except [
+    read_logs,
+    io.Folder.open_to_read,
+    io.Folder.open_to_edit,
+    io.Folder.open_or_create,
+    io.Folder.lock,
+    io.Folder.list_names,
+    io.Folder.read,
+    io.Folder.save,
+    io.Folder.remove,
+    io.Folder.sync,
+  ]
+
   match command {
     :init => {
       store.create(folder)

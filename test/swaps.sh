@@ -21,6 +21,7 @@ log() {
 # Each of these gives the path `data` to the store in second/, and leaves the first in first/.
 swap_link() { ln -sfn second data; }
 swap_folders() { mv data first; mv second data; ln -s data second; }
+swap_files() { mkdir first; mv data/* first; mv second/* data; rmdir second; ln -s data second; }
 
 # Stops a command once it has read the whole store, swaps that for another, and lets it go on.
 swap_during() {
@@ -42,10 +43,19 @@ swap_during() {
 
   $swap
   kill -CONT "$(awk '/stopped by SIGSTOP/ { print $1; exit }' trace)"
-  wait $command || fail "$* failed after $swap"
+  code=0
+  wait $command || code=$?
   diff -r new second/ || fail "$* changed the second store after $swap"
-  diff -r expected first || fail "$* didn't finish on the first store after $swap"
-  diff expected.out out
+
+  # A command can follow its folder, but not the files that have left it.
+  if [ "$swap" = swap_files ]; then
+    [ $code -eq 3 ] || fail "$* exited with $code after $swap"
+    diff -r old first
+  else
+    [ $code -eq 0 ] || fail "$* exited with $code after $swap"
+    diff -r expected first || fail "$* didn't finish on the first store after $swap"
+    diff expected.out out
+  fi
 }
 
 "$PROGRAM" old init
@@ -55,9 +65,10 @@ log 1 5 | "$PROGRAM" new ingest - > /dev/null
 "$PROGRAM" new publish May > /dev/null
 log 10 11 > more.log
 
-for swap in swap_link swap_folders; do
+for swap in swap_link swap_folders swap_files; do
   swap_during $swap cleanup
   swap_during $swap publish June
   swap_during $swap rename-vessel Aroha Tiare
   swap_during $swap ingest more.log
+  swap_during $swap withdraw north 30
 done
