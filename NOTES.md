@@ -26,6 +26,8 @@
     and the report are as if nothing had been written off.
 11. Renaming loses no catch and counts none twice. Each register's total of each species stays the
     same.
+12. A command never harms a store other than the one that it began with. README.md gives the limit,
+    for files that are swapped within one folder.
 
 ## Other rules that a user would notice
 - A published snapshot is never withdrawn, and its name is never given to other reading points. It
@@ -78,4 +80,5 @@
   empty folder. A stray file with a later segment's name, such as 20270107.segment, is reported in
   the same way. In a store from the first release, a manifest that's just one change behind is only
   noticed once this release has written there.
+- STORE may be a link, but the manifest and the segments in it have to be plain files.
 - Cleanup keeps every version that isn't counted yet, and removes only the store's own files.

@@ -2,7 +2,7 @@
 //
 // Reads the command line and the logs, and prints the answers. README.md describes the commands.
 import cli
-import io
+import io { Folder }
 import system
 import ./cut { Place, Points, Version }
 import ./ledger { Ledger, NoSnapshot, place_of }
@@ -15,7 +15,14 @@ import ./store { StoreError }
 import ./totals { Column }
 
 // A new command can only change files through one of these, whose claims then cover it.
-claim never uses files except [files.read, store.create, store.change, store.clean_up, store.load]
+claim never uses files except [
+  files.read,
+  store.create,
+  store.open,
+  store.change,
+  store.clean_up,
+  store.load,
+]
 
 // Gathers the logs of catch registers, and reads them all at one consistent point.
 data Options {
@@ -111,7 +118,13 @@ fn add_lines(edit ledger: Ledger, take lines: List<Line>, files: [cli.FileOrDash
   new_commits
 }
 
-fn ingest(folder: Path, files: [cli.FileOrDash]) -> Text {
+fn ingest(path: Path, files: [cli.FileOrDash]) -> Text {
+  // The store is opened first, since another may take its place while the logs come.
+  folder = store.open(path) catch e {
+    _ = read_logs(files)  // A fault in a log is reported before a missing store.
+    fail e
+  }
+
   // The logs are read before the store is locked, so that a slow sender holds nobody up.
   var lines = read_logs(files), new_count = 0
   line_count = lines.size
@@ -126,7 +139,7 @@ fn ingest(folder: Path, files: [cli.FileOrDash]) -> Text {
   "added {added}, skipped {skipped}\n"
 }
 
-fn withdraw(folder: Path, place: Place) -> Text {
+fn withdraw(folder: Folder, place: Place) -> Text {
   commit = "{place.register} version {place.version}"
   var was_there = false
   store.change(folder, (edit ledger) => {
@@ -140,7 +153,7 @@ fn withdraw(folder: Path, place: Place) -> Text {
   if was_there { "withdrew {commit}\n" } else { "nothing to withdraw\n" }
 }
 
-fn write_off(folder: Path, register: Text, range: Run) -> Text {
+fn write_off(folder: Folder, register: Text, range: Run) -> Text {
   var count = 0
   store.change(folder, (edit ledger) => {
     count = ledger.write_off(register, range) catch beyond {
@@ -155,7 +168,7 @@ fn write_off(folder: Path, register: Text, range: Run) -> Text {
   "wrote off {count.with_noun("version", "versions")}\n"
 }
 
-fn write_off_joint(folder: Path, id: Text) -> Text {
+fn write_off_joint(folder: Folder, id: Text) -> Text {
   store.change(folder, (edit ledger) => {
     is_new = ledger.write_off_joint(id) catch reason {
       fail Refusal {
@@ -172,7 +185,7 @@ fn write_off_joint(folder: Path, id: Text) -> Text {
   "wrote off {id}\n"
 }
 
-fn rename_vessel(folder: Path, from: Text, to: Text) -> Text {
+fn rename_vessel(folder: Folder, from: Text, to: Text) -> Text {
   store.change(folder, (edit ledger) => {
     is_new = ledger.rename_vessel(from, to) catch renamed {
       fail Refusal { message: "{to} is itself shown as {renamed.shown}" }
@@ -184,7 +197,7 @@ fn rename_vessel(folder: Path, from: Text, to: Text) -> Text {
   "renamed {from} to {to}\n"
 }
 
-fn publish(folder: Path, name: Str) -> Text {
+fn publish(folder: Folder, name: Str) -> Text {
   var reading = Reading { points: Points() }
   store.change(folder, (edit ledger) => {
     is_new = ledger.publish(name) catch taken {
@@ -208,7 +221,7 @@ fn describe_snapshot(name: Str, reading: Reading) -> Text {
   "{name}: {if points.is_empty() { "no registers" } else { cut.describe(points) }}\n"
 }
 
-fn show_totals(folder: Path, options: TotalsOptions) -> Text {
+fn show_totals(path: Path, options: TotalsOptions) -> Text {
   claim before totals.of(read, snapshot, _) {
     snapshot == options.snapshot and last store.load returned loaded and identical(read, loaded)
   }
@@ -216,12 +229,12 @@ fn show_totals(folder: Path, options: TotalsOptions) -> Text {
   claim if succeeds { last totals.of returned text and text == result }
 
   columns: [Column] = if options.columns.is_empty() { Column.all } else { options.columns }
-  ledger = store.load(folder)
+  ledger = store.load(path)
   totals.of(ledger, options.snapshot, columns) catch unknown { fail refuse_name(unknown) }
 }
 
-fn show_losses(folder: Path, snapshot: Text?) -> Text {
-  reading = store.load(folder).reading_of(snapshot) catch NoSnapshot(unknown) {
+fn show_losses(path: Path, snapshot: Text?) -> Text {
+  reading = store.load(path).reading_of(snapshot) catch NoSnapshot(unknown) {
     fail refuse_name(unknown)
   }
 
@@ -233,57 +246,57 @@ fn refuse_name(unknown: NoSnapshot) -> Refusal {
 }
 
 // Returns what to print.
-fn run(folder: Path, command: Command) -> Text {
+fn run(path: Path, command: Command) -> Text {
   claim if command is :report | :snapshots | :totals(_) | :losses(_) {
-    io.save never called and io.remove never called
+    Folder.save never called and Folder.remove never called
   }
 
   // However many readers there are, none holds a writer up while the store can be read.
-  claim before io.lock(_) {
+  claim before Folder.lock(_) {
     command is not (:report | :snapshots | :totals(_) | :losses(_))
       or store.load_manifest failed _
       or store.replay failed _
   }
 
-  claim if command is not :cleanup { io.remove never called }
+  claim if command is not :cleanup { Folder.remove never called }
 
   // A path may come to name another store at any moment. So a command looks its store up once, and
   // reaches every file but the logs through the folder that it opened.
-  claim io.Folder.open_to_read.calls.size
-      + io.Folder.open_to_edit.calls.size
-      + io.Folder.open_or_create.calls.size
+  claim Folder.open_to_read.calls.size
+      + Folder.open_to_edit.calls.size
+      + Folder.open_or_create.calls.size
     <= 1
   claim never uses files except [
     read_logs,
-    io.Folder.open_to_read,
-    io.Folder.open_to_edit,
-    io.Folder.open_or_create,
-    io.Folder.lock,
-    io.Folder.list_names,
-    io.Folder.read,
-    io.Folder.save,
-    io.Folder.remove,
-    io.Folder.sync,
+    Folder.open_to_read,
+    Folder.open_to_edit,
+    Folder.open_or_create,
+    Folder.lock,
+    Folder.list_names,
+    Folder.read,
+    Folder.save,
+    Folder.remove,
+    Folder.sync,
   ]
 
   match command {
     :init => {
-      store.create(folder)
+      store.create(path)
       ""
     }
-    :ingest(files) => ingest(folder, files)
-    :withdraw(register, version) => withdraw(folder, Place { register, version })
+    :ingest(files) => ingest(path, files)
+    :withdraw(register, version) => withdraw(store.open(path), Place { register, version })
     :write_off(asked) =>
-      write_off(folder, asked.register, Run { first: asked.first, last: asked.last })
-    :write_off_joint(id) => write_off_joint(folder, id)
-    :rename_vessel(asked) => rename_vessel(folder, asked.from, asked.to)
-    :losses(options) => show_losses(folder, options.snapshot)
-    :report => report.of(store.load(folder)).text()
-    :publish(name) => publish(folder, name)
-    :snapshots => store.load(folder).snapshots.map(describe_snapshot).join("")
-    :totals(options) => show_totals(folder, options)
+      write_off(store.open(path), asked.register, Run { first: asked.first, last: asked.last })
+    :write_off_joint(id) => write_off_joint(store.open(path), id)
+    :rename_vessel(asked) => rename_vessel(store.open(path), asked.from, asked.to)
+    :losses(options) => show_losses(path, options.snapshot)
+    :report => report.of(store.load(path)).text()
+    :publish(name) => publish(store.open(path), name)
+    :snapshots => store.load(path).snapshots.map(describe_snapshot).join("")
+    :totals(options) => show_totals(path, options)
     :cleanup => {
-      (before, after) = store.clean_up(folder)
+      (before, after) = store.clean_up(store.open(path))
       "kept {after.with_commas()} of {before.with_noun("stored version", "stored versions")}\n"
     }
   }

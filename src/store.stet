@@ -7,12 +7,13 @@
 //
 // Once a manifest is durable, an empty file holds the place of the next segment. So there's never a
 // segment beyond the manifest's next one, and with an older manifest there always is.
+//
+// The folder is opened once, so a command stays with it even if its path is given to another.
 part replay, proofs/store
 
 import bytes { Bytes }
-import file_changes
 import file_trees
-import io
+import io { Folder }
 import xxh
 import ./cut { Place }
 import ./ledger {
@@ -46,6 +47,7 @@ pub type StoreError =
   | damaged(file: Text)
   | old_manifest(newer_file: Text)
   | unknown_format(file: Text)
+  | replaced
 
 pub fn StoreError.message(self) -> Text {
   match self {
@@ -54,6 +56,7 @@ pub fn StoreError.message(self) -> Text {
     :damaged(file) => "the store is damaged: {file} is missing or has been changed"
     :old_manifest(file) => "the store is damaged: its manifest is older than {file}"
     :unknown_format(file) => "{file} was written by a release that this one can't read"
+    :replaced => "the store's files were replaced while this command was running"
   }
 }
 
@@ -75,16 +78,16 @@ fn Manifest.next_number(self) -> Size {
 }
 
 // Makes an empty store. One that's already there is left as it is.
-pub fn create(folder: Path) {
+pub fn create(path: Path) {
   claim before save_manifest(_, saved) {
     last load_manifest returned saved
-      or (last io.list_names(_) returned names
+      or (last Folder.list_names returned names
         and names.all(name => file_trees.is_unfinished(name)))
   }
 
-  io.make_folders(folder)
-  _lock = io.lock("{folder}/")
-  is_empty = io.list_names(folder).all(name => file_trees.is_unfinished(name))
+  folder = Folder.open_or_create(path)
+  _lock = folder.lock()
+  is_empty = folder.list_names().all(name => file_trees.is_unfinished(name))
   manifest = if is_empty {
     Manifest { base: none, changes: [] }
   } else {
@@ -94,23 +97,34 @@ pub fn create(folder: Path) {
   save_manifest(folder, manifest)
 }
 
+// Opens a store that's to be changed.
+pub fn open(path: Path) -> Folder {
+  claim never uses files except [Folder.open_to_edit]
+
+  Folder.open_to_edit(path) catch io.Error { reason: :missing, .. } { fail StoreError.no_store }
+}
+
 // Readers that overlap would keep a writer from ever getting the lock, so this does without it. The
 // checksums show that the segments are the manifest's, whatever a writer does meanwhile.
-pub fn load(folder: Path) -> Ledger {
+pub fn load(path: Path) -> Ledger {
   claim before replay(_, manifest) { last load_manifest returned manifest }
   claim if succeeds { last replay returned ledger and identical(result, ledger) }
-  claim never uses files except [files.read, lock, io.sync]
+  claim never uses files except [files.read, Folder.lock, Folder.sync]
+
+  folder = Folder.open_to_read(path) catch io.Error { reason: :missing, .. } {
+    fail StoreError.no_store
+  }
 
   replay(folder, load_manifest(folder)) catch StoreError(_) {
     // What looked like damage may have been a writer's work, such as cleanup removing a segment.
-    _lock = lock(folder, shared: true)
+    _lock = folder.lock(shared: true)
     replay(folder, load_manifest(folder))
   }
 }
 
 // Lets `make_change` edit the ledger, and saves the record that it returns, if any. Other writers
 // wait meanwhile. If it fails, nothing is saved.
-pub fn change<E>(folder: Path, make_change: fn(edit Ledger) -> Record? fails E) {
+pub fn change<E>(folder: Folder, make_change: fn(edit Ledger) -> Record? fails E) {
   claim before replay(_, manifest) { last load_manifest returned manifest }
 
   // Whatever a command does to the ledger is saved, and nothing else is.
@@ -120,16 +134,16 @@ pub fn change<E>(folder: Path, make_change: fn(edit Ledger) -> Record? fails E) 
 
   claim if succeeds { save_change returned _ }
   claim save_change.calls.size <= 1
-  claim never uses files except [files.read, lock, io.sync, save_change, make_change]
+  claim never uses files except [files.read, Folder.lock, Folder.sync, save_change, make_change]
 
-  _lock = lock(folder, shared: false)
+  _lock = folder.lock()
   manifest = load_manifest(folder)
   var ledger = replay(folder, manifest)
   record = make_change(edit ledger)
   save_change(folder, manifest, record, proof_only(ledger))
 }
 
-fn save_change(folder: Path, manifest: Manifest, record: Record?, _after: ProofOnly<Ledger>) {
+fn save_change(folder: Folder, manifest: Manifest, record: Record?, _after: ProofOnly<Ledger>) {
   claim before save_segment(_, listed, contents) {
     listed == manifest and record is some(change) and bytes.spells(contents, change)
   }
@@ -153,11 +167,12 @@ fn save_change(folder: Path, manifest: Manifest, record: Record?, _after: ProofO
   }
 
   // This is saved even if nothing is new, since an earlier run may have failed to finish saving it.
+  check_unchanged(folder, manifest)
   save_manifest(folder, next)
 }
 
 // Returns how many versions of catches there were before, and how many are left.
-pub fn clean_up(folder: Path) -> (Int, Int) {
+pub fn clean_up(folder: Folder) -> (Int, Int) {
   claim before replay(_, manifest) { last load_manifest returned manifest }
 
   // The new base is the whole ledger, cleaned up, and is durable before the manifest names it.
@@ -177,28 +192,29 @@ pub fn clean_up(folder: Path) -> (Int, Int) {
 
   claim never uses files except [
     files.read,
-    lock,
-    io.sync,
+    Folder.lock,
+    Folder.sync,
     save_base,
     save_manifest,
     remove_leftovers,
   ]
 
-  _lock = lock(folder, shared: false)
-  var manifest = load_manifest(folder)
-  var ledger = replay(folder, manifest)
+  _lock = folder.lock()
+  manifest = load_manifest(folder)
+  var ledger = replay(folder, manifest), next = copy manifest
   count_before = ledger.entry_count()
   if not manifest.changes.is_empty() {
     ledger.clean_up()
-    manifest = Manifest { base: save_base(folder, manifest, ledger), changes: [] }
+    next = Manifest { base: save_base(folder, manifest, ledger), changes: [] }
   }
 
-  save_manifest(folder, manifest)
-  remove_leftovers(folder, manifest)
+  check_unchanged(folder, manifest)
+  save_manifest(folder, next)
+  remove_leftovers(folder, next)
   (count_before, ledger.entry_count())
 }
 
-fn save_base(folder: Path, manifest: Manifest, ledger: Ledger) -> Segment {
+fn save_base(folder: Folder, manifest: Manifest, ledger: Ledger) -> Segment {
   claim before save_segment(_, listed, contents) {
     listed == manifest and contents == bytes.encode(ledger)
   }
@@ -209,27 +225,29 @@ fn save_base(folder: Path, manifest: Manifest, ledger: Ledger) -> Segment {
 }
 
 // Removes the segments that the base has replaced, and whatever crashes have left.
-fn remove_leftovers(folder: Path, manifest: Manifest) {
-  for name in io.list_names(folder) {
-    if segment_number(name) is some(number)
-        and manifest.base is some(base)
-        and number < base.number {
-      // If a power cut brings one back, the next cleanup removes it.
-      io.remove("{folder}/{name}", durable: false)
-    }
-  }
+fn remove_leftovers(folder: Folder, manifest: Manifest) {
+  for name in folder.list_names() {
+    is_replaced =
+      segment_number(name) is some(number) and manifest.base is some(base) and number < base.number
 
-  _ = file_changes.remove_temps(folder)
+    // If a power cut brings one back, the next cleanup removes it.
+    if is_replaced or is_half_saved(name) { folder.remove(name, durable: false) }
+  }
 }
 
-fn lock(folder: Path, shared: Bool) -> io.Lock {
-  io.lock("{folder}/", shared: shared) catch io.Error { reason: :missing, .. } {
-    fail StoreError.no_store
-  }
+// A file that's being saved is named after the one that it's to become.
+fn is_half_saved(name: Str) -> Bool {
+  file_trees.is_unfinished(name) and (name.contains(manifest_name) or name.contains(".segment"))
+}
+
+// The lock only keeps other commands out, so someone may have moved or copied another store's files
+// into the folder.
+fn check_unchanged(folder: Folder, manifest: Manifest) {
+  if load_manifest(folder) != manifest { fail StoreError.replaced }
 }
 
 // Applies the record in each of the manifest's segments to its base, once and in order.
-fn replay(folder: Path, manifest: Manifest) -> Ledger {
+fn replay(folder: Folder, manifest: Manifest) -> Ledger {
   claim before load_segment<Ledger>(_, segment) { manifest.base == segment }
   claim before load_record(_, segment) { manifest.changes.get(load_record.calls.size) == segment }
   claim if succeeds { load_record.calls.size == manifest.changes.size }
@@ -263,7 +281,7 @@ spec fn records_read() -> [Record] {
   load_record.calls.map(call => call.result else :ingested([]))
 }
 
-fn load_record(folder: Path, segment: Segment) -> Record {
+fn load_record(folder: Folder, segment: Segment) -> Record {
   claim if succeeds {
     last load_segment<Record>(_, segment) returned saved and identical(result, saved)
   }
@@ -271,20 +289,20 @@ fn load_record(folder: Path, segment: Segment) -> Record {
   load_segment<Record>(folder, segment)
 }
 
-fn load_segment<T: Bytes<bytes.Anywhere> + Owned>(folder: Path, segment: Segment) -> T {
+fn load_segment<T: Bytes<bytes.Anywhere> + Owned>(folder: Folder, segment: Segment) -> T {
   // Rule 7: nothing is taken from a file that doesn't match its checksum.
   claim if succeeds {
-    any io.read(_, _) returned contents {
+    any Folder.read returned contents {
       xxh.xxh64(contents) == segment.checksum
         and bytes.try_decode<T>(contents) is some(decoded)
         and identical(result, decoded)
     }
   }
 
-  claim io.read.calls.size <= 1
+  claim Folder.read.calls.size <= 1
 
   name = segment_name(segment.number)
-  saved = io.read("{folder}/{name}") catch io.Error { reason: :missing, .. } {
+  saved = folder.read(name) catch io.Error { reason: :missing, .. } {
     fail StoreError.damaged(name)
   }
 
@@ -293,10 +311,10 @@ fn load_segment<T: Bytes<bytes.Anywhere> + Owned>(folder: Path, segment: Segment
 }
 
 // The segment gets a number after those in the manifest, so it replaces nothing that counts.
-fn save_segment(folder: Path, manifest: Manifest, contents: [u8]) -> Segment {
+fn save_segment(folder: Folder, manifest: Manifest, contents: [u8]) -> Segment {
   claim if succeeds {
     result.checksum == xxh.xxh64(contents)
-      and any io.save(_, saved, durable) returned _ { saved == contents and durable }
+      and any Folder.save(_, _, saved, _, durable) returned _ { saved == contents and durable }
   }
 
   claim if succeeds {
@@ -305,21 +323,22 @@ fn save_segment(folder: Path, manifest: Manifest, contents: [u8]) -> Segment {
   }
 
   segment = Segment { number: manifest.next_number(), checksum: xxh.xxh64(contents) }
-  io.save("{folder}/{segment_name(segment.number)}", contents)
+  check_unchanged(folder, manifest)
+  folder.save(segment_name(segment.number), contents)
   segment
 }
 
 // The file begins with the checksum of the rest.
-fn load_manifest(folder: Path) -> Manifest {
+fn load_manifest(folder: Folder) -> Manifest {
   claim if succeeds {
-    any io.read(_, _) returned contents {
+    any Folder.read returned contents {
       contents.le64(0) is some(sum)
         and xxh.xxh64(contents[8..]) == sum
         and bytes.try_decode<Manifest>(contents[8..]) == result
     }
   }
 
-  saved = io.read("{folder}/{manifest_name}") catch io.Error { reason: :missing, .. } {
+  saved = folder.read(manifest_name) catch io.Error { reason: :missing, .. } {
     fail StoreError.no_store
   }
 
@@ -329,24 +348,24 @@ fn load_manifest(folder: Path) -> Manifest {
     bytes.try_decode<Manifest>(saved[8..]) else fail StoreError.unknown_format(manifest_name)
 
   next = manifest.next_number()
-  for name in io.list_names(folder) {
+  for name in folder.list_names() {
     if segment_number(name) is some(number) and number > next { fail StoreError.old_manifest(name) }
   }
 
   // A writer may have been killed between its rename and its sync. Nothing should be shown or built
   // on that a power cut could still take back.
-  io.sync(folder)
+  folder.sync()
   manifest
 }
 
-fn save_manifest(folder: Path, manifest: Manifest) {
+fn save_manifest(folder: Folder, manifest: Manifest) {
   claim if succeeds {
-    any io.save(_, contents, durable) returned _ {
+    any Folder.save(_, _, contents, _, durable) returned _ {
       durable and contents.size >= 8 and bytes.spells(contents[8..], manifest)
     }
   }
 
   encoded = bytes.encode(manifest)
-  io.save("{folder}/{manifest_name}", concat([xxh.xxh64(encoded).le_bytes(), encoded]))
-  io.save("{folder}/{segment_name(manifest.next_number())}", [])
+  folder.save(manifest_name, concat([xxh.xxh64(encoded).le_bytes(), encoded]))
+  folder.save(segment_name(manifest.next_number()), [])
 }

@@ -5,7 +5,7 @@ import ./samples { ledger_of, local, part }
 with Fs, Disk, FileInfo, FileControl = FakeDisk.new()
 
 fn add(commit: Commit) {
-  change("s", (edit ledger) => if ledger.add(commit) { :ingested([commit]) } else { none })
+  change(open("s"), (edit ledger) => if ledger.add(commit) { :ingested([commit]) } else { none })
 }
 
 fn sample_commits() -> List<Commit> { [local("a", 1, 5), part("a", 3, -2, "t1", "b")] }
@@ -50,9 +50,10 @@ test "cleanup leaves its base, the empty next segment, and files that aren't the
   make_sample_store()
   Fs.files["s/000000001.segment"] = []
   Fs.files["s/.00000008.segment.bb46af1227a30b0c.saving~"] = []  // A kill left this half saved.
+  Fs.files["s/.manifest.a1f6d4953bacabe4.saving~"] = []
   Fs.files["s/notes.segment"] = []
   for _ in 0..2 {
-    expect clean_up("s") == (2, 2)
+    expect clean_up(open("s")) == (2, 2)
     expect io.list_names("s")
       == ["000000001.segment", "00000003.segment", "00000004.segment", "manifest", "notes.segment"]
     expect io.read("s/00000004.segment").is_empty()
@@ -67,20 +68,20 @@ test "cleanup leaves its base, the empty next segment, and files that aren't the
 test "cleanup removes nothing from a damaged store" {
   make_sample_store()
   Fs.files["s/00000002.segment"] = []
-  expect clean_up("s") fails :damaged(_)
+  expect clean_up(open("s")) fails :damaged(_)
   expect io.list_names("s").size == 4
 }
 
 test "a file that only looks like a later segment is reported, and not removed" {
   make_sample_store()
   Fs.files["s/20270107.segment"] = [1]
-  expect clean_up("s") fails :old_manifest("20270107.segment")
+  expect clean_up(open("s")) fails :old_manifest("20270107.segment")
   expect Fs.files.has("s/20270107.segment")
 }
 
 test "a changed byte or a cut anywhere in a file is noticed" {
   make_sample_store()
-  _ = clean_up("s")
+  _ = clean_up(open("s"))
   add(local("b", 1, 1))
   for name in io.list_names("s") {
     saved = io.read("s/{name}")
@@ -113,12 +114,12 @@ fn write(kind: Write, number: Size) {
   match kind {
     :new_commit => add(local("b", number + 1, 1))
     :repeat => add(local("a", 1, 5))
-    :publish => change("s", (edit ledger) => {
+    :publish => change(open("s"), (edit ledger) => {
       name = "p{number}"
       expect ledger.publish(name)
       :published(name, ledger.snapshots[name])
     })
-    :cleanup => _ = clean_up("s")
+    :cleanup => _ = clean_up(open("s"))
     :init => create("s")
   }
 }
@@ -155,9 +156,9 @@ test "a failed write and then a power cut never leave a manifest that seems old"
 
 test "a segment that can't be understood isn't skipped" {
   make_sample_store()
-  var manifest = load_manifest("s")
-  manifest.changes.push(save_segment("s", manifest, [0x7f]))
-  save_manifest("s", manifest)
+  var manifest = load_manifest(open("s"))
+  manifest.changes.push(save_segment(open("s"), manifest, [0x7f]))
+  save_manifest(open("s"), manifest)
   expect load("s") fails :unknown_format("00000003.segment")
 }
 
