@@ -880,6 +880,33 @@ test "a log that's slow to come goes into the store that the command began with"
   })
 }
 
+// Runs a command, and kills it just before one of its file operations. Returns false if it ended
+// first.
+fn kill_at(operation: Int, arguments: Str) -> Bool {
+  (_, killed) =
+    sim.pause_at_file_operation(operation, 1m, () => run_command(arguments), at => sim.kill(at))
+  killed is not none
+}
+
+fn expect_old_manifest(outcome: CommandResult) {
+  expect outcome.exit_code == 3 and outcome.stderr.contains("its manifest is older than")
+}
+
+test "a backup that's copied over a killed publish doesn't free the name" with scenarios {
+  with_store(() => {
+    backup = files_in("s")
+    for operation in 1..Int.max_value() {
+      store = "s{operation}"
+      copy_into(store, backup)
+      if not kill_at(operation, "{store} publish May") { break }
+      if run_command("{store} totals --snapshot May").stdout != before_b { continue }
+
+      copy_into(store, backup)
+      expect_old_manifest(run_command("{store} publish May"))
+    }
+  })
+}
+
 type Step =
   | send_one(u8)          // any one commit, which may be early or a repeat
   | send_log(Island, u8)  // the start of a register's log
