@@ -142,6 +142,59 @@ test "with any earlier manifest, nothing is read, written or removed" (writes: W
   }
 }
 
+// A save makes about five changes to the disk, so the last of these come after a write has ended.
+type Stage = Int where 0 <= it <= 24
+type Mishap = nothing | disk_error(Stage) | power_cut(Stage, seed: u8)
+
+// A backup is made before each attempt, and another during it.
+data Attempt { kind: Write, mishap: Mishap, backup_at: Stage }
+
+type Files = Map<Text, List<u8>>
+
+// What would be read if the backup were copied over the store.
+fn load_after_copying(backup: Files) -> Ledger {
+  files = copy Fs.files
+  io.remove_tree("copy")
+  for from in [files, backup] {
+    for path, contents in from {
+      if path.strip_prefix("s/") is some(name) { Fs.files["copy/{name}"] = contents }
+    }
+  }
+
+  load("copy")
+}
+
+test "whatever fails, no backup that's copied over a store hides a change" (
+  attempts: [Attempt; 4],
+) {
+  make_sample_store()
+  var backups = List<(Files, Ledger)>(), hasty_backups = List<Files>()
+  for number, attempt in attempts {
+    backups.push((copy Fs.files, load("s")))
+    Disk.snapshot_at = attempt.backup_at
+    match attempt.mishap {
+      :nothing => {}
+      :disk_error(stage) => Fs.failing_changes = [stage]
+      :power_cut(stage, _) => Disk.power_loss_after = stage
+    }
+
+    write(attempt.kind, number) catch io.Error(_) {}
+    if Disk.has_snapshot() { hasty_backups.push(Disk.at_snapshot().files) }
+    Disk.snapshot_at = -1
+    Fs.failing_changes = []
+    if attempt.mishap is :power_cut(_, seed) { Disk.restart(seed) }
+
+    shown = load("s")
+    for (backup, shown_then) in backups {
+      if shown_then != shown { expect load_after_copying(backup) fails :old_manifest(_) }
+    }
+
+    for backup in hasty_backups {
+      expect (load_after_copying(backup) catch StoreError(:old_manifest(_)) { shown }) == shown
+    }
+  }
+}
+
 test "a failed write and then a power cut never leave a manifest that seems old" {
   make_sample_store()
   Fs.failing_changes = [each(0..16)]

@@ -1,5 +1,6 @@
 #!/bin/sh
-# Kills the built program, $PROGRAM, at each system call by which it changes a store.
+# Kills the built program, $PROGRAM, at each system call by which it changes a store, and has
+# each rename find the disk full.
 set -eu
 
 if ! strace -o /dev/null true 2> /dev/null; then
@@ -34,7 +35,42 @@ restore() {
   cp -R before site
 }
 
-# Each kill has to leave the old state or the new one, and a second run has to finish the work.
+expect_backup_noticed() {
+  rm -rf mixed
+  cp -R site/store mixed
+  cp before/store/* mixed
+  code=0
+  "$PROGRAM" mixed totals > /dev/null 2> err || code=$?
+  [ $code -eq 3 ] && grep -qF 'its manifest is older than' err ||
+    fail "a backup went unnoticed after $*"
+}
+
+# A command that was stopped has to leave the old state or the new one, and a second run has to
+# finish the work. Once the new state shows, an earlier backup mustn't be able to hide it.
+check_stopped() {
+  state > stopped.state
+  if ! cmp -s stopped.state before.state; then
+    cmp -s stopped.state after.state || fail "$* was left half done by $stop: $(cat stopped.state)"
+    [ "$1" = init ] || expect_backup_noticed "$*, with $stop"
+  fi
+
+  "$PROGRAM" site/store "$@" > /dev/null
+  state | diff after.state -
+  [ "$1" != cleanup ] || [ "$(ls -A site/store | wc -l)" -eq 3 ] ||
+    fail "cleanup left files behind: $(ls -A site/store)"
+}
+
+# Runs a command from the old state, with the fault in $stop, and checks its exit code against $1.
+run_stopped() {
+  expected_code=$1
+  shift
+  restore
+  code=0
+  strace -f -o /dev/null -e "inject=$stop" "$PROGRAM" site/store "$@" > /dev/null 2>&1 || code=$?
+  [ $code -eq "$expected_code" ] || fail "$* exited with $code after $stop"
+  check_stopped "$@"
+}
+
 kill_everywhere() {
   rm -rf before
   cp -R site before
@@ -45,20 +81,12 @@ kill_everywhere() {
 
   for call in $calls; do
     for nth in $(seq "$(grep -c " $call(" calls.trace)"); do
-      restore
-      code=0
-      strace -f -o /dev/null -e "inject=$call:signal=KILL:when=$nth" \
-        "$PROGRAM" site/store "$@" > /dev/null 2>&1 || code=$?
-      [ $code -eq 137 ] || fail "$* exited with $code before $call number $nth"
-
-      state > killed.state
-      cmp -s killed.state before.state || cmp -s killed.state after.state ||
-        fail "$* was left half done at $call number $nth: $(cat killed.state)"
-
-      "$PROGRAM" site/store "$@" > /dev/null
-      state | diff after.state -
-      [ "$1" != cleanup ] || [ "$(ls -A site/store | wc -l)" -eq 3 ] ||
-        fail "cleanup left files behind: $(ls -A site/store)"
+      stop=$call:signal=KILL:when=$nth
+      run_stopped 137 "$@"
+      if [ $call = renameat ]; then
+        stop=$call:error=ENOSPC:when=$nth
+        run_stopped 3 "$@"
+      fi
     done
   done
 }
