@@ -17,7 +17,8 @@
    Withdrawing a commit that has never been read is the only exception.
 5. A command that's killed has happened completely or not at all, and one that succeeded lasts.
 6. The report names every missing log that holds something back, and no other.
-7. A damaged store is reported, and never gives wrong totals.
+7. A damaged store is reported, and never gives wrong totals. That includes a backup that's copied
+   over a change that any command has shown, within README.md's limits. A kill alone is never damage.
 8. Withdrawing never moves a reading point, and never changes the current totals or a published
    snapshot.
 9. Once a wrong commit is withdrawn, the report, the totals and what's accepted next are as if it
@@ -76,9 +77,7 @@
 - Publishing a name again succeeds while the reading points and the losses are the same, and is
   refused otherwise. Renamings since then don't count, and don't reach the snapshot.
 - `init` leaves an existing store as it is, and no other command makes one.
-- A manifest that's older than the files beside it counts as damage, so restore a backup into an
-  empty folder. A stray file with a later segment's name, such as 20270107.segment, is reported in
-  the same way. In a store from the first release, a manifest that's just one change behind is only
-  noticed once this release has written there.
+- A stray file with a later segment's name, such as 20270107.segment, is reported as an older
+  manifest is. The segments' numbers may skip after a kill.
 - STORE may be a link, but the manifest and the segments in it have to be plain files.
 - Cleanup keeps every version that isn't counted yet, and removes only the store's own files.

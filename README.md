@@ -187,12 +187,18 @@ renaming:
 - Repeating the last renaming prints the same and changes nothing.
 
 ## The store
-Each change is a new segment file, and a manifest that's replaced in one rename lists the segments
-with their checksums. The last segment file is empty, and shows that the manifest is the latest. An
-older manifest is reported as damage, so restore a backup whole, into an empty folder. Earlier
-releases' stores open as they are. But once this release has published, renamed or cleaned up, a
-release that has no `rename-vessel` refuses the store. One that has no `write-off` also refuses it
-after a write-off.
+Each change is a new segment file, and a manifest lists the segments with their checksums. The last
+segment file is empty, and shows that the manifest is the latest. Earlier releases' stores open as
+they are. But once this release has written to a store, an earlier one refuses it.
+
+Make a backup while nothing is writing, as `flock data cp -r data backup` does, and **restore it
+whole, into an empty folder.** If it's copied over a store that has shown a change since, every
+command exits with 3 and says `its manifest is older than`, even if the change's command was killed
+or found the disk full. The sign is a segment file that the backup lacks, so these can't be
+detected:
+- A restore that also removes the newer files, as `rsync --delete` does.
+- Losing just the last change, if an earlier release made it and was killed or failed as it ended,
+  or if the first release made it. Run `init` on each store after upgrading, which closes that gap.
 
 Every command reads the whole store into memory. With a million commits that takes a second or two
 and up to 550 MB, and a report takes five seconds if nearly all are held back by 50 registers at
@@ -287,7 +293,7 @@ saved it, and a *record* is one change since then.
   of exactly what they changed in memory, and `cleanup` saves the cleaned store as the base. No
   command saves the withdrawal of a commit that has been read.
 - A segment is saved before the manifest that lists it, under a number that the old one doesn't
-  list. Cleanup removes nothing before its manifest is saved.
+  list, and so is the empty file after it. Cleanup removes nothing before its manifest is saved.
 - A command opens its store's folder at most once, and reaches no file but its logs in any other way.
 - A command that only reads saves and removes nothing. It takes no lock, unless reading without one
   has failed.
@@ -314,7 +320,8 @@ saved it, and a *record* is one change since then.
 - Losing a long stretch of a log among a million commits, writing it off and finding it again
   (test/losses.sh).
 - That cleanup frees anything, and which files it removes.
-- That an older manifest is noticed, and the messages about a damaged store.
+- That an older manifest is noticed, even after a kill, a power cut or a full disk, and the messages
+  about a damaged store.
 - Reading a store that the first release made. No test has one from the releases in between.
 
 ### Checked at run time

@@ -599,19 +599,23 @@ test "whatever fails, a store is made or it isn't" with scenarios {
   with_store(() => check_all_or_nothing("other init", reads: ["other totals"]))
 }
 
+// A run that follows an interrupted one may skip two numbers, so the new segments' names can vary.
+fn check_write(command: Str, reads: [Text]) {
+  next = files_in("s").keys().filter_map(name => name.trim_suffix(".segment").to_int()).max()
+    else panic("a store holds the place of its next segment")
+  new_segments = List.filled_by(6, later => "s/{(next + later).zero_pad(8)}.segment")
+  check_all_or_nothing(command, reads: reads, ignored_files: new_segments)
+}
+
 test "whatever fails, all the logs are added or none" with scenarios {
-  with_store(() => check_all_or_nothing("s ingest b.log c.log", reads: ["s totals"]))
+  with_store(() => check_write("s ingest b.log c.log", reads: ["s totals"]))
 }
 
 test "whatever fails, a commit is withdrawn whole or not at all" with scenarios {
   with_store(() => {
     _ = catches("publish May")
     if each(false, true) { _ = catches("cleanup") }
-    check_all_or_nothing("s withdraw a 2", reads: [
-      "s report",
-      "s totals",
-      "s totals --snapshot May",
-    ])
+    check_write("s withdraw a 2", reads: ["s report", "s totals", "s totals --snapshot May"])
   })
 }
 
@@ -621,7 +625,7 @@ test "whatever fails, a write-off is made whole or not at all" with scenarios {
     expect run_command("s ingest -", input: log_of([local("a", 9, 1)])).exit_code == 0
     _ = catches("publish May")
     if each(false, true) { _ = catches("cleanup") }
-    check_all_or_nothing(each("s write-off a 1 9", "s write-off-joint t1"), reads: [
+    check_write(each("s write-off a 1 9", "s write-off-joint t1"), reads: [
       "s report",
       "s losses",
       "s totals",
@@ -638,18 +642,12 @@ test "whatever fails, a renaming is made whole or not at all" with scenarios {
     }
 
     if each(false, true) { _ = catches("cleanup") }
-    check_all_or_nothing("s rename-vessel 'b star' Rua", reads: [
-      "s totals",
-      "s totals --snapshot May",
-    ])
+    check_write("s rename-vessel 'b star' Rua", reads: ["s totals", "s totals --snapshot May"])
   })
 }
 
 test "whatever fails, a snapshot is published whole or not at all" with scenarios {
-  with_store(() => check_all_or_nothing("s publish May", reads: [
-    "s snapshots",
-    "s totals --snapshot May",
-  ]))
+  with_store(() => check_write("s publish May", reads: ["s snapshots", "s totals --snapshot May"]))
 }
 
 test "a snapshot that anyone has been shown survives a power cut" with scenarios {
@@ -665,7 +663,7 @@ test "whatever fails in cleanup, no totals change" with scenarios {
   with_store(() => {
     _ = catches("publish May")
     _ = catches("ingest b.log")
-    check_all_or_nothing("s cleanup", reads: ["s totals", "s totals --snapshot May"])
+    check_write("s cleanup", reads: ["s totals", "s totals --snapshot May"])
   })
 }
 
@@ -673,7 +671,7 @@ test "whatever fails after a cleanup, a command is done whole or not at all" wit
   set_time_limit(120s)
   with_store(() => {
     for command in ["publish May", "cleanup", "ingest c.log"] { _ = catches(command) }
-    check_all_or_nothing(each("s ingest b.log", "s publish June", "s cleanup", "s init"), reads: [
+    check_write(each("s ingest b.log", "s publish June", "s cleanup", "s init"), reads: [
       "s report",
       "s snapshots",
       "s totals",
@@ -903,6 +901,23 @@ test "a backup that's copied over a killed publish doesn't free the name" with s
 
       copy_into(store, backup)
       expect_old_manifest(run_command("{store} publish May"))
+    }
+  })
+}
+
+test "a backup that's made after a kill doesn't hide the second run" with scenarios {
+  with_store(() => {
+    files = files_in("s")
+    for operation in 1..Int.max_value() {
+      store = "s{operation}"
+      copy_into(store, files)
+      if not kill_at(operation, "{store} publish May") { break }
+      if run_command("{store} snapshots") != CommandResult {} { continue }
+
+      backup = files_in(store)
+      expect run_command("{store} publish May").exit_code == 0
+      copy_into(store, backup)
+      expect_old_manifest(run_command("{store} snapshots"))
     }
   })
 }

@@ -1,12 +1,19 @@
 // Keeps a ledger in a folder.
 //
 // Each change is one record in a new segment file, which is never changed afterward. The manifest
-// lists the segments that count, in order, each with its checksum. It's replaced in one rename once
-// the new segment is durable, so a crash leaves the old ledger or the new one. Cleanup writes the
-// whole ledger as one segment, the base, which takes the place of all those before it.
+// lists the segments that count, in order, each with its checksum. Cleanup writes the whole ledger
+// as one segment, the base, which takes the place of all those before it.
 //
-// Once a manifest is durable, an empty file holds the place of the next segment. So there's never a
-// segment beyond the manifest's next one, and with an older manifest there always is.
+// An empty file holds the place of the next segment. There's never a segment beyond the manifest's
+// next one, and with an older manifest there always is, since making that file is the very step by
+// which a change happens:
+//
+// 1. The new segment is saved.
+// 2. The manifest names it as pending, which doesn't count yet.
+// 3. The place after it is held, and from then on it counts.
+// 4. The manifest lists it, so that it no longer depends on an empty file.
+//
+// Each step is one rename, so a crash leaves the old ledger or the new one.
 //
 // The folder is opened once, so a command stays with it even if its path is given to another.
 part replay, proofs/store
@@ -37,7 +44,8 @@ pub type Record =
 Record is Bytes { is_saved = true }
 
 data Segment { number: Size, checksum: u64 }
-data Manifest { base: Segment?, changes: List<Segment> }
+type Addition = change(Segment) | base(Segment)
+data Manifest { base: Segment?, changes: List<Segment>, pending: Addition? }
 
 Manifest is Bytes { is_saved = true }
 
@@ -70,11 +78,28 @@ fn segment_number(name: Str) -> Int? {
   if number >= 1 and name == segment_name(number) { number } else { none }
 }
 
+fn Addition.number(self) -> Size {
+  match self {
+    :change(segment) | :base(segment) => segment.number
+  }
+}
+
+fn Manifest.after(self, addition: Addition) -> Manifest {
+  match addition {
+    :change(segment) => Manifest { base: @base, changes: @changes + [segment], pending: none }
+    :base(segment) => Manifest { base: segment, changes: [], pending: none }
+  }
+}
+
 fn Manifest.next_number(self) -> Size {
   claim @base is not some(base) or base.number < result
   claim every listed in @changes { listed.number < result }
+  claim @pending is not some(abandoned) or abandoned.number() + 1 < result
 
-  max(@changes.map(listed => listed.number).max() else 0, @base?.number else 0) + 1
+  // A segment that was left pending must never come to count, so the place after it stays free.
+  skipped = if @pending is some(abandoned) { abandoned.number() + 1 } else { 0 }
+  last = max(@changes.map(listed => listed.number).max() else 0, @base?.number else 0)
+  max(last, skipped) + 1
 }
 
 // Makes an empty store. One that's already there is left as it is.
@@ -89,12 +114,13 @@ pub fn create(path: Path) {
   _lock = folder.lock()
   is_empty = folder.list_names().all(name => file_trees.is_unfinished(name))
   manifest = if is_empty {
-    Manifest { base: none, changes: [] }
+    Manifest { base: none, changes: [], pending: none }
   } else {
     load_manifest(folder) catch StoreError(:no_store) { fail StoreError.not_empty }
   }
 
   save_manifest(folder, manifest)
+  hold_next_place(folder, manifest)
 }
 
 // Opens a store that's to be changed.
@@ -148,27 +174,75 @@ fn save_change(folder: Folder, manifest: Manifest, record: Record?, _after: Proo
     listed == manifest and record is some(change) and bytes.spells(contents, change)
   }
 
-  // The manifest loses nothing, and only lists the new segment once that's durable.
+  // The manifest only names the new segment once that's durable.
+  claim before commit(_, listed, addition) {
+    listed == manifest
+      and if record is none {
+        addition is none
+      } else {
+        last save_segment returned segment and addition == :change(segment)
+      }
+  }
+
+  claim if succeeds {
+    last commit returned saved
+      and saved.base == manifest.base
+      and (record is none
+        or (last save_segment returned segment and saved.changes == manifest.changes + [segment]))
+  }
+
+  claim never uses files except [save_segment, commit]
+
+  addition: Addition? = if record is some(change) {
+    :change(save_segment(folder, manifest, bytes.encode(change)))
+  } else {
+    none
+  }
+
+  _ = commit(folder, manifest, addition)
+}
+
+// Makes a saved segment count, and returns the new manifest. With none, it still saves the manifest
+// and holds the next place, since an earlier run may have failed to finish doing so.
+fn commit(folder: Folder, manifest: Manifest, addition: Addition?) -> Manifest {
+  // The manifest loses nothing, and lists no more until an older one would be noticed.
   claim before save_manifest(_, saved) {
-    if record is none {
-      saved == manifest
+    (saved.base == manifest.base and saved.changes == manifest.changes)
+      or (addition is some(added)
+        and saved == manifest.after(added)
+        and hold_next_place(_, saved) returned _)
+  }
+
+  // No crash leaves a place held that the manifest doesn't account for.
+  claim before hold_next_place(_, next) {
+    if addition is some(added) {
+      last save_manifest(_, Manifest { ..manifest, pending: added }) returned _
+        and next == manifest.after(added)
     } else {
-      last save_segment returned segment
-        and saved.base == manifest.base
-        and saved.changes == manifest.changes + [segment]
+      last save_manifest(_, manifest) returned _ and next == manifest
     }
   }
 
-  claim if succeeds { save_manifest returned _ }
-
-  var next = copy manifest
-  if record is some(change) {
-    next.changes.push(save_segment(folder, manifest, bytes.encode(change)))
+  claim if succeeds {
+    last save_manifest(_, result) returned _
+      and hold_next_place(_, result) returned _
+      and result == if addition is some(added) { manifest.after(added) } else { manifest }
   }
 
-  // This is saved even if nothing is new, since an earlier run may have failed to finish saving it.
+  claim never uses files except [check_unchanged, save_manifest, hold_next_place]
+
   check_unchanged(folder, manifest)
+  added = addition else {
+    save_manifest(folder, manifest)
+    hold_next_place(folder, manifest)
+    return manifest
+  }
+
+  next = manifest.after(added)
+  save_manifest(folder, Manifest { ..manifest, pending: added })
+  hold_next_place(folder, next)
   save_manifest(folder, next)
+  next
 }
 
 // Returns how many versions of catches there were before, and how many are left.
@@ -180,14 +254,16 @@ pub fn clean_up(folder: Folder) -> (Int, Int) {
     last load_manifest returned manifest and last replay returned was and has_cleaned_up(was, now)
   }
 
-  claim before save_manifest(_, saved) {
-    last load_manifest returned saved
-      or (last save_base returned base and saved.base == base and saved.changes.is_empty())
+  claim before commit(_, manifest, addition) {
+    last load_manifest returned manifest
+      and (addition is none or (last save_base returned base and addition == :base(base)))
   }
 
   // No file is removed before a manifest that does without it is durable.
   claim before remove_leftovers(_, kept) {
-    last save_manifest(_, kept) returned _ and kept.changes.is_empty()
+    last commit returned kept
+      and kept.changes.is_empty()
+      and (last load_manifest returned kept or (last save_base returned base and kept.base == base))
   }
 
   claim never uses files except [
@@ -195,22 +271,20 @@ pub fn clean_up(folder: Folder) -> (Int, Int) {
     Folder.lock,
     Folder.sync,
     save_base,
-    save_manifest,
+    commit,
     remove_leftovers,
   ]
 
   _lock = folder.lock()
   manifest = load_manifest(folder)
-  var ledger = replay(folder, manifest), next = copy manifest
+  var ledger = replay(folder, manifest), addition: Addition? = none
   count_before = ledger.entry_count()
   if not manifest.changes.is_empty() {
     ledger.clean_up()
-    next = Manifest { base: save_base(folder, manifest, ledger), changes: [] }
+    addition = :base(save_base(folder, manifest, ledger))
   }
 
-  check_unchanged(folder, manifest)
-  save_manifest(folder, next)
-  remove_leftovers(folder, next)
+  remove_leftovers(folder, commit(folder, manifest, addition))
   (count_before, ledger.entry_count())
 }
 
@@ -226,12 +300,13 @@ fn save_base(folder: Folder, manifest: Manifest, ledger: Ledger) -> Segment {
 
 // Removes the segments that the base has replaced, and whatever crashes have left.
 fn remove_leftovers(folder: Folder, manifest: Manifest) {
+  next = manifest.next_number()
   for name in folder.list_names() {
-    is_replaced =
-      segment_number(name) is some(number) and manifest.base is some(base) and number < base.number
+    is_unlisted =
+      segment_number(name) is some(number) and number < next and manifest.base?.number != number
 
     // If a power cut brings one back, the next cleanup removes it.
-    if is_replaced or is_half_saved(name) { folder.remove(name, durable: false) }
+    if is_unlisted or is_half_saved(name) { folder.remove(name, durable: false) }
   }
 }
 
@@ -243,6 +318,8 @@ fn is_half_saved(name: Str) -> Bool {
 // The lock only keeps other commands out, so someone may have moved or copied another store's files
 // into the folder.
 fn check_unchanged(folder: Folder, manifest: Manifest) {
+  claim if succeeds { last load_manifest returned manifest }
+
   if load_manifest(folder) != manifest { fail StoreError.replaced }
 }
 
@@ -328,8 +405,39 @@ fn save_segment(folder: Folder, manifest: Manifest, contents: [u8]) -> Segment {
   segment
 }
 
-// The file begins with the checksum of the rest.
+// What's still pending in the result doesn't count.
 fn load_manifest(folder: Folder) -> Manifest {
+  claim if succeeds {
+    last read_manifest returned saved
+      and last Folder.list_names returned names
+      and result == saved.given(names)
+  }
+
+  saved = read_manifest(folder)
+  names = folder.list_names()
+  manifest = saved.given(names)
+  next = manifest.next_number()
+  for name in names {
+    if segment_number(name) is some(number) and number > next { fail StoreError.old_manifest(name) }
+  }
+
+  // A writer may have been killed between its rename and its sync. Nothing should be shown or built
+  // on that a power cut could still take back.
+  folder.sync()
+  manifest
+}
+
+// A pending segment counts if the place after it is held.
+fn Manifest.given(self, names: [Text]) -> Manifest {
+  if @pending is some(added) and names.has(segment_name(added.number() + 1)) {
+    @after(added)
+  } else {
+    self
+  }
+}
+
+// The file begins with the checksum of the rest.
+fn read_manifest(folder: Folder) -> Manifest {
   claim if succeeds {
     any Folder.read returned contents {
       contents.le64(0) is some(sum)
@@ -344,18 +452,7 @@ fn load_manifest(folder: Folder) -> Manifest {
 
   checksum = saved.le64(0) else fail StoreError.damaged(manifest_name)
   if xxh.xxh64(saved[8..]) != checksum { fail StoreError.damaged(manifest_name) }
-  manifest =
-    bytes.try_decode<Manifest>(saved[8..]) else fail StoreError.unknown_format(manifest_name)
-
-  next = manifest.next_number()
-  for name in folder.list_names() {
-    if segment_number(name) is some(number) and number > next { fail StoreError.old_manifest(name) }
-  }
-
-  // A writer may have been killed between its rename and its sync. Nothing should be shown or built
-  // on that a power cut could still take back.
-  folder.sync()
-  manifest
+  bytes.try_decode<Manifest>(saved[8..]) else fail StoreError.unknown_format(manifest_name)
 }
 
 fn save_manifest(folder: Folder, manifest: Manifest) {
@@ -367,5 +464,8 @@ fn save_manifest(folder: Folder, manifest: Manifest) {
 
   encoded = bytes.encode(manifest)
   folder.save(manifest_name, concat([xxh.xxh64(encoded).le_bytes(), encoded]))
+}
+
+fn hold_next_place(folder: Folder, manifest: Manifest) {
   folder.save(segment_name(manifest.next_number()), [])
 }

@@ -98,6 +98,26 @@ test "a changed byte or a cut anywhere in a file is noticed" {
   }
 }
 
+test "a finished change doesn't depend on the empty next segment" {
+  make_sample_store()
+  io.remove("s/00000003.segment")
+  expect load("s") == ledger_of(sample_commits())
+}
+
+test "cleanup removes a segment that was left pending, whose number is never used again" {
+  create("s")
+  folder = open("s")
+  empty = load_manifest(folder)
+  abandoned = save_segment(folder, empty, bytes.encode(Record.ingested([local("b", 1, 1)])))
+  save_manifest(folder, Manifest { ..empty, pending: :change(abandoned) })
+  _ = clean_up(folder)
+  expect io.list_names("s") == ["00000003.segment", "manifest"]
+
+  add(local("a", 1, 5))
+  expect io.list_names("s") == ["00000003.segment", "00000004.segment", "manifest"]
+  expect load("s") == ledger_of([local("a", 1, 5)])
+}
+
 test "a lost or swapped segment is noticed" {
   make_sample_store()
   io.rename("s/00000002.segment", "s/00000001.segment")

@@ -42,7 +42,7 @@ fail() {
 
 # The moments at which to kill a command. Each stays true once the command has done its work, so
 # none can be missed.
-has_committed() { [ ! store/manifest -ef manifest.link ]; }
+has_committed() { [ -e "store/$next_place" ]; }
 is_loading() { ! flock --nonblock --shared store true || has_committed; }
 is_writing() {
   set -- store/* store/.*
@@ -61,7 +61,6 @@ kill_when() {
   shift
   rm -rf store
   cp -R before store
-  ln -f store/manifest manifest.link
   count_files
 
   "$PROGRAM" store "$@" > full.pipe &
@@ -75,8 +74,14 @@ kill_when() {
   wait $watcher || fail "$* never got as far as $moment"
   [ $code -eq 137 ] || fail "$* exited with $code before the kill at $moment"
 
-  cp store/manifest "$moment.manifest"
   expect_first_snapshot
+
+  # This settles a manifest whose pending segment counts, and changes no other.
+  "$PROGRAM" store init
+}
+
+answers() {
+  for query in report snapshots; do "$PROGRAM" "$1" $query; done
 }
 
 # Kills a command at each of those moments, and then lets it finish. A manifest has the checksums of
@@ -84,7 +89,10 @@ kill_when() {
 kill_and_finish() {
   rm -rf before
   cp -R store before
+  next_place=$(ls store | awk '/segment$/ { last = $1 + 0 } END { printf "%08d.segment", last + 1 }')
   kill_when has_committed "$@"
+  rm -rf after
+  mv store after
 
   # On a busy machine this kill may come late, but one has to find the work undone.
   for try in 1 2 3 4 5; do
@@ -94,11 +102,17 @@ kill_and_finish() {
   done
 
   kill_when is_writing "$@"
-  "$PROGRAM" store "$@" > /dev/null
-  expect_first_snapshot
+  if cmp -s store/manifest before/manifest || cmp -s store/manifest after/manifest; then
+    "$PROGRAM" store "$@" > /dev/null
+    cmp after/manifest store/manifest
+  else
+    # A segment was left pending. Its number isn't used again, so the manifests will differ.
+    [ "$(answers store)" = "$(answers before)" ] || fail "$* was left half done"
+    "$PROGRAM" store "$@" > /dev/null
+    [ "$(answers store)" = "$(answers after)" ] || fail "$* wasn't finished by a second run"
+  fi
 
-  cmp has_committed.manifest store/manifest
-  cmp -s is_writing.manifest before/manifest || cmp is_writing.manifest store/manifest
+  expect_first_snapshot
 }
 
 mkfifo full.pipe
