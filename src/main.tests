@@ -302,6 +302,54 @@ test "a lost log is written off, and counts when it turns up" with scenarios {
   })
 }
 
+// North's versions 2 to 4 are written off, and version 2 has turned up with a misspelled partner.
+fn with_slip(scene: fn()) {
+  scenarios.run(main, autostart: false, () => {
+    sent: List<(Text, Name, List<Commit>)> = [
+      ("north", "Aroha", [local("north", 1, 500), local("north", 5, 40)]),
+      ("east", "Tiare", [part("east", 1, 50, "move-2", "north")]),
+      ("slip", "Aroha", [part("north", 2, -200, "move-1", "suoth")]),
+      ("corrected", "Aroha", [part("north", 2, -200, "move-1", "south")]),
+      ("south", "Moana", [part("south", 1, 200, "move-1", "north"), local("south", 2, 30)]),
+    ]
+    for (log, vessel, commits) in sent {
+      write_file("{log}.log", log_of(commits.map(commit => caught_by(vessel, commit))))
+    }
+
+    expect catches("init") == ""
+    expect catches("ingest north.log east.log") == "added 3 commits, skipped 0 repeats\n"
+    expect catches("write-off north 2 4") == "wrote off 3 versions\n"
+    expect catches("ingest slip.log") == "added 1 commit, skipped 0 repeats\n"
+    scene()
+  })
+}
+
+test "a slip at a written-off version is withdrawn, and no snapshot changes" with scenarios {
+  cleans_up = each(false, true)
+  with_slip(() => {
+    without_move = "register,kg\nnorth,540\n"
+    with_slip_listed = "north versions 3 to 4\nmove-1 (north version 2)\n"
+    transcript: List<(Text, Text)> = [
+      ("publish May", "May: east at 0, north at 5\n"),
+      ("withdraw north 2", "withdrew north version 2\n"),
+      ("withdraw north 2", "nothing to withdraw\n"),
+      ("losses", "north versions 2 to 4\n"),
+      ("totals --by register", without_move),
+      ("ingest corrected.log south.log", "added 3 commits, skipped 0 repeats\n"),
+      ("totals --by register", "register,kg\nnorth,340\nsouth,230\n"),
+    ]
+    for (command, output) in transcript {
+      expect catches(command) == output
+      if cleans_up { _ = catches("cleanup") }
+      expect catches("totals --snapshot May --by register") == without_move
+      expect catches("losses --snapshot May") == with_slip_listed
+    }
+
+    expect run_command("s withdraw north 2")
+      == failure(1, "north version 2 has already been read, so it can't be withdrawn")
+  })
+}
+
 test "losses are listed in runs by register, and then by id" with scenarios {
   with_store(() => {
     log = log_of([local("d", 5, 1), local("-x", Int.max_value(), 1), part("c", 2, 1, "t0", "b")])
