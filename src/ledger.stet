@@ -433,7 +433,7 @@ pub data AlreadyRead {}
 // Takes out a commit that has never been read. Returns false if there's no such commit, so that
 // it's safe to withdraw again after a crash.
 pub fn Ledger.withdraw(edit self, place: Place) -> Bool {
-  claim succeeds == (old self).is_unread(place)
+  claim succeeds == (old self).may_withdraw(place)
   claim if succeeds { result == ((old self).fingerprint(place) is not none) }
   claim if succeeds and result {
     has_removed(old self, self, place)
@@ -447,6 +447,19 @@ pub fn Ledger.withdraw(edit self, place: Place) -> Bool {
   // allow(slow-guard): it only loops over the snapshots, which never pass the reading points
   @remove(place)
   true
+}
+
+// The version is beyond its register's reading point, or is written off and counts for nothing.
+pub spec fn Ledger.may_withdraw(self, place: Place) -> Bool {
+  every points: Points {
+    if @is_consistent(points) and cut.includes(points, place) {
+      @is_lost(place) or (@is_written_off(place) and is_uncounted_part(@joints, place, points))
+    }
+  }
+}
+
+pub spec fn is_uncounted_part(joints: Joints, place: Place, points: Points) -> Bool {
+  any _, joint in joints { joint.arrived.has(place) and is_uncounted(joint, points) }
 }
 
 // The version is beyond its register's reading point.

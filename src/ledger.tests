@@ -304,6 +304,7 @@ test "a ledger answers as one that was never sent the withdrawn commits" (steps:
 // Each number picks one of the commits that were lost at first. `withdraw` picks any commit.
 type Recovery =
   | find(u8)
+  | find_mistyped(u8)
   | withdraw(u8)
   | write_off(u8, more: Early)
   | write_off_joint(u8)
@@ -313,6 +314,18 @@ type Recovery =
 fn Ledger.rows(self, reading: Reading) -> List<List<Text>> {
   totals.add_up(@balances(reading), reading.renamings, Column.all)
     .map(row => row.names + ["{row.kg}"])
+}
+
+// The commit with another weight, as a part of a transaction that can never be whole.
+fn mistyped(commit: Commit) -> Commit {
+  part(commit.register, commit.version, 77, "{commit.register}{commit.version}", "suoth")
+}
+
+// However long a slip has been in the store, it has to make way for the true line.
+fn withdraw_slip(edit ledger: Ledger, edit delivered: Model, true_line: Commit) {
+  if not delivered.commits.has(mistyped(true_line)) { return }
+  expect ledger.withdraw(at(true_line.register, true_line.version))
+  expect delivered.withdraw(true_line.register, true_line.version) == :withdrawn
 }
 
 data Published { cut: model.Cut, rows: List<List<Text>>, losses: Text }
@@ -340,8 +353,17 @@ test "any run of write-offs agrees with the model, and ends as if there had been
     match step {
       :find(index) => {
         commit = lost[index % 3]
+        withdraw_slip(edit ledger, edit delivered, commit)
         expect ledger.add(commit) == not delivered.has(commit.register, commit.version)
         delivered.deliver(commit)
+      }
+      :find_mistyped(index) => {
+        slip = mistyped(lost[index % 3])
+        if delivered.is_received(slip.register, slip.version)
+            and not delivered.has(slip.register, slip.version) {
+          expect ledger.add(slip)
+          delivered.deliver(slip)
+        }
       }
       :withdraw(index) => {
         commit = commits[Int(index) % commits.size]
@@ -396,6 +418,7 @@ test "any run of write-offs agrees with the model, and ends as if there had been
     }
   }
 
+  for commit in lost { withdraw_slip(edit ledger, edit delivered, commit) }
   for commit in commits { _ = ledger.add(commit) }
   never_lost = ledger_of(commits)
   expect ledger.reading() == never_lost.reading()

@@ -112,9 +112,12 @@ fn Model.is_shown_as(self, logged: Str, vessel: VesselName) -> Bool {
 pub type Withdrawal = withdrawn | already_read | nothing
 
 pub fn Model.withdraw(edit self, register: Str, version: Int) -> Withdrawal {
-  if version <= @latest()[position(register)] { return :already_read }
-  if not @has(register, version) { return :nothing }
-  @commits.retain(commit => commit.register != register or commit.version != version)
+  at = @commits.find_where(commit => commit.register == register and commit.version == version)
+    else return :nothing
+  cut = @latest()
+  is_excepted = @is_written_off(register, version) and not @is_counted(@commits[at], cut)
+  if is_in(@commits[at], cut) and not is_excepted { return :already_read }
+  _ = @commits.remove(at)
   @ids = @ids.filter(id => not @parts(id).is_empty())
   :withdrawn
 }
