@@ -1,10 +1,7 @@
 # Notes
 
 ## Open questions about the spec
-- Should a snapshot that's already published show a later renaming? The ticket says "the totals",
-  but rule 3 outranks it, so a snapshot keeps the names that it was published with, even a slip.
-- Should publishing a name again be refused after a renaming? The ticket doesn't change `publish`,
-  so it still succeeds, and the snapshot keeps its earlier names.
+None.
 
 ## Rules that must always hold
 1. The current totals and every snapshot count a joint transaction in all its registers or in none,
@@ -12,9 +9,9 @@
 2. Each register's reading point is the latest that consistency allows, and never moves back. A
    written-off version counts as received, and a written-off transaction holds nothing back.
 3. A published snapshot returns identical totals and losses after new logs, write-offs, renamings,
-   cleanup and kills.
+   cleanup and kills, and after a slip that it lists is withdrawn and corrected.
 4. No catch is lost or counted twice, however late, often or out of order its log arrives.
-   Withdrawing a commit that has never been read is the only exception.
+   Withdrawing a commit that has never been counted is the only exception.
 5. A command that's killed has happened completely or not at all, and one that succeeded lasts.
 6. The report names every missing log that holds something back, and no other.
 7. A damaged store is reported, and never gives wrong totals. That includes a backup that's copied
@@ -34,8 +31,9 @@
 - A published snapshot is never withdrawn, and its name is never given to other reading points. It
   keeps its line in `snapshots`, even if that lists a forgotten register at 0.
 - A commit that has been read, which is one at or below its register's reading point, is never taken
-  back. A later commit puts its weight right. Any other commit may be withdrawn, and until then a
-  different copy of its version is refused.
+  back, unless its version is written off and it isn't counted. A later commit puts its weight
+  right. Any other commit may be withdrawn, and until then a different copy of its version is
+  refused. A written-off version with no commit has `nothing to withdraw`, even if it's read.
 - Withdrawing takes out one commit. The register's later commits stay, and so do the other parts of
   its transaction. Any line for that version is then judged by the usual rules, and counts as added.
 - Only the versions that are missing at the time are written off. If another in the range is

@@ -48,7 +48,7 @@ write take turns, and those that only read don't keep them waiting.
 |-|-|
 | `init` | Makes a store in a new or empty folder. |
 | `ingest LOG...` | Adds the commits in these logs, or none of them if a line is refused. `-` is standard input. |
-| `withdraw REGISTER VERSION` | Takes out one commit that has never been read. See "Mending a mistake" below. |
+| `withdraw REGISTER VERSION` | Takes out one commit that has never been read, or one at a written-off version that isn't counted. See "Mending a mistake" below. |
 | `write-off REGISTER FIRST LAST` | Stops waiting for the versions in that range that are missing. See "When a log is lost" below. |
 | `write-off-joint ID` | Stops waiting for a joint transaction. |
 | `rename-vessel OLD NEW` | Shows the catch logged as OLD under NEW in the totals. See "When a vessel has two names" below. |
@@ -91,6 +91,8 @@ the wrong line again if that's sent again.
 - If there's no such commit, the command prints `nothing to withdraw`, and exits with 0.
 - A commit that has been read can't be withdrawn, so put its weight right with a later one. A plain
   version 1 is read as soon as it arrives, even from a mistyped register.
+- The exception is a commit that turned up at a written-off version. It can be withdrawn, read or
+  not, for as long as it isn't counted, and its version goes back among the losses.
 
 ## When a log is lost
 One lost commit holds back all that's built on it. If it can't be had, write it off. In
@@ -265,8 +267,8 @@ totals.
 - A repeat or a refused commit changes nothing.
 
 **Withdrawals**
-- A withdrawal is refused exactly when its version is at or below the reading point. If it's
-  refused, or there's no such commit, nothing changes.
+- A withdrawal is refused exactly when its commit is read, unless that's at a written-off version
+  and isn't counted. If it's refused, or there's no such commit, nothing changes.
 - It never changes a reading point, a counted catch or a snapshot. All these rules go on holding, as
   if the commit had never been sent.
 - Every write-off stays, except that a transaction's goes when its last part is withdrawn.
@@ -291,7 +293,7 @@ These are in src/store.stet and src/replay.stet. The *base* is the whole store a
 saved it, and a *record* is one change since then.
 - `ingest`, `withdraw`, `write-off`, `write-off-joint`, `rename-vessel` and `publish` save a record
   of exactly what they changed in memory, and `cleanup` saves the cleaned store as the base. No
-  command saves the withdrawal of a commit that has been read.
+  command saves a withdrawal that should be refused.
 - A segment is saved before the manifest that lists it, under a number that the old one doesn't
   list, and so is the empty file after it. Cleanup removes nothing before its manifest is saved.
 - A command opens its store's folder at most once, and reaches no file but its logs in any other way.
@@ -317,8 +319,8 @@ saved it, and a *record* is one change since then.
 - That a command stays with its store when a link or the folder is swapped, before any of its file
   operations, and stops if the files were swapped. test/swaps.sh tries the built program, and is
   skipped without strace.
-- Losing a long stretch of a log among a million commits, writing it off and finding it again
-  (test/losses.sh).
+- Losing a long stretch of a log among a million commits, writing it off and finding it again,
+  with a slip that's withdrawn (test/losses.sh).
 - That cleanup frees anything, and which files it removes.
 - That an older manifest is noticed, even after a kill, a power cut or a full disk, and the messages
   about a damaged store.
@@ -332,5 +334,5 @@ saved it, and a *record* is one change since then.
 - Loading stops with a panic at a record that can't be applied:
   - a commit that isn't new
   - a snapshot that reuses a name, or reads a missing version
-  - a withdrawal of a commit that isn't there, or that a snapshot reads
+  - a withdrawal of a commit that isn't there, or that a snapshot can't do without
   - a renaming or a write-off that would be refused, or a second write-off of a transaction

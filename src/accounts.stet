@@ -78,7 +78,7 @@ pub spec fn kg_stored_at(histories: Histories, account: Account, place: Place) -
   if account.register == place.register { history.kg_under(entries, place.version) } else { 0 }
 }
 
-// Cleanup merges only versions that count, so an unread commit still has its own entries.
+// Cleanup merges only versions that count, so any other commit still has its own entries.
 pub fn remove_changes(edit histories: Histories, place: Place) {
   claim has_removed_changes(old histories, histories, place)
 

@@ -430,8 +430,8 @@ fn check_agrees(joint: Joint, mark: JointMark, place: Place) {
 
 pub data AlreadyRead {}
 
-// Takes out a commit that has never been read. Returns false if there's no such commit, so that
-// it's safe to withdraw again after a crash.
+// Takes out a commit that has never been read, or one at a written-off version that isn't counted.
+// Returns false if there's no such commit, so that it's safe to withdraw again after a crash.
 pub fn Ledger.withdraw(edit self, place: Place) -> Bool {
   claim succeeds == (old self).may_withdraw(place)
   claim if succeeds { result == ((old self).fingerprint(place) is not none) }
@@ -441,10 +441,12 @@ pub fn Ledger.withdraw(edit self, place: Place) -> Bool {
     identical(self, old self)
   }
 
-  if place.version <= point_of(@reading_points(), place.register) { fail AlreadyRead {} }
   if @fingerprint(place) is none { return false }
+  points = @reading_points()
+  is_excepted = @is_written_off(place) and is_uncounted_part(@joints, place, points)
+  if place.version <= point_of(points, place.register) and not is_excepted { fail AlreadyRead {} }
 
-  // allow(slow-guard): it only loops over the snapshots, which never pass the reading points
+  // allow(slow-guard): it only loops over the snapshots, which never count more than the totals do
   @remove(place)
   true
 }
@@ -458,21 +460,24 @@ pub spec fn Ledger.may_withdraw(self, place: Place) -> Bool {
   }
 }
 
-pub spec fn is_uncounted_part(joints: Joints, place: Place, points: Points) -> Bool {
-  any _, joint in joints { joint.arrived.has(place) and is_uncounted(joint, points) }
-}
+pub fn is_uncounted_part(joints: Joints, place: Place, points: Points) -> Bool {
+  claim result
+    == any _, joint in joints { joint.arrived.has(place) and is_uncounted(joint, points) }
 
-// The version is beyond its register's reading point.
-pub spec fn Ledger.is_unread(self, place: Place) -> Bool {
-  every points: Points {
-    if @is_consistent(points) { not cut.includes(points, place) }
-  }
+  joints.any((_, joint) => {
+    joint.is_written_off and joint.arrived.has(place) and not joint.is_whole_at(points)
+  })
 }
 
 // Repeats what `withdraw` did in an earlier run, without searching for the reading points again.
 pub fn Ledger.remove(edit self, place: Place) {
   require @fingerprint(place) is not none
-  require every _, pinned in @snapshots { point_of(pinned.points, place.register) < place.version }
+
+  // No snapshot counts the commit, and one that reads it is left with no gap and no split.
+  require @snapshots.all((_, pinned) => point_of(pinned.points, place.register) < place.version)
+    or (@is_written_off(place)
+      and @joints.all((_, joint) => joint.is_written_off or not joint.arrived.has(place))
+      and @snapshots.all((_, pinned) => pinned.leaves_out(place)))
 
   claim has_removed(old self, self, place)
 

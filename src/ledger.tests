@@ -229,6 +229,26 @@ test "withdrawing takes back no write-off" {
   expect report.of(ledger).latest["a"] == 2
 }
 
+test "a commit at a written-off version is withdrawn only until it's counted" {
+  var ledger = ledger_of([local("a", 3, 40), part("b", 2, 5, "t1", "a")])
+  expect ledger.write_off("a", versions(1, 2)) == 2
+  expect ledger.add(local("a", 1, 1)) and ledger.add(part("a", 2, -9, "t1", "b"))
+  expect ledger.publish("May")
+  if each(false, true) { ledger.clean_up() }
+  expect ledger.withdraw(at("a", 1)) fails AlreadyRead {}
+
+  // Both parts have arrived, but b's is beyond a gap.
+  expect ledger.withdraw(at("a", 2)) and not ledger.withdraw(at("a", 2))
+  expect ledger.add(local("b", 1, 70))
+  expect ledger.reading_points()["a"] == 3 and ledger.reading_points()["b"] == 2
+  expect ledger.withdraw(at("b", 2)) fails AlreadyRead {}
+
+  expect ledger.add(part("a", 2, -5, "t1", "b"))
+  expect ledger.withdraw(at("a", 2)) fails AlreadyRead {}
+  expect ledger.tuna("a") == 36 and ledger.tuna("b") == 75
+  expect ledger.balances(ledger.snapshots["May"]).values() == [41]
+}
+
 // There are so few registers, versions and ids that these commits often clash.
 type Early = Int where 1 <= it <= 4
 type Id = t1 | t2

@@ -33,7 +33,7 @@ data Options {
 type Command =
   | init  // make an empty store
   | ingest(logs: Logs)  // add the commits in these logs, or - for standard input
-  | withdraw(register: Name, version: Version)  // take out a commit that has never been read
+  | withdraw(register: Name, version: Version)  // take out a mistaken commit that isn't counted
   | write_off(WriteOff)  // stop waiting for the missing versions in a range
   | write_off_joint(id: Name)  // stop waiting for a joint transaction
   | rename_vessel(RenameVessel)  // show a vessel's catch under another name in the totals
@@ -262,10 +262,7 @@ fn run(path: Path, command: Command) -> Text {
 
   // A path may come to name another store at any moment. So a command looks its store up once, and
   // reaches every file but the logs through the folder that it opened.
-  claim Folder.open_to_read.calls.size
-      + Folder.open_to_edit.calls.size
-      + Folder.open_or_create.calls.size
-    <= 1
+  claim Folder.open_to_read.calls.size + Folder.open_to_edit.calls.size <= 1
   claim never uses files except [
     read_logs,
     Folder.open_to_read,

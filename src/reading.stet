@@ -48,6 +48,14 @@ pub spec fn counts(reading: Reading, place: Place) -> Bool {
     and not is_lost_part(reading.losses, place)
 }
 
+pub fn Reading.leaves_out(self, place: Place) -> Bool {
+  claim result == not counts(self, place)
+
+  cut.point_of(@points, place.register) < place.version
+    or (@losses.versions.get(place.register) is some(lost) and lost.has(place.version))
+    or @losses.joints.any((_, parts) => parts.has(place))
+}
+
 // The later reading counts all that the earlier one does.
 pub spec fn covers(late: Reading, early: Reading) -> Bool {
   every place: Place {

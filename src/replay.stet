@@ -14,12 +14,12 @@ spec fn describes(record: Record, was: Ledger, now: Ledger) -> Bool {
 }
 
 // A command may only save a record of what it did, pin the current reading, and withdraw what has
-// never been read.
+// never been read, or is written off and has never been counted.
 spec fn is_fair(record: Record?, was: Ledger, now: Ledger) -> Bool {
   change = record else return identical(now, was)
   describes(change, was, now)
     and (change is not :published(_, reading) or was.is_current(reading))
-    and (change is not :withdrew(place) or was.is_unread(place))
+    and (change is not :withdrew(place) or was.may_withdraw(place))
 }
 
 fn apply(edit ledger: Ledger, record: Record) {
@@ -41,7 +41,7 @@ fn apply(edit ledger: Ledger, record: Record) {
     }
     // allow(slow-guard): it only loops over the registers, once for each snapshot
     :published(name, reading) => ledger.pin(name, reading)
-    // allow(slow-guard): it only loops over the snapshots, once for each withdrawal
+    // allow(slow-guard): it loops over the snapshots and transactions, once for each withdrawal
     :withdrew(place) => ledger.remove(place)
     :wrote_off(register, range) => _ = ledger.write_off(register, range) catch _ {
       panic("versions are only written off up to the latest received")
@@ -80,13 +80,13 @@ spec fn shown_after(earlier: Renamings, records: [Record], logged: Text) -> Text
 }
 
 // Each snapshot has the reading that was current after the records before it, and each withdrawn
-// commit lay beyond the points then.
+// commit could be withdrawn then.
 spec fn were_fair(earlier: Accepted, records: [Record]) -> Bool {
   last = records.last() else return true
   before = records[..records.size - 1]
   were_fair(earlier, before)
     and (last is not :published(_, reading) or is_current(accepted_after(earlier, before), reading))
-    and (last is not :withdrew(place) or is_unread(accepted_after(earlier, before), place))
+    and (last is not :withdrew(place) or may_withdraw(accepted_after(earlier, before), place))
 }
 
 // The ledger has its earlier snapshots and renamings and those in the records, and stands for what

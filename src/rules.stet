@@ -13,7 +13,7 @@ import ./history { Entry }
 import ./ledger {
   Ledger, has_accepted, has_arrived, has_cleaned_up, has_part_from, has_pinned, has_removed,
   has_removed_part, has_renamed_vessel, has_written_off, has_written_off_joint, is_between,
-  is_joint_written_off, lists_uncounted, place_of, unbroken_to,
+  is_joint_written_off, is_uncounted_part, lists_uncounted, place_of, unbroken_to,
 }
 import ./logs { Commit }
 import ./reading { Reading, counts, covers, is_lost_part, is_lost_version }
@@ -191,10 +191,15 @@ pub spec fn kg_caught(commits: [Commit], reading: Reading, account: Account) -> 
   )
 }
 
-// No consistent points read this version.
-pub spec fn is_unread(accepted: Accepted, place: Place) -> Bool {
+// No consistent points read this version, unless it's written off and they don't read all the parts
+// of its commit.
+pub spec fn may_withdraw(accepted: Accepted, place: Place) -> Bool {
   every points: Points {
-    if is_consistent(accepted, points) { not includes(points, place) }
+    if is_consistent(accepted, points) and includes(points, place) {
+      is_written_off(accepted.write_offs, place) and every commit in accepted.commits {
+        place_of(commit) != place or not reads_all_parts(accepted.commits, points, commit)
+      }
+    }
   }
 }
 
@@ -387,7 +392,7 @@ pub proof fn holds_after_cleanup(was: Ledger, now: Ledger, accepted: Accepted) {
 
 // Rule 9: all that's proved of a ledger goes on as if the commit had never been sent.
 pub proof fn holds_after_removal(was: Ledger, now: Ledger, before: Accepted, place: Place) {
-  require stands_for(was, before), has_removed(was, now, place), is_unread(before, place)
+  require stands_for(was, before), has_removed(was, now, place), may_withdraw(before, place)
 
   claim stands_for(now, after_withdrawal(before, place))
   claim takes_nothing_back(before, after_withdrawal(before, place))
@@ -484,7 +489,9 @@ pub proof fn reads_the_latest(ledger: Ledger, accepted: Accepted) {
   }
 
   // And so are the commits that it may withdraw.
-  claim every place: Place { ledger.is_unread(place) == is_unread(accepted, place) }
+  claim every place: Place { ledger.may_withdraw(place) == may_withdraw(accepted, place) } by {
+    agrees_on_withdrawal(ledger, accepted, place)
+  }
 
   agrees_on_consistency(ledger, accepted)
 }
@@ -556,7 +563,7 @@ pub proof fn withdrawing_changes_no_reading(
   place: Place,
   points: Points,
 ) {
-  require stands_for(was, before), is_unread(before, place)
+  require stands_for(was, before), may_withdraw(before, place)
   require stands_for(now, after_withdrawal(before, place))
 
   claim now.is_latest(points) == was.is_latest(points)

@@ -30,7 +30,7 @@ import ./ledger {
 import ./logs { Commit }
 import ./reading { Reading }
 import ./renamings { Renamings, after_renaming }
-import ./rules { Accepted, has_ingested, is_current, is_unread, stands_for }
+import ./rules { Accepted, has_ingested, is_current, may_withdraw, stands_for }
 import ./runs { Run }
 
 pub type Record =

@@ -114,6 +114,8 @@ commit north 6 -1 t3 > gap.log
 kill_everywhere write-off north 4 5
 kill_everywhere write-off-joint t3
 kill_everywhere publish July
+commit north 5 9 slip | "$PROGRAM" site/store ingest - > /dev/null
+kill_everywhere withdraw north 5
 kill_everywhere ingest found.log
 kill_everywhere cleanup
 

@@ -44,6 +44,13 @@ awk 'NR % 2' lost.log > half.log
 [ "$(grep -c '^r01 version ' second.losses)" -eq 24998 ]
 "$PROGRAM" store cleanup > /dev/null
 
+# A line turns up with a mistyped partner. It's read at once, and is withdrawn again.
+echo '{"register":"r01","version":5,"changes":[{"vessel":"v0","species":"tuna","kg":9}],"joint":{"id":"slip","registers":["r01","r2"]}}' |
+  "$PROGRAM" store ingest - > /dev/null
+expect_output 'withdrew r01 version 5' withdraw r01 5
+"$PROGRAM" store totals | cmp second.csv -
+"$PROGRAM" store losses | cmp second.losses -
+
 expect_output 'added 24,998 commits, skipped 24,998 repeats' ingest lost.log
 "$PROGRAM" store cleanup > /dev/null
 expect_output 'species,kg\ntuna,1000020' totals --by species

@@ -82,6 +82,43 @@ proof fn agrees_on_consistency(ledger: Ledger, accepted: Accepted) {
   }
 }
 
+proof fn agrees_on_uncounted(ledger: Ledger, accepted: Accepted, points: Points, place: Place) {
+  require records(ledger, accepted), is_written_off(accepted.write_offs, place)
+
+  claim (ledger.is_lost(place) or is_uncounted_part(ledger.joints, place, points))
+    == (every commit in accepted.commits {
+      place_of(commit) != place or not reads_all_parts(accepted.commits, points, commit)
+    })
+
+  prove is_one_to_a_place(accepted.commits)
+  prove every commit in accepted.commits {
+    if commit.joint is some(mark) {
+      ledger.joints.get(mark.id) is some(joint)
+        and cut.is_all_in(joint, points) == reads_all_parts(accepted.commits, points, commit)
+    }
+  } by {
+    agrees_on_parts(ledger.joints, accepted.commits, points, commit)
+  }
+}
+
+proof fn agrees_on_withdrawal(ledger: Ledger, accepted: Accepted, place: Place) {
+  require records(ledger, accepted)
+
+  claim ledger.may_withdraw(place) == may_withdraw(accepted, place)
+
+  agrees_on_consistency(ledger, accepted)
+  if is_written_off(accepted.write_offs, place) {
+    prove every points: Points {
+      (ledger.is_lost(place) or is_uncounted_part(ledger.joints, place, points))
+        == (every commit in accepted.commits {
+          place_of(commit) != place or not reads_all_parts(accepted.commits, points, commit)
+        })
+    } by {
+      agrees_on_uncounted(ledger, accepted, points, place)
+    }
+  }
+}
+
 spec fn is_one_to_a_place(commits: [Commit]) -> Bool {
   every a in commits {
     every b in commits { place_of(a) != place_of(b) or identical(a.joint, b.joint) }
@@ -269,7 +306,7 @@ proof fn removal_is_marked(was: Ledger, now: Ledger, before: Accepted, place: Pl
 }
 
 proof fn removal_keeps_consistency(before: Accepted, place: Place, points: Points) {
-  require has_marked_late_parts(before), is_unread(before, place)
+  require has_marked_late_parts(before), may_withdraw(before, place)
 
   claim is_consistent(after_withdrawal(before, place), points) == is_consistent(before, points)
 
@@ -293,18 +330,24 @@ proof fn removal_keeps_consistency(before: Accepted, place: Place, points: Point
     }
   }
 
-  if not includes(points, place) {
+  if is_consistent(before, points) {
+    prove skips_none(after, points)
+
+    // If the withdrawn part was read, its transaction is written off.
     prove every id: Text {
       every register: Text {
-        reads_part(after.commits, points, id, register)
-          == reads_part(before.commits, points, id, register)
+        if not before.ids.has(id) and reads_part(before.commits, points, id, register) {
+          reads_part(after.commits, points, id, register)
+        }
       }
     }
+
+    prove reads_whole(after, points)
   }
 }
 
 proof fn removal_keeps_soundness(before: Accepted, place: Place, reading: Reading) {
-  require has_marked_late_parts(before), is_unread(before, place)
+  require has_marked_late_parts(before), may_withdraw(before, place)
 
   claim is_sound(after_withdrawal(before, place), reading) == is_sound(before, reading)
   claim if is_sound(before, reading) { not counts(reading, place) }
@@ -324,7 +367,7 @@ proof fn removal_keeps_soundness(before: Accepted, place: Place, reading: Readin
 }
 
 proof fn removal_takes_nothing_back(before: Accepted, place: Place) {
-  require has_marked_late_parts(before), is_unread(before, place)
+  require has_marked_late_parts(before), may_withdraw(before, place)
 
   claim every points: Points {
     is_consistent(after_withdrawal(before, place), points) == is_consistent(before, points)
@@ -355,19 +398,16 @@ proof fn leaves_out_one(commits: [Commit], place: Place, reading: Reading, rest:
 }
 
 // Only proofs call this. A spec function couldn't edit the Map in place.
-fn stopped_at(points: Points, register: Text, last: cut.Point) -> Points {
-  claim every name: Text {
-    point_of(result, name)
-      == if name == register { min(point_of(points, name), last) } else { point_of(points, name) }
-  }
+fn all_but(points: Points, place: Place) -> Reading {
+  claim counts_all_but(result, Reading { points }, place)
 
-  var lowered = copy points
-  if edit lowered.get(register) is some(point) { point = min(point, last) }
-  lowered
+  var reading = Reading { points }
+  reading.losses.joints[""] = [place]
+  reading
 }
 
-// A reading that counts an unread commit could stop just at it or just before it. Cleanup keeps the
-// weights at both, and they differ by that commit alone.
+// A reading could count all up to its points, with the commit or without it. Cleanup keeps the
+// weights for both, and they differ by that commit alone.
 proof fn removal_is_weighed(
   was: Histories,
   now: Histories,
@@ -375,7 +415,8 @@ proof fn removal_is_weighed(
   place: Place,
   reading: Reading,
 ) {
-  require has_removed_changes(was, now, place), is_unread(accepted, place)
+  require has_removed_changes(was, now, place)
+  require every other: Reading { not (is_sound(accepted, other) and counts(other, place)) }
   require every other: Reading {
     if is_current_or_later(accepted, other) { weighs(was, accepted.commits, other) }
   }
@@ -386,12 +427,8 @@ proof fn removal_is_weighed(
 
   commits = accepted.commits
   if counts(reading, place) {
-    at = Reading { ..reading, points: stopped_at(reading.points, place.register, place.version) }
-    before = Reading {
-      ..reading,
-      points: stopped_at(reading.points, place.register, place.version - 1),
-    }
-
+    at = Reading { points: reading.points }
+    before = all_but(reading.points, place)
     prove counts(at, place) and counts_all_but(before, at, place)
     prove is_current_or_later(accepted, before) and is_current_or_later(accepted, at)
     prove every account: Account {
@@ -428,7 +465,7 @@ proof fn removal_keeps_totals(
   earlier: Reading,
   later: Reading,
 ) {
-  require stands_for(was, before), is_unread(before, place), was.is_current(earlier)
+  require stands_for(was, before), may_withdraw(before, place), was.is_current(earlier)
   require stands_for(now, after_withdrawal(before, place)), now.is_current(later)
 
   claim every account: Account {
