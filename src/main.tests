@@ -350,6 +350,25 @@ test "a slip at a written-off version is withdrawn, and no snapshot changes" wit
   })
 }
 
+test "the report says that a part may be in the written-off versions" with scenarios {
+  with_slip(() => {
+    expect catches("withdraw north 2") == "withdrew north version 2\n"
+    expect catches("ingest corrected.log south.log") == "added 3 commits, skipped 0 repeats\n"
+    expect catches("report") == """
+      register  reading point  latest received
+      east                  0                1
+      north                 5                5
+      south                 2                2
+
+      Missing from north:
+        in its written-off versions or after version 5, its part of:
+          move-2 (east version 1)
+        This holds east at 0.
+
+      """
+  })
+}
+
 test "losses are listed in runs by register, and then by id" with scenarios {
   with_store(() => {
     log = log_of([local("d", 5, 1), local("-x", Int.max_value(), 1), part("c", 2, 1, "t0", "b")])
