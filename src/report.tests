@@ -123,6 +123,20 @@ test "a written-off transaction isn't waited for, and the registers that it name
     """
 }
 
+test "the written-off versions are named beside any gaps, until their commits turn up" {
+  var ledger = ledger_of([local("a", 3, 1), part("b", 1, 1, "t1", "a")])
+  expect ledger.write_off("a", Run.of(1)) == 1
+  expect of(ledger).text().contains("""
+    Missing from a:
+      version 2
+      in those versions, in its written-off versions or after version 3, its part of:
+        t1 (b version 1)
+    """)
+
+  expect ledger.add(local("a", 1, 1))
+  expect of(ledger).text().contains("\n  in those versions or after version 3, its part of:\n")
+}
+
 test "the report agrees with the model, whichever commits are lost" (
   events: Events,
   lost: List<u8>,
@@ -165,8 +179,46 @@ test "the report agrees with the model, whichever losses are written off" (
 
   for commit in missing {
     expect_agreement(of(ledger), delivered)
+    expect_where_to_look(of(ledger), delivered, missing)
     delivered.deliver(commit)
     expect ledger.add(commit)
+  }
+}
+
+// The report points to each stretch of a log that has no commit, and to no other. So wherever an
+// awaited part really is among the `lost` commits, that's where it says to look.
+fn expect_where_to_look(report: Report, delivered: Model, lost: [Commit]) {
+  for log in report.missing {
+    if log.parts.is_empty() { continue }
+    (_, some(section)) = report.text().cut_text("Missing from {log.register}:\n")
+      else panic("each missing log has a heading")
+    line = section.lines()[log.gaps.size]
+    latest = delivered.highest(log.register)
+    var has_gap = false, has_loss = false
+    for version in 1..=latest {
+      if delivered.has(log.register, version) { continue }
+      if delivered.is_received(log.register, version) { has_loss = true } else { has_gap = true }
+    }
+
+    expect line
+      == "  " + match (has_gap, has_loss) {
+        (false, false) if latest == 0 => "the whole log, with its part of:"
+        (false, false) => "the log after version {latest}, with its part of:"
+        (true, false) => "in those versions or after version {latest}, its part of:"
+        (false, true) => "in its written-off versions or after version {latest}, its part of:"
+        (true, true) =>
+          "in those versions, in its written-off versions or after version {latest}, its part of:"
+      }
+
+    for commit in lost {
+      if commit.register != log.register or log.parts.all(owed => owed.id != commit.joint?.id) {
+        continue
+      }
+
+      expect commit.version > latest
+        or log.gaps.any(gap => gap.first <= commit.version <= gap.last)
+        or line.contains("written-off")
+    }
   }
 }
 
