@@ -72,6 +72,8 @@ None.
   would run as a formula is printed with a ' before it, and so is such a part after a comma.
 - In the report, "This holds north at 3" is how far north could be read if every other register's
   logs were complete. A reading point is the lowest such limit.
+- While a register has a written-off version with no commit, the report says that a part it owes may
+  be `in its written-off versions`, after `in those versions,` if it lists missing ones too.
 - Publishing a name again succeeds while the reading points and the losses are the same, and is
   refused otherwise. Renamings since then don't count, and don't reach the snapshot.
 - `init` leaves an existing store as it is, and no other command makes one.

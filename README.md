@@ -116,7 +116,8 @@ example/loss/, north's versions 2 to 4 are lost, and with them its part of a mov
     move-1 (south version 1)
 
 Neither command implies the other. The versions now count as received and empty. The move holds
-nothing back, and none of it is counted until all its parts have arrived and are read.
+nothing back, and none of it is counted until all its parts have arrived and are read. Between the
+two commands, the report looks for north's part `in its written-off versions or after version 5`.
 
 **Totals may be off by what's lost,** in either direction, so give out `losses` with them. Here
 south is short of the 200 kg that it took over, and north still has them.
@@ -257,6 +258,7 @@ totals.
 **The report**
 - It names as missing exactly the versions in a register's gaps and the parts that the register
   owes, leaving out what's written off. Each register that it blames does hold something back.
+  The line that says where a part may lie is only tested.
 - "This holds" gives the furthest that could be read if the other registers' logs were complete.
   Each reading point is the lowest of the holds on its register, or else its latest version.
 

@@ -59,6 +59,12 @@ pub spec fn has_right_gaps(ledger: Ledger, register: Text, gaps: [Run]) -> Bool 
   }
 }
 
+pub spec fn has_right_losses(ledger: Ledger, register: Text, lost: [Run]) -> Bool {
+  every version: Version {
+    is_in(version, lost) == ledger.is_lost(Place { register, version })
+  }
+}
+
 pub spec fn is_owed(joints: Joints, register: Str, part: AwaitedPart) -> Bool {
   joints.get(part.id) is some(joint)
     and waits_for(joint, register)
@@ -79,6 +85,7 @@ pub spec fn is_right(ledger: Ledger, log: MissingLog) -> Bool {
   opaque
 
   has_right_gaps(ledger, log.register, log.gaps)
+    and has_right_losses(ledger, log.register, log.lost)
     and has_right_parts(ledger.joints, log.register, log.parts)
     and (not has_its_parts(ledger)
       or (has_right_holds(ledger, log.register, log.holds) and not log.holds.is_empty()))

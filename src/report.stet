@@ -17,6 +17,7 @@ pub data Report { reading: Points, latest: Points, missing: List<MissingLog> }
 pub data MissingLog {
   register: Text,
   gaps: List<Run>,
+  lost: List<Run>,  // the written-off versions that have no commit
   parts: List<AwaitedPart>,
   holds: Points,  // the registers that it holds back, and how far they could go without it
 }
@@ -162,7 +163,8 @@ fn MissingLog.of(
   proof finds_the_limit(ledger, register, latest, unwanted, limit)
   holds = lowered(latest, limit)
   proof shows_the_limit(ledger, register, latest, limit, holds)
-  MissingLog { register, gaps, parts, holds }
+  lost = ledger.registers.get(register)?.lost().list else []
+  MissingLog { register, gaps, lost, parts, holds }
 }
 
 // The register's first missing version, and the commits that await a part from it.
@@ -201,7 +203,7 @@ fn MissingLog.text(self, latest: Point) -> Text {
   for gap in @gaps { text.add("  {gap.text()}\n") }
 
   // A part doesn't say which version it will have in another register.
-  if not @parts.is_empty() { text.add("  {where_parts_lie(@gaps, latest)}\n") }
+  if not @parts.is_empty() { text.add("  {@where_parts_lie(latest)}\n") }
   for part in @parts {
     text.add("    {cut.describe_parts(part.id, part.arrived)}\n")
   }
@@ -209,8 +211,11 @@ fn MissingLog.text(self, latest: Point) -> Text {
   text + "  This holds {cut.describe(@holds)}.\n"
 }
 
-fn where_parts_lie(gaps: [Run], latest: Point) -> Text {
+fn MissingLog.where_parts_lie(self, latest: Point) -> Text {
   if latest == 0 { return "the whole log, with its part of:" }
-  if gaps.is_empty() { return "the log after version {latest}, with its part of:" }
-  "in those versions or after version {latest}, its part of:"
+  var places = List<Str>()
+  if not @gaps.is_empty() { places.push("in those versions") }
+  if not @lost.is_empty() { places.push("in its written-off versions") }
+  if places.is_empty() { return "the log after version {latest}, with its part of:" }
+  "{places.join(", ")} or after version {latest}, its part of:"
 }

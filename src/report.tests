@@ -100,6 +100,7 @@ test "a part that has arrived beyond a gap is held back by the gap" {
     MissingLog {
       register: "b",
       gaps: [Run { first: 1, last: Int.max_value() - 1 }],
+      lost: [],
       parts: [],
       holds: Map.of_pairs([("a", 0), ("b", 0)]),
     },
