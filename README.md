@@ -61,7 +61,8 @@ write take turns, and those that only read don't keep them waiting.
 
 The exit code is 1 if a log's line, a withdrawal, a write-off, a renaming or a snapshot's name is
 refused, 2 for a wrong command line, and 3 if a file or the store is missing, damaged or can't be
-written. It's always safe to run a command again after a failure or a kill.
+written. Giving `--snapshot` more than once is a wrong command line. It's always safe to run a
+command again after a failure or a kill.
 
 ## Logs
 A log has one commit on each line, in JSON:

@@ -304,7 +304,7 @@ fn report_error(exit_code: u8, message: Str) -> u8 {
 }
 
 fn main() -> u8 {
-  options = cli.read<Options>("catches") catch e { return cli.report(e) }
+  options = cli.read<Options>("catches", reject_repeats: true) catch e { return cli.report(e) }
   output = run(options.store.path(), options.command) catch failure {
     return match failure {
       Refusal(refusal) => report_error(1, refusal.message)
