@@ -316,7 +316,6 @@ proof fn removal_keeps_consistency(before: Accepted, place: Place, points: Point
   }
 
   if is_consistent(after, points) {
-    prove skips_none(before, points)
     prove includes(points, place)
       == (includes(points, place) and is_written_off(before.write_offs, place))
     prove every commit in before.commits {
@@ -341,8 +340,6 @@ proof fn removal_keeps_consistency(before: Accepted, place: Place, points: Point
         }
       }
     }
-
-    prove reads_whole(after, points)
   }
 }
 
@@ -429,7 +426,6 @@ proof fn removal_is_weighed(
   if counts(reading, place) {
     at = Reading { points: reading.points }
     before = all_but(reading.points, place)
-    prove counts(at, place) and counts_all_but(before, at, place)
     prove is_current_or_later(accepted, before) and is_current_or_later(accepted, at)
     prove every account: Account {
       kg_caught(without(commits, place), reading, account)
