@@ -15,7 +15,8 @@ None.
 5. A command that's killed has happened completely or not at all, and one that succeeded lasts.
 6. The report names every missing log that holds something back, and no other.
 7. A damaged store is reported, and never gives wrong totals. That includes a backup that's copied
-   over a change that any command has shown, within README.md's limits. A kill alone is never damage.
+   over a change that any command has shown, within README.md's limits. A kill alone never looks
+   like damage.
 8. Withdrawing never moves a reading point, and never changes the current totals or a published
    snapshot.
 9. Once a wrong commit is withdrawn, the report, the totals and what's accepted next are as if it

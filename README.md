@@ -209,10 +209,10 @@ and up to 550 MB, and a report takes five seconds if nearly all are held back by
 once, and longer with more of them. Each withdrawal adds about 15 ms until the next cleanup, and
 each `write-off` up to about 10 ms. After `cleanup` it takes a tenth or two of a second and 80 MB.
 
-A command finishes on the store that it began with, even if a link is pointed elsewhere or the folder
-is moved meanwhile. **So replace a store by swapping the folder, and not the files in it.** A command
-that finds other files there when it comes to save exits with 3, and changes nothing. But it can't
-detect files that are swapped while it's saving, which can damage them. Nor can it detect those
+A command finishes on the store that it began with, even if a link is pointed elsewhere or the
+folder is moved meanwhile. **So replace a store by swapping the folder, and not the files in it.** A
+command that finds other files there when it comes to save exits with 3, and changes nothing. But it
+can't detect files that are swapped while it's saving, and may damage them. Nor can it detect those
 swapped while it waits for its logs or its turn, which it takes for its store.
 
 Keep the store on a local disk. On a network share, its lock may not keep out other machines.
@@ -298,8 +298,9 @@ saved it, and a *record* is one change since then.
   of exactly what they changed in memory, and `cleanup` saves the cleaned store as the base. No
   command saves a withdrawal that should be refused.
 - A segment is saved before the manifest that lists it, under a number that the old one doesn't
-  list, and so is the empty file after it. Cleanup removes nothing before its manifest is saved.
-- A command opens its store's folder at most once, and reaches no file but its logs in any other way.
+  list. That manifest's empty last segment is saved before it too. Cleanup removes nothing before
+  its manifest is saved.
+- A command opens its store's folder at most once, and reaches every file but the logs through it.
 - A command that only reads saves and removes nothing. It takes no lock, unless reading without one
   has failed.
 - Loading applies each listed record to the base, once and in order. If those are the ones that were
@@ -320,8 +321,8 @@ saved it, and a *record* is one change since then.
   `withdraw`, `publish` and `cleanup` as they start to load, start to write and commit, with a
   million commits.
 - That a command stays with its store when a link or the folder is swapped, before any of its file
-  operations, and stops if the files were swapped. test/swaps.sh tries the built program, and is
-  skipped without strace.
+  operations, and stops if the files were swapped once it had read them. test/swaps.sh tries the
+  built program, and is skipped without strace.
 - Losing a long stretch of a log among a million commits, writing it off and finding it again,
   with a slip that's withdrawn (test/losses.sh).
 - That cleanup frees anything, and which files it removes.

@@ -467,5 +467,11 @@ fn save_manifest(folder: Folder, manifest: Manifest) {
 }
 
 fn hold_next_place(folder: Folder, manifest: Manifest) {
+  claim if succeeds {
+    any Folder.save(_, name, _, _, durable) returned _ {
+      durable and name == segment_name(manifest.next_number())
+    }
+  }
+
   folder.save(segment_name(manifest.next_number()), [])
 }
