@@ -390,7 +390,7 @@ pub proof fn holds_after_cleanup(was: Ledger, now: Ledger, accepted: Accepted) {
   }
 }
 
-// Rule 9: all that's proved of a ledger goes on as if the commit had never been sent.
+// Rule 8: all that's proved of a ledger goes on as if the commit had never been sent.
 pub proof fn holds_after_removal(was: Ledger, now: Ledger, before: Accepted, place: Place) {
   require stands_for(was, before), has_removed(was, now, place), may_withdraw(before, place)
 
@@ -413,7 +413,7 @@ pub proof fn holds_after_removal(was: Ledger, now: Ledger, before: Accepted, pla
   }
 }
 
-// Rule 10: a write-off leaves the commits as they were, and nothing that was counted is lost.
+// Rule 4: a write-off leaves the commits as they were, and nothing that was counted is lost.
 pub proof fn holds_after_write_off(
   was: Ledger,
   now: Ledger,
@@ -439,7 +439,7 @@ pub proof fn holds_after_joint_write_off(was: Ledger, now: Ledger, before: Accep
   prove takes_nothing_back(before, after_joint_write_off(before, id))
 }
 
-// Rule 11: every catch is still counted once, under the name that it was logged with.
+// Rule 4: every catch is still counted once, under the name that it was logged with.
 pub proof fn holds_after_renaming(
   was: Ledger,
   now: Ledger,
@@ -555,7 +555,7 @@ pub proof fn later_commits_change_no_snapshot(
   }
 }
 
-// Rule 8, however the later ledger was rebuilt.
+// Rules 3 and 8, however the later ledger was rebuilt.
 pub proof fn withdrawing_changes_no_reading(
   was: Ledger,
   now: Ledger,
@@ -612,7 +612,7 @@ pub spec fn is_complete(accepted: Accepted) -> Bool {
     }
 }
 
-// Rule 10: once every log has arrived, just the commits are read and counted, whatever was written
+// Rule 9: once every log has arrived, just the commits are read and counted, whatever was written
 // off.
 pub proof fn complete_logs_lose_nothing(ledger: Ledger, accepted: Accepted, reading: Reading) {
   require records(ledger, accepted), is_complete(accepted), ledger.is_current(reading)

@@ -147,7 +147,7 @@ spec fn kg_in_rows(rows: [Row], register: Text, species: Text) -> Int {
   })
 }
 
-// Rule 11: whatever is renamed, a register's rows for a species add up to its catch of it.
+// Rule 4: whatever is renamed, a register's rows for a species add up to its catch of it.
 pub proof fn renaming_keeps_each_catch(
   balances: Balances,
   renamings: Renamings,
