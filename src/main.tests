@@ -68,6 +68,48 @@ test "a log may come on standard input, with blank lines and CR LF" with scenari
   })
 }
 
+test "a refused log adds nothing, and a row that a spreadsheet could run is quoted" with scenarios {
+  scenarios.run(main, autostart: false, () => {
+    first = landed("north", 1, [("Aroha", "tuna", 500)])
+    second = landed("north", 2, [("Aroha", "tuna", -20)])
+    write_file("late.log", log_of([
+      landed("north", 3, [("Aroha", "tuna", 40)]),
+      landed("north", 4, [("Aroha", "tuna", 5), ("=Rua", "tuna", 9), ("Moana", "tuna", -30)]),
+    ]))
+    write_file("bad.log", "\n" + log_of([landed("north", 1, [("Aroha", "tuna", 501)])]))
+    expect catches("init") == ""
+
+    log = (log_of([second]) + "\n" + log_of([first, second])).replace("\n", "\r\n").trim_end()
+    expect run_command("s ingest -", input: log)
+      == CommandResult { stdout: "added 2 commits, skipped 1 repeat\n" }
+    expect catches("publish May") == "May: north at 2\n"
+    expect run_command("s ingest late.log bad.log") == failure(
+      1,
+      "bad.log, line 2: north version 1 has already arrived with other contents. Nothing was added.",
+    )
+
+    expect catches("ingest late.log") == "added 2 commits, skipped 0 repeats\n"
+    expect catches("cleanup") == "kept 4 of 6 stored versions\n"
+    expect catches("snapshots") == "May: north at 2\n"
+    expect catches("totals --by vessel") == """
+      vessel,kg
+      "'=Rua","9"
+      Aroha,525
+      "Moana","-30"
+
+      """
+  })
+}
+
+test "a fault in a log is reported before a store that can't be opened" with scenarios {
+  with_store(() => {
+    store = each("other", "a.log")
+    expect run_command("{store} ingest lost.log") == failure(3, "lost.log: no such file or folder")
+    expect run_command("{store} ingest -", input: `{"register":"b","version":0,"changes":[]}`)
+      == failure(1, `-, line 1: "version": must be at least 1. Nothing was added.`)
+  })
+}
+
 test "a commit may have thousands of changes on its line" with scenarios {
   with_store(() => {
     changes = List.filled_by(5000, n => Change { vessel: "canoe {n}", species: "opah", kg: 2 })
