@@ -10,7 +10,7 @@ import tasks
 import xxh
 import ./logs { Change, Commit, Name }
 import ./model { Events, Island, Model, VesselName, Withdrawal }
-import ./samples { local, log_of, part }
+import ./samples { caught_by, landed, local, log_of, part }
 
 // Runs a command on the store s, which has to succeed, and returns what it prints.
 fn catches(arguments: Str) -> Text {
@@ -23,9 +23,47 @@ fn failure(exit_code: Int, message: Str) -> CommandResult {
   CommandResult { exit_code, stderr: "catches: {message}\n" }
 }
 
+// Runs each of these as `catches` does, whatever it prints.
+fn run_all(commands: [Str]) {
+  for command in commands { _ = catches(command) }
+}
+
+// Gives `ingest` a log on standard input.
+fn pipe_in(log: [u8]) -> CommandResult { run_command("s ingest -", input: log) }
+
+// Ingests these commits, which have to be accepted.
+fn send(commits: [Commit]) { expect pipe_in(log_of(commits)).exit_code == 0 }
+
+// The test runs twice, once with a cleanup here and once without.
+fn maybe_clean_up() {
+  if each(false, true) { _ = catches("cleanup") }
+}
+
+// Runs each command, and expects its output. The test runs twice, once with a cleanup after every
+// command and once with none.
+fn check_transcript(transcript: [(Text, Text)], after_each: fn() = do_nothing) {
+  cleans_up = each(false, true)
+  for (command, output) in transcript {
+    expect catches(command) == output
+    if cleans_up { _ = catches("cleanup") }
+    after_each()
+  }
+}
+
+fn do_nothing() {}
+
+fn with_machine(scene: fn()) { scenarios.run(main, autostart: false, scene) }
+
+fn with_empty_store(scene: fn()) {
+  with_machine(() => {
+    expect catches("init") == ""
+    scene()
+  })
+}
+
 // Starts with a store that has a.log, in which a moves 200 kg to b. b.log hasn't arrived yet.
 fn with_store(scene: fn()) {
-  scenarios.run(main, autostart: false, () => {
+  with_empty_store(() => {
     write_file("a.log", log_of([
       local("a", 1, 500),
       part("a", 2, -200, "t1", "b"),
@@ -33,8 +71,15 @@ fn with_store(scene: fn()) {
     ]))
     write_file("b.log", log_of([local("b", 1, 70), part("b", 2, 200, "t1", "a")]))
     write_file("c.log", log_of([local("c", 1, 9)]))
-    expect catches("init") == ""
     expect catches("ingest a.log") == "added 3 commits, skipped 0 repeats\n"
+    scene()
+  })
+}
+
+// The same, with a's version 9 too, which leaves its versions 4 to 8 to be written off.
+fn with_gap(scene: fn()) {
+  with_store(() => {
+    send([local("a", 9, 1)])
     scene()
   })
 }
@@ -64,12 +109,12 @@ test "the report names a missing log until it arrives" with scenarios {
 test "a log may come on standard input, with blank lines and CR LF" with scenarios {
   with_store(() => {
     log = "\r\n" + log_of([local("c", 1, 9), local("c", 1, 9)]).replace("\n", "\r\n").trim_end()
-    expect run_command("s ingest -", input: log).stdout == "added 1 commit, skipped 1 repeat\n"
+    expect pipe_in(log).stdout == "added 1 commit, skipped 1 repeat\n"
   })
 }
 
 test "a refused log adds nothing, and a row that a spreadsheet could run is quoted" with scenarios {
-  scenarios.run(main, autostart: false, () => {
+  with_empty_store(() => {
     first = landed("north", 1, [("Aroha", "tuna", 500)])
     second = landed("north", 2, [("Aroha", "tuna", -20)])
     write_file("late.log", log_of([
@@ -77,11 +122,9 @@ test "a refused log adds nothing, and a row that a spreadsheet could run is quot
       landed("north", 4, [("Aroha", "tuna", 5), ("=Rua", "tuna", 9), ("Moana", "tuna", -30)]),
     ]))
     write_file("bad.log", "\n" + log_of([landed("north", 1, [("Aroha", "tuna", 501)])]))
-    expect catches("init") == ""
 
     log = (log_of([second]) + "\n" + log_of([first, second])).replace("\n", "\r\n").trim_end()
-    expect run_command("s ingest -", input: log)
-      == CommandResult { stdout: "added 2 commits, skipped 1 repeat\n" }
+    expect pipe_in(log) == CommandResult { stdout: "added 2 commits, skipped 1 repeat\n" }
     expect catches("publish May") == "May: north at 2\n"
     expect run_command("s ingest late.log bad.log") == failure(
       1,
@@ -151,7 +194,7 @@ test "one bad line keeps out every log of the command" with scenarios {
 test "an unknown field is named, on its own line" with scenarios {
   with_store(() => {
     log = log_of([local("c", 1, 9)]) + `{"register":"c","version":2,"changes":[],"date":1}`
-    expect run_command("s ingest -", input: log) == failure(
+    expect pipe_in(log) == failure(
       1,
       `-, line 2: "date": the name at column 42 isn't allowed here. Nothing was added.`,
     )
@@ -163,7 +206,7 @@ test "wherever a line is spoiled, the refusal names that line and no other" with
   with_store(() => {
     for at in 0..good.size - 1 {
       spoiled = concat([good.bytes[..at], "?", good.bytes[at + 1..]])
-      outcome = run_command("s ingest -", input: concat([good, "\n", spoiled]))
+      outcome = pipe_in(concat([good, "\n", spoiled]))
       expect outcome.stderr.starts_with("catches: -, line 3: ")
       expect outcome.stderr.count("line ") == 1
     }
@@ -218,27 +261,22 @@ test "an empty store can be published" with scenarios {
   })
 }
 
-fn caught_by(vessel: Name, commit: Commit) -> Commit {
-  Commit { ..commit, changes: commit.changes.map(change => Change { ..change, vessel }) }
-}
-
 fn north_log(partner: Name) -> Text {
   commits = [
     local("north", 1, 500),
     part("north", 2, -200, "move-1", partner),
     local("north", 3, 40),
   ]
-  log_of(commits.map(commit => caught_by("Aroha", commit)))
+  log_of(caught_by("Aroha", commits))
 }
 
 test "a part with a misspelled partner is withdrawn, and the right logs come in" with scenarios {
   cleans_up = each(false, true)
-  scenarios.run(main, autostart: false, () => {
+  with_empty_store(() => {
     south = [part("south", 1, 200, "move-1", "north"), local("south", 2, 30)]
-    write_file("south.log", log_of(south.map(commit => caught_by("Moana", commit))))
+    write_file("south.log", log_of(caught_by("Moana", south)))
     write_file("north.log", north_log("suoth"))
     write_file("north-corrected.log", north_log("south"))
-    expect catches("init") == ""
     expect catches("ingest north.log") == "added 3 commits, skipped 0 repeats\n"
     if cleans_up { _ = catches("cleanup") }
 
@@ -278,13 +316,13 @@ test "a withdrawn line counts as added if it's sent again" with scenarios {
 test "a forgotten register leaves the report, and stays in an earlier snapshot" with scenarios {
   with_store(() => {
     report = catches("report")
-    expect run_command("s ingest -", input: log_of([local("-x", 30, 9)])).exit_code == 0
+    send([local("-x", 30, 9)])
     expect catches("publish May") == "May: -x at 0, a at 1\n"
     expect catches("withdraw -- -x 30") == "withdrew -x version 30\n"
-    if each(false, true) { _ = catches("cleanup") }
+    maybe_clean_up()
 
     expect catches("report") == report
-    for name in ["May", "June"] { _ = catches("publish {name}") }
+    run_all(["publish May", "publish June"])
     expect catches("snapshots") == "May: -x at 0, a at 1\nJune: a at 1\n"
     expect catches("totals --snapshot May") == before_b
   })
@@ -307,8 +345,7 @@ test "a withdrawal that's refused or finds nothing leaves the store as it was" w
 }
 
 test "a lost log is written off, and counts when it turns up" with scenarios {
-  cleans_up = each(false, true)
-  scenarios.run(main, autostart: false, () => {
+  with_machine(() => {
     north = [local("north", 1, 500), local("north", 5, 40)]
     south = [part("south", 1, 200, "move-1", "north"), local("south", 2, 30)]
     found = [
@@ -316,12 +353,12 @@ test "a lost log is written off, and counts when it turns up" with scenarios {
       part("north", 3, -50, "move-2", "east"),
       local("north", 4, 7),
     ]
-    write_file("north.log", log_of(north.map(commit => caught_by("Aroha", commit))))
-    write_file("south.log", log_of(south.map(commit => caught_by("Moana", commit))))
-    write_file("found.log", log_of(found.map(commit => caught_by("Aroha", commit))))
+    write_file("north.log", log_of(caught_by("Aroha", north)))
+    write_file("south.log", log_of(caught_by("Moana", south)))
+    write_file("found.log", log_of(caught_by("Aroha", found)))
 
     header = "register,vessel,species,kg\n"
-    transcript: List<(Text, Text)> = [
+    check_transcript([
       ("init", ""),
       ("ingest north.log south.log", "added 4 commits, skipped 0 repeats\n"),
       ("losses", "Nothing is written off.\n"),
@@ -334,11 +371,7 @@ test "a lost log is written off, and counts when it turns up" with scenarios {
       ("totals --snapshot May", header + "north,Aroha,tuna,540\nsouth,Moana,tuna,30\n"),
       ("losses", "move-2 (north version 3)\n"),
       ("write-off-joint move-1", "wrote off move-1\n"),
-    ]
-    for (command, output) in transcript {
-      expect catches(command) == output
-      if cleans_up { _ = catches("cleanup") }
-    }
+    ])
 
     expect run_command("s publish May") == failure(1, "May is already published, with other losses")
   })
@@ -346,7 +379,7 @@ test "a lost log is written off, and counts when it turns up" with scenarios {
 
 // North's versions 2 to 4 are written off, and version 2 has turned up with a misspelled partner.
 fn with_slip(scene: fn()) {
-  scenarios.run(main, autostart: false, () => {
+  with_empty_store(() => {
     sent: List<(Text, Name, List<Commit>)> = [
       ("north", "Aroha", [local("north", 1, 500), local("north", 5, 40)]),
       ("east", "Tiare", [part("east", 1, 50, "move-2", "north")]),
@@ -355,10 +388,9 @@ fn with_slip(scene: fn()) {
       ("south", "Moana", [part("south", 1, 200, "move-1", "north"), local("south", 2, 30)]),
     ]
     for (log, vessel, commits) in sent {
-      write_file("{log}.log", log_of(commits.map(commit => caught_by(vessel, commit))))
+      write_file("{log}.log", log_of(caught_by(vessel, commits)))
     }
 
-    expect catches("init") == ""
     expect catches("ingest north.log east.log") == "added 3 commits, skipped 0 repeats\n"
     expect catches("write-off north 2 4") == "wrote off 3 versions\n"
     expect catches("ingest slip.log") == "added 1 commit, skipped 0 repeats\n"
@@ -367,25 +399,24 @@ fn with_slip(scene: fn()) {
 }
 
 test "a slip at a written-off version is withdrawn, and no snapshot changes" with scenarios {
-  cleans_up = each(false, true)
   with_slip(() => {
     without_move = "register,kg\nnorth,540\n"
     with_slip_listed = "north versions 3 to 4\nmove-1 (north version 2)\n"
-    transcript: List<(Text, Text)> = [
-      ("publish May", "May: east at 0, north at 5\n"),
-      ("withdraw north 2", "withdrew north version 2\n"),
-      ("withdraw north 2", "nothing to withdraw\n"),
-      ("losses", "north versions 2 to 4\n"),
-      ("totals --by register", without_move),
-      ("ingest corrected.log south.log", "added 3 commits, skipped 0 repeats\n"),
-      ("totals --by register", "register,kg\nnorth,340\nsouth,230\n"),
-    ]
-    for (command, output) in transcript {
-      expect catches(command) == output
-      if cleans_up { _ = catches("cleanup") }
-      expect catches("totals --snapshot May --by register") == without_move
-      expect catches("losses --snapshot May") == with_slip_listed
-    }
+    check_transcript(
+      [
+        ("publish May", "May: east at 0, north at 5\n"),
+        ("withdraw north 2", "withdrew north version 2\n"),
+        ("withdraw north 2", "nothing to withdraw\n"),
+        ("losses", "north versions 2 to 4\n"),
+        ("totals --by register", without_move),
+        ("ingest corrected.log south.log", "added 3 commits, skipped 0 repeats\n"),
+        ("totals --by register", "register,kg\nnorth,340\nsouth,230\n"),
+      ],
+      after_each: () => {
+        expect catches("totals --snapshot May --by register") == without_move
+        expect catches("losses --snapshot May") == with_slip_listed
+      },
+    )
 
     expect run_command("s withdraw north 2")
       == failure(1, "north version 2 has already been read, so it can't be withdrawn")
@@ -413,14 +444,13 @@ test "the report says that a part may be in the written-off versions" with scena
 
 test "losses are listed in runs by register, and then by id" with scenarios {
   with_store(() => {
-    log = log_of([local("d", 5, 1), local("-x", Int.max_value(), 1), part("c", 2, 1, "t0", "b")])
-    expect run_command("s ingest -", input: log).exit_code == 0
+    send([local("d", 5, 1), local("-x", Int.max_value(), 1), part("c", 2, 1, "t0", "b")])
     expect catches("write-off d 4 4") == "wrote off 1 version\n"
     expect catches("write-off d 2 5") == "wrote off 2 versions\n"
     expect catches("write-off -- -x 7 {Int.max_value()}")
       == "wrote off 9,223,372,036,854,775,800 versions\n"
-    for command in ["-joint t1", "-joint t0", " c 1 1"] { _ = catches("write-off{command}") }
-    expect run_command("s ingest -", input: log_of([part("b", 2, 1, "t0", "c")])).exit_code == 0
+    run_all(["write-off-joint t1", "write-off-joint t0", "write-off c 1 1"])
+    send([part("b", 2, 1, "t0", "c")])
     expect catches("losses") == """
       -x versions 7 to 9223372036854775806
       c version 1
@@ -455,21 +485,14 @@ test "a write-off that's refused or finds nothing leaves the store as it was" wi
   })
 }
 
-// A commit with these vessels, species and weights.
-fn landed(register: Name, version: Version, rows: [(Name, Name, Int)]) -> Commit {
-  changes = rows.map(((vessel, species, kg)) => Change { vessel, species, kg })
-  Commit { register, version, changes }
-}
-
 test "a renamed vessel is shown under one name, even in a log that comes later" with scenarios {
   cleans_up = each(false, true)
-  scenarios.run(main, autostart: false, () => {
+  with_empty_store(() => {
     write_file("all.log", log_of([
       landed("north", 1, [("Aroha", "tuna", 500), ("Aroha", "wahoo", 20), ("Moana", "tuna", 70)]),
       landed("north", 2, [("Arhoa", "tuna", 40), ("Arhoa", "wahoo", -20)]),
       landed("south", 1, [("Arhoa", "tuna", 5), ("Tiare", "tuna", 100)]),
     ]))
-    expect catches("init") == ""
     expect catches("rename-vessel Arhoa Aroha") == "renamed Arhoa to Aroha\n"
     if cleans_up { _ = catches("cleanup") }
 
@@ -493,26 +516,23 @@ test "a renamed vessel is shown under one name, even in a log that comes later" 
 }
 
 test "a slip is mended even after cleanup, and no published snapshot changes" with scenarios {
-  cleans_up = each(false, true)
   with_store(() => {
     _ = catches("ingest b.log")
     joined = "vessel,kg\nb star,610\n"
-    transcript: List<(Text, Text)> = [
-      ("publish May", "May: a at 3, b at 2\n"),
-      ("rename-vessel 'a star' 'b star'", "renamed a star to b star\n"),
-      ("totals --by vessel", joined),
-      ("publish May", "May: a at 3, b at 2\n"),
-      ("totals --snapshot May", after_b),
-      ("publish June", "June: a at 3, b at 2\n"),
-      ("rename-vessel 'a star' 'a star'", "renamed a star to a star\n"),
-      ("totals", after_b),
-      ("totals --snapshot June --by vessel", joined),
-    ]
-    for (command, output) in transcript {
-      expect catches(command) == output
-      if cleans_up { _ = catches("cleanup") }
-      power_loss()
-    }
+    check_transcript(
+      [
+        ("publish May", "May: a at 3, b at 2\n"),
+        ("rename-vessel 'a star' 'b star'", "renamed a star to b star\n"),
+        ("totals --by vessel", joined),
+        ("publish May", "May: a at 3, b at 2\n"),
+        ("totals --snapshot May", after_b),
+        ("publish June", "June: a at 3, b at 2\n"),
+        ("rename-vessel 'a star' 'a star'", "renamed a star to a star\n"),
+        ("totals", after_b),
+        ("totals --snapshot June --by vessel", joined),
+      ],
+      after_each: () => power_loss(),
+    )
   })
 }
 
@@ -520,8 +540,8 @@ test "commits are compared as they were logged, whatever is renamed" with scenar
   with_store(() => {
     expect catches("rename-vessel -- 'a star' -x") == "renamed a star to -x\n"
     expect catches("ingest a.log") == "added 0 commits, skipped 3 repeats\n"
-    respelled = log_of([caught_by("-x", local("a", 1, 500))])
-    expect run_command("s ingest -", input: respelled).exit_code == 1
+    respelled = log_of(caught_by("-x", [local("a", 1, 500)]))
+    expect pipe_in(respelled).exit_code == 1
   })
 }
 
@@ -574,7 +594,7 @@ const store_files: List<Text> = [
 
 test "every command reports any damaged file, and leaves the store to be mended" with scenarios {
   with_store(() => {
-    for command in ["cleanup", "publish May", "ingest c.log"] { _ = catches(command) }
+    run_all(["cleanup", "publish May", "ingest c.log"])
     for name in store_files {
       saved = read_file_bytes("s/{name}") else panic("the store has {name}")
       write_file("s/{name}", concat([saved, "\0"]))
@@ -624,10 +644,16 @@ test "a manifest that can't be understood is left alone" with scenarios {
 // The first release made this from example/ and an early commit of east's.
 const first_store = embed "golden/"
 
-test "a store from the first release has the same snapshots, and knows its commits" with scenarios {
-  scenarios.run(main, autostart: false, () => {
+fn with_first_store(scene: fn()) {
+  with_machine(() => {
     for (name, contents) in first_store { write_file("s/{name}", contents) }
-    if each(false, true) { _ = catches("cleanup") }
+    scene()
+  })
+}
+
+test "a store from the first release has the same snapshots, and knows its commits" with scenarios {
+  with_first_store(() => {
+    maybe_clean_up()
 
     expect catches("snapshots")
       == "May: east at 1, north at 1\nJune: east at 2, north at 3, south at 1\n"
@@ -646,28 +672,23 @@ test "a store from the first release has the same snapshots, and knows its commi
 }
 
 test "a commit can be withdrawn from a store that the first release made" with scenarios {
-  scenarios.run(main, autostart: false, () => {
-    for (name, contents) in first_store { write_file("s/{name}", contents) }
-    if each(false, true) { _ = catches("cleanup") }
+  with_first_store(() => {
+    maybe_clean_up()
 
     expect run_command("s withdraw east 2").exit_code == 1
     expect catches("withdraw east 4") == "withdrew east version 4\n"
     expect catches("report").ends_with("Nothing is held back.\n")
 
-    write_file(
-      "east.log",
-      log_of([3, 4].map(version => caught_by("Tiare", local("east", version, 1)))),
-    )
+    write_file("east.log", log_of(caught_by("Tiare", [local("east", 3, 1), local("east", 4, 1)])))
     expect catches("ingest east.log") == "added 2 commits, skipped 0 repeats\n"
     expect catches("totals --by vessel") == "vessel,kg\nAroha,250\nMoana,200\nTiare,132\n"
   })
 }
 
 test "a version can be written off in a store that the first release made" with scenarios {
-  scenarios.run(main, autostart: false, () => {
-    for (name, contents) in first_store { write_file("s/{name}", contents) }
+  with_first_store(() => {
     expect catches("write-off east 1 4") == "wrote off 1 version\n"
-    if each(false, true) { _ = catches("cleanup") }
+    maybe_clean_up()
 
     expect catches("losses") == "east version 3\n"
     expect catches("losses --snapshot {each("May", "June")}") == "Nothing is written off.\n"
@@ -676,10 +697,9 @@ test "a version can be written off in a store that the first release made" with 
 }
 
 test "a vessel can be renamed in a store that the first release made" with scenarios {
-  scenarios.run(main, autostart: false, () => {
-    for (name, contents) in first_store { write_file("s/{name}", contents) }
+  with_first_store(() => {
     _ = catches("rename-vessel Aroha Tiare")
-    if each(false, true) { _ = catches("cleanup") }
+    maybe_clean_up()
 
     expect catches("totals --by vessel") == "vessel,kg\nMoana,200\nTiare,380\n"
     expect catches("totals --snapshot May --by vessel") == "vessel,kg\nAroha,500\nTiare,80\n"
@@ -737,17 +757,16 @@ test "whatever fails, all the logs are added or none" with scenarios {
 test "whatever fails, a commit is withdrawn whole or not at all" with scenarios {
   with_store(() => {
     _ = catches("publish May")
-    if each(false, true) { _ = catches("cleanup") }
+    maybe_clean_up()
     check_write("s withdraw a 2", reads: ["s report", "s totals", "s totals --snapshot May"])
   })
 }
 
 test "whatever fails, a write-off is made whole or not at all" with scenarios {
   set_time_limit(120s)
-  with_store(() => {
-    expect run_command("s ingest -", input: log_of([local("a", 9, 1)])).exit_code == 0
+  with_gap(() => {
     _ = catches("publish May")
-    if each(false, true) { _ = catches("cleanup") }
+    maybe_clean_up()
     check_write(each("s write-off a 1 9", "s write-off-joint t1"), reads: [
       "s report",
       "s losses",
@@ -760,11 +779,9 @@ test "whatever fails, a write-off is made whole or not at all" with scenarios {
 test "whatever fails, a renaming is made whole or not at all" with scenarios {
   set_time_limit(120s)
   with_store(() => {
-    for command in ["ingest b.log", "rename-vessel 'a star' 'b star'", "publish May"] {
-      _ = catches(command)
-    }
+    run_all(["ingest b.log", "rename-vessel 'a star' 'b star'", "publish May"])
 
-    if each(false, true) { _ = catches("cleanup") }
+    maybe_clean_up()
     check_write("s rename-vessel 'b star' Rua", reads: ["s totals", "s totals --snapshot May"])
   })
 }
@@ -793,7 +810,7 @@ test "whatever fails in cleanup, no totals change" with scenarios {
 test "whatever fails after a cleanup, a command is done whole or not at all" with scenarios {
   set_time_limit(120s)
   with_store(() => {
-    for command in ["publish May", "cleanup", "ingest c.log"] { _ = catches(command) }
+    run_all(["publish May", "cleanup", "ingest c.log"])
     check_write(each("s ingest b.log", "s publish June", "s cleanup", "s init"), reads: [
       "s report",
       "s snapshots",
@@ -837,7 +854,7 @@ test "a write-off and another command at once act as if one ran after the other"
   second =
     each(first, "s ingest b.log", "s withdraw b 3", "s withdraw a 2", "s publish May", "s cleanup")
   with_store(() => {
-    expect run_command("s ingest -", input: log_of([local("b", 3, 1)])).exit_code == 0
+    send([local("b", 3, 1)])
     check_concurrent(first, second, reads: ["s report", "s losses", "s totals", "s snapshots"])
   })
 }
@@ -867,7 +884,7 @@ test "a reader never finds its files cleaned away" with scenarios {
 
 test "a reader that's paused anywhere during a write sees before it or after" with scenarios {
   with_store(() => {
-    for command in ["publish May", "cleanup", "ingest c.log"] { _ = catches(command) }
+    run_all(["publish May", "cleanup", "ingest c.log"])
     check_concurrent("s totals", each("s ingest b.log", "s cleanup"), reads: ["s totals"])
   })
 }
@@ -916,7 +933,7 @@ fn copy_into(folder: Str, files: Files) {
   for name, contents in files { write_file("{folder}/{name}", contents) }
 }
 
-// Each of these writes to the store that `with_store` makes, once it has a.log's version 9.
+// One of each command that writes. They all succeed on the store that `with_gap` makes.
 const writes: List<Text> = [
   "init",
   "ingest b.log",
@@ -927,13 +944,6 @@ const writes: List<Text> = [
   "publish June",
   "cleanup",
 ]
-
-fn with_store_to_write(scene: fn()) {
-  with_store(() => {
-    expect run_command("s ingest -", input: log_of([local("a", 9, 1)])).exit_code == 0
-    scene()
-  })
-}
 
 fn link(name: Str, target: Str) {
   here = io.Folder.open_to_edit(".")
@@ -947,7 +957,7 @@ test "a command writes to one store only, whenever another takes its place" with
   set_time_limit(120s)
   command = each(writes)
   swap = each(Swap.all)
-  with_store_to_write(() => {
+  with_gap(() => {
     first = files_in("s")
     output = catches(command)
     finished = files_in("s")
@@ -1073,8 +1083,7 @@ fn answer_to(withdrawal: Withdrawal, commit: Commit) -> CommandResult {
 
 test "any run of commands agrees with the model" (events: Events, steps: Steps) with scenarios {
   commits = model.commits_of(events)
-  scenarios.run(main, autostart: false, () => {
-    _ = catches("init")
+  with_empty_store(() => {
     var delivered = Model {}, published = List<(List<List<Text>>, Text)>()
     send_the_rest = Island.all.map(island => Step.send_log(island, 255))
     for step in steps + send_the_rest + [:cleanup] {
@@ -1115,10 +1124,7 @@ test "any run of commands agrees with the model" (events: Events, steps: Steps) 
         :lose_power => power_loss()
       }
 
-      if not sent.is_empty() {
-        expect run_command("s ingest -", input: log_of(sent)).exit_code == 0
-      }
-
+      if not sent.is_empty() { send(sent) }
       for commit in sent { delivered.deliver(commit) }
       expect total_rows("") == delivered.totals(delivered.latest())
       expect catches("losses") == delivered.losses()
@@ -1181,12 +1187,11 @@ test "the printed totals are the sums of the logs' weights, by any columns" (
 
   expected = sums.filter_map((names, kg) => if kg == 0 { none } else { names + ["{kg}"] }).sorted()
   by = columns.map(column => "--by {column.name}").join(" ")
-  scenarios.run(main, autostart: false, () => {
-    _ = catches("init")
-    expect run_command("s ingest -", input: log_of(commits.reversed())).exit_code == 0
+  with_empty_store(() => {
+    send(commits.reversed())
     expect total_rows(by) == expected
 
-    for command in ["publish May", "cleanup"] { _ = catches(command) }
+    run_all(["publish May", "cleanup"])
     expect total_rows("--snapshot May {by}") == expected
   })
 }

@@ -14,6 +14,20 @@ pub fn part(register: Name, version: Version, kg: Int, id: Name, partner: Name) 
   Commit { ..local(register, version, kg), joint: JointMark { id, registers: [register, partner] } }
 }
 
+// A commit with these vessels, species and weights.
+pub fn landed(register: Name, version: Version, rows: [(Name, Name, Int)]) -> Commit {
+  changes = rows.map(((vessel, species, kg)) => Change { vessel, species, kg })
+  Commit { register, version, changes }
+}
+
+// The same commits, with all their changes given to one vessel.
+pub fn caught_by(vessel: Name, commits: [Commit]) -> List<Commit> {
+  commits.map(commit => Commit {
+    ..commit,
+    changes: commit.changes.map(change => Change { ..change, vessel }),
+  })
+}
+
 pub fn ledger_of(commits: [Commit]) -> Ledger {
   var ledger = Ledger.new()
   for commit in commits { _ = ledger.add(commit) }
