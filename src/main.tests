@@ -1,19 +1,16 @@
-// These tests run the real main on a simulated machine.
+// These tests run the real main on a simulated machine. Those in end_to_end/ share the helpers.
 import csv
-import file_details
-import server/scenarios {
-  CommandResult, HostProcess, check_all_or_nothing, check_concurrent, main_host, power_loss,
-  read_file_bytes, run_command, set_disk_fault, start_command, wait, write_file,
-}
 import sim
-import tasks
 import xxh
+import server/scenarios {
+  CommandResult, main_host, power_loss, read_file_bytes, run_command, start_command, write_file,
+}
 import ./logs { Change, Commit, Name }
 import ./model { Events, Island, Model, VesselName, Withdrawal }
 import ./samples { caught_by, landed, local, log_of, part }
 
 // Runs a command on the store s, which has to succeed, and returns what it prints.
-fn catches(arguments: Str) -> Text {
+pub fn catches(arguments: Str) -> Text {
   outcome = run_command("s {arguments}")
   expect outcome.stderr == "" and outcome.exit_code == 0
   outcome.stdout
@@ -24,7 +21,7 @@ fn failure(exit_code: Int, message: Str) -> CommandResult {
 }
 
 // Runs each of these as `catches` does, whatever it prints.
-fn run_all(commands: [Str]) {
+pub fn run_all(commands: [Str]) {
   for command in commands { _ = catches(command) }
 }
 
@@ -32,10 +29,10 @@ fn run_all(commands: [Str]) {
 fn pipe_in(log: [u8]) -> CommandResult { run_command("s ingest -", input: log) }
 
 // Ingests these commits, which have to be accepted.
-fn send(commits: [Commit]) { expect pipe_in(log_of(commits)).exit_code == 0 }
+pub fn send(commits: [Commit]) { expect pipe_in(log_of(commits)).exit_code == 0 }
 
 // The test runs twice, once with a cleanup here and once without.
-fn maybe_clean_up() {
+pub fn maybe_clean_up() {
   if each(false, true) { _ = catches("cleanup") }
 }
 
@@ -62,7 +59,7 @@ fn with_empty_store(scene: fn()) {
 }
 
 // Starts with a store that has a.log, in which a moves 200 kg to b. b.log hasn't arrived yet.
-fn with_store(scene: fn()) {
+pub fn with_store(scene: fn()) {
   with_empty_store(() => {
     write_file("a.log", log_of([
       local("a", 1, 500),
@@ -77,15 +74,139 @@ fn with_store(scene: fn()) {
 }
 
 // The same, with a's version 9 too, which leaves its versions 4 to 8 to be written off.
-fn with_gap(scene: fn()) {
+pub fn with_gap(scene: fn()) {
   with_store(() => {
     send([local("a", 9, 1)])
     scene()
   })
 }
 
-const before_b = "register,vessel,species,kg\na,a star,tuna,500\n"
-const after_b = "register,vessel,species,kg\na,a star,tuna,340\nb,b star,tuna,270\n"
+pub const before_b = "register,vessel,species,kg\na,a star,tuna,500\n"
+pub const after_b = "register,vessel,species,kg\na,a star,tuna,340\nb,b star,tuna,270\n"
+
+fn north_log(partner: Name) -> Text {
+  commits = [
+    local("north", 1, 500),
+    part("north", 2, -200, "move-1", partner),
+    local("north", 3, 40),
+  ]
+  log_of(caught_by("Aroha", commits))
+}
+
+// North's versions 2 to 4 are written off, and version 2 has turned up with a misspelled partner.
+fn with_slip(scene: fn()) {
+  with_empty_store(() => {
+    sent: List<(Text, Name, List<Commit>)> = [
+      ("north", "Aroha", [local("north", 1, 500), local("north", 5, 40)]),
+      ("east", "Tiare", [part("east", 1, 50, "move-2", "north")]),
+      ("slip", "Aroha", [part("north", 2, -200, "move-1", "suoth")]),
+      ("corrected", "Aroha", [part("north", 2, -200, "move-1", "south")]),
+      ("south", "Moana", [part("south", 1, 200, "move-1", "north"), local("south", 2, 30)]),
+    ]
+    for (log, vessel, commits) in sent {
+      write_file("{log}.log", log_of(caught_by(vessel, commits)))
+    }
+
+    expect catches("ingest north.log east.log") == "added 3 commits, skipped 0 repeats\n"
+    expect catches("write-off north 2 4") == "wrote off 3 versions\n"
+    expect catches("ingest slip.log") == "added 1 commit, skipped 0 repeats\n"
+    scene()
+  })
+}
+
+const store_commands: List<Text> = [
+  "ingest b.log",
+  "withdraw a 2",
+  "write-off a 1 3",
+  "write-off-joint t1",
+  "rename-vessel A B",
+  "losses",
+  "report",
+  "publish June",
+  "snapshots",
+  "totals",
+  "totals --snapshot May",
+  "cleanup",
+]
+
+// The files of a store that has a base, a snapshot and a later log.
+const store_files: List<Text> = [
+  "00000002.segment", "00000003.segment", "00000004.segment", "manifest",
+]
+
+// The first release made this from example/ and an early commit of east's.
+const first_store = embed "golden/"
+
+fn with_first_store(scene: fn()) {
+  with_machine(() => {
+    for (name, contents) in first_store { write_file("s/{name}", contents) }
+    scene()
+  })
+}
+
+// The contents of each file in a folder, by name.
+pub type Files = Map<Text, List<u8>>
+
+pub fn files_in(folder: Str) -> Files {
+  main_host().run_function(
+    () => Map.of(io.list_names("./{folder}"), name => (name, io.read("./{folder}/{name}")))
+  )
+}
+
+pub fn copy_into(folder: Str, files: Files) {
+  for name, contents in files { write_file("{folder}/{name}", contents) }
+}
+
+// Runs a command, and kills it just before one of its file operations. Returns false if it ended
+// first.
+fn kill_at(operation: Int, arguments: Str) -> Bool {
+  (_, killed) =
+    sim.pause_at_file_operation(operation, 1m, () => run_command(arguments), at => sim.kill(at))
+  killed is not none
+}
+
+fn expect_old_manifest(outcome: CommandResult) {
+  expect outcome.exit_code == 3 and outcome.stderr.contains("its manifest is older than")
+}
+
+type Step =
+  | send_one(u8)          // any one commit, which may be early or a repeat
+  | send_log(Island, u8)  // the start of a register's log
+  | withdraw(u8)          // any one commit, which may have been read or never sent
+  | write_off(u8)         // a register's versions up to any one commit's
+  | write_off_joint(u8)   // any one commit's transaction
+  | rename(from: VesselName, to: VesselName)
+  | publish
+  | cleanup
+  | lose_power
+
+type Steps = List<Step> where it.size <= 12
+
+fn total_rows(options: Str) -> List<List<Text>> {
+  copy csv.rows(catches("totals {options}"), ',')[1..]
+}
+
+fn answer_to(withdrawal: Withdrawal, commit: Commit) -> CommandResult {
+  place = "{commit.register} version {commit.version}"
+  match withdrawal {
+    :withdrawn => CommandResult { stdout: "withdrew {place}\n" }
+    :already_read => failure(1, "{place} has already been read, so it can't be withdrawn")
+    :nothing => CommandResult { stdout: "nothing to withdraw\n" }
+  }
+}
+
+table Label | text: Str {
+  plain     | "Aroha"
+  lower     | "aroha"
+  longer    | "Aroha II"
+  quoted    | `Rua, "Two"`
+  accented  | "Mōana"
+}
+
+data Landing { vessel: Label, species: Label, kg: Int }
+
+type Landings = List<Landing> where it.size <= 6
+type Grouping = List<Column> where 1 <= it.size <= 3
 
 test "a moved catch is left out until both logs have arrived" with scenarios {
   with_store(() => {
@@ -261,15 +382,6 @@ test "an empty store can be published" with scenarios {
   })
 }
 
-fn north_log(partner: Name) -> Text {
-  commits = [
-    local("north", 1, 500),
-    part("north", 2, -200, "move-1", partner),
-    local("north", 3, 40),
-  ]
-  log_of(caught_by("Aroha", commits))
-}
-
 test "a part with a misspelled partner is withdrawn, and the right logs come in" with scenarios {
   cleans_up = each(false, true)
   with_empty_store(() => {
@@ -374,27 +486,6 @@ test "a lost log is written off, and counts when it turns up" with scenarios {
     ])
 
     expect run_command("s publish May") == failure(1, "May is already published, with other losses")
-  })
-}
-
-// North's versions 2 to 4 are written off, and version 2 has turned up with a misspelled partner.
-fn with_slip(scene: fn()) {
-  with_empty_store(() => {
-    sent: List<(Text, Name, List<Commit>)> = [
-      ("north", "Aroha", [local("north", 1, 500), local("north", 5, 40)]),
-      ("east", "Tiare", [part("east", 1, 50, "move-2", "north")]),
-      ("slip", "Aroha", [part("north", 2, -200, "move-1", "suoth")]),
-      ("corrected", "Aroha", [part("north", 2, -200, "move-1", "south")]),
-      ("south", "Moana", [part("south", 1, 200, "move-1", "north"), local("south", 2, 30)]),
-    ]
-    for (log, vessel, commits) in sent {
-      write_file("{log}.log", log_of(caught_by(vessel, commits)))
-    }
-
-    expect catches("ingest north.log east.log") == "added 3 commits, skipped 0 repeats\n"
-    expect catches("write-off north 2 4") == "wrote off 3 versions\n"
-    expect catches("ingest slip.log") == "added 1 commit, skipped 0 repeats\n"
-    scene()
   })
 }
 
@@ -572,26 +663,6 @@ test "a missing or damaged store is reported" with scenarios {
   })
 }
 
-const store_commands: List<Text> = [
-  "ingest b.log",
-  "withdraw a 2",
-  "write-off a 1 3",
-  "write-off-joint t1",
-  "rename-vessel A B",
-  "losses",
-  "report",
-  "publish June",
-  "snapshots",
-  "totals",
-  "totals --snapshot May",
-  "cleanup",
-]
-
-// The files of a store that has a base, a snapshot and a later log.
-const store_files: List<Text> = [
-  "00000002.segment", "00000003.segment", "00000004.segment", "manifest",
-]
-
 test "every command reports any damaged file, and leaves the store to be mended" with scenarios {
   with_store(() => {
     run_all(["cleanup", "publish May", "ingest c.log"])
@@ -638,16 +709,6 @@ test "a manifest that can't be understood is left alone" with scenarios {
     }
 
     expect read_file_bytes("s/manifest") == manifest
-  })
-}
-
-// The first release made this from example/ and an early commit of east's.
-const first_store = embed "golden/"
-
-fn with_first_store(scene: fn()) {
-  with_machine(() => {
-    for (name, contents) in first_store { write_file("s/{name}", contents) }
-    scene()
   })
 }
 
@@ -738,291 +799,6 @@ test "a reader that goes away ends the tool with 141" with scenarios {
   })
 }
 
-test "whatever fails, a store is made or it isn't" with scenarios {
-  with_store(() => check_all_or_nothing("other init", reads: ["other totals"]))
-}
-
-// A run that follows an interrupted one may skip two numbers, so the new segments' names can vary.
-fn check_write(command: Str, reads: [Text]) {
-  next = files_in("s").keys().filter_map(name => name.trim_suffix(".segment").to_int()).max()
-    else panic("a store holds the place of its next segment")
-  new_segments = List.filled_by(6, later => "s/{(next + later).zero_pad(8)}.segment")
-  check_all_or_nothing(command, reads: reads, ignored_files: new_segments)
-}
-
-test "whatever fails, all the logs are added or none" with scenarios {
-  with_store(() => check_write("s ingest b.log c.log", reads: ["s totals"]))
-}
-
-test "whatever fails, a commit is withdrawn whole or not at all" with scenarios {
-  with_store(() => {
-    _ = catches("publish May")
-    maybe_clean_up()
-    check_write("s withdraw a 2", reads: ["s report", "s totals", "s totals --snapshot May"])
-  })
-}
-
-test "whatever fails, a write-off is made whole or not at all" with scenarios {
-  set_time_limit(120s)
-  with_gap(() => {
-    _ = catches("publish May")
-    maybe_clean_up()
-    check_write(each("s write-off a 1 9", "s write-off-joint t1"), reads: [
-      "s report",
-      "s losses",
-      "s totals",
-      "s losses --snapshot May",
-    ])
-  })
-}
-
-test "whatever fails, a renaming is made whole or not at all" with scenarios {
-  set_time_limit(120s)
-  with_store(() => {
-    run_all(["ingest b.log", "rename-vessel 'a star' 'b star'", "publish May"])
-
-    maybe_clean_up()
-    check_write("s rename-vessel 'b star' Rua", reads: ["s totals", "s totals --snapshot May"])
-  })
-}
-
-test "whatever fails, a snapshot is published whole or not at all" with scenarios {
-  with_store(() => check_write("s publish May", reads: ["s snapshots", "s totals --snapshot May"]))
-}
-
-test "a snapshot that anyone has been shown survives a power cut" with scenarios {
-  with_store(() => {
-    simulate(() => _ = run_command("s publish May"))
-    shown = catches("snapshots")
-    power_loss()
-    if not shown.is_empty() { expect catches("snapshots") == shown }
-  })
-}
-
-test "whatever fails in cleanup, no totals change" with scenarios {
-  with_store(() => {
-    _ = catches("publish May")
-    _ = catches("ingest b.log")
-    check_write("s cleanup", reads: ["s totals", "s totals --snapshot May"])
-  })
-}
-
-test "whatever fails after a cleanup, a command is done whole or not at all" with scenarios {
-  set_time_limit(120s)
-  with_store(() => {
-    run_all(["publish May", "cleanup", "ingest c.log"])
-    check_write(each("s ingest b.log", "s publish June", "s cleanup", "s init"), reads: [
-      "s report",
-      "s snapshots",
-      "s totals",
-      "s totals --snapshot May",
-    ])
-  })
-}
-
-table Concurrent | arguments: Str {
-  init           | "s init"
-  ingest_b       | "s ingest b.log"
-  ingest_c       | "s ingest c.log"
-  withdraw       | "s withdraw a 3"
-  publish        | "s publish May"
-  totals         | "s totals"
-  cleanup        | "s cleanup"
-}
-
-test "two commands at once act as if one ran after the other" (
-  first: Concurrent,
-  second: Concurrent,
-) with scenarios {
-  with_store(() => check_concurrent(first.arguments, second.arguments, reads: [
-    "s totals", "s snapshots",
-  ]))
-}
-
-test "a withdrawal comes before the log that lets its commit be read, or is refused"
-    with scenarios {
-  (first, second) = each(
-    ("s withdraw a 2", "s ingest b.log"),
-    ("s ingest b.log", "s withdraw a 2"),
-    ("s withdraw a 2", "s withdraw a 2"),
-  )
-  with_store(() => check_concurrent(first, second, reads: ["s report", "s totals"]))
-}
-
-test "a write-off and another command at once act as if one ran after the other" with scenarios {
-  first = each("s write-off b 1 2", "s write-off-joint t1")
-  second =
-    each(first, "s ingest b.log", "s withdraw b 3", "s withdraw a 2", "s publish May", "s cleanup")
-  with_store(() => {
-    send([local("b", 3, 1)])
-    check_concurrent(first, second, reads: ["s report", "s losses", "s totals", "s snapshots"])
-  })
-}
-
-test "a renaming and another command at once act as if one ran after the other" with scenarios {
-  first = "s rename-vessel 'a star' Rua"
-  second = each(
-    first,
-    "s rename-vessel Rua 'a star'",
-    "s rename-vessel Rua Toru",
-    "s ingest b.log",
-    "s publish May",
-    "s cleanup",
-  )
-  with_store(() => check_concurrent(first, second, reads: ["s totals", "s totals --snapshot May"]))
-}
-
-test "a reader never finds its files cleaned away" with scenarios {
-  with_store(() => {
-    _ = catches("ingest b.log")
-    simulate(only: [:slow], () => {
-      outputs = tasks.map(["totals", "cleanup", "totals"], command => catches(command))
-      expect outputs[0] == after_b and outputs[2] == after_b
-    })
-  })
-}
-
-test "a reader that's paused anywhere during a write sees before it or after" with scenarios {
-  with_store(() => {
-    run_all(["publish May", "cleanup", "ingest c.log"])
-    check_concurrent("s totals", each("s ingest b.log", "s cleanup"), reads: ["s totals"])
-  })
-}
-
-test "readers that keep overlapping don't keep a log out" with scenarios {
-  with_store(() => {
-    set_disk_fault(:slow(1s))
-    var readers: List<HostProcess> = [start_command("s totals")]
-    wait(500ms)
-    writer = start_command("s ingest b.log")
-    for _ in 0..60 {
-      readers.push(start_command("s totals"))
-      wait(500ms)
-    }
-
-    expect writer.exit_code() == 0
-    for reader in readers {
-      expect reader.wait_for_exit(1m) == 0 and [before_b, after_b].has(reader.stdout())
-    }
-  })
-}
-
-test "several commands at once lose nothing, and publish no half of a move" with scenarios {
-  with_store(() => {
-    commands: List<Text> = [
-      "ingest b.log", "cleanup", "publish May", "ingest c.log b.log", "cleanup",
-    ]
-    simulate(only: [], () => _ = tasks.map(commands, command => catches(command)))
-
-    with_c = "c,c star,tuna,9\n"
-    expect catches("totals") == after_b + with_c
-    expect [before_b, after_b, after_b + with_c].has(catches("totals --snapshot May"))
-  })
-}
-
-// The contents of each file in a folder, by name.
-type Files = Map<Text, List<u8>>
-
-fn files_in(folder: Str) -> Files {
-  main_host().run_function(
-    () => Map.of(io.list_names("./{folder}"), name => (name, io.read("./{folder}/{name}")))
-  )
-}
-
-fn copy_into(folder: Str, files: Files) {
-  for name, contents in files { write_file("{folder}/{name}", contents) }
-}
-
-// One of each command that writes. They all succeed on the store that `with_gap` makes.
-const writes: List<Text> = [
-  "init",
-  "ingest b.log",
-  "withdraw a 2",
-  "write-off a 1 9",
-  "write-off-joint t1",
-  "rename-vessel 'a star' Rua",
-  "publish June",
-  "cleanup",
-]
-
-fn link(name: Str, target: Str) {
-  here = io.Folder.open_to_edit(".")
-  here.remove(name)
-  file_details.make_symlink_below(here, name, target)
-}
-
-type Swap = link | folders
-
-test "a command writes to one store only, whenever another takes its place" with scenarios {
-  set_time_limit(120s)
-  command = each(writes)
-  swap = each(Swap.all)
-  with_gap(() => {
-    first = files_in("s")
-    output = catches(command)
-    finished = files_in("s")
-    for step in ["init", "ingest c.log", "publish May"] { _ = run_command("other {step}") }
-    second = files_in("other")
-
-    for operation in 1..Int.max_value() {
-      (data, began, other) = ("data{operation}", "first{operation}", "second{operation}")
-      copy_into(if swap is :link { began } else { data }, first)
-      copy_into(other, second)
-      if swap is :link { main_host().run_function(() => link(data, began)) }
-
-      (outcome, swapped) = sim.pause_at_file_operation(
-        operation,
-        1m,
-        () => run_command("{data} {command}"),
-        _ => main_host().run_function(() => if swap is :link {
-          link(data, other)
-        } else {
-          io.rename("./{data}", "./{began}")
-          io.rename("./{other}", "./{data}")
-        }),
-      )
-
-      if swapped is none { break }
-
-      // Before its first operation, the command hasn't begun.
-      if operation == 1 { continue }
-      expect (operation, files_in(data)) == (operation, second)
-      expect outcome == CommandResult { stdout: output } and files_in(began) == finished
-    }
-  })
-}
-
-test "a log that's slow to come goes into the store that the command began with" with scenarios {
-  with_store(() => {
-    _ = run_command("other init")
-    second = files_in("other")
-    process = start_command("s ingest -")
-    wait(1s)
-    main_host().run_function(() => {
-      io.rename("s", "first")
-      io.rename("other", "s")
-    })
-
-    process.type_text(log_of([local("c", 1, 9)]))
-    process.close_input()
-    expect process.wait_for_exit(1m) == 0
-    expect files_in("s") == second
-    expect run_command("first totals").stdout == before_b + "c,c star,tuna,9\n"
-  })
-}
-
-// Runs a command, and kills it just before one of its file operations. Returns false if it ended
-// first.
-fn kill_at(operation: Int, arguments: Str) -> Bool {
-  (_, killed) =
-    sim.pause_at_file_operation(operation, 1m, () => run_command(arguments), at => sim.kill(at))
-  killed is not none
-}
-
-fn expect_old_manifest(outcome: CommandResult) {
-  expect outcome.exit_code == 3 and outcome.stderr.contains("its manifest is older than")
-}
-
 test "a backup that's copied over a killed publish doesn't free the name" with scenarios {
   with_store(() => {
     backup = files_in("s")
@@ -1053,32 +829,6 @@ test "a backup that's made after a kill doesn't hide the second run" with scenar
       expect_old_manifest(run_command("{store} snapshots"))
     }
   })
-}
-
-type Step =
-  | send_one(u8)          // any one commit, which may be early or a repeat
-  | send_log(Island, u8)  // the start of a register's log
-  | withdraw(u8)          // any one commit, which may have been read or never sent
-  | write_off(u8)         // a register's versions up to any one commit's
-  | write_off_joint(u8)   // any one commit's transaction
-  | rename(from: VesselName, to: VesselName)
-  | publish
-  | cleanup
-  | lose_power
-
-type Steps = List<Step> where it.size <= 12
-
-fn total_rows(options: Str) -> List<List<Text>> {
-  copy csv.rows(catches("totals {options}"), ',')[1..]
-}
-
-fn answer_to(withdrawal: Withdrawal, commit: Commit) -> CommandResult {
-  place = "{commit.register} version {commit.version}"
-  match withdrawal {
-    :withdrawn => CommandResult { stdout: "withdrew {place}\n" }
-    :already_read => failure(1, "{place} has already been read, so it can't be withdrawn")
-    :nothing => CommandResult { stdout: "nothing to withdraw\n" }
-  }
 }
 
 test "any run of commands agrees with the model" (events: Events, steps: Steps) with scenarios {
@@ -1143,19 +893,6 @@ test "any run of commands agrees with the model" (events: Events, steps: Steps) 
     }
   })
 }
-
-table Label | text: Str {
-  plain     | "Aroha"
-  lower     | "aroha"
-  longer    | "Aroha II"
-  quoted    | `Rua, "Two"`
-  accented  | "Mōana"
-}
-
-data Landing { vessel: Label, species: Label, kg: Int }
-
-type Landings = List<Landing> where it.size <= 6
-type Grouping = List<Column> where 1 <= it.size <= 3
 
 test "the printed totals are the sums of the logs' weights, by any columns" (
   north: Landings,
