@@ -1,12 +1,8 @@
 // These tests run the real main on a simulated machine. Those in end_to_end/ share the helpers.
-import csv
-import sim
-import xxh
 import server/scenarios {
   CommandResult, main_host, power_loss, read_file_bytes, run_command, start_command, write_file,
 }
 import ./logs { Change, Commit, Name }
-import ./model { Events, Island, Model, VesselName, Withdrawal }
 import ./samples { caught_by, landed, local, log_of, part }
 
 // Runs a command on the store s, which has to succeed, and returns what it prints.
@@ -16,7 +12,7 @@ pub fn catches(arguments: Str) -> Text {
   outcome.stdout
 }
 
-fn failure(exit_code: Int, message: Str) -> CommandResult {
+pub fn failure(exit_code: Int, message: Str) -> CommandResult {
   CommandResult { exit_code, stderr: "catches: {message}\n" }
 }
 
@@ -49,9 +45,9 @@ fn check_transcript(transcript: [(Text, Text)], after_each: fn() = do_nothing) {
 
 fn do_nothing() {}
 
-fn with_machine(scene: fn()) { scenarios.run(main, autostart: false, scene) }
+pub fn with_machine(scene: fn()) { scenarios.run(main, autostart: false, scene) }
 
-fn with_empty_store(scene: fn()) {
+pub fn with_empty_store(scene: fn()) {
   with_machine(() => {
     expect catches("init") == ""
     scene()
@@ -114,36 +110,6 @@ fn with_slip(scene: fn()) {
   })
 }
 
-const store_commands: List<Text> = [
-  "ingest b.log",
-  "withdraw a 2",
-  "write-off a 1 3",
-  "write-off-joint t1",
-  "rename-vessel A B",
-  "losses",
-  "report",
-  "publish June",
-  "snapshots",
-  "totals",
-  "totals --snapshot May",
-  "cleanup",
-]
-
-// The files of a store that has a base, a snapshot and a later log.
-const store_files: List<Text> = [
-  "00000002.segment", "00000003.segment", "00000004.segment", "manifest",
-]
-
-// The first release made this from example/ and an early commit of east's.
-const first_store = embed "golden/"
-
-fn with_first_store(scene: fn()) {
-  with_machine(() => {
-    for (name, contents) in first_store { write_file("s/{name}", contents) }
-    scene()
-  })
-}
-
 // The contents of each file in a folder, by name.
 pub type Files = Map<Text, List<u8>>
 
@@ -156,57 +122,6 @@ pub fn files_in(folder: Str) -> Files {
 pub fn copy_into(folder: Str, files: Files) {
   for name, contents in files { write_file("{folder}/{name}", contents) }
 }
-
-// Runs a command, and kills it just before one of its file operations. Returns false if it ended
-// first.
-fn kill_at(operation: Int, arguments: Str) -> Bool {
-  (_, killed) =
-    sim.pause_at_file_operation(operation, 1m, () => run_command(arguments), at => sim.kill(at))
-  killed is not none
-}
-
-fn expect_old_manifest(outcome: CommandResult) {
-  expect outcome.exit_code == 3 and outcome.stderr.contains("its manifest is older than")
-}
-
-type Step =
-  | send_one(u8)          // any one commit, which may be early or a repeat
-  | send_log(Island, u8)  // the start of a register's log
-  | withdraw(u8)          // any one commit, which may have been read or never sent
-  | write_off(u8)         // a register's versions up to any one commit's
-  | write_off_joint(u8)   // any one commit's transaction
-  | rename(from: VesselName, to: VesselName)
-  | publish
-  | cleanup
-  | lose_power
-
-type Steps = List<Step> where it.size <= 12
-
-fn total_rows(options: Str) -> List<List<Text>> {
-  copy csv.rows(catches("totals {options}"), ',')[1..]
-}
-
-fn answer_to(withdrawal: Withdrawal, commit: Commit) -> CommandResult {
-  place = "{commit.register} version {commit.version}"
-  match withdrawal {
-    :withdrawn => CommandResult { stdout: "withdrew {place}\n" }
-    :already_read => failure(1, "{place} has already been read, so it can't be withdrawn")
-    :nothing => CommandResult { stdout: "nothing to withdraw\n" }
-  }
-}
-
-table Label | text: Str {
-  plain     | "Aroha"
-  lower     | "aroha"
-  longer    | "Aroha II"
-  quoted    | `Rua, "Two"`
-  accented  | "Mōana"
-}
-
-data Landing { vessel: Label, species: Label, kg: Int }
-
-type Landings = List<Landing> where it.size <= 6
-type Grouping = List<Column> where 1 <= it.size <= 3
 
 test "a moved catch is left out until both logs have arrived" with scenarios {
   with_store(() => {
@@ -651,124 +566,6 @@ test "a renaming that's refused or repeated leaves the store as it was" with sce
   })
 }
 
-test "a missing or damaged store is reported" with scenarios {
-  with_store(() => {
-    expect run_command("other {each("totals", "ingest a.log", "withdraw a 2")}")
-      == failure(3, "other: there's no store here, or its manifest is gone")
-    expect run_command(". init") == failure(3, ".: a new store needs an empty folder")
-
-    write_file("s/00000001.segment", "")
-    expect run_command("s totals")
-      == failure(3, "s: the store is damaged: 00000001.segment is missing or has been changed")
-  })
-}
-
-test "every command reports any damaged file, and leaves the store to be mended" with scenarios {
-  with_store(() => {
-    run_all(["cleanup", "publish May", "ingest c.log"])
-    for name in store_files {
-      saved = read_file_bytes("s/{name}") else panic("the store has {name}")
-      write_file("s/{name}", concat([saved, "\0"]))
-      for command in store_commands {
-        expect run_command("s {command}")
-          == failure(3, "s: the store is damaged: {name} is missing or has been changed")
-      }
-
-      write_file("s/{name}", saved)
-      expect catches("snapshots") == "May: a at 1\n"
-      expect catches("totals") == before_b + "c,c star,tuna,9\n"
-    }
-  })
-}
-
-test "a manifest from an older backup doesn't free a snapshot's name" with scenarios {
-  with_store(() => {
-    backup = read_file_bytes("s/manifest") else panic("a store has a manifest")
-    _ = catches("ingest b.log")
-    _ = catches("publish May")
-    current = read_file_bytes("s/manifest") else panic("a store has a manifest")
-
-    write_file("s/manifest", backup)
-    for command in ["totals", "publish May", "cleanup"] {
-      expect run_command("s {command}")
-        == failure(3, "s: the store is damaged: its manifest is older than 00000003.segment")
-    }
-
-    write_file("s/manifest", current)
-    expect catches("totals --snapshot May") == after_b
-  })
-}
-
-test "a manifest that can't be understood is left alone" with scenarios {
-  with_store(() => {
-    manifest = concat([xxh.xxh64("\u{7f}").le_bytes(), "\u{7f}"])
-    write_file("s/manifest", manifest)
-    for command in store_commands + ["init"] {
-      expect run_command("s {command}")
-        == failure(3, "s: manifest was written by a release that this one can't read")
-    }
-
-    expect read_file_bytes("s/manifest") == manifest
-  })
-}
-
-test "a store from the first release has the same snapshots, and knows its commits" with scenarios {
-  with_first_store(() => {
-    maybe_clean_up()
-
-    expect catches("snapshots")
-      == "May: east at 1, north at 1\nJune: east at 2, north at 3, south at 1\n"
-    expect catches("totals --snapshot May")
-      == "register,vessel,species,kg\neast,Tiare,wahoo,80\nnorth,Aroha,tuna,500\n"
-    expect catches("totals --snapshot June --by vessel")
-      == "vessel,kg\nAroha,250\nMoana,200\nTiare,130\n"
-    expect catches("report").ends_with("Missing from east:\n  version 3\n  This holds east at 2.\n")
-
-    write_file(
-      "old.log",
-      `{"register":"north","version":1,"changes":[{"vessel":"Aroha","species":"tuna","kg":500}]}`,
-    )
-    expect catches("ingest old.log") == "added 0 commits, skipped 1 repeat\n"
-  })
-}
-
-test "a commit can be withdrawn from a store that the first release made" with scenarios {
-  with_first_store(() => {
-    maybe_clean_up()
-
-    expect run_command("s withdraw east 2").exit_code == 1
-    expect catches("withdraw east 4") == "withdrew east version 4\n"
-    expect catches("report").ends_with("Nothing is held back.\n")
-
-    write_file("east.log", log_of(caught_by("Tiare", [local("east", 3, 1), local("east", 4, 1)])))
-    expect catches("ingest east.log") == "added 2 commits, skipped 0 repeats\n"
-    expect catches("totals --by vessel") == "vessel,kg\nAroha,250\nMoana,200\nTiare,132\n"
-  })
-}
-
-test "a version can be written off in a store that the first release made" with scenarios {
-  with_first_store(() => {
-    expect catches("write-off east 1 4") == "wrote off 1 version\n"
-    maybe_clean_up()
-
-    expect catches("losses") == "east version 3\n"
-    expect catches("losses --snapshot {each("May", "June")}") == "Nothing is written off.\n"
-    expect catches("publish July") == "July: east at 4, north at 3, south at 1\n"
-  })
-}
-
-test "a vessel can be renamed in a store that the first release made" with scenarios {
-  with_first_store(() => {
-    _ = catches("rename-vessel Aroha Tiare")
-    maybe_clean_up()
-
-    expect catches("totals --by vessel") == "vessel,kg\nMoana,200\nTiare,380\n"
-    expect catches("totals --snapshot May --by vessel") == "vessel,kg\nAroha,500\nTiare,80\n"
-    expect catches("totals --snapshot June --by vessel")
-      == "vessel,kg\nAroha,250\nMoana,200\nTiare,130\n"
-  })
-}
-
 test "a wrong command line exits with 2" with scenarios {
   with_store(() => {
     expect run_command(each("", "s", "s ingest", "s publish ''", "s totals --by island")).exit_code
@@ -796,139 +593,5 @@ test "a reader that goes away ends the tool with 141" with scenarios {
     process = start_command("s totals")
     process.close_output()
     expect process.wait_for_exit(1m) == 141
-  })
-}
-
-test "a backup that's copied over a killed publish doesn't free the name" with scenarios {
-  with_store(() => {
-    backup = files_in("s")
-    for operation in 1..Int.max_value() {
-      store = "s{operation}"
-      copy_into(store, backup)
-      if not kill_at(operation, "{store} publish May") { break }
-      if run_command("{store} totals --snapshot May").stdout != before_b { continue }
-
-      copy_into(store, backup)
-      expect_old_manifest(run_command("{store} publish May"))
-    }
-  })
-}
-
-test "a backup that's made after a kill doesn't hide the second run" with scenarios {
-  with_store(() => {
-    files = files_in("s")
-    for operation in 1..Int.max_value() {
-      store = "s{operation}"
-      copy_into(store, files)
-      if not kill_at(operation, "{store} publish May") { break }
-      if run_command("{store} snapshots") != CommandResult {} { continue }
-
-      backup = files_in(store)
-      expect run_command("{store} publish May").exit_code == 0
-      copy_into(store, backup)
-      expect_old_manifest(run_command("{store} snapshots"))
-    }
-  })
-}
-
-test "any run of commands agrees with the model" (events: Events, steps: Steps) with scenarios {
-  commits = model.commits_of(events)
-  with_empty_store(() => {
-    var delivered = Model {}, published = List<(List<List<Text>>, Text)>()
-    send_the_rest = Island.all.map(island => Step.send_log(island, 255))
-    for step in steps + send_the_rest + [:cleanup] {
-      var sent = List<Commit>()
-      match step {
-        :send_one(index) => if not commits.is_empty() {
-          sent.push(commits[Int(index) % commits.size])
-        }
-        :send_log(island, end) =>
-          sent = commits.filter(each => each.register == island.name and each.version <= end)
-        :withdraw(index) => if not commits.is_empty() {
-          commit = commits[Int(index) % commits.size]
-          expect run_command("s withdraw {commit.register} {commit.version}")
-            == answer_to(delivered.withdraw(commit.register, commit.version), commit)
-        }
-        :write_off(index) => if not commits.is_empty() {
-          commit = commits[Int(index) % commits.size]
-          outcome = run_command("s write-off {commit.register} 1 {commit.version}")
-          if delivered.write_off(commit.register, 1, commit.version) is some(count) {
-            expect outcome.stdout
-              == "wrote off {count} version{if count == 1 { "" } else { "s" }}\n"
-          } else {
-            expect outcome.exit_code == 1
-          }
-        }
-        :write_off_joint(index) => if not commits.is_empty() {
-          id = commits[Int(index) % commits.size].joint?.id else "unknown"
-          expect run_command("s write-off-joint {id}").exit_code
-            == if delivered.write_off_joint(id) { 0 } else { 1 }
-        }
-        :rename(from, to) => expect run_command("s rename-vessel {from.name} {to.name}").exit_code
-          == if delivered.rename(from, to) { 0 } else { 1 }
-        :publish => {
-          _ = catches("publish p{published.size}")
-          published.push((delivered.totals(delivered.latest()), delivered.losses()))
-        }
-        :cleanup => _ = catches("cleanup")
-        :lose_power => power_loss()
-      }
-
-      if not sent.is_empty() { send(sent) }
-      for commit in sent { delivered.deliver(commit) }
-      expect total_rows("") == delivered.totals(delivered.latest())
-      expect catches("losses") == delivered.losses()
-      if published.last() is some((rows, _)) {
-        expect total_rows("--snapshot p{published.size - 1}") == rows
-      }
-
-      // Moving a catch never makes or loses any, so a split transaction would show here.
-      expect not catches("totals --by species").contains("moved")
-    }
-
-    expect catches("report").ends_with("Nothing is held back.\n")
-    for number, (rows, losses) in published {
-      expect total_rows("--snapshot p{number}") == rows
-      expect catches("losses --snapshot p{number}") == losses
-    }
-  })
-}
-
-test "the printed totals are the sums of the logs' weights, by any columns" (
-  north: Landings,
-  south: Landings,
-  columns: Grouping,
-) with scenarios {
-  var commits = List<Commit>(), sums = Map<List<Text>, i128>()
-  for (register, landings) in [("north", north), ("south", south)] {
-    changes = landings.map(each => Change {
-      vessel: each.vessel.text,
-      species: each.species.text,
-      kg: each.kg,
-    })
-
-    for index, some_changes in changes.chunks(4).list() {
-      commits.push(Commit { register, version: index + 1, changes: copy some_changes })
-    }
-
-    for change in changes {
-      names: List<Text> = columns.map(column => match column {
-        :register => "{register}"
-        :vessel => "{change.vessel}"
-        :species => "{change.species}"
-      })
-
-      sums.get_or_insert(names, 0) += change.kg
-    }
-  }
-
-  expected = sums.filter_map((names, kg) => if kg == 0 { none } else { names + ["{kg}"] }).sorted()
-  by = columns.map(column => "--by {column.name}").join(" ")
-  with_empty_store(() => {
-    send(commits.reversed())
-    expect total_rows(by) == expected
-
-    run_all(["publish May", "cleanup"])
-    expect total_rows("--snapshot May {by}") == expected
   })
 }
