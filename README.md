@@ -292,7 +292,7 @@ totals.
   nothing else, and nothing but a renaming changes a name.
 
 ### Proved of one command's saving and loading
-These are in src/store.stet and src/replay.stet. The *base* is the whole store as the last cleanup
+These are in src/store.stet and src/store/. The *base* is the whole store as the last cleanup
 saved it, and a *record* is one change since then.
 - `ingest`, `withdraw`, `write-off`, `write-off-joint`, `rename-vessel` and `publish` save a record
   of exactly what they changed in memory, and `cleanup` saves the cleaned store as the base. No

@@ -4,19 +4,10 @@
 // lists the segments that count, in order, each with its checksum. Cleanup writes the whole ledger
 // as one segment, the base, which takes the place of all those before it.
 //
-// An empty file holds the place of the next segment. There's never a segment beyond the manifest's
-// next one, and with an older manifest there always is, since making that file is the very step by
-// which a change happens:
-//
-// 1. The new segment is saved.
-// 2. The manifest names it as pending, which doesn't count yet.
-// 3. The place after it is held, and from then on it counts.
-// 4. The manifest lists it, so that it no longer depends on an empty file.
-//
-// Each step is one rename, so a crash leaves the old ledger or the new one.
-//
-// The folder is opened once, so a command stays with it even if its path is given to another.
-part replay, proofs/store
+// This file has the operations. Each opens the folder once, so a command stays with it even if its
+// path is given to another. Of the parts in store/, files.stet has the names and formats of the
+// files, protocol.stet says when a segment counts, and replay.stet applies a record to a ledger.
+part store/files, store/protocol, store/replay, proofs/store
 
 import bytes { Bytes }
 import file_trees
@@ -43,12 +34,6 @@ pub type Record =
 
 Record is Bytes { is_saved = true }
 
-data Segment { number: Size, checksum: u64 }
-type Addition = change(Segment) | base(Segment)
-data Manifest { base: Segment?, changes: List<Segment>, pending: Addition? }
-
-Manifest is Bytes { is_saved = true }
-
 pub type StoreError =
   | no_store
   | not_empty
@@ -66,40 +51,6 @@ pub fn StoreError.message(self) -> Text {
     :unknown_format(file) => "{file} was written by a release that this one can't read"
     :replaced => "the store's files were replaced while this command was running"
   }
-}
-
-const manifest_name = "manifest"
-
-fn segment_name(number: Int) -> Text { "{number.zero_pad(8)}.segment" }
-
-// Returns none for a name that no segment has.
-fn segment_number(name: Str) -> Int? {
-  number = try name.trim_suffix(".segment").to_int()
-  if number >= 1 and name == segment_name(number) { number } else { none }
-}
-
-fn Addition.number(self) -> Size {
-  match self {
-    :change(segment) | :base(segment) => segment.number
-  }
-}
-
-fn Manifest.after(self, addition: Addition) -> Manifest {
-  match addition {
-    :change(segment) => Manifest { base: @base, changes: @changes + [segment], pending: none }
-    :base(segment) => Manifest { base: segment, changes: [], pending: none }
-  }
-}
-
-fn Manifest.next_number(self) -> Size {
-  claim @base is not some(base) or base.number < result
-  claim every listed in @changes { listed.number < result }
-  claim @pending is not some(abandoned) or abandoned.number() + 1 < result
-
-  // A segment that was left pending must never come to count, so the place after it stays free.
-  skipped = if @pending is some(abandoned) { abandoned.number() + 1 } else { 0 }
-  last = max(@changes.map(listed => listed.number).max() else 0, @base?.number else 0)
-  max(last, skipped) + 1
 }
 
 // Makes an empty store. One that's already there is left as it is.
@@ -202,49 +153,6 @@ fn save_change(folder: Folder, manifest: Manifest, record: Record?, _after: Proo
   _ = commit(folder, manifest, addition)
 }
 
-// Makes a saved segment count, and returns the new manifest. With none, it still saves the manifest
-// and holds the next place, since an earlier run may have failed to finish doing so.
-fn commit(folder: Folder, manifest: Manifest, addition: Addition?) -> Manifest {
-  // The manifest loses nothing, and lists no more until an older one would be noticed.
-  claim before save_manifest(_, saved) {
-    (saved.base == manifest.base and saved.changes == manifest.changes)
-      or (addition is some(added)
-        and saved == manifest.after(added)
-        and hold_next_place(_, saved) returned _)
-  }
-
-  // No crash leaves a place held that the manifest doesn't account for.
-  claim before hold_next_place(_, next) {
-    if addition is some(added) {
-      last save_manifest(_, Manifest { ..manifest, pending: added }) returned _
-        and next == manifest.after(added)
-    } else {
-      last save_manifest(_, manifest) returned _ and next == manifest
-    }
-  }
-
-  claim if succeeds {
-    last save_manifest(_, result) returned _
-      and hold_next_place(_, result) returned _
-      and result == if addition is some(added) { manifest.after(added) } else { manifest }
-  }
-
-  claim never uses files except [check_unchanged, save_manifest, hold_next_place]
-
-  check_unchanged(folder, manifest)
-  added = addition else {
-    save_manifest(folder, manifest)
-    hold_next_place(folder, manifest)
-    return manifest
-  }
-
-  next = manifest.after(added)
-  save_manifest(folder, Manifest { ..manifest, pending: added })
-  hold_next_place(folder, next)
-  save_manifest(folder, next)
-  next
-}
-
 // Returns how many versions of catches there were before, and how many are left.
 pub fn clean_up(folder: Folder) -> (Int, Int) {
   claim before replay(_, manifest) { last load_manifest returned manifest }
@@ -298,31 +206,6 @@ fn save_base(folder: Folder, manifest: Manifest, ledger: Ledger) -> Segment {
   save_segment(folder, manifest, bytes.encode(ledger))
 }
 
-// Removes the segments that the base has replaced, and whatever crashes have left.
-fn remove_leftovers(folder: Folder, manifest: Manifest) {
-  next = manifest.next_number()
-  for name in folder.list_names() {
-    is_unlisted =
-      segment_number(name) is some(number) and number < next and manifest.base?.number != number
-
-    // If a power cut brings one back, the next cleanup removes it.
-    if is_unlisted or is_half_saved(name) { folder.remove(name, durable: false) }
-  }
-}
-
-// A file that's being saved is named after the one that it's to become.
-fn is_half_saved(name: Str) -> Bool {
-  file_trees.is_unfinished(name) and (name.contains(manifest_name) or name.contains(".segment"))
-}
-
-// The lock only keeps other commands out, so someone may have moved or copied another store's files
-// into the folder.
-fn check_unchanged(folder: Folder, manifest: Manifest) {
-  claim if succeeds { last load_manifest returned manifest }
-
-  if load_manifest(folder) != manifest { fail StoreError.replaced }
-}
-
 // Applies the record in each of the manifest's segments to its base, once and in order.
 fn replay(folder: Folder, manifest: Manifest) -> Ledger {
   claim before load_segment<Ledger>(_, segment) { manifest.base == segment }
@@ -364,114 +247,4 @@ fn load_record(folder: Folder, segment: Segment) -> Record {
   }
 
   load_segment<Record>(folder, segment)
-}
-
-fn load_segment<T: Bytes<bytes.Anywhere> + Owned>(folder: Folder, segment: Segment) -> T {
-  // Rule 7: nothing is taken from a file that doesn't match its checksum.
-  claim if succeeds {
-    any Folder.read returned contents {
-      xxh.xxh64(contents) == segment.checksum
-        and bytes.try_decode<T>(contents) is some(decoded)
-        and identical(result, decoded)
-    }
-  }
-
-  claim Folder.read.calls.size <= 1
-
-  name = segment_name(segment.number)
-  saved = folder.read(name) catch io.Error { reason: :missing, .. } {
-    fail StoreError.damaged(name)
-  }
-
-  if xxh.xxh64(saved) != segment.checksum { fail StoreError.damaged(name) }
-  bytes.try_decode<T>(saved) else fail StoreError.unknown_format(name)
-}
-
-// The segment gets a number after those in the manifest, so it replaces nothing that counts.
-fn save_segment(folder: Folder, manifest: Manifest, contents: [u8]) -> Segment {
-  claim if succeeds {
-    result.checksum == xxh.xxh64(contents)
-      and any Folder.save(_, _, saved, _, durable) returned _ { saved == contents and durable }
-  }
-
-  claim if succeeds {
-    (manifest.base is not some(base) or base.number < result.number)
-      and every listed in manifest.changes { listed.number < result.number }
-  }
-
-  segment = Segment { number: manifest.next_number(), checksum: xxh.xxh64(contents) }
-  check_unchanged(folder, manifest)
-  folder.save(segment_name(segment.number), contents)
-  segment
-}
-
-// What's still pending in the result doesn't count.
-fn load_manifest(folder: Folder) -> Manifest {
-  claim if succeeds {
-    last read_manifest returned saved
-      and last Folder.list_names returned names
-      and result == saved.given(names)
-  }
-
-  saved = read_manifest(folder)
-  names = folder.list_names()
-  manifest = saved.given(names)
-  next = manifest.next_number()
-  for name in names {
-    if segment_number(name) is some(number) and number > next { fail StoreError.old_manifest(name) }
-  }
-
-  // A writer may have been killed between its rename and its sync. Nothing should be shown or built
-  // on that a power cut could still take back.
-  folder.sync()
-  manifest
-}
-
-// A pending segment counts if the place after it is held.
-fn Manifest.given(self, names: [Text]) -> Manifest {
-  if @pending is some(added) and names.has(segment_name(added.number() + 1)) {
-    @after(added)
-  } else {
-    self
-  }
-}
-
-// The file begins with the checksum of the rest.
-fn read_manifest(folder: Folder) -> Manifest {
-  claim if succeeds {
-    any Folder.read returned contents {
-      contents.le64(0) is some(sum)
-        and xxh.xxh64(contents[8..]) == sum
-        and bytes.try_decode<Manifest>(contents[8..]) == result
-    }
-  }
-
-  saved = folder.read(manifest_name) catch io.Error { reason: :missing, .. } {
-    fail StoreError.no_store
-  }
-
-  checksum = saved.le64(0) else fail StoreError.damaged(manifest_name)
-  if xxh.xxh64(saved[8..]) != checksum { fail StoreError.damaged(manifest_name) }
-  bytes.try_decode<Manifest>(saved[8..]) else fail StoreError.unknown_format(manifest_name)
-}
-
-fn save_manifest(folder: Folder, manifest: Manifest) {
-  claim if succeeds {
-    any Folder.save(_, _, contents, _, durable) returned _ {
-      durable and contents.size >= 8 and bytes.spells(contents[8..], manifest)
-    }
-  }
-
-  encoded = bytes.encode(manifest)
-  folder.save(manifest_name, concat([xxh.xxh64(encoded).le_bytes(), encoded]))
-}
-
-fn hold_next_place(folder: Folder, manifest: Manifest) {
-  claim if succeeds {
-    any Folder.save(_, name, _, _, durable) returned _ {
-      durable and name == segment_name(manifest.next_number())
-    }
-  }
-
-  folder.save(segment_name(manifest.next_number()), [])
 }
