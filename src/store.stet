@@ -70,8 +70,7 @@ pub fn create(path: Path) {
     load_manifest(folder) catch StoreError(:no_store) { fail StoreError.not_empty }
   }
 
-  save_manifest(folder, manifest)
-  hold_next_place(folder, manifest)
+  settle(folder, manifest)
 }
 
 // Opens a store that's to be changed.
@@ -120,37 +119,36 @@ pub fn change<E>(folder: Folder, make_change: fn(edit Ledger) -> Record? fails E
   save_change(folder, manifest, record, proof_only(ledger))
 }
 
+// `_after` is the ledger once it has changed. Nothing here reads it, but the claim in `change` can
+// only compare it with the record if it's an argument of this call.
 fn save_change(folder: Folder, manifest: Manifest, record: Record?, _after: ProofOnly<Ledger>) {
   claim before save_segment(_, listed, contents) {
     listed == manifest and record is some(change) and bytes.spells(contents, change)
   }
 
   // The manifest only names the new segment once that's durable.
-  claim before commit(_, listed, addition) {
-    listed == manifest
-      and if record is none {
-        addition is none
-      } else {
-        last save_segment returned segment and addition == :change(segment)
-      }
+  claim before install(_, listed, addition) {
+    listed == manifest and last save_segment returned segment and addition == :change(segment)
   }
 
-  claim if succeeds {
-    last commit returned saved
+  claim before settle(_, listed) { listed == manifest and record is none }
+  claim if succeeds and record is none { last settle(_, manifest) returned _ }
+  claim if succeeds and record is not none {
+    last install returned saved
       and saved.base == manifest.base
-      and (record is none
-        or (last save_segment returned segment and saved.changes == manifest.changes + [segment]))
+      and last save_segment returned segment
+      and saved.changes == manifest.changes + [segment]
   }
 
-  claim never uses files except [save_segment, commit]
+  claim never uses files except [save_segment, install, check_unchanged, settle]
 
-  addition: Addition? = if record is some(change) {
-    :change(save_segment(folder, manifest, bytes.encode(change)))
+  if record is some(change) {
+    segment = save_segment(folder, manifest, bytes.encode(change))
+    _ = install(folder, manifest, :change(segment))
   } else {
-    none
+    check_unchanged(folder, manifest)
+    settle(folder, manifest)
   }
-
-  _ = commit(folder, manifest, addition)
 }
 
 // Returns how many versions of catches there were before, and how many are left.
@@ -162,16 +160,25 @@ pub fn clean_up(folder: Folder) -> (Int, Int) {
     last load_manifest returned manifest and last replay returned was and has_cleaned_up(was, now)
   }
 
-  claim before commit(_, manifest, addition) {
+  claim before install(_, manifest, addition) {
     last load_manifest returned manifest
-      and (addition is none or (last save_base returned base and addition == :base(base)))
+      and last save_base returned base
+      and addition == :base(base)
   }
+
+  claim before settle(_, manifest) { last load_manifest returned manifest }
 
   // No file is removed before a manifest that does without it is durable.
   claim before remove_leftovers(_, kept) {
-    last commit returned kept
-      and kept.changes.is_empty()
-      and (last load_manifest returned kept or (last save_base returned base and kept.base == base))
+    kept.changes.is_empty()
+      and if install never called {
+        last settle(_, kept) returned _ and last load_manifest returned kept
+      } else {
+        settle never called
+          and last install returned kept
+          and last save_base returned base
+          and kept.base == base
+      }
   }
 
   claim never uses files except [
@@ -179,20 +186,25 @@ pub fn clean_up(folder: Folder) -> (Int, Int) {
     Folder.lock,
     Folder.sync,
     save_base,
-    commit,
+    install,
+    settle,
     remove_leftovers,
   ]
 
   _lock = folder.lock()
   manifest = load_manifest(folder)
-  var ledger = replay(folder, manifest), addition: Addition? = none
+  var ledger = replay(folder, manifest)
   count_before = ledger.entry_count()
-  if not manifest.changes.is_empty() {
+  kept = if manifest.changes.is_empty() {
+    check_unchanged(folder, manifest)
+    settle(folder, manifest)
+    manifest
+  } else {
     ledger.clean_up()
-    addition = :base(save_base(folder, manifest, ledger))
+    install(folder, manifest, :base(save_base(folder, manifest, ledger)))
   }
 
-  remove_leftovers(folder, commit(folder, manifest, addition))
+  remove_leftovers(folder, kept)
   (count_before, ledger.entry_count())
 }
 
@@ -237,6 +249,8 @@ fn replay(folder: Folder, manifest: Manifest) -> Ledger {
   ledger
 }
 
+// The records that `replay` has loaded so far. A load that failed has no result, so it stands here
+// as a record that changes nothing. No claim depends on that, since the failure ends the replay.
 spec fn records_read() -> [Record] {
   load_record.calls.map(call => call.result else :ingested([]))
 }

@@ -67,7 +67,7 @@ fn load_manifest(folder: Folder) -> Manifest {
   manifest
 }
 
-// The segment gets a number after those in the manifest, so it replaces nothing that counts.
+// Step 1. The segment gets a number after those in the manifest, so it replaces none that counts.
 fn save_segment(folder: Folder, manifest: Manifest, contents: [u8]) -> Segment {
   claim if succeeds {
     result.checksum == xxh.xxh64(contents)
@@ -80,52 +80,60 @@ fn save_segment(folder: Folder, manifest: Manifest, contents: [u8]) -> Segment {
   }
 
   segment = Segment { number: manifest.next_number(), checksum: xxh.xxh64(contents) }
+
+  // If another store's files were swapped in, a segment that counts could have this number.
   check_unchanged(folder, manifest)
   folder.save(segment_name(segment.number), contents)
   segment
 }
 
-// Makes a saved segment count, and returns the new manifest. With none, it still saves the manifest
-// and holds the next place, since an earlier run may have failed to finish doing so.
-fn commit(folder: Folder, manifest: Manifest, addition: Addition?) -> Manifest {
+// Steps 2 to 4, which make a saved segment count. Returns the new manifest.
+fn install(folder: Folder, manifest: Manifest, addition: Addition) -> Manifest {
   // The manifest loses nothing, and lists no more until an older one would be noticed.
   claim before save_manifest(_, saved) {
     (saved.base == manifest.base and saved.changes == manifest.changes)
-      or (addition is some(added)
-        and saved == manifest.after(added)
-        and hold_next_place(_, saved) returned _)
+      or (saved == manifest.after(addition) and hold_next_place(_, saved) returned _)
   }
 
   // No crash leaves a place held that the manifest doesn't account for.
   claim before hold_next_place(_, next) {
-    if addition is some(added) {
-      last save_manifest(_, Manifest { ..manifest, pending: added }) returned _
-        and next == manifest.after(added)
-    } else {
-      last save_manifest(_, manifest) returned _ and next == manifest
-    }
+    last save_manifest(_, Manifest { ..manifest, pending: addition }) returned _
+      and next == manifest.after(addition)
   }
 
   claim if succeeds {
     last save_manifest(_, result) returned _
       and hold_next_place(_, result) returned _
-      and result == if addition is some(added) { manifest.after(added) } else { manifest }
+      and result == manifest.after(addition)
   }
 
   claim never uses files except [check_unchanged, save_manifest, hold_next_place]
 
+  // A large segment is slow to save, so the files may have been swapped since step 1 looked.
   check_unchanged(folder, manifest)
-  added = addition else {
-    save_manifest(folder, manifest)
-    hold_next_place(folder, manifest)
-    return manifest
-  }
-
-  next = manifest.after(added)
-  save_manifest(folder, Manifest { ..manifest, pending: added })
+  next = manifest.after(addition)
+  save_manifest(folder, Manifest { ..manifest, pending: addition })
   hold_next_place(folder, next)
   save_manifest(folder, next)
   next
+}
+
+// Saves the manifest and holds the next place, without adding a segment. A command that writes does
+// this when it has nothing to add, since an earlier run may have been stopped before it did both.
+fn settle(folder: Folder, manifest: Manifest) {
+  claim before save_manifest(_, saved) { saved == manifest }
+  claim before hold_next_place(_, next) {
+    last save_manifest(_, manifest) returned _ and next == manifest
+  }
+
+  claim if succeeds {
+    last save_manifest(_, manifest) returned _ and hold_next_place(_, manifest) returned _
+  }
+
+  claim never uses files except [save_manifest, hold_next_place]
+
+  save_manifest(folder, manifest)
+  hold_next_place(folder, manifest)
 }
 
 fn hold_next_place(folder: Folder, manifest: Manifest) {
@@ -139,7 +147,8 @@ fn hold_next_place(folder: Folder, manifest: Manifest) {
 }
 
 // The lock only keeps other commands out, so someone may have moved or copied another store's files
-// into the folder.
+// into the folder. A writer looks before it saves a segment, and again before it touches the
+// manifest, since either would damage that store.
 fn check_unchanged(folder: Folder, manifest: Manifest) {
   claim if succeeds { last load_manifest returned manifest }
 
