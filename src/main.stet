@@ -254,7 +254,7 @@ fn run(path: Path, command: Command) -> Text {
   // However many readers there are, none holds a writer up while the store can be read.
   claim before Folder.lock(_) {
     command is not (:report | :snapshots | :totals(_) | :losses(_))
-      or store.load_manifest failed _
+      or store.load_catalog failed _
       or store.replay failed _
   }
 

@@ -4,8 +4,9 @@
 // lists the segments that count, in order, each with its checksum. Cleanup writes the whole ledger
 // as one segment, the base, which takes the place of all those before it.
 //
-// This file has the operations. Each opens the folder once, so a command stays with it even if its
-// path is given to another. Of the parts in store/, files.stet has the names and formats of the
+// A command opens the folder once, so it stays with it even if its path is given to another.
+//
+// This file has the operations. Of the parts in store/, files.stet has the names and formats of the
 // files, protocol.stet says when a segment counts, and replay.stet applies a record to a ledger.
 part store/files, store/protocol, store/replay, proofs/store
 
@@ -56,7 +57,7 @@ pub fn StoreError.message(self) -> Text {
 // Makes an empty store. One that's already there is left as it is.
 pub fn create(path: Path) {
   claim before save_manifest(_, saved) {
-    last load_manifest returned saved
+    (last load_catalog returned loaded and saved == loaded.manifest())
       or (last Folder.list_names returned names
         and names.all(name => file_trees.is_unfinished(name)))
   }
@@ -64,13 +65,13 @@ pub fn create(path: Path) {
   folder = Folder.open_or_create(path)
   _lock = folder.lock()
   is_empty = folder.list_names().all(name => file_trees.is_unfinished(name))
-  manifest = if is_empty {
-    Manifest { base: none, changes: [], pending: none }
+  catalog = if is_empty {
+    Catalog { base: none, changes: [], abandoned: none }
   } else {
-    load_manifest(folder) catch StoreError(:no_store) { fail StoreError.not_empty }
+    load_catalog(folder) catch StoreError(:no_store) { fail StoreError.not_empty }
   }
 
-  settle(folder, manifest)
+  settle(folder, catalog)
 }
 
 // Opens a store that's to be changed.
@@ -83,7 +84,7 @@ pub fn open(path: Path) -> Folder {
 // Readers that overlap would keep a writer from ever getting the lock, so this does without it. The
 // checksums show that the segments are the manifest's, whatever a writer does meanwhile.
 pub fn load(path: Path) -> Ledger {
-  claim before replay(_, manifest) { last load_manifest returned manifest }
+  claim before replay(_, catalog) { last load_catalog returned catalog }
   claim if succeeds { last replay returned ledger and identical(result, ledger) }
   claim never uses files except [files.read, Folder.lock, Folder.sync]
 
@@ -91,21 +92,21 @@ pub fn load(path: Path) -> Ledger {
     fail StoreError.no_store
   }
 
-  replay(folder, load_manifest(folder)) catch StoreError(_) {
+  replay(folder, load_catalog(folder)) catch StoreError(_) {
     // What looked like damage may have been a writer's work, such as cleanup removing a segment.
     _lock = folder.lock(shared: true)
-    replay(folder, load_manifest(folder))
+    replay(folder, load_catalog(folder))
   }
 }
 
 // Lets `make_change` edit the ledger, and saves the record that it returns, if any. Other writers
 // wait meanwhile. If it fails, nothing is saved.
 pub fn change<E>(folder: Folder, make_change: fn(edit Ledger) -> Record? fails E) {
-  claim before replay(_, manifest) { last load_manifest returned manifest }
+  claim before replay(_, catalog) { last load_catalog returned catalog }
 
   // Whatever a command does to the ledger is saved, and nothing else is.
-  claim before save_change(_, manifest, record, now) {
-    last load_manifest returned manifest and last replay returned was and is_fair(record, was, now)
+  claim before save_change(_, catalog, record, now) {
+    last load_catalog returned catalog and last replay returned was and is_fair(record, was, now)
   }
 
   claim if succeeds { save_change returned _ }
@@ -113,66 +114,64 @@ pub fn change<E>(folder: Folder, make_change: fn(edit Ledger) -> Record? fails E
   claim never uses files except [files.read, Folder.lock, Folder.sync, save_change, make_change]
 
   _lock = folder.lock()
-  manifest = load_manifest(folder)
-  var ledger = replay(folder, manifest)
+  catalog = load_catalog(folder)
+  var ledger = replay(folder, catalog)
   record = make_change(edit ledger)
-  save_change(folder, manifest, record, proof_only(ledger))
+  save_change(folder, catalog, record, proof_only(ledger))
 }
 
 // `_after` is the ledger once it has changed. Nothing here reads it, but the claim in `change` can
 // only compare it with the record if it's an argument of this call.
-fn save_change(folder: Folder, manifest: Manifest, record: Record?, _after: ProofOnly<Ledger>) {
+fn save_change(folder: Folder, catalog: Catalog, record: Record?, _after: ProofOnly<Ledger>) {
   claim before save_segment(_, listed, contents) {
-    listed == manifest and record is some(change) and bytes.spells(contents, change)
+    listed == catalog and record is some(change) and bytes.spells(contents, change)
   }
 
   // The manifest only names the new segment once that's durable.
   claim before install(_, listed, addition) {
-    listed == manifest and last save_segment returned segment and addition == :change(segment)
+    listed == catalog and last save_segment returned segment and addition == :change(segment)
   }
 
-  claim before settle(_, listed) { listed == manifest and record is none }
-  claim if succeeds and record is none { last settle(_, manifest) returned _ }
+  claim before settle(_, listed) { listed == catalog and record is none }
+  claim if succeeds and record is none { last settle(_, catalog) returned _ }
   claim if succeeds and record is not none {
     last install returned saved
-      and saved.base == manifest.base
+      and saved.base == catalog.base
       and last save_segment returned segment
-      and saved.changes == manifest.changes + [segment]
+      and saved.changes == catalog.changes + [segment]
   }
 
   claim never uses files except [save_segment, install, check_unchanged, settle]
 
   if record is some(change) {
-    segment = save_segment(folder, manifest, bytes.encode(change))
-    _ = install(folder, manifest, :change(segment))
+    segment = save_segment(folder, catalog, bytes.encode(change))
+    _ = install(folder, catalog, :change(segment))
   } else {
-    check_unchanged(folder, manifest)
-    settle(folder, manifest)
+    check_unchanged(folder, catalog)
+    settle(folder, catalog)
   }
 }
 
 // Returns how many versions of catches there were before, and how many are left.
 pub fn clean_up(folder: Folder) -> (Int, Int) {
-  claim before replay(_, manifest) { last load_manifest returned manifest }
+  claim before replay(_, catalog) { last load_catalog returned catalog }
 
   // The new base is the whole ledger, cleaned up, and is durable before the manifest names it.
-  claim before save_base(_, manifest, now) {
-    last load_manifest returned manifest and last replay returned was and has_cleaned_up(was, now)
+  claim before save_base(_, catalog, now) {
+    last load_catalog returned catalog and last replay returned was and has_cleaned_up(was, now)
   }
 
-  claim before install(_, manifest, addition) {
-    last load_manifest returned manifest
-      and last save_base returned base
-      and addition == :base(base)
+  claim before install(_, catalog, addition) {
+    last load_catalog returned catalog and last save_base returned base and addition == :base(base)
   }
 
-  claim before settle(_, manifest) { last load_manifest returned manifest }
+  claim before settle(_, catalog) { last load_catalog returned catalog }
 
   // No file is removed before a manifest that does without it is durable.
   claim before remove_leftovers(_, kept) {
     kept.changes.is_empty()
       and if install never called {
-        last settle(_, kept) returned _ and last load_manifest returned kept
+        last settle(_, kept) returned _ and last load_catalog returned kept
       } else {
         settle never called
           and last install returned kept
@@ -192,50 +191,50 @@ pub fn clean_up(folder: Folder) -> (Int, Int) {
   ]
 
   _lock = folder.lock()
-  manifest = load_manifest(folder)
-  var ledger = replay(folder, manifest)
+  catalog = load_catalog(folder)
+  var ledger = replay(folder, catalog)
   count_before = ledger.entry_count()
-  kept = if manifest.changes.is_empty() {
-    check_unchanged(folder, manifest)
-    settle(folder, manifest)
-    manifest
+  kept = if catalog.changes.is_empty() {
+    check_unchanged(folder, catalog)
+    settle(folder, catalog)
+    catalog
   } else {
     ledger.clean_up()
-    install(folder, manifest, :base(save_base(folder, manifest, ledger)))
+    install(folder, catalog, :base(save_base(folder, catalog, ledger)))
   }
 
   remove_leftovers(folder, kept)
   (count_before, ledger.entry_count())
 }
 
-fn save_base(folder: Folder, manifest: Manifest, ledger: Ledger) -> Segment {
+fn save_base(folder: Folder, catalog: Catalog, ledger: Ledger) -> Segment {
   claim before save_segment(_, listed, contents) {
-    listed == manifest and contents == bytes.encode(ledger)
+    listed == catalog and contents == bytes.encode(ledger)
   }
 
   claim if succeeds { last save_segment returned saved and saved == result }
 
-  save_segment(folder, manifest, bytes.encode(ledger))
+  save_segment(folder, catalog, bytes.encode(ledger))
 }
 
-// Applies the record in each of the manifest's segments to its base, once and in order.
-fn replay(folder: Folder, manifest: Manifest) -> Ledger {
-  claim before load_segment<Ledger>(_, segment) { manifest.base == segment }
-  claim before load_record(_, segment) { manifest.changes.get(load_record.calls.size) == segment }
-  claim if succeeds { load_record.calls.size == manifest.changes.size }
-  claim if succeeds and manifest.base is none { has_replayed(Ledger.new(), result, records_read()) }
-  claim if succeeds and manifest.base is not none {
+// Applies the record in each of the catalog's segments to its base, once and in order.
+fn replay(folder: Folder, catalog: Catalog) -> Ledger {
+  claim before load_segment<Ledger>(_, segment) { catalog.base == segment }
+  claim before load_record(_, segment) { catalog.changes.get(load_record.calls.size) == segment }
+  claim if succeeds { load_record.calls.size == catalog.changes.size }
+  claim if succeeds and catalog.base is none { has_replayed(Ledger.new(), result, records_read()) }
+  claim if succeeds and catalog.base is not none {
     any load_segment<Ledger>(_, _) returned saved { has_replayed(saved, result, records_read()) }
   }
 
-  var ledger = if manifest.base is some(base) {
+  var ledger = if catalog.base is some(base) {
     load_segment<Ledger>(folder, base)
   } else {
     Ledger.new()
   }
 
   spec start = ledger
-  for segment in manifest.changes {
+  for segment in catalog.changes {
     // The ledger is the base with every record that has been read so far.
     invariant has_replayed(start, ledger, records_read())
 

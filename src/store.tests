@@ -107,9 +107,9 @@ test "a finished change doesn't depend on the empty next segment" {
 test "cleanup removes a segment that was left pending, whose number is never used again" {
   create("s")
   folder = open("s")
-  empty = load_manifest(folder)
+  empty = load_catalog(folder)
   abandoned = save_segment(folder, empty, bytes.encode(Record.ingested([local("b", 1, 1)])))
-  save_manifest(folder, Manifest { ..empty, pending: :change(abandoned) })
+  save_manifest(folder, Manifest { ..empty.manifest(), pending: :change(abandoned) })
   _ = clean_up(folder)
   expect io.list_names("s") == ["00000003.segment", "manifest"]
 
@@ -229,9 +229,9 @@ test "a failed write and then a power cut never leave a manifest that seems old"
 
 test "a segment that can't be understood isn't skipped" {
   make_sample_store()
-  var manifest = load_manifest(open("s"))
-  manifest.changes.push(save_segment(open("s"), manifest, [0x7f]))
-  save_manifest(open("s"), manifest)
+  var catalog = load_catalog(open("s"))
+  catalog.changes.push(save_segment(open("s"), catalog, [0x7f]))
+  save_manifest(open("s"), catalog.manifest())
   expect load("s") fails :unknown_format("00000003.segment")
 }
 

@@ -3,6 +3,9 @@ part of store
 
 data Segment { number: Size, checksum: u64 }
 type Addition = change(Segment) | base(Segment)
+
+// This is what the manifest's file holds. It can't tell by itself whether its `pending` segment
+// counts, so commands work from the Catalog that protocol.stet makes of it.
 data Manifest { base: Segment?, changes: List<Segment>, pending: Addition? }
 
 Manifest is Bytes { is_saved = true }
