@@ -1,5 +1,5 @@
 import ./cut { Version }
-import ./logs { Name }
+import ./logs { JointMark, Name }
 import ./model { Event, Island, Kg, Model, VesselName }
 import ./report
 import ./samples { ledger_of, local, part }

@@ -11,13 +11,16 @@ import ./accounts {
 import ./cut { Joints, Place, Points, Version, includes, is_at_or_before, point_of, splits_none }
 import ./history { Entry }
 import ./ledger {
-  Ledger, has_accepted, has_arrived, has_cleaned_up, has_part_from, has_pinned, has_removed,
-  has_removed_part, has_renamed_vessel, has_written_off, has_written_off_joint, is_between,
-  is_joint_written_off, is_uncounted_part, lists_uncounted, place_of, unbroken_to,
+  Ledger, has_accepted, has_arrived, has_cleaned_up, has_pinned, has_removed, has_renamed_vessel,
+  has_written_off, has_written_off_joint, place_of, unbroken_to,
 }
 import ./logs { Commit }
 import ./reading { Reading, counts, covers, is_lost_part, is_lost_version }
 import ./runs { Run }
+import ./transactions {
+  has_part_from, has_removed_part, is_between, is_joint_written_off, is_uncounted_part,
+  lists_uncounted,
+}
 
 // `ids` has the written-off transactions. Unlike the code's lists, these may have any length.
 pub spec data Accepted { commits: List<Commit>, write_offs: List<WriteOff>, ids: List<Text> }
