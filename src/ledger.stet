@@ -303,8 +303,8 @@ pub fn Ledger.is_written_off(self, place: Place) -> Bool {
 
 pub data AlreadyRead {}
 
-// Takes out a commit that has never been read, or one at a written-off version that isn't counted.
-// Returns false if there's no such commit, so that it's safe to withdraw again after a crash.
+// Takes out a commit that no answer relies on. Returns false if there's no such commit, so that
+// it's safe to withdraw again after a crash.
 pub fn Ledger.withdraw(edit self, place: Place) -> Bool {
   claim succeeds == (old self).may_withdraw(place)
   claim if succeeds { result == ((old self).fingerprint(place) is not none) }
@@ -315,13 +315,26 @@ pub fn Ledger.withdraw(edit self, place: Place) -> Bool {
   }
 
   if @fingerprint(place) is none { return false }
-  points = @reading_points()
-  is_excepted = @is_written_off(place) and is_uncounted_part(@joints, place, points)
-  if place.version <= point_of(points, place.register) and not is_excepted { fail AlreadyRead {} }
+  if @relies_on(place) { fail AlreadyRead {} }
 
-  // allow(slow-guard): it only loops over the snapshots, which never count more than the totals do
+  // allow(slow-guard): it loops over the snapshots and transactions, once for each withdrawal
   @remove(place)
   true
+}
+
+// Without the commit at this place, a reading point would move back or the totals would lose it.
+fn Ledger.relies_on(self, place: Place) -> Bool {
+  claim if @fingerprint(place) is not none { result == not @may_withdraw(place) }
+
+  points = @reading_points()
+  is_read = place.version <= point_of(points, place.register)
+
+  // A reading point passes a written-off version with or without its commit.
+  if @is_written_off(place) {
+    is_read and not is_uncounted_part(@joints, place, points)
+  } else {
+    is_read
+  }
 }
 
 // The version is beyond its register's reading point, or is written off and counts for nothing.
@@ -336,12 +349,8 @@ pub spec fn Ledger.may_withdraw(self, place: Place) -> Bool {
 // Repeats what `withdraw` did in an earlier run, without searching for the reading points again.
 pub fn Ledger.remove(edit self, place: Place) {
   require @fingerprint(place) is not none
-
-  // No snapshot counts the commit, and one that reads it is left with no gap and no split.
-  require @snapshots.all((_, pinned) => point_of(pinned.points, place.register) < place.version)
-    or (@is_written_off(place)
-      and @joints.all((_, joint) => joint.is_written_off or not joint.arrived.has(place))
-      and @snapshots.all((_, pinned) => pinned.leaves_out(place)))
+  require @snapshots_keep_totals_without(place)
+  require @snapshots_stay_consistent_without(place)
 
   claim has_removed(old self, self, place)
 
@@ -350,6 +359,18 @@ pub fn Ledger.remove(edit self, place: Place) {
   receipts.remove(place.version)
   if receipts.is_empty() { @registers.swap_remove(place.register) }
   accounts.remove_changes(edit @histories, place)
+}
+
+fn Ledger.snapshots_keep_totals_without(self, place: Place) -> Bool {
+  @snapshots.all((_, pinned) => pinned.leaves_out(place))
+}
+
+// A snapshot that reads the commit mustn't be left with a gap or a split transaction.
+fn Ledger.snapshots_stay_consistent_without(self, place: Place) -> Bool {
+  is_read = @snapshots.any((_, pinned) => place.version <= point_of(pinned.points, place.register))
+  if not is_read { return true }
+  @is_written_off(place)
+    and @joints.all((_, joint) => joint.is_written_off or not joint.arrived.has(place))
 }
 
 // The ledger has lost the commit's receipt, weights and joint part, and nothing else.

@@ -148,9 +148,7 @@ pub fn uncounted_joints(joints: Joints, points: Points) -> Map<Text, List<Place>
       if is_uncounted(done, points) { _rest.has(each) or listed.has(each) }
     }
 
-    if joint.is_written_off and not joint.is_whole_at(points) {
-      listed[id] = joint.arrived.sorted()
-    }
+    if is_loss(joint, points) { listed[id] = joint.arrived.sorted() }
   }
 
   listed
@@ -160,9 +158,14 @@ pub fn is_uncounted_part(joints: Joints, place: Place, points: Points) -> Bool {
   claim result
     == any _, joint in joints { joint.arrived.has(place) and is_uncounted(joint, points) }
 
-  joints.any((_, joint) => {
-    joint.is_written_off and joint.arrived.has(place) and not joint.is_whole_at(points)
-  })
+  joints.any((_, joint) => is_loss(joint, points) and joint.arrived.has(place))
+}
+
+// A written-off transaction is among the losses until all its parts are read.
+fn is_loss(joint: Joint, points: Points) -> Bool {
+  claim result == is_uncounted(joint, points)
+
+  joint.is_written_off and not joint.is_whole_at(points)
 }
 
 pub spec fn is_uncounted(joint: Joint, points: Points) -> Bool {

@@ -394,10 +394,13 @@ proof fn leaves_out_one(commits: [Commit], place: Place, reading: Reading, rest:
   }
 }
 
-// Only proofs call this. A spec function couldn't edit the Map in place.
+// A reading that counts every version up to the points, except for one. Only proofs call this, but
+// a spec function couldn't edit the Map in place.
 fn all_but(points: Points, place: Place) -> Reading {
   claim counts_all_but(result, Reading { points }, place)
 
+  // A reading can only skip a version by having it among its losses. The simplest way is to list it
+  // as the part of a made-up transaction. `counts` ignores the id, so any would do.
   var reading = Reading { points }
   reading.losses.joints[""] = [place]
   reading
