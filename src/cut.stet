@@ -62,7 +62,7 @@ pub spec fn is_at_or_before(early: Points, late: Points) -> Bool {
   every register, point in early { point <= point_of(late, register) }
 }
 
-// `received` says how far each register's log has arrived without a gap.
+// `received` says how far each register's versions have arrived or are written off, without a gap.
 pub fn latest_points(received: Points, joints: Joints) -> Points {
   claim is_at_or_before(result, received)
   claim splits_none(result, joints)

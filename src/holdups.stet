@@ -2,7 +2,7 @@
 part of report
 
 pub spec fn has_gap(ledger: Ledger, register: Str) -> Bool {
-  unbroken_to(ledger.registers, register) < ledger.highest(register)
+  received_to(ledger.registers, register) < ledger.highest(register)
 }
 
 pub spec fn waits_for(joint: Joint, register: Str) -> Bool {
@@ -16,7 +16,7 @@ pub spec fn is_awaited(joints: Joints, register: Str) -> Bool {
 // The points could be read if every other register's logs were complete.
 pub spec fn is_allowed_by(ledger: Ledger, register: Str, points: Points) -> Bool {
   (every name, point in points { point <= ledger.highest(name) })
-    and point_of(points, register) <= unbroken_to(ledger.registers, register)
+    and point_of(points, register) <= received_to(ledger.registers, register)
     and keeps_all_together(points, ledger.joints)
     and every _, joint in ledger.joints {
       if waits_for(joint, register) { is_all_out(joint, points) }

@@ -23,7 +23,7 @@ pub type Ledger {
   pub readonly snapshots: Map<Text, Reading> = Map(),  // in the order that they were published
   pub readonly renamings: Renamings = Renamings.new(),
 }
-  claim every _, pinned in @snapshots { has_arrived(pinned.points, @registers) }
+  claim every _, pinned in @snapshots { are_received(pinned.points, @registers) }
 
   // Whatever happens, a published snapshot keeps its points and its weights, and stays consistent.
   claim every method { keeps_snapshots(old self, self) }
@@ -52,28 +52,29 @@ pub Ledger is Bytes { is_saved = true }
 
 pub fn Ledger.new() -> Ledger { Ledger {} }
 
-pub fn unbroken_to(registers: Map<Text, Receipts>, register: Str) -> Point {
-  if registers.get(register) is some(receipts) { receipts.unbroken_to() } else { 0 }
+// A version is received if it has arrived or is written off. This is the last one before a gap.
+pub fn received_to(registers: Map<Text, Receipts>, register: Str) -> Point {
+  if registers.get(register) is some(receipts) { receipts.received_to() } else { 0 }
 }
 
-// Every version that the points read has arrived or is written off.
-pub fn has_arrived(points: Points, registers: Map<Text, Receipts>) -> Bool {
-  every register, point in points { point <= unbroken_to(registers, register) }
+// Every version that the points read is received.
+pub fn are_received(points: Points, registers: Map<Text, Receipts>) -> Bool {
+  every register, point in points { point <= received_to(registers, register) }
 }
 
 // The points skip no version and split no joint transaction, except for those written off.
 pub spec fn Ledger.is_consistent(self, points: Points) -> Bool {
-  has_arrived(points, @registers) and splits_none(points, @joints)
+  are_received(points, @registers) and splits_none(points, @joints)
 }
 
-// How far each register's log has arrived without a gap.
+// How far each register's versions have arrived or are written off, without a gap.
 pub fn Ledger.received(self) -> Points {
   claim every register: Text {
-    point_of(result, register) == unbroken_to(@registers, register)
+    point_of(result, register) == received_to(@registers, register)
   }
 
   var points = Points()
-  for register, receipts in @registers { points[register] = receipts.unbroken_to() }
+  for register, receipts in @registers { points[register] = receipts.received_to() }
   points
 }
 
@@ -207,7 +208,7 @@ fn is_same(a: Points, b: Points) -> Bool {
 
 // Restores a snapshot that `publish` made in an earlier run.
 pub fn Ledger.pin(edit self, name: Str, reading: Reading) {
-  require not @snapshots.has(name), has_arrived(reading.points, @registers)
+  require not @snapshots.has(name), are_received(reading.points, @registers)
 
   claim has_pinned(old self, self, name, reading)
 

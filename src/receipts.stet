@@ -1,5 +1,5 @@
 // Which versions of one register have arrived, in whatever order they came, and which are written
-// off.
+// off. A version is received if it's either of those, and missing otherwise.
 import bytes { Bytes }
 import ./cut { Point, Version }
 import ./runs { Run, Runs, is_in }
@@ -33,11 +33,21 @@ pub spec fn Receipts.is_received(self, version: Version) -> Bool {
 }
 
 // The last version before the first that's missing.
-pub fn Receipts.unbroken_to(self) -> Point {
+pub fn Receipts.received_to(self) -> Point {
   claim every version in 1..=result { @is_received(version) }
   claim result == Int.max_value() or not @is_received(result + 1)
 
   @unbroken.size + @bridged
+}
+
+// Works out `bridged`. If the versions up to `from` are known to be received, they're skipped.
+fn count_bridged(
+  unbroken: [u64],
+  early: Map<Version, u64>,
+  written_off: Runs,
+  from: Point = 0,
+) -> Point {
+  last_received(max(from, unbroken.size), early, written_off) - unbroken.size
 }
 
 // Goes on from `start` for as long as the next version is early or written off.
@@ -74,10 +84,10 @@ pub fn Receipts.add(edit self, version: Version, fingerprint: u64) {
     other == version or @fingerprint(other) == (old self).fingerprint(other)
   }
 
-  claim @unbroken_to() >= (old self).unbroken_to()
+  claim @received_to() >= (old self).received_to()
   claim has_same_write_offs(old self, self)
 
-  received_to = @unbroken_to()
+  was_received_to = @received_to()
   @early[version] = fingerprint
   spec unbroken = @unbroken
   spec early = @early
@@ -90,7 +100,7 @@ pub fn Receipts.add(edit self, version: Version, fingerprint: u64) {
     @unbroken.push(next)
   }
 
-  @bridged = last_received(max(received_to, @unbroken.size), @early, @written_off) - @unbroken.size
+  @bridged = count_bridged(@unbroken, @early, @written_off, from: was_received_to)
 }
 
 spec fn has_same_write_offs(was: Receipts, now: Receipts) -> Bool {
@@ -105,11 +115,11 @@ pub fn Receipts.remove(edit self, version: Version) {
   }
 
   claim has_same_write_offs(old self, self)
-  claim @unbroken_to()
+  claim @received_to()
     == if @is_written_off(version) {
-      (old self).unbroken_to()
+      (old self).received_to()
     } else {
-      min((old self).unbroken_to(), version - 1)
+      min((old self).received_to(), version - 1)
     }
 
   for at in version..@unbroken.size {
@@ -123,7 +133,7 @@ pub fn Receipts.remove(edit self, version: Version) {
 
   @unbroken.truncate(version - 1)
   @early.swap_remove(version)
-  @bridged = last_received(@unbroken.size, @early, @written_off) - @unbroken.size
+  @bridged = count_bridged(@unbroken, @early, @written_off)
 }
 
 // Writes off the versions in the range that are missing, and returns how many those were.
@@ -135,7 +145,7 @@ pub fn Receipts.write_off(edit self, range: Run) -> Int {
           or (range.first <= version <= range.last and @fingerprint(version) is none))
   }
 
-  claim @unbroken_to() >= (old self).unbroken_to()
+  claim @received_to() >= (old self).received_to()
   claim (result == 0)
     == every version in range.first..=range.last { (old self).is_received(version) }
   claim if result == 0 { identical(self, old self) }
@@ -145,7 +155,7 @@ pub fn Receipts.write_off(edit self, range: Run) -> Int {
   spec first = missing.list[0].first
   prove is_in(first, missing.list) and not @is_received(first)
   @written_off = @written_off.union(missing)
-  @bridged = last_received(@unbroken.size, @early, @written_off) - @unbroken.size
+  @bridged = count_bridged(@unbroken, @early, @written_off)
   missing.version_count()
 }
 
@@ -192,9 +202,9 @@ pub fn Receipts.gaps(self) -> List<Run> {
   }
 
   claim if result.first() is some(gap) {
-    gap.first == @unbroken_to() + 1 and gap.first < @latest()
+    gap.first == @received_to() + 1 and gap.first < @latest()
   } else {
-    @latest() == @unbroken_to()
+    @latest() == @received_to()
   }
 
   @missing(1, @latest()).list

@@ -8,7 +8,7 @@ test "the unbroken run ends before the first version that's missing" (versions: 
 
   var first_missing = 1
   while versions.any(version => version == first_missing) { first_missing += 1 }
-  expect receipts.unbroken_to() == first_missing - 1
+  expect receipts.received_to() == first_missing - 1
   for version in versions { expect receipts.fingerprint(version) == u64(version * 7) }
 }
 
@@ -61,7 +61,7 @@ test "each version is missing, written off or lost just as two plain sets say" (
     var is_unbroken = true
     for version in 1..=9 {
       is_unbroken = is_unbroken and received.has(version)
-      expect (version <= receipts.unbroken_to()) == is_unbroken
+      expect (version <= receipts.received_to()) == is_unbroken
       expect receipts.lost().has(version) == (written_off.has(version) and not arrived.has(version))
       expect receipts.gaps().any(gap => gap.first <= version <= gap.last)
         == (version < receipts.latest() and not received.has(version))

@@ -6,7 +6,7 @@ import ./cut {
   Joint, Joints, Place, Point, Points, Ties, Version, includes, is_all_out, is_at_or_before,
   keeps_all_together, point_of,
 }
-import ./ledger { Ledger, unbroken_to }
+import ./ledger { Ledger, received_to }
 import ./rules { Accepted }
 import ./runs { Run, is_in }
 

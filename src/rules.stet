@@ -11,8 +11,8 @@ import ./accounts {
 import ./cut { Joints, Place, Points, Version, includes, is_at_or_before, point_of, splits_none }
 import ./history { Entry }
 import ./ledger {
-  Ledger, has_accepted, has_arrived, has_cleaned_up, has_pinned, has_removed, has_renamed_vessel,
-  has_written_off, has_written_off_joint, place_of, unbroken_to,
+  Ledger, has_accepted, are_received, has_cleaned_up, has_pinned, has_removed, has_renamed_vessel,
+  has_written_off, has_written_off_joint, place_of, received_to,
 }
 import ./logs { Commit }
 import ./reading { Reading, counts, covers, is_lost_part, is_lost_version }

@@ -47,7 +47,7 @@ proof fn blocks_just_these(
     has_right_parts(ledger.joints, register, parts)
   require gaps.first()?.first
     == if has_gap(ledger, register) {
-      some(unbroken_to(ledger.registers, register) + 1)
+      some(received_to(ledger.registers, register) + 1)
     } else {
       none
     }

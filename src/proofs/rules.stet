@@ -4,12 +4,12 @@ part of rules
 proof fn agrees_on_gaps(ledger: Ledger, accepted: Accepted, points: Points) {
   require has_receipts(ledger, accepted.commits), has_write_offs(ledger, accepted)
 
-  claim has_arrived(points, ledger.registers) == skips_none(accepted, points)
+  claim are_received(points, ledger.registers) == skips_none(accepted, points)
 
   prove every register, point in points {
-    if skips_none(accepted, points) { point <= unbroken_to(ledger.registers, register) }
+    if skips_none(accepted, points) { point <= received_to(ledger.registers, register) }
   } by {
-    end = unbroken_to(ledger.registers, register)
+    end = received_to(ledger.registers, register)
     if end < point {
       gap = Place { register, version: end + 1 }
       prove includes(points, gap)
@@ -200,14 +200,14 @@ proof fn current_is_greatest(ledger: Ledger, accepted: Accepted, reading: Readin
 proof fn complete_logs_are_read(ledger: Ledger, accepted: Accepted, received: Points) {
   require records(ledger, accepted), is_complete(accepted)
   require every register: Text {
-    point_of(received, register) == unbroken_to(ledger.registers, register)
+    point_of(received, register) == received_to(ledger.registers, register)
   }
 
   claim every commit in accepted.commits { includes(received, place_of(commit)) }
   claim is_consistent(accepted, received)
 
   prove every commit in accepted.commits { includes(received, place_of(commit)) } by {
-    end = unbroken_to(ledger.registers, commit.register)
+    end = received_to(ledger.registers, commit.register)
     if end < commit.version {
       prove has_commit(accepted.commits, Place { register: commit.register, version: end + 1 })
     }
