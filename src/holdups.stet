@@ -94,12 +94,12 @@ pub spec fn is_right(ledger: Ledger, log: MissingLog) -> Bool {
 // Nothing is held back unexplained, and no log is blamed for more than is really held back: each
 // reading point is the lowest of the holds on its register, or else its highest version.
 pub spec fn explains(ledger: Ledger, report: Report, register: Text) -> Bool {
-  reading = point_of(report.reading, register)
+  reading_point = point_of(report.points, register)
   (every log in report.missing {
-    log.holds.get(register) is not some(point) or reading <= point
+    log.holds.get(register) is not some(point) or reading_point <= point
   })
-    and (reading == ledger.highest(register)
-      or any log in report.missing { log.holds.get(register) == reading })
+    and (reading_point == ledger.highest(register)
+      or any log in report.missing { log.holds.get(register) == reading_point })
 }
 
 // Each transaction has a part, and the ledger has a receipt for each.

@@ -383,7 +383,7 @@ pub spec fn has_removed(was: Ledger, now: Ledger, place: Place) -> Bool {
     })
     and has_same_write_offs(was, now)
     // A register is forgotten with its last commit, unless it has a written-off version.
-    and (now.registers.get(place.register) is not some(receipts) or receipts.latest() > 0)
+    and (now.registers.get(place.register) is not some(receipts) or receipts.highest() > 0)
     and has_removed_changes(was.histories, now.histories, place)
     and has_removed_part(was.joints, now.joints, place)
     and identical(now.snapshots, was.snapshots)
@@ -398,11 +398,11 @@ pub spec fn has_removed(was: Ledger, now: Ledger, place: Place) -> Bool {
     }
 }
 
-pub data BeyondLatest { latest: Point }
+pub data BeyondHighest { highest: Point }
 
 // The highest version that has arrived from a register, or is written off.
 pub spec fn Ledger.highest(self, register: Str) -> Int {
-  if @registers.get(register) is some(receipts) { receipts.latest() } else { 0 }
+  if @registers.get(register) is some(receipts) { receipts.highest() } else { 0 }
 }
 
 // Stops waiting for the versions in the range that are missing, and returns how many those were.
@@ -411,9 +411,9 @@ pub fn Ledger.write_off(edit self, register: Text, range: Run) -> Int {
   claim if succeeds { has_written_off(old self, self, register, range) }
   claim if fails or result == 0 { identical(self, old self) }
 
-  edit receipts = @registers.get(register) else fail BeyondLatest { latest: 0 }
-  latest = receipts.latest()
-  if range.last > latest { fail BeyondLatest { latest } }
+  edit receipts = @registers.get(register) else fail BeyondHighest { highest: 0 }
+  highest = receipts.highest()
+  if range.last > highest { fail BeyondHighest { highest } }
   receipts.write_off(range)
 }
 

@@ -202,8 +202,8 @@ test "any number of versions are written off, and a commit that turns up is coun
 test "nothing beyond the latest received version is written off" {
   commits = [part("a", 3, 5, "t1", "b")]
   var ledger = ledger_of(commits)
-  expect ledger.write_off("a", versions(1, 4)) fails BeyondLatest { latest: 3 }
-  expect ledger.write_off(each("b", "c"), versions(1, 1)) fails BeyondLatest { latest: 0 }
+  expect ledger.write_off("a", versions(1, 4)) fails BeyondHighest { highest: 3 }
+  expect ledger.write_off(each("b", "c"), versions(1, 1)) fails BeyondHighest { highest: 0 }
   expect ledger == ledger_of(commits)
 }
 
@@ -226,7 +226,7 @@ test "withdrawing takes back no write-off" {
   expect not ledger.withdraw(at("a", 2))
   expect ledger.reading().losses.versions["a"].list == [versions(2, 2)]
   expect ledger.reading().losses.joints["t1"] == [at("b", 1)]
-  expect report.of(ledger).latest["a"] == 2
+  expect report.of(ledger).highest["a"] == 2
 }
 
 test "a commit at a written-off version is withdrawn only until it's counted" {

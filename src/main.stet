@@ -158,7 +158,7 @@ fn write_off(folder: Folder, register: Text, range: Run) -> Text {
   store.change(folder, (edit ledger) => {
     count = ledger.write_off(register, range) catch beyond {
       fail Refusal {
-        message: "{register} version {range.last} is beyond the latest received, {beyond.latest}",
+        message: "{register} version {range.last} is beyond the latest received, {beyond.highest}",
       }
     }
 

@@ -182,13 +182,13 @@ pub fn Receipts.lost(self) -> Runs {
 }
 
 pub fn Receipts.is_empty(self) -> Bool {
-  claim result == (@latest() == 0)
+  claim result == (@highest() == 0)
 
   @unbroken.is_empty() and @early.is_empty() and @written_off.list.is_empty()
 }
 
 // The highest version that has arrived or is written off.
-pub fn Receipts.latest(self) -> Point {
+pub fn Receipts.highest(self) -> Point {
   claim result == 0 or @is_received(result)
   claim every version: Version { version <= result or not @is_received(version) }
 
@@ -198,14 +198,14 @@ pub fn Receipts.latest(self) -> Point {
 // The runs of versions that are missing, though a later one is received.
 pub fn Receipts.gaps(self) -> List<Run> {
   claim every version: Version {
-    is_in(version, result) == (version < @latest() and not @is_received(version))
+    is_in(version, result) == (version < @highest() and not @is_received(version))
   }
 
   claim if result.first() is some(gap) {
-    gap.first == @received_to() + 1 and gap.first < @latest()
+    gap.first == @received_to() + 1 and gap.first < @highest()
   } else {
-    @latest() == @received_to()
+    @highest() == @received_to()
   }
 
-  @missing(1, @latest()).list
+  @missing(1, @highest()).list
 }

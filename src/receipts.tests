@@ -14,10 +14,10 @@ test "the unbroken run ends before the first version that's missing" (versions: 
 
 test "the gaps are the runs of missing versions below the latest" {
   var receipts = Receipts.new()
-  expect receipts.gaps().is_empty() and receipts.latest() == 0
+  expect receipts.gaps().is_empty() and receipts.highest() == 0
 
   for version in [Int.max_value(), 4, 1, 3, 8] { receipts.add(version, 0) }
-  expect receipts.latest() == Int.max_value()
+  expect receipts.highest() == Int.max_value()
   expect receipts.gaps() == [
     Run { first: 2, last: 2 },
     Run { first: 5, last: 7 },
@@ -57,14 +57,14 @@ test "each version is missing, written off or lost just as two plain sets say" (
     }
 
     received = arrived.union(written_off)
-    expect receipts.latest() == (received.keys().max() else 0)
+    expect receipts.highest() == (received.keys().max() else 0)
     var is_unbroken = true
     for version in 1..=9 {
       is_unbroken = is_unbroken and received.has(version)
       expect (version <= receipts.received_to()) == is_unbroken
       expect receipts.lost().has(version) == (written_off.has(version) and not arrived.has(version))
       expect receipts.gaps().any(gap => gap.first <= version <= gap.last)
-        == (version < receipts.latest() and not received.has(version))
+        == (version < receipts.highest() and not received.has(version))
     }
   }
 }

@@ -10,8 +10,9 @@ import ./ledger { Ledger, received_to }
 import ./rules { Accepted }
 import ./runs { Run, is_in }
 
-// `latest` has the highest version that's received from each register that's been heard of.
-pub data Report { reading: Points, latest: Points, missing: List<MissingLog> }
+// `points` has the reading points, and `highest` the highest version that's received from each
+// register that's been heard of. The text calls that the "latest received".
+pub data Report { points: Points, highest: Points, missing: List<MissingLog> }
 
 // All that one register is known to owe.
 pub data MissingLog {
@@ -26,9 +27,9 @@ pub data MissingLog {
 pub data AwaitedPart { id: Text, arrived: List<Place> }
 
 pub fn of(ledger: Ledger) -> Report {
-  claim ledger.is_latest(result.reading)
+  claim ledger.is_latest(result.points)
   claim every register: Text {
-    point_of(result.latest, register) == ledger.highest(register)
+    point_of(result.highest, register) == ledger.highest(register)
   }
 
   // Rule 6.
@@ -45,11 +46,11 @@ pub fn of(ledger: Ledger) -> Report {
   }
 
   var awaited = awaited_parts(ledger.joints)
-  latest = latest_received(ledger, awaited.keys())
+  highest = highest_versions(ledger, awaited.keys())
   ties = Ties.of(ledger.joints)
   var missing = List<MissingLog>()
   spec owed = awaited
-  registers = latest.keys().sorted()
+  registers = highest.keys().sorted()
   prove every j in 0..registers.size {
     every i in 0..j { registers[i] != registers[j] }
   }
@@ -71,10 +72,10 @@ pub fn of(ledger: Ledger) -> Report {
     }
 
     parts = awaited.swap_remove(register) else []
-    if MissingLog.of(ledger, ties, latest, register, parts) is some(log) { missing.push(log) }
+    if MissingLog.of(ledger, ties, highest, register, parts) is some(log) { missing.push(log) }
   }
 
-  Report { reading: ledger.reading_points(), latest, missing }
+  Report { points: ledger.reading_points(), highest, missing }
 }
 
 // The parts that each register owes. One that only owes written-off parts is listed with none.
@@ -126,26 +127,26 @@ spec fn lists(awaited: Map<Text, List<AwaitedPart>>, register: Str, id: Str) -> 
 }
 
 // Lists the `awaited` registers too, even if nothing has come from them.
-fn latest_received(ledger: Ledger, awaited: [Text]) -> Points {
+fn highest_versions(ledger: Ledger, awaited: [Text]) -> Points {
   claim every register: Text { point_of(result, register) == ledger.highest(register) }
   claim every register in awaited { result.has(register) }
 
-  var latest = Points()
-  for register in awaited { latest[register] = 0 }
-  for register, receipts in ledger.registers { latest[register] = receipts.latest() }
-  latest
+  var highest = Points()
+  for register in awaited { highest[register] = 0 }
+  for register, receipts in ledger.registers { highest[register] = receipts.highest() }
+  highest
 }
 
 // Returns none if the register isn't known to owe anything.
 fn MissingLog.of(
   ledger: Ledger,
   ties: Ties,
-  latest: Points,
+  highest: Points,
   register: Text,
   take parts: List<AwaitedPart>,
 ) -> MissingLog? {
   proved require ties.is_index_of(ledger.joints), has_right_parts(ledger.joints, register, parts)
-  proved require every name: Text { point_of(latest, name) == ledger.highest(name) }
+  proved require every name: Text { point_of(highest, name) == ledger.highest(name) }
 
   claim (result is not none) == (has_gap(ledger, register) or is_awaited(ledger.joints, register))
   claim if result is some(log) { log.register == register and is_right(ledger, log) }
@@ -159,10 +160,10 @@ fn MissingLog.of(
   // Suppose that every other register's logs were complete, and see what would still be left out.
   unwanted = blocked_commits(register, gaps, parts)
   proof blocks_just_these(ledger, register, gaps, parts, unwanted)
-  limit = ties.leave_out(latest, unwanted, proof_only(ledger.joints))
-  proof finds_the_limit(ledger, register, latest, unwanted, limit)
-  holds = lowered(latest, limit)
-  proof shows_the_limit(ledger, register, latest, limit, holds)
+  limit = ties.leave_out(highest, unwanted, proof_only(ledger.joints))
+  proof finds_the_limit(ledger, register, highest, unwanted, limit)
+  holds = lowered(highest, limit)
+  proof shows_the_limit(ledger, register, highest, limit, holds)
   lost = ledger.registers.get(register)?.lost().list else []
   MissingLog { register, gaps, lost, parts, holds }
 }
@@ -177,33 +178,33 @@ fn blocked_commits(register: Text, gaps: [Run], parts: [AwaitedPart]) -> List<Pl
   places
 }
 
-// The registers that `limit` reads less of than `latest` does.
-fn lowered(latest: Points, limit: Points) -> Points {
-  claim are_lowered(result, latest, limit)
+// The registers that `limit` reads less of than `highest` does.
+fn lowered(highest: Points, limit: Points) -> Points {
+  claim are_lowered(result, highest, limit)
 
   var points = copy limit
-  points.retain((name, point) => point < point_of(latest, name))
+  points.retain((name, point) => point < point_of(highest, name))
   points
 }
 
 pub fn Report.text(self) -> Text {
   var rows: List<List<Text>> = [["register", "reading point", "latest received"]]
-  for register in @latest.keys().sorted() {
-    rows.push([register, "{point_of(@reading, register)}", "{@latest[register]}"])
+  for register in @highest.keys().sorted() {
+    rows.push([register, "{point_of(@points, register)}", "{@highest[register]}"])
   }
 
   var text = unicode.format_table(rows, [:left, :right, :right])
   if @missing.is_empty() { text.add("\nNothing is held back.\n") }
-  for log in @missing { text.add(log.text(@latest[log.register])) }
+  for log in @missing { text.add(log.text(@highest[log.register])) }
   text
 }
 
-fn MissingLog.text(self, latest: Point) -> Text {
+fn MissingLog.text(self, highest: Point) -> Text {
   var text = "\nMissing from {@register}:\n"
   for gap in @gaps { text.add("  {gap.text()}\n") }
 
   // A part doesn't say which version it will have in another register.
-  if not @parts.is_empty() { text.add("  {@where_parts_lie(latest)}\n") }
+  if not @parts.is_empty() { text.add("  {@where_parts_lie(highest)}\n") }
   for part in @parts {
     text.add("    {cut.describe_parts(part.id, part.arrived)}\n")
   }
@@ -211,11 +212,11 @@ fn MissingLog.text(self, latest: Point) -> Text {
   text + "  This holds {cut.describe(@holds)}.\n"
 }
 
-fn MissingLog.where_parts_lie(self, latest: Point) -> Text {
-  if latest == 0 { return "the whole log, with its part of:" }
+fn MissingLog.where_parts_lie(self, highest: Point) -> Text {
+  if highest == 0 { return "the whole log, with its part of:" }
   var places = List<Str>()
   if not @gaps.is_empty() { places.push("in those versions") }
   if not @lost.is_empty() { places.push("in its written-off versions") }
-  if places.is_empty() { return "the log after version {latest}, with its part of:" }
-  "{places.join(", ")} or after version {latest}, its part of:"
+  if places.is_empty() { return "the log after version {highest}, with its part of:" }
+  "{places.join(", ")} or after version {highest}, its part of:"
 }

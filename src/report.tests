@@ -194,21 +194,21 @@ fn expect_where_to_look(report: Report, delivered: Model, lost: [Commit]) {
     (_, some(section)) = report.text().cut_text("Missing from {log.register}:\n")
       else panic("each missing log has a heading")
     line = section.lines()[log.gaps.size]
-    latest = delivered.highest(log.register)
+    highest = delivered.highest(log.register)
     var has_gap = false, has_loss = false
-    for version in 1..=latest {
+    for version in 1..=highest {
       if delivered.has(log.register, version) { continue }
       if delivered.is_received(log.register, version) { has_loss = true } else { has_gap = true }
     }
 
     expect line
       == "  " + match (has_gap, has_loss) {
-        (false, false) if latest == 0 => "the whole log, with its part of:"
-        (false, false) => "the log after version {latest}, with its part of:"
-        (true, false) => "in those versions or after version {latest}, its part of:"
-        (false, true) => "in its written-off versions or after version {latest}, its part of:"
+        (false, false) if highest == 0 => "the whole log, with its part of:"
+        (false, false) => "the log after version {highest}, with its part of:"
+        (true, false) => "in those versions or after version {highest}, its part of:"
+        (false, true) => "in its written-off versions or after version {highest}, its part of:"
         (true, true) =>
-          "in those versions, in its written-off versions or after version {latest}, its part of:"
+          "in those versions, in its written-off versions or after version {highest}, its part of:"
       }
 
     for commit in lost {
@@ -216,7 +216,7 @@ fn expect_where_to_look(report: Report, delivered: Model, lost: [Commit]) {
         continue
       }
 
-      expect commit.version > latest
+      expect commit.version > highest
         or log.gaps.any(gap => gap.first <= commit.version <= gap.last)
         or line.contains("written-off")
     }
@@ -226,8 +226,8 @@ fn expect_where_to_look(report: Report, delivered: Model, lost: [Commit]) {
 fn expect_agreement(report: Report, delivered: Model) {
   names = ["a", "b", "c"]
   for position, register in names {
-    expect point_of(report.reading, register) == delivered.latest()[position]
-    expect point_of(report.latest, register) == delivered.highest(register)
+    expect point_of(report.points, register) == delivered.latest()[position]
+    expect point_of(report.highest, register) == delivered.highest(register)
 
     var holds = Points()
     for other, point in delivered.latest(blamed: [register]) {

@@ -11,10 +11,10 @@ spec fn are_blocked(places: [Place], register: Text, gaps: [Run], parts: [Awaite
     }
 }
 
-spec fn are_lowered(holds: Points, latest: Points, limit: Points) -> Bool {
+spec fn are_lowered(holds: Points, highest: Points, limit: Points) -> Bool {
   every name: Text {
     holds.get(name)
-      == if point_of(limit, name) < point_of(latest, name) { limit.get(name) } else { none }
+      == if point_of(limit, name) < point_of(highest, name) { limit.get(name) } else { none }
   }
 }
 
@@ -58,13 +58,13 @@ proof fn blocks_just_these(
 proof fn finds_the_limit(
   ledger: Ledger,
   register: Str,
-  latest: Points,
+  highest: Points,
   unwanted: [Place],
   limit: Points,
 ) {
   require blocks(ledger, register, unwanted),
-    every name: Text { point_of(latest, name) == ledger.highest(name) }
-  require cut.is_best_without(limit, latest, unwanted, ledger.joints)
+    every name: Text { point_of(highest, name) == ledger.highest(name) }
+  require cut.is_best_without(limit, highest, unwanted, ledger.joints)
 
   claim if has_its_parts(ledger) { is_limit_of(ledger, register, limit) }
 }
@@ -72,15 +72,15 @@ proof fn finds_the_limit(
 proof fn shows_the_limit(
   ledger: Ledger,
   register: Str,
-  latest: Points,
+  highest: Points,
   limit: Points,
   holds: Points,
 ) {
   require every name: Text {
-    point_of(latest, name) == ledger.highest(name) and limit.has(name) == latest.has(name)
+    point_of(highest, name) == ledger.highest(name) and limit.has(name) == highest.has(name)
   }
 
-  require are_lowered(holds, latest, limit),
+  require are_lowered(holds, highest, limit),
     has_gap(ledger, register) or is_awaited(ledger.joints, register)
 
   claim if has_its_parts(ledger) and is_limit_of(ledger, register, limit) {
@@ -96,12 +96,12 @@ proof fn shows_the_limit(
   }
 }
 
-proof fn hold_is_real(ledger: Ledger, blamed: Str, holds: Points, reading: Points, register: Text) {
-  require has_right_holds(ledger, blamed, holds), ledger.is_consistent(reading)
+proof fn hold_is_real(ledger: Ledger, blamed: Str, holds: Points, points: Points, register: Text) {
+  require has_right_holds(ledger, blamed, holds), ledger.is_consistent(points)
 
-  claim if holds.get(register) is some(point) { point_of(reading, register) <= point }
+  claim if holds.get(register) is some(point) { point_of(points, register) <= point }
 
-  prove is_allowed_by(ledger, blamed, reading)
+  prove is_allowed_by(ledger, blamed, points)
 }
 
 // Each of the logs allows the points, and no register is read less than one of them says.
@@ -167,15 +167,15 @@ proof fn meets_one_more(
   prove keeps_all_together(both, ledger.joints)
 }
 
-proof fn all_holds_can_be_met(ledger: Ledger, logs: [MissingLog], latest: Points) {
+proof fn all_holds_can_be_met(ledger: Ledger, logs: [MissingLog], highest: Points) {
   require has_its_parts(ledger), every log in logs { is_right(ledger, log) }
-  require every name: Text { point_of(latest, name) == ledger.highest(name) }
+  require every name: Text { point_of(highest, name) == ledger.highest(name) }
 
   claim any points: Points { meets_holds(ledger, logs, points) }
 
   if logs.last() is some(log) {
     earlier = logs[..logs.size - 1]
-    all_holds_can_be_met(ledger, earlier, latest)
+    all_holds_can_be_met(ledger, earlier, highest)
     prove has_right_holds(ledger, log.register, log.holds)
     prove identical(logs, earlier + [log])
     prove every points: Points {
@@ -193,9 +193,9 @@ proof fn all_holds_can_be_met(ledger: Ledger, logs: [MissingLog], latest: Points
 }
 
 proof fn explains_reading_point(ledger: Ledger, report: Report, register: Text) {
-  require has_its_parts(ledger), ledger.is_latest(report.reading)
+  require has_its_parts(ledger), ledger.is_latest(report.points)
   require every log in report.missing { is_right(ledger, log) }
-  require every name: Text { point_of(report.latest, name) == ledger.highest(name) }
+  require every name: Text { point_of(report.highest, name) == ledger.highest(name) }
   require every name: Text {
     if has_gap(ledger, name) or is_awaited(ledger.joints, name) {
       any log in report.missing { log.register == name }
@@ -205,19 +205,19 @@ proof fn explains_reading_point(ledger: Ledger, report: Report, register: Text) 
   claim explains(ledger, report, register)
 
   prove every log in report.missing {
-    if log.holds.get(register) is some(point) { point_of(report.reading, register) <= point }
+    if log.holds.get(register) is some(point) { point_of(report.points, register) <= point }
   } by {
-    hold_is_real(ledger, log.register, log.holds, report.reading, register)
+    hold_is_real(ledger, log.register, log.holds, report.points, register)
   }
 
-  all_holds_can_be_met(ledger, report.missing, report.latest)
+  all_holds_can_be_met(ledger, report.missing, report.highest)
   prove every points: Points {
     if meets_holds(ledger, report.missing, points) {
-      point_of(points, register) <= point_of(report.reading, register)
+      point_of(points, register) <= point_of(report.points, register)
     }
   } by {
     allowed_is_consistent(ledger, report.missing, points)
   }
 
-  prove point_of(report.reading, register) <= ledger.highest(register)
+  prove point_of(report.points, register) <= ledger.highest(register)
 }

@@ -44,7 +44,7 @@ fn apply(edit ledger: Ledger, record: Record) {
     // allow(slow-guard): it loops over the snapshots and transactions, once for each withdrawal
     :withdrew(place) => ledger.remove(place)
     :wrote_off(register, range) => _ = ledger.write_off(register, range) catch _ {
-      panic("versions are only written off up to the latest received")
+      panic("versions are only written off up to the highest received")
     }
     :wrote_off_joint(id) => {
       is_new = ledger.write_off_joint(id) catch _ { false }
