@@ -8,11 +8,9 @@ pub type Conflict =
 
 pub fn Conflict.message(self) -> Text {
   match self {
-    :other_contents(place) =>
-      "{place.register} version {place.version} has already arrived with other contents"
+    :other_contents(place) => "{place.text()} has already arrived with other contents"
     :other_registers(id, registers) =>
       "joint transaction {id} is already between {registers.join(", ")}"
-    :second_part(id, first) =>
-      "joint transaction {id} is already {first.register} version {first.version}"
+    :second_part(id, first) => "joint transaction {id} is already {first.text()}"
   }
 }

@@ -14,6 +14,9 @@ pub data Place { register: Text, version: Version }
 
 pub Place is Ordered
 
+// As in "north version 2".
+pub fn Place.text(self) -> Text { "{@register} version {@version}" }
+
 // The parts of a joint transaction that have arrived, and the registers that still owe one. Once
 // it's written off, the reading points pay it no heed.
 pub data Joint { arrived: List<Place>, awaited: List<Text>, is_written_off: Bool = false }
@@ -113,7 +116,7 @@ pub fn describe(points: Points) -> Text {
 
 // As in "move-1 (north version 2, south version 1)".
 pub fn describe_parts(id: Str, parts: [Place]) -> Text {
-  places = parts.map(part => "{part.register} version {part.version}")
+  places = parts.map(part => part.text())
   "{id} ({places.join(", ")})"
 }
 

@@ -140,26 +140,24 @@ fn ingest(path: Path, files: [cli.FileOrDash]) -> Text {
 }
 
 fn withdraw(folder: Folder, place: Place) -> Text {
-  commit = "{place.register} version {place.version}"
   var was_there = false
   store.change(folder, (edit ledger) => {
     was_there = ledger.withdraw(place) catch _ {
-      fail Refusal { message: "{commit} has already been read, so it can't be withdrawn" }
+      fail Refusal { message: "{place.text()} has already been read, so it can't be withdrawn" }
     }
 
     if was_there { :withdrew(place) } else { none }
   })
 
-  if was_there { "withdrew {commit}\n" } else { "nothing to withdraw\n" }
+  if was_there { "withdrew {place.text()}\n" } else { "nothing to withdraw\n" }
 }
 
 fn write_off(folder: Folder, register: Text, range: Run) -> Text {
   var count = 0
   store.change(folder, (edit ledger) => {
     count = ledger.write_off(register, range) catch beyond {
-      fail Refusal {
-        message: "{register} version {range.last} is beyond the latest received, {beyond.highest}",
-      }
+      last = Place { register, version: range.last }
+      fail Refusal { message: "{last.text()} is beyond the latest received, {beyond.highest}" }
     }
 
     if count == 0 { none } else { :wrote_off(register, range) }
