@@ -1,4 +1,6 @@
-// The logs that registers send, which have one commit on each line, in JSON.
+// Reads the logs that registers send, which have one commit on each line, in JSON.
+import cli
+import io
 import json { Json }
 import unicode
 import xxh
@@ -35,11 +37,37 @@ pub data Commit {
 
 pub Commit is Json
 
+// A commit, and where it was read. `log` is a position among the command's logs.
+pub data Line { commit: Commit, log: Size, number: Int }
+
+pub data RefusedLine { log: Text, number: Int, reason: Text }
+
+pub fn RefusedLine.message(self) -> Text { "{@log}, line {@number}: {@reason}" }
+
+pub fn refuse_line(file: cli.FileOrDash, number: Int, reason: Text) -> RefusedLine {
+  RefusedLine { log: file.text(), number, reason }
+}
+
+pub fn read(files: [cli.FileOrDash]) -> List<Line> {
+  var lines = List<Line>()
+  for log, file in files {
+    var number = 0
+    io.reader_or_stdin(file.path()).each_line(line => {
+      number += 1
+      if line.trim().is_empty() { return }
+      commit = parse_commit(line) catch e { fail refuse_line(file, number, explain(e)) }
+      lines.push(Line { commit, log, number })
+    })
+  }
+
+  lines
+}
+
 // A misspelled field is refused, since skipping a "joint" would split its transaction.
-pub fn parse_commit(line: [u8]) -> Commit { json.decode_strict<Commit>(line) }
+fn parse_commit(line: [u8]) -> Commit { json.decode_strict<Commit>(line) }
 
 // Says why a line was refused. The decoder sees one line at a time, so it takes each for the first.
-pub fn explain(error: json.Error) -> Text { error.public_message().replace("line 1: ", "") }
+fn explain(error: json.Error) -> Text { error.public_message().replace("line 1: ", "") }
 
 // Tells a repeat of a commit from a different one with the same version, even after cleanup has
 // discarded its changes. The order of the changes and of the registers doesn't count. Fingerprints

@@ -1,15 +1,15 @@
 // catches STORE COMMAND
 //
-// Reads the command line and the logs, and prints the answers. README.md describes the commands.
+// Reads the command line, runs the command, and prints its answer. README.md has the commands.
 import cli
 import io { Folder }
 import system
+import ./batch
 import ./cut { Place, Points, Version }
-import ./ledger { Ledger, NoSnapshot, place_of }
-import ./logs { Commit, Name }
+import ./ledger { NoSnapshot }
+import ./logs { Name, RefusedLine }
 import ./reading { Reading }
 import ./report
-import ./rules { has_ingested }
 import ./runs { Run }
 import ./store { StoreError }
 import ./totals { Column }
@@ -68,68 +68,18 @@ TotalsOptions is cli.Cli { columns as "--by" }
 // The command asked for something that can't be done, and the store is as it was.
 data Refusal { message: Text }
 
-// A commit, and where it was read. `log` is a position among the command's logs.
-data Line { commit: Commit, log: Size, number: Int }
-
-fn read_logs(files: [cli.FileOrDash]) -> List<Line> {
-  var lines = List<Line>()
-  for log, file in files {
-    var number = 0
-    io.reader_or_stdin(file.path()).each_line(line => {
-      number += 1
-      if line.trim().is_empty() { return }
-      commit = logs.parse_commit(line) catch e { fail refuse_line(file, number, logs.explain(e)) }
-      lines.push(Line { commit, log, number })
-    })
-  }
-
-  lines
-}
-
-fn refuse_line(file: cli.FileOrDash, number: Int, reason: Str) -> Refusal {
-  Refusal { message: "{file.text()}, line {number}: {reason}. Nothing was added." }
-}
-
-// Returns the commits that weren't repeats.
-fn add_lines(edit ledger: Ledger, take lines: List<Line>, files: [cli.FileOrDash]) -> List<Commit> {
-  claim if succeeds { has_ingested(old ledger, ledger, result) }
-  claim if succeeds and result.is_empty() { identical(ledger, old ledger) }
-
-  // No line is passed over.
-  claim if succeeds {
-    every line in old lines {
-      ledger.fingerprint(place_of(line.commit)) == line.commit.fingerprint()
-    }
-  }
-
-  var new_commits = List<Commit>()
-  for line in take lines {
-    spec was = ledger
-    is_new = ledger.add(line.commit) catch conflict {
-      fail refuse_line(files[line.log], line.number, conflict.message())
-    }
-
-    if is_new {
-      proof rules.ingests_one_more(old ledger, was, ledger, new_commits, line.commit)
-      new_commits.push(take line.commit)
-    }
-  }
-
-  new_commits
-}
-
 fn ingest(path: Path, files: [cli.FileOrDash]) -> Text {
   // The store is opened first, since another may take its place while the logs come.
   folder = store.open(path) catch e {
-    _ = read_logs(files)  // A fault in a log is reported before a missing store.
+    _ = logs.read(files)  // A fault in a log is reported before a missing store.
     fail e
   }
 
   // The logs are read before the store is locked, so that a slow sender holds nobody up.
-  var lines = read_logs(files), new_count = 0
+  var lines = logs.read(files), new_count = 0
   line_count = lines.size
   store.change(folder, (edit ledger) => {
-    new_commits = add_lines(edit ledger, replace(edit lines, []), files)
+    new_commits = batch.add_lines(edit ledger, replace(edit lines, []), files)
     new_count = new_commits.size
     if new_commits.is_empty() { none } else { :ingested(new_commits) }
   })
@@ -262,7 +212,7 @@ fn run(path: Path, command: Command) -> Text {
   // reaches every file but the logs through the folder that it opened.
   claim Folder.open_to_read.calls.size + Folder.open_to_edit.calls.size <= 1
   claim never uses files except [
-    read_logs,
+    logs.read,
     Folder.open_to_read,
     Folder.open_to_edit,
     Folder.open_or_create,
@@ -306,6 +256,7 @@ fn main() -> u8 {
   output = run(options.store.path(), options.command) catch failure {
     return match failure {
       Refusal(refusal) => report_error(1, refusal.message)
+      RefusedLine(line) => report_error(1, "{line.message()}. Nothing was added.")
       StoreError(e) => report_error(3, "{options.store}: {e.message()}")
       io.Error(e) => report_error(3, e.unquoted())
     }
