@@ -5,13 +5,13 @@ import cli
 import io { Folder }
 import system
 import ./batch
-import ./cut { Place, Points, Version }
+import ./cut { Place, Version }
 import ./ledger { NoSnapshot }
 import ./logs { Name, RefusedLine }
 import ./reading { Reading }
 import ./report
 import ./runs { Run }
-import ./store { StoreError }
+import ./store { Outcome, StoreError }
 import ./totals { Column }
 
 // A new command can only change files through one of these, whose claims then cover it.
@@ -76,44 +76,45 @@ fn ingest(path: Path, files: [cli.FileOrDash]) -> Text {
   }
 
   // The logs are read before the store is locked, so that a slow sender holds nobody up.
-  var lines = logs.read(files), new_count = 0
+  var lines = logs.read(files)
   line_count = lines.size
   store.change(folder, (edit ledger) => {
     new_commits = batch.add_lines(edit ledger, replace(edit lines, []), files)
-    new_count = new_commits.size
-    if new_commits.is_empty() { none } else { :ingested(new_commits) }
+    added = new_commits.size.with_noun("commit", "commits")
+    skipped = (line_count - new_commits.size).with_noun("repeat", "repeats")
+    Outcome {
+      record: if new_commits.is_empty() { none } else { :ingested(new_commits) },
+      answer: "added {added}, skipped {skipped}\n",
+    }
   })
-
-  added = new_count.with_noun("commit", "commits")
-  skipped = (line_count - new_count).with_noun("repeat", "repeats")
-  "added {added}, skipped {skipped}\n"
 }
 
 fn withdraw(folder: Folder, place: Place) -> Text {
-  var was_there = false
   store.change(folder, (edit ledger) => {
     was_there = ledger.withdraw(place) catch _ {
       fail Refusal { message: "{place.text()} has already been read, so it can't be withdrawn" }
     }
 
-    if was_there { :withdrew(place) } else { none }
+    if was_there {
+      Outcome { record: :withdrew(place), answer: "withdrew {place.text()}\n" }
+    } else {
+      Outcome { record: none, answer: "nothing to withdraw\n" }
+    }
   })
-
-  if was_there { "withdrew {place.text()}\n" } else { "nothing to withdraw\n" }
 }
 
 fn write_off(folder: Folder, register: Text, range: Run) -> Text {
-  var count = 0
   store.change(folder, (edit ledger) => {
     count = ledger.write_off(register, range) catch beyond {
       last = Place { register, version: range.last }
       fail Refusal { message: "{last.text()} is beyond the latest received, {beyond.highest}" }
     }
 
-    if count == 0 { none } else { :wrote_off(register, range) }
+    Outcome {
+      record: if count == 0 { none } else { :wrote_off(register, range) },
+      answer: "wrote off {count.with_noun("version", "versions")}\n",
+    }
   })
-
-  "wrote off {count.with_noun("version", "versions")}\n"
 }
 
 fn write_off_joint(folder: Folder, id: Text) -> Text {
@@ -127,10 +128,8 @@ fn write_off_joint(folder: Folder, id: Text) -> Text {
       }
     }
 
-    if is_new { :wrote_off_joint(id) } else { none }
+    Outcome { record: if is_new { :wrote_off_joint(id) } else { none }, answer: "wrote off {id}\n" }
   })
-
-  "wrote off {id}\n"
 }
 
 fn rename_vessel(folder: Folder, from: Text, to: Text) -> Text {
@@ -139,14 +138,14 @@ fn rename_vessel(folder: Folder, from: Text, to: Text) -> Text {
       fail Refusal { message: "{to} is itself shown as {renamed.shown}" }
     }
 
-    if is_new { :renamed_vessel(from, to) } else { none }
+    Outcome {
+      record: if is_new { :renamed_vessel(from, to) } else { none },
+      answer: "renamed {from} to {to}\n",
+    }
   })
-
-  "renamed {from} to {to}\n"
 }
 
 fn publish(folder: Folder, name: Str) -> Text {
-  var reading = Reading { points: Points() }
   store.change(folder, (edit ledger) => {
     is_new = ledger.publish(name) catch taken {
       difference = match taken {
@@ -158,10 +157,11 @@ fn publish(folder: Folder, name: Str) -> Text {
     }
 
     reading = ledger.snapshots[name]
-    if is_new { :published(name, reading) } else { none }
+    Outcome {
+      record: if is_new { :published(name, reading) } else { none },
+      answer: describe_snapshot(name, reading),
+    }
   })
-
-  describe_snapshot(name, reading)
 }
 
 fn describe_snapshot(name: Str, reading: Reading) -> Text {

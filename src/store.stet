@@ -99,9 +99,12 @@ pub fn load(path: Path) -> Ledger {
   }
 }
 
-// Lets `make_change` edit the ledger, and saves the record that it returns, if any. Other writers
-// wait meanwhile. If it fails, nothing is saved.
-pub fn change<E>(folder: Folder, make_change: fn(edit Ledger) -> Record? fails E) {
+// What a command made of a ledger: the record of its change, if there was one, and what to print.
+pub data Outcome { record: Record?, answer: Text }
+
+// Lets `make_change` edit the ledger, saves its record, and only then returns its answer. Other
+// writers wait meanwhile. If it fails, nothing is saved.
+pub fn change<E>(folder: Folder, make_change: fn(edit Ledger) -> Outcome fails E) -> Text {
   claim before replay(_, catalog) { last load_catalog returned catalog }
 
   // Whatever a command does to the ledger is saved, and nothing else is.
@@ -116,8 +119,9 @@ pub fn change<E>(folder: Folder, make_change: fn(edit Ledger) -> Record? fails E
   _lock = folder.lock()
   catalog = load_catalog(folder)
   var ledger = replay(folder, catalog)
-  record = make_change(edit ledger)
-  save_change(folder, catalog, record, proof_only(ledger))
+  outcome = make_change(edit ledger)
+  save_change(folder, catalog, outcome.record, proof_only(ledger))
+  outcome.answer
 }
 
 // `_after` is the ledger once it has changed. Nothing here reads it, but the claim in `change` can

@@ -5,7 +5,9 @@ import ./samples { ledger_of, local, part }
 with Fs, Disk, FileInfo, FileControl = FakeDisk.new()
 
 fn add(commit: Commit) {
-  change(open("s"), (edit ledger) => if ledger.add(commit) { :ingested([commit]) } else { none })
+  _ = change(open("s"), (edit ledger) => {
+    Outcome { record: if ledger.add(commit) { :ingested([commit]) } else { none }, answer: "" }
+  })
 }
 
 fn sample_commits() -> List<Commit> { [local("a", 1, 5), part("a", 3, -2, "t1", "b")] }
@@ -134,10 +136,10 @@ fn write(kind: Write, number: Size) {
   match kind {
     :new_commit => add(local("b", number + 1, 1))
     :repeat => add(local("a", 1, 5))
-    :publish => change(open("s"), (edit ledger) => {
+    :publish => _ = change(open("s"), (edit ledger) => {
       name = "p{number}"
       expect ledger.publish(name)
-      :published(name, ledger.snapshots[name])
+      Outcome { record: :published(name, ledger.snapshots[name]), answer: "" }
     })
     :cleanup => _ = clean_up(open("s"))
     :init => create("s")
