@@ -68,15 +68,34 @@ TotalsOptions is cli.Cli { columns as "--by" }
 // The command asked for something that can't be done, and the store is as it was.
 data Refusal { message: Text }
 
-fn ingest(path: Path, files: [cli.FileOrDash]) -> Text {
-  // The store is opened first, since another may take its place while the logs come.
-  folder = store.open(path) catch e {
-    _ = logs.read(files)  // A fault in a log is reported before a missing store.
-    fail e
-  }
+// A store's folder, or the failure to open it, which is kept to be reported later.
+type Opened = folder(Folder) | store_error(StoreError) | io_error(io.Error)
 
-  // The logs are read before the store is locked, so that a slow sender holds nobody up.
+fn Opened.of(path: Path) -> Opened {
+  Opened.folder(store.open(path)) catch failure {
+    match failure {
+      StoreError(e) => :store_error(e)
+      io.Error(e) => :io_error(e)
+    }
+  }
+}
+
+fn Opened.folder_or_fail(take self) -> Folder {
+  match take self {
+    :folder(folder) => folder
+    :store_error(e) => fail e
+    :io_error(e) => fail e
+  }
+}
+
+fn ingest(path: Path, files: [cli.FileOrDash]) -> Text {
+  // The store is opened first, since another may take its place while the logs come. It's locked
+  // last, so that a slow sender holds nobody up. A fault in a log is reported before any in the
+  // store.
+  opened = Opened.of(path)
   var lines = logs.read(files)
+  folder = opened.folder_or_fail()
+
   line_count = lines.size
   store.change(folder, (edit ledger) => {
     new_commits = batch.add_lines(edit ledger, replace(edit lines, []), files)
