@@ -1,19 +1,10 @@
 #!/bin/sh
 # Kills the built program, $PROGRAM, at each system call by which it changes a store, and has
 # each rename find the disk full.
-set -eu
-
-if ! strace -o /dev/null true 2> /dev/null; then
-  echo "strace is missing, or isn't allowed to trace" > "$SKIP_FILE"
-  exit 0
-fi
+. "$(dirname "$0")/helpers.sh"
+skip_without_strace
 
 calls="mkdirat pwrite64 fsync renameat unlinkat"
-
-fail() {
-  echo "$*"
-  exit 1
-}
 
 # Prints a commit for a register, a version and a weight, and any joint transaction with its id.
 commit() {
@@ -39,9 +30,7 @@ expect_backup_noticed() {
   rm -rf mixed
   cp -R site/store mixed
   cp before/store/* mixed
-  code=0
-  "$PROGRAM" mixed totals > /dev/null 2> err || code=$?
-  [ $code -eq 3 ] && grep -qF 'its manifest is older than' err ||
+  (expect_exit 3 mixed totals; expect_in err 'its manifest is older than') ||
     fail "a backup went unnoticed after $*"
 }
 
@@ -54,8 +43,8 @@ check_stopped() {
     [ "$1" = init ] || expect_backup_noticed "$*, with $stop"
   fi
 
-  "$PROGRAM" site/store "$@" > /dev/null
-  state | diff after.state -
+  run site/store "$@"
+  state | diff after.state - || fail "$* wasn't finished by a second run after $stop"
   [ "$1" != cleanup ] || [ "$(ls -A site/store | wc -l)" -eq 3 ] ||
     fail "cleanup left files behind: $(ls -A site/store)"
 }
@@ -110,11 +99,11 @@ kill_everywhere cleanup
 # A loss and its recovery.
 commit north 6 -1 t3 > gap.log
 { commit north 4 7; commit north 5 2; commit south 2 1 t3; } > found.log
-"$PROGRAM" site/store ingest gap.log > /dev/null
+run site/store ingest gap.log
 kill_everywhere write-off north 4 5
 kill_everywhere write-off-joint t3
 kill_everywhere publish July
-commit north 5 9 slip | "$PROGRAM" site/store ingest - > /dev/null
+commit north 5 9 slip | run site/store ingest -
 kill_everywhere withdraw north 5
 kill_everywhere ingest found.log
 kill_everywhere cleanup
@@ -124,20 +113,14 @@ kill_everywhere rename-vessel Aroha Moana
 kill_everywhere rename-vessel Moana Tiare
 kill_everywhere cleanup
 
-"$PROGRAM" site/store totals --by vessel > out
-printf 'vessel,kg\nTiare,549\n' | diff - out
-"$PROGRAM" site/store totals --by vessel --snapshot July > out
-printf 'vessel,kg\nAroha,540\n' | diff - out
+expect_output 'vessel,kg\nTiare,549' site/store totals --by vessel
+expect_output 'vessel,kg\nAroha,540' site/store totals --by vessel --snapshot July
 
-"$PROGRAM" site/store totals --by register --snapshot July > out
-printf 'register,kg\nnorth,340\nsouth,200\n' | diff - out
-"$PROGRAM" site/store losses --snapshot July > out
-printf 'north versions 4 to 5\nt3 (north version 6)\n' | diff - out
-"$PROGRAM" site/store totals --by register > out
-printf 'register,kg\nnorth,348\nsouth,201\n' | diff - out
+expect_output 'register,kg\nnorth,340\nsouth,200' site/store totals --by register --snapshot July
+expect_output 'north versions 4 to 5\nt3 (north version 6)' site/store losses --snapshot July
+expect_output 'register,kg\nnorth,348\nsouth,201' site/store totals --by register
 
-"$PROGRAM" site/store totals --by register --snapshot May > out
-printf 'register,kg\nnorth,500\n' | diff - out
-"$PROGRAM" site/store totals --by register --snapshot June > out
-printf 'register,kg\nnorth,340\nsouth,200\n' | diff - out
-"$PROGRAM" site/store report | grep -qF 'Nothing is held back.'
+expect_output 'register,kg\nnorth,500' site/store totals --by register --snapshot May
+expect_output 'register,kg\nnorth,340\nsouth,200' site/store totals --by register --snapshot June
+run site/store report
+expect_in out 'Nothing is held back.'

@@ -1,44 +1,14 @@
 #!/bin/sh
 # Runs a million commits through the built program, $PROGRAM, and kills it as it works.
-set -eu
-
-# Each round is a landing of 3 kg in one of 20 registers, and a joint move of 1 kg to the next.
-# The rounds before $2 go to early.log and the rest to late.log, except that the second part of the
-# move in round $2 goes to lost.log.
-write_logs() {
-  awk -v rounds="$1" -v lost="$2" '
-    function commit(file, register, kg, joint) {
-      printf "{\"register\":\"r%02d\",\"version\":%d,\"changes\":[{\"vessel\":\"v%d\",\"species\":\"tuna\",\"kg\":%d}]%s}\n",
-        register, ++version[register], round % 997, kg, joint > file
-    }
-    BEGIN {
-      for (round = 0; round < rounds; round++) {
-        from = round % 20; to = (round + 1) % 20
-        joint = sprintf(",\"joint\":{\"id\":\"t%d\",\"registers\":[\"r%02d\",\"r%02d\"]}", round, from, to)
-        file = round < lost ? "early.log" : "late.log"
-        commit(file, from, 3, "")
-        commit(file, from, -1, joint)
-        commit(round == lost ? "lost.log" : file, to, 1, joint)
-      }
-    }'
-}
+. "$(dirname "$0")/helpers.sh"
 
 expect_tuna() {
   kg=$1
   shift
-  "$PROGRAM" store totals --by species "$@" > out
-  printf 'species,kg\ntuna,%s\n' "$kg" | diff - out
+  expect_output "species,kg\ntuna,$kg" store totals --by species "$@"
 }
 
-expect_first_snapshot() {
-  "$PROGRAM" store totals --snapshot first > out
-  cmp first.csv out
-}
-
-fail() {
-  echo "$*"
-  exit 1
-}
+expect_first_snapshot() { expect_saved_output first.csv store totals --snapshot first; }
 
 # The moments at which to kill a command. Each stays true once the command has done its work, so
 # none can be missed.
@@ -77,7 +47,7 @@ kill_when() {
   expect_first_snapshot
 
   # This settles a manifest whose pending segment counts, and changes no other.
-  "$PROGRAM" store init
+  run store init
 }
 
 answers() {
@@ -103,12 +73,12 @@ kill_and_finish() {
 
   kill_when is_writing "$@"
   if cmp -s store/manifest before/manifest || cmp -s store/manifest after/manifest; then
-    "$PROGRAM" store "$@" > /dev/null
+    run store "$@"
     cmp after/manifest store/manifest
   else
     # A segment was left pending. Its number isn't used again, so the manifests will differ.
     [ "$(answers store)" = "$(answers before)" ] || fail "$* was left half done"
-    "$PROGRAM" store "$@" > /dev/null
+    run store "$@"
     [ "$(answers store)" = "$(answers after)" ] || fail "$* wasn't finished by a second run"
   fi
 
@@ -119,19 +89,24 @@ mkfifo full.pipe
 exec 3<> full.pipe
 dd if=/dev/zero of=full.pipe bs=1 oflag=nonblock 2> /dev/null || true
 
-write_logs 333340 100000
-"$PROGRAM" store init
-"$PROGRAM" store ingest early.log > /dev/null
-"$PROGRAM" store publish first > /dev/null
-"$PROGRAM" store totals > first.csv
+# The rounds before 100,000 are early and the rest are late, except that the second part of that
+# round's move is lost.
+write_million_commits \
+  'round == 100000 && kg == 1 ? "lost.log" : round < 100000 ? "early.log" : "late.log"'
+
+run store init
+run store ingest early.log
+run store publish first
+run store totals
+mv out first.csv
 expect_tuna 300000 --snapshot first
 
 # One lost commit holds back all that follows it, in every register, but for one more landing.
 kill_and_finish ingest late.log
 expect_tuna 300003
-"$PROGRAM" store report > report
-[ "$(grep '^Missing' report)" = "Missing from r01:" ]
-grep -qF 't100000 (r00 version 15002)' report
+run store report
+expect_equal "$(grep '^Missing' out)" 'Missing from r01:'
+expect_in out 't100000 (r00 version 15002)'
 
 kill_and_finish publish second
 kill_and_finish cleanup
@@ -139,23 +114,25 @@ kill_and_finish cleanup
 # The part that waits for the lost one has 35,000 later commits in its register, which stay.
 kill_and_finish withdraw r00 15002
 expect_tuna 300003
-"$PROGRAM" store report > report
-grep -qFx '  version 15002' report
-if grep -qF t100000 report; then fail "the withdrawn transaction is still in the report"; fi
+run store report
+expect_equal "$(grep -cFx '  version 15002' out)" 1
+expect_equal "$(grep -cF t100000 out)" 0
 
 grep -F '"t100000"' late.log > withdrawn.log
-"$PROGRAM" store ingest lost.log withdrawn.log early.log > out
-echo 'added 2 commits, skipped 300,000 repeats' | diff - out
+expect_output 'added 2 commits, skipped 300,000 repeats' \
+  store ingest lost.log withdrawn.log early.log
 expect_tuna 1000020
 
 # v0 and v1 each have 335 of the landings.
-"$PROGRAM" store rename-vessel v0 v1 > /dev/null
+run store rename-vessel v0 v1
 
 size_before=$(cat store/* | wc -c)
 kill_and_finish cleanup
-[ "$(cat store/* | wc -c)" -lt "$size_before" ]
-[ "$(ls -A store | wc -l)" -eq 3 ]
+[ "$(cat store/* | wc -c)" -lt "$size_before" ] || fail "cleanup freed nothing"
+[ "$(ls -A store | wc -l)" -eq 3 ] || fail "cleanup left files behind: $(ls -A store)"
 expect_tuna 1000020
 expect_tuna 300003 --snapshot second
-[ "$("$PROGRAM" store totals --by vessel | grep '^v[01],')" = v1,2010 ]
-"$PROGRAM" store report | grep -qF 'Nothing is held back.'
+run store totals --by vessel
+expect_equal "$(grep '^v[01],' out)" v1,2010
+run store report
+expect_in out 'Nothing is held back.'

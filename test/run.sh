@@ -1,22 +1,6 @@
 #!/bin/sh
-# Tests the output and exit codes of the built program, $PROGRAM. It runs in an empty folder.
-set -eu
-
-# Runs a command, saves what it prints in the files out and err, and checks its exit code.
-expect_exit() {
-  expected_code=$1
-  shift
-  code=0
-  "$@" > out 2> err || code=$?
-  if [ "$code" != "$expected_code" ]; then
-    echo "$*: expected exit code $expected_code, but got $code: $(cat err)"
-    exit 1
-  fi
-}
-
-expect_text() {
-  grep -qF -- "$2" "$1" || { echo "expected '$2' in $1, but got: $(cat "$1")"; exit 1; }
-}
+# Tests the output and exit codes of the built program, $PROGRAM.
+. "$(dirname "$0")/helpers.sh"
 
 cat > north.log <<'END'
 {"register":"north","version":1,"changes":[{"vessel":"Aroha","species":"tuna","kg":500}]}
@@ -26,17 +10,15 @@ cat > south.log <<'END'
 {"register":"south","version":1,"changes":[{"vessel":"Moana","species":"tuna","kg":200}],"joint":{"id":"t1","registers":["north","south"]}}
 END
 
-expect_exit 3 "$PROGRAM" store totals
-expect_text err "there's no store here"
+expect_exit 3 store totals
+expect_in err "there's no store here"
 
-expect_exit 0 "$PROGRAM" store init
-expect_exit 0 "$PROGRAM" store ingest north.log
-expect_exit 0 "$PROGRAM" store totals --by vessel
-printf 'vessel,kg\nAroha,500\n' | diff - out
+run store init
+run store ingest north.log
+expect_output 'vessel,kg\nAroha,500' store totals --by vessel
 
-expect_exit 0 "$PROGRAM" store ingest - < south.log
-expect_exit 0 "$PROGRAM" store totals --by vessel
-printf 'vessel,kg\nAroha,300\nMoana,200\n' | diff - out
+run store ingest - < south.log
+expect_output 'vessel,kg\nAroha,300\nMoana,200' store totals --by vessel
 
-expect_exit 0 "$PROGRAM" --help
-expect_text out usage
+run --help
+expect_in out usage

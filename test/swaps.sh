@@ -1,16 +1,7 @@
 #!/bin/sh
 # Gives a store's path to another store while the built program, $PROGRAM, is writing to it.
-set -eu
-
-if ! strace -o /dev/null true 2> /dev/null; then
-  echo "strace is missing, or isn't allowed to trace" > "$SKIP_FILE"
-  exit 0
-fi
-
-fail() {
-  echo "$*"
-  exit 1
-}
+. "$(dirname "$0")/helpers.sh"
+skip_without_strace
 
 # Prints north's commits from version $1 to version $2.
 log() {
@@ -29,7 +20,8 @@ swap_during() {
   shift
   rm -rf data first second expected trace
   cp -R old expected
-  "$PROGRAM" expected "$@" > expected.out
+  run expected "$@"
+  mv out expected.out
   cp -R new second
   if [ "$swap" = swap_link ]; then cp -R old first; ln -s first data; else cp -R old data; fi
 
@@ -50,19 +42,19 @@ swap_during() {
   # A command can follow its folder, but not the files that have left it.
   if [ "$swap" = swap_files ]; then
     [ $code -eq 3 ] || fail "$* exited with $code after $swap"
-    diff -r old first
+    diff -r old first || fail "$* changed the first store after $swap"
   else
     [ $code -eq 0 ] || fail "$* exited with $code after $swap"
     diff -r expected first || fail "$* didn't finish on the first store after $swap"
-    diff expected.out out
+    diff expected.out out || fail "$* printed something else after $swap"
   fi
 }
 
-"$PROGRAM" old init
-log 1 9 | "$PROGRAM" old ingest - > /dev/null
-"$PROGRAM" new init
-log 1 5 | "$PROGRAM" new ingest - > /dev/null
-"$PROGRAM" new publish May > /dev/null
+run old init
+log 1 9 | run old ingest -
+run new init
+log 1 5 | run new ingest -
+run new publish May
 log 10 11 > more.log
 
 for swap in swap_link swap_folders swap_files; do
