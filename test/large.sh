@@ -8,8 +8,6 @@ expect_tuna() {
   expect_output "species,kg\ntuna,$kg" store totals --by species "$@"
 }
 
-expect_first_snapshot() { expect_saved_output first.csv store totals --snapshot first; }
-
 # The moments at which to kill a command. Each stays true once the command has done its work, so
 # none can be missed.
 has_committed() { [ -e "store/$next_place" ]; }
@@ -43,46 +41,63 @@ kill_when() {
   wait $command 2> /dev/null || code=$?
   wait $watcher || fail "$* never got as far as $moment"
   [ $code -eq 137 ] || fail "$* exited with $code before the kill at $moment"
+}
 
-  expect_first_snapshot
+# Checks the first snapshot's totals, and saves the report and the list of snapshots in the file $1.
+# Each query loads the whole store, so they run side by side.
+save_answers() {
+  "$PROGRAM" store report > report.txt &
+  report=$!
+  "$PROGRAM" store snapshots > snapshots.txt &
+  snapshots=$!
+  expect_saved_output first.csv store totals --snapshot first
+  wait $report && wait $snapshots || fail "the store can't be read"
+  cat report.txt snapshots.txt > "$1"
+}
 
-  # This settles a manifest whose pending segment counts, and changes no other.
+# What the segments hold, whatever their numbers. A kill can make those skip, and can leave an
+# abandoned copy of the segment that a second run then saves.
+list_segments() {
+  for segment in store/*.segment; do cksum < "$segment"; done | sort -u
+}
+
+# A command that was killed has done all of its work if it had committed, and otherwise none. Either
+# way, a second run has to leave the same answers and segments as a run that was never killed.
+check_killed() {
+  if has_committed; then expected=after.answers; else expected=before.answers; fi
+  save_answers killed.answers
+  cmp $expected killed.answers || fail "$* was left half done at $moment"
+
   run store init
+  run store "$@"
+  save_answers finished.answers
+  cmp after.answers finished.answers && list_segments | cmp after.segments - ||
+    fail "$* wasn't finished by a second run after $moment"
 }
 
-answers() {
-  for query in report snapshots; do "$PROGRAM" "$1" $query; done
-}
-
-# Kills a command at each of those moments, and then lets it finish. A manifest has the checksums of
-# all that's in a store, so equal manifests mean equal stores.
+# Kills a command at each of the moments, and leaves the store with its work done.
 kill_and_finish() {
   rm -rf before
   cp -R store before
   next_place=$(ls store | awk '/segment$/ { last = $1 + 0 } END { printf "%08d.segment", last + 1 }')
-  kill_when has_committed "$@"
-  rm -rf after
-  mv store after
+  save_answers before.answers
+  run store "$@"
+  save_answers after.answers
+  list_segments > after.segments
 
   # On a busy machine this kill may come late, but one has to find the work undone.
   for try in 1 2 3 4 5; do
     kill_when is_loading "$@"
-    if cmp -s store/manifest before/manifest; then break; fi
+    cp store/manifest killed.manifest
+    check_killed "$@"
+    if cmp -s killed.manifest before/manifest; then break; fi
     [ $try -lt 5 ] || fail "no kill of $* came before its commit"
   done
 
-  kill_when is_writing "$@"
-  if cmp -s store/manifest before/manifest || cmp -s store/manifest after/manifest; then
-    run store "$@"
-    cmp after/manifest store/manifest
-  else
-    # A segment was left pending. Its number isn't used again, so the manifests will differ.
-    [ "$(answers store)" = "$(answers before)" ] || fail "$* was left half done"
-    run store "$@"
-    [ "$(answers store)" = "$(answers after)" ] || fail "$* wasn't finished by a second run"
-  fi
-
-  expect_first_snapshot
+  for moment in is_writing has_committed; do
+    kill_when $moment "$@"
+    check_killed "$@"
+  done
 }
 
 mkfifo full.pipe
