@@ -76,13 +76,20 @@ A log has one commit on each line, in JSON:
 
 ## Mending a mistake
 A mistyped partner, version or register leaves a false commit in the store, which can keep the true
-ones out. While it's beyond its register's reading point, it can be withdrawn. If north's version 2
+ones out. As long as it hasn't been read, it can be withdrawn. In example/mend/, north's version 2
 names "suoth" for "south":
 
-    $ catches data withdraw north 2
+    $ catches mend init
+    $ catches mend ingest example/mend/north.log
+    added 3 commits, skipped 0 repeats
+    $ catches mend withdraw north 2
     withdrew north version 2
-    $ catches data ingest north-corrected.log south.log
+    $ catches mend ingest example/mend/north-corrected.log example/mend/south.log
     added 3 commits, skipped 2 repeats
+    $ catches mend totals --by register
+    register,kg
+    north,340
+    south,230
 
 **Correct the log at its source.** The store answers as if the commit had never arrived, so it adds
 the wrong line again if that's sent again.
@@ -195,11 +202,15 @@ Each change is a new segment file, and a manifest lists the segments with their 
 segment file is empty, and shows that the manifest is the latest. Earlier releases' stores open as
 they are. But once this release has written to a store, an earlier one refuses it.
 
-Make a backup while nothing is writing, as `flock data cp -r data backup` does, and **restore it
-whole, into an empty folder.** If it's copied over a store that has shown a change since, every
-command exits with 3 and says `its manifest is older than`, even if the change's command was killed
-or found the disk full. The sign is a segment file that the backup lacks, so these can't be
-detected:
+Make a backup while nothing is writing. This command keeps the writers waiting, and copies the store
+into a new folder each time. It works whether `data` is a folder or a link to one:
+
+    $ flock data/ cp -R data/. "$(mktemp -d "backup-$(date +%F)-XXXX")"
+
+**Restore a backup whole, into an empty folder.** If it's copied over a store that has shown a change
+since, every command exits with 3 and says `its manifest is older than`, even if the change's
+command was killed or found the disk full. The sign is a segment file that the backup lacks, so two
+cases can't be detected:
 - A restore that also removes the newer files, as `rsync --delete` does.
 - Losing just the last change, if an earlier release made it and was killed or failed as it ended,
   or if the first release made it. Run `init` on each store after upgrading, which closes that gap.
@@ -328,6 +339,7 @@ saved it, and a *record* is one change since then.
 - That cleanup frees anything, and which files it removes.
 - That an older manifest is noticed, even after a kill, a power cut or a full disk, and the messages
   about a damaged store.
+- The examples on this page, and its way to make a backup (test/readme.sh).
 - Reading a store that the first release made. No test has one from the releases in between.
 
 ### Checked at run time
