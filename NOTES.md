@@ -10,8 +10,8 @@ None.
 2. Each register's reading point is the latest that consistency allows, and never moves back. A
    written-off version counts as received, and a written-off transaction holds nothing back.
 3. A published snapshot is never removed or replaced. It returns identical totals and losses after
-   new logs, withdrawals, write-offs, renamings, cleanup and kills, even if a commit among its losses
-   is withdrawn and corrected.
+   new logs, withdrawals, write-offs, renamings, cleanup and kills, even if a commit among its
+   losses is withdrawn and corrected.
 4. No catch is lost or counted twice, however late, often or out of order its log arrives, and
    whatever is written off or renamed. So a renaming keeps each register's total of each species.
    Withdrawing a commit that has never been counted is the only exception.
@@ -59,7 +59,6 @@ None.
 - The table has each register that has a written-off version, or that a commit in the store comes
   from or names, even in a written-off transaction. A register that has left the table stays in an
   earlier snapshot's line in `snapshots`, at 0.
-- The report can't name a missing end of a log that nothing waits for.
 - While a register has a written-off version with no commit, a part that it owes may be
   `in its written-off versions`. That follows `in those versions,` if missing ones are listed too.
 

@@ -1,14 +1,41 @@
 # catches
 
-A storage engine for the logs of catch registers that have no common clock. It finds the latest
-point at which all the registers can be read without splitting a joint transaction, answers totals
-there, pins snapshots, and says which missing logs are holding things back.
+`catches` is a command that adds up the fish caught around a group of islands, for a fisheries
+commission. Each island keeps its own records and sends them in late, out of order or not at all.
+Some records only make sense together, as when one island hands 200 kg of tuna to another. If just
+one side of that were added up, the tuna would be lost or counted twice.
+
+So `catches` keeps all the records in a folder, called the *store*, and adds up only as much as fits
+together. It says which missing records are holding the rest back, and it can publish totals that
+never change afterward.
+
+## Terms
+- A *register* is one island's record of catches. The registers have no common clock.
+- A *commit* is one entry in a register. It adds weight to vessels' catches, or takes some away.
+- A *version* is a commit's number. Each register numbers its own commits 1, 2, 3 and so on.
+- A *log* is a file of commits that a register sends in.
+- A *joint transaction*, such as moving a catch, has one commit in each of two or more registers.
+  Those commits are its *parts*. Any other commit is *plain*.
+- A register's *reading point* is the version up to which its commits are *read*. Reading points are
+  *consistent* if they skip no missing version and split no joint transaction, and `catches` always
+  uses the latest that are. A commit beyond its register's reading point is *held back*.
+- To *write off* a missing version or an incomplete transaction is to stop waiting for it, so that
+  the reading points can pass it. The *losses* are what's written off and still left out.
+- A commit is *counted* if it's in the totals. Every commit that's read is counted, except a part of
+  a transaction that's among the losses.
+- A *snapshot* keeps the reading points of one moment under a name, so that its totals stay the
+  same.
 
 ## Try it
-Build it with `stet build`, which writes tmp/main, and put that on your PATH as `catches`.
+In this project's top folder, build the program and give it its name:
 
-In example/, north moves tuna to south and then to east. South's log is late, so both moves are left
-out: the first is half received, and the second is built on it.
+    stet build
+    alias catches="$PWD/tmp/main"
+
+Run the examples on this page from there, in order. In the logs in example/, north moves tuna to
+south and then to east. South's log is late, so both moves are left out. The first lacks south's
+part, and the second comes after it in north's log. Make a store named `data`, add the two logs that
+have arrived, and ask what's missing:
 
     $ catches data init
     $ catches data ingest example/north.log example/east.log
@@ -23,6 +50,10 @@ out: the first is half received, and the second is built on it.
       the whole log, with its part of:
         move-1 (north version 2)
       This holds east at 1, north at 1.
+
+Publish the totals so far as the snapshot May, and then add south's log. The current totals now have
+both moves, while May's stay as they were, even after a cleanup:
+
     $ catches data publish May
     May: east at 1, north at 1
     $ catches data ingest example/south.log
@@ -41,8 +72,8 @@ out: the first is half received, and the second is built on it.
     north,Aroha,tuna,500
 
 ## Commands
-Each begins with the store's folder, as in `catches STORE report`. Several may run at once. Those that
-write take turns, and those that only read don't keep them waiting.
+Each command begins with the store's folder, as in `catches STORE report`. Several may run at once.
+Those that write take turns, and those that only read don't keep them waiting.
 
 | Command | What it does |
 |-|-|
@@ -53,9 +84,9 @@ write take turns, and those that only read don't keep them waiting.
 | `write-off-joint ID` | Stops waiting for a joint transaction. |
 | `rename-vessel OLD NEW` | Shows the catch logged as OLD under NEW in the totals. See "When a vessel has two names" below. |
 | `losses` | Lists what's written off and isn't counted, now or at `--snapshot NAME`. |
-| `report` | Prints each register's reading point, and the missing logs with what each holds back. |
-| `totals` | Prints kilograms as CSV, at the latest consistent point or at `--snapshot NAME`. `--by` takes `register`, `vessel` or `species`, and may be repeated. |
-| `publish NAME` | Pins the latest consistent point, its losses and the vessels' names as a snapshot. |
+| `report` | Prints each register's reading point and the highest version received from it, and the missing logs with what each holds back. |
+| `totals` | Prints kilograms as CSV, at the current reading points or at `--snapshot NAME`. `--by` takes `register`, `vessel` or `species`, and may be repeated. |
+| `publish NAME` | Keeps the current reading points, losses and vessels' names as a snapshot. |
 | `snapshots` | Lists the snapshots and their reading points. |
 | `cleanup` | Merges the old versions that no snapshot needs, and frees their files. |
 
@@ -69,10 +100,14 @@ A log has one commit on each line, in JSON:
 
     {"register":"north","version":2,"changes":[{"vessel":"Aroha","species":"tuna","kg":-200}],"joint":{"id":"move-1","registers":["north","south"]}}
 
-- Each register numbers its own commits from 1. They may arrive in any order, and more than once.
+- Commits may arrive in any order, and more than once.
 - `kg` is a whole number that's added to that vessel's catch. A negative one takes catch away.
 - `joint` marks one part of a joint transaction, and is left out otherwise. Each of the two or more
   `registers` commits one part, with the same `id` and the same list.
+
+**A log that's cut off at the end of a line looks complete,** unless a later version or another
+register's part waits for the rest. The report can't name such a loss, so compare its "latest
+received" column with what each register says that it sent.
 
 ## Mending a mistake
 A mistyped partner, version or register leaves a false commit in the store, which can keep the true
@@ -100,10 +135,16 @@ the wrong line again if that's sent again.
 - A commit that has been read can't be withdrawn, so put its weight right with a later one. A plain
   version 1 is read as soon as it arrives, even from a mistyped register.
 - The exception is a commit that turned up at a written-off version. It can be withdrawn, read or
-  not, for as long as it isn't counted, and its version goes back among the losses.
+  not, for as long as it isn't counted, and its version goes back among the losses. The next
+  section explains write-offs.
+
+**To mend many commits, withdraw them all first, and then send the corrections as one batch.** If
+you have to mend them one at a time, run `cleanup` every so often, since until then each mend slows
+down every later command. With a million commits held back in one register, withdrawing and
+resending 40 took 137 seconds one at a time, and 4 seconds as a batch.
 
 ## When a log is lost
-One lost commit holds back all that's built on it. If it can't be had, write it off. In
+One lost commit holds back all that comes after it. If it can't be had, write it off. In
 example/loss/, north's versions 2 to 4 are lost, and with them its part of a move to south:
 
     $ catches loss init
@@ -157,9 +198,9 @@ A snapshot never gains what turns up, so publish a new one to count it:
     north versions 2 to 4
     move-1 (south version 1)
 
-**Withdraw a typing slip, and don't write it off.** A mistyped version or partner looks like a loss in
-the report. Writing that off lets the false commit be read, and then it can never be withdrawn, and
-keeps the true line out. No command takes a write-off back.
+**Withdraw a typing mistake, and don't write it off.** A mistyped version or partner looks like a
+loss in the report. Writing that off lets the false commit be read, and then it can never be
+withdrawn, and keeps the true line out. No command takes a write-off back.
 
 - `write-off` is refused if LAST is beyond the register's latest received version.
 - `write-off-joint` is refused for an unknown id, or one whose parts have all arrived. If it's
@@ -191,44 +232,68 @@ renaming:
   are shown as C.
 - Renaming OLD again replaces its earlier renaming. After A to B and then A to C, A is shown as C,
   and B as B.
-- `rename-vessel A A` mends a slip: the catch logged as A is shown as A again. Any other names that
-  the slip took along stay where they are, so rename each of those too.
+- `rename-vessel A A` undoes a mistaken renaming, so that the catch logged as A is shown as A again.
+  Any other names that the mistake took along stay where they are, so rename each of those too.
 - Otherwise, a NEW that's itself shown under another name is refused, and the message gives that
   name.
 - Repeating the last renaming prints the same and changes nothing.
 
 ## The store
-Each change is a new segment file, and a manifest lists the segments with their checksums. The last
-segment file is empty, and shows that the manifest is the latest. Earlier releases' stores open as
-they are. But once this release has written to a store, an earlier one refuses it.
+Each change is saved as a new file, called a *segment*. A file called the *manifest* lists the
+segments with their checksums. The last segment is empty, and shows that the manifest is the latest.
+Earlier releases' stores open as they are. But once this release has written to a store, an earlier
+one refuses it.
 
+Keep the store on a local disk. On a network share, its lock may not keep out other machines.
+
+**If the data is private, protect the folder, and not just its files,** as `chmod 700 data` does.
+Commands keep making new files, which get the usual permissions and not those of the old ones.
+
+### Backups
 Make a backup while nothing is writing. This command keeps the writers waiting, and copies the store
 into a new folder each time. It works whether `data` is a folder or a link to one:
 
     $ flock data/ cp -R data/. "$(mktemp -d "backup-$(date +%F)-XXXX")"
 
-**Restore a backup whole, into an empty folder.** If it's copied over a store that has shown a change
-since, every command exits with 3 and says `its manifest is older than`, even if the change's
+**Restore a backup whole, into an empty folder.** If it's copied over a store that has shown a
+change since, every command exits with 3 and says `its manifest is older than`, even if the change's
 command was killed or found the disk full. The sign is a segment file that the backup lacks, so two
 cases can't be detected:
 - A restore that also removes the newer files, as `rsync --delete` does.
 - Losing just the last change, if an earlier release made it and was killed or failed as it ended,
   or if the first release made it. Run `init` on each store after upgrading, which closes that gap.
 
-Every command reads the whole store into memory. With a million commits that takes a second or two
-and up to 550 MB, and a report takes five seconds if nearly all are held back by 50 registers at
-once, and longer with more of them. Each withdrawal adds about 15 ms until the next cleanup, and
-each `write-off` up to about 10 ms. After `cleanup` it takes a tenth or two of a second and 80 MB.
-
+### Replacing a store
 A command finishes on the store that it began with, even if a link is pointed elsewhere or the
 folder is moved meanwhile. **So replace a store by swapping the folder, and not the files in it.** A
 command that finds other files there when it comes to save exits with 3, and changes nothing. But it
 can't detect files that are swapped while it's saving, and may damage them. Nor can it detect those
 swapped while it waits for its logs or its turn, which it takes for its store.
 
-Keep the store on a local disk. On a network share, its lock may not keep out other machines.
+### Time and memory
+Every command reads the whole store into memory. With a million commits, that takes a second or two,
+and as little as a tenth or two of a second after `cleanup`. The memory depends on how many of the
+commits are joint, since cleanup keeps a record of every joint transaction:
+
+| A million commits | Before cleanup | After cleanup |
+|-|-|-|
+| Few are joint | up to 550 MB | 80 MB |
+| All are joint, between 2 registers | about 600 MB | about 200 MB |
+| All are joint, between 12 registers | about 1,060 MB | about 750 MB |
+
+At that size, a report takes five seconds if nearly all the commits are held back by 50 registers at
+once, and longer with more of them. Until the next cleanup, each `write-off` adds up to about 10 ms
+to every command. A withdrawal can add much more, as "Mending a mistake" says.
 
 ## What's proved and what's tested
+The program is written in Stet, whose compiler proves claims about the code. `stet prove` checks the
+proofs, and `stet test --scripts` runs the tests.
+
+In short, it's proved that the reading points are the latest consistent ones, that a joint
+transaction is counted in all its registers or in none, and that nothing later changes a snapshot's
+totals in memory. That the store survives kills, power cuts and commands that run at once is only
+tested.
+
 The proofs are about a store's contents in memory, and about what one command saves and loads. There
 they cover every input. They all share these gaps:
 - They say that an answer is right, and not that there is one. A command could still panic or run
@@ -241,9 +306,8 @@ they cover every input. They all share these gaps:
   tested,** even a snapshot.
 
 ### Proved in memory
-The rules are stated in src/rules.stet, src/ledger.stet, src/totals.stet and src/holdups.stet. A
-commit is *read* if it's at or below its register's reading point, and *counted* if it's in the
-totals.
+The rules are stated in src/rules.stet, src/ledger.stet, src/transactions.stet, src/totals.stet and
+src/holdups.stet.
 
 **Reading points**
 - They skip no version and split no joint transaction, except for those that are written off.
@@ -272,12 +336,12 @@ totals.
   owes, leaving out what's written off. Each register that it blames does hold something back.
   The line that says where a part may lie is only tested.
 - "This holds" gives the furthest that could be read if the other registers' logs were complete.
-  Each reading point is the lowest of the holds on its register, or else its latest version.
+  Each reading point is the lowest of the holds on its register, or else its highest version.
 
 **New commits**
 - A commit is refused only if it clashes with one in the store: the same version has other contents,
   or the same transaction has other registers or already has this register's part. Contents are
-  compared by a fingerprint, and what goes into that is only tested.
+  compared by a hash, called their *fingerprint*, and what goes into that is only tested.
 - A repeat or a refused commit changes nothing.
 
 **Withdrawals**
@@ -319,6 +383,7 @@ saved it, and a *record* is one change since then.
 - A record and a manifest decode to what was encoded. For a base that's only tested.
 
 ### Only tested
+These things have tests, and no proof:
 - What the commands print. Totals, losses and reports are compared with a model that tries every
   choice of reading points, and printed totals with plain sums of the logs.
 - That one refused line keeps out all the logs of that `ingest`.
@@ -335,7 +400,7 @@ saved it, and a *record* is one change since then.
   operations, and stops if the files were swapped once it had read them. test/swaps.sh tries the
   built program, and is skipped without strace.
 - Losing a long stretch of a log among a million commits, writing it off and finding it again,
-  with a slip that's withdrawn (test/losses.sh).
+  with a mistyped commit that's withdrawn (test/losses.sh).
 - That cleanup frees anything, and which files it removes.
 - That an older manifest is noticed, even after a kill, a power cut or a full disk, and the messages
   about a damaged store.
@@ -347,7 +412,7 @@ saved it, and a *record* is one change since then.
   loading one fails if they don't match.
 - A repeat is told from a different commit by a 64-bit fingerprint. Like the checksum, that catches
   accidents, and doesn't stop a forger.
-- Loading stops with a panic at a record that can't be applied:
+- Loading stops with a panic at a record that can't be applied, which is any of these:
   - a commit that isn't new
   - a snapshot that reuses a name, or reads a missing version
   - a withdrawal of a commit that isn't there, or that a snapshot can't do without
