@@ -281,9 +281,10 @@ commits are joint, since cleanup keeps a record of every joint transaction:
 | All are joint, between 2 registers | about 600 MB | about 200 MB |
 | All are joint, between 12 registers | about 1,060 MB | about 750 MB |
 
-At that size, a report takes five seconds if nearly all the commits are held back by 50 registers at
-once, and longer with more of them. Until the next cleanup, each `write-off` adds up to about 10 ms
-to every command. A withdrawal can add much more, as "Mending a mistake" says.
+The last of those is slower too, at about four seconds, or one after cleanup. With a million
+commits, a report takes five seconds if nearly all are held back by 50 registers at once, and longer
+with more of them. Until the next cleanup, each `write-off` adds up to about 10 ms to every
+command. A withdrawal can add much more, as "Mending a mistake" says.
 
 ## What's proved and what's tested
 The program is written in Stet, whose compiler proves claims about the code. `stet prove` checks the
